@@ -1,0 +1,31 @@
+// Markets that are written in the source are drawn as text, with a line for each terrace.
+import ./grid { Column, Spot, Terrace }
+import ./market { Market, Ware }
+import ./tarp { Side, Tarp }
+
+table ware_for(letter: u8) -> Ware? {
+  'b'  => :basin
+  'i'  => :bottles
+  'z'  => :zinc
+  'r'  => :rice
+  'c'  => :calabash
+  'j'  => :jerrycan
+  else => none
+}
+
+pub fn sketch(lines: [Str], tarps: [Tarp] = []) -> Market {
+  var market = Market()
+  for terrace, line in lines {
+    for column, letter in line.bytes {
+      market.set_stall(Spot { terrace, column }, ware_for(letter))
+    }
+  }
+
+  for tarp in tarps { market.stretch(tarp) }
+  market
+}
+
+// A tarp over the columns from `left` to `right`, including both.
+pub fn span(terrace: Terrace, left: Column, right: Column, lip: Side) -> Tarp {
+  Tarp { terrace, left, width: right - left + 1, lip }
+}
