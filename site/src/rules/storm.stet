@@ -1,0 +1,94 @@
+// A storm is 32 bars of weather. Nothing in it is random.
+import ./grid { Column, column_count }
+import ./tarp { max_width }
+
+pub const steps_per_beat = 4
+pub const steps_per_bar = column_count
+pub const bar_count = 32
+pub const step_count = bar_count * steps_per_bar
+
+pub type Step = Int where 0 <= it < step_count
+pub type Cups = Int where it >= 0
+
+pub table Phase | label: Str    | first_bar: Int | bars: Int {
+  early         | "Early rain"  | 0              | 4
+  darkening     | "Sky darkens" | 4              | 8
+  thunder       | "Thunder"     | 12             | 4
+  downpour      | "Downpour"    | 16             | 8
+  easing        | "Easing"      | 24             | 8
+}
+
+pub table Easing | label: Str {
+  slowly         | "Slowly"
+  squalls        | "In squalls"
+  seaward        | "Back out to sea"
+  drips          | "Drip by drip"
+}
+
+// The downpour opens by falling on the whole hill at once.
+pub const cloudburst_step = Phase.downpour.first_bar * steps_per_bar
+
+// The last bar is dry, and the traders tip out their tarps.
+pub const clearing_step = step_count - steps_per_bar
+
+// This is enough to fill even the widest tarp in one pass.
+const downpour_cups = max_width
+
+// `rain` is what falls on every terrace of each column.
+pub data Weather { rain: [Cups; column_count], is_clearing: Bool = false }
+
+pub fn Phase.first_step(self) -> Step { @first_bar * steps_per_bar }
+pub fn Phase.last_step(self) -> Step { (@first_bar + @bars) * steps_per_bar - 1 }
+
+pub fn phase_at(step: Step) -> Phase {
+  Phase.all.first_where(phase => step <= phase.last_step()) else panic("the phases fill the storm")
+}
+
+// If it thunders on this step, returns how many bars are left before the downpour.
+pub fn thunder_at(step: Step) -> Int? {
+  claim if result is some(bars) { bars >= 0 and step + bars * steps_per_bar == cloudburst_step }
+
+  is_clap = Phase.thunder.first_step() <= step <= cloudburst_step and step % steps_per_bar == 0
+  if is_clap { (cloudburst_step - step) / steps_per_bar } else { none }
+}
+
+pub fn weather_at(step: Step, easing: Easing) -> Weather {
+  if step >= clearing_step {
+    return Weather { rain: [0; column_count], is_clearing: true }
+  }
+
+  if step == cloudburst_step { return Weather { rain: [downpour_cups; column_count] } }
+
+  column = step % steps_per_bar
+  match phase_at(step) {
+    :early => band(column, 1)
+    :darkening => band(column, 2)
+    // The rain holds its breath for the last beat before the cloudburst.
+    :thunder => band(column, if step < cloudburst_step - steps_per_beat { 3 } else { 0 })
+    :downpour => downpour(column)
+    :easing => easing.weather(step / steps_per_bar - Phase.easing.first_bar, column)
+  }
+}
+
+fn band(column: Column, cups: Cups) -> Weather {
+  var weather = Weather { rain: [0; column_count] }
+  weather.rain[column] = cups
+  weather
+}
+
+// A lighter band follows three steps behind the heavy one, and echoes the groove.
+fn downpour(column: Column) -> Weather {
+  var weather = band(column, downpour_cups)
+  weather.rain[(column - 3).floor_mod(column_count)] = 1
+  weather
+}
+
+// `bar` counts from the end of the downpour.
+fn Easing.weather(self, bar: Int, column: Column) -> Weather {
+  match self {
+    :slowly => band(column, [6, 4, 3, 2, 2, 1, 1][bar])
+    :squalls => band(column, [1, 6, 0, 5, 1, 0, 3][bar])
+    :seaward => band(column_count - 1 - column, [5, 4, 3, 3, 2, 1, 1][bar])
+    :drips => band(column, if column % [1, 2, 2, 3, 4, 6, 8][bar] == 0 { 1 } else { 0 })
+  }
+}
