@@ -10,6 +10,10 @@ pub const step_count = bar_count * steps_per_bar
 pub type Step = Int where 0 <= it < step_count
 pub type Cups = Int where it >= 0
 
+// Some water for each column.
+pub type Row = [Cups; column_count]
+pub const dry_row: Row = [0; column_count]
+
 pub table Phase | label: Str    | first_bar: Int | bars: Int {
   early         | "Early rain"  | 0              | 4
   darkening     | "Sky darkens" | 4              | 8
@@ -35,7 +39,7 @@ pub const clearing_step = step_count - steps_per_bar
 const downpour_cups = max_width
 
 // `rain` is what falls on every terrace of each column.
-pub data Weather { rain: [Cups; column_count], is_clearing: Bool = false }
+pub data Weather { rain: Row = dry_row, is_clearing: Bool = false }
 
 pub fn Phase.first_step(self) -> Step { @first_bar * steps_per_bar }
 pub fn Phase.last_step(self) -> Step { (@first_bar + @bars) * steps_per_bar - 1 }
@@ -53,9 +57,7 @@ pub fn thunder_at(step: Step) -> Int? {
 }
 
 pub fn weather_at(step: Step, easing: Easing) -> Weather {
-  if step >= clearing_step {
-    return Weather { rain: [0; column_count], is_clearing: true }
-  }
+  if step >= clearing_step { return Weather { is_clearing: true } }
 
   if step == cloudburst_step { return Weather { rain: [downpour_cups; column_count] } }
 
@@ -71,7 +73,7 @@ pub fn weather_at(step: Step, easing: Easing) -> Weather {
 }
 
 fn band(column: Column, cups: Cups) -> Weather {
-  var weather = Weather { rain: [0; column_count] }
+  var weather = Weather {}
   weather.rain[column] = cups
   weather
 }

@@ -1,0 +1,57 @@
+import ./sketch { sketch, span }
+import ./storm { weather_at }
+
+const dry = Weather {}
+
+// Lets early rain fall on the hill, and lists each gush as its step, terrace, column and cups.
+fn rain_on(edit hill: Hill, market: Market, steps: Int) -> List<(Int, Int, Int, Int)> {
+  var gushes = List<(Int, Int, Int, Int)>()
+  for step in 0..steps {
+    hill = hill.next(market, weather_at(step % 16, :slowly))
+    for terrace, level in hill.levels {
+      for column, cups in level.falling {
+        if cups > 0 { gushes.push((step, terrace, column, cups)) }
+      }
+    }
+  }
+
+  gushes
+}
+
+test "a tarp holds for as many bars as it's wide, and pours for as many steps" {
+  width = each(1..=8)
+  var hill = Hill()
+  gushes = rain_on(edit hill, sketch([], [span(5, 0, width - 1, :left)]), width * 16)
+  full_at = (width - 1) * 16 + width - 1
+  expect gushes == List.filled_by(width, i => (full_at + i, 5, 0, width))
+  expect hill.drained == width * width and hill.held() == 0
+}
+
+test "a spill falls straight down from the lip, one terrace a step" {
+  var hill = Hill()
+  gushes = rain_on(edit hill, sketch(["", "", "", "", "..b"], [span(3, 2, 2, :right)]), 16)
+  expect gushes == [(2, 3, 2, 1), (3, 4, 2, 1), (4, 5, 2, 1)]
+  expect (hill.caught, hill.drained) == (1, 1)
+}
+
+test "a spill tips the tarp below, which carries it sideways" {
+  var hill = Hill()
+  gushes = rain_on(edit hill, sketch([], [span(4, 0, 1, :right), span(5, 1, 3, :right)]), 32)
+  expect gushes == [(17, 4, 1, 2), (18, 4, 1, 2), (19, 5, 3, 4), (20, 5, 3, 3), (21, 5, 3, 3)]
+}
+
+test "a tarp that's taken down drops its water, and one that's turned keeps it" {
+  tarp = span(0, 4, 7, :right)
+  var hill = Hill()
+  _ = rain_on(edit hill, sketch([], [tarp]), 32)
+  expect hill.next(sketch([], [tarp.turned()]), dry).held_by(tarp) == 8
+
+  hill = hill.next(Market(), dry)
+  expect (hill.held(), hill.falling(), hill.levels[0].falling[7]) == (0, 8, 8)
+}
+
+test "rain on an open stall isn't caught" {
+  var hill = Hill()
+  expect rain_on(edit hill, sketch(["bizrcj"]), 16).is_empty()
+  expect hill.caught == 0
+}

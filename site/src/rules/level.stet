@@ -1,0 +1,87 @@
+// The water on one terrace, and what one step does to it.
+import ./grid { Column, Spot, Terrace, column_count }
+import ./market { Market }
+import ./storm { Cups, Row, Weather, dry_row }
+import ./tarp { Tarp }
+
+// The water in a tarp. While the tarp is tipping, `gushes_left` counts the steps that it has to go.
+pub data Pool { cups: Cups = 0, gushes_left: Size = 0 }
+
+// A tarp's pool is kept at the column of its lip, and not with the tarp. So the market can be
+// changed at any moment, and water that's left without a tarp simply falls at the next step.
+// `falling` is the water that has left this terrace, and lands on the next at the next step.
+pub data Level { pools: [Pool; column_count] = [Pool {}; column_count], falling: Row = dry_row }
+
+pub spec fn Level.held(self) -> Int { @pools.sum(pool => pool.cups) }
+pub spec fn Level.water(self) -> Int { @held() + @falling.sum() }
+
+// How much of this step's rain lands on a tarp, in each column of a terrace.
+pub fn rain_caught(market: Market, terrace: Terrace, weather: Weather) -> Row {
+  claim every column in 0..column_count {
+    is_covered = market.tarps.any(tarp => tarp.covers(Spot { terrace, column }))
+    result[column] == if is_covered { weather.rain[column] } else { 0 }
+  }
+
+  var caught = dry_row
+  for column, cups in weather.rain {
+    if market.tarp_over(Spot { terrace, column }) is not none { caught[column] = cups }
+  }
+
+  caught
+}
+
+// Water runs to the lip of the tarp that it's on. Where there's no tarp, it goes on downhill.
+// `rain` is what the tarps have caught, and `spills` is what lands from the terrace above.
+pub fn Level.gather(self, market: Market, terrace: Terrace, rain: Row, spills: Row) -> Level {
+  claim result.water() == @held() + spills.sum() + rain.sum()
+
+  var level = Level {}
+  for column, pool in @pools {
+    invariant level.water()
+      == @pools[..column].sum(it => it.cups) + spills[..column].sum() + rain[..column].sum()
+
+    cups = pool.cups + spills[column] + rain[column]
+    if market.tarp_over(Spot { terrace, column }) is some(tarp) {
+      level.pools[tarp.lip_column()].cups += cups
+      if column == tarp.lip_column() { level.pools[column].gushes_left = pool.gushes_left }
+    } else {
+      level.falling[column] += cups
+    }
+  }
+
+  level
+}
+
+// Lets each tarp pour what it's due to.
+pub fn Level.tip(edit self, market: Market, terrace: Terrace, is_clearing: Bool) {
+  claim @water() == old @water()
+
+  for column in 0..column_count {
+    invariant @water() == old @water()
+
+    if market.tarp_over(Spot { terrace, column }) is some(tarp) {
+      gush = @pools[column].pour(tarp, is_clearing)
+      @falling[column] += gush
+    }
+  }
+}
+
+// Takes out what the tarp spills on this step. Once it's full it tips, and pours out everything in
+// as many gushes as it's wide.
+fn Pool.pour(edit self, tarp: Tarp, is_clearing: Bool) -> Cups {
+  claim @cups + result == old @cups
+  claim if old @cups >= tarp.capacity() { result > 0 }
+  claim if old @cups < tarp.capacity() and old @gushes_left == 0 and not is_clearing { result == 0 }
+
+  if is_clearing {
+    @gushes_left = 1
+  } else if @gushes_left == 0 and @cups >= tarp.capacity() {
+    @gushes_left = tarp.width
+  }
+
+  if @gushes_left == 0 { return 0 }
+  gush = @cups.ceil_div(@gushes_left)
+  @cups -= gush
+  @gushes_left -= 1
+  gush
+}
