@@ -13,6 +13,14 @@ pub type Hill {
   // Every cup that was caught is in a tarp, is falling, or has reached the gutter.
   claim @caught == @levels.sum(level => level.water()) + @drained
 
+// Whether the terraces above `edge` hold nothing, and only the lowest of them is still dripping.
+pub spec fn Hill.is_dry_above(self, edge: Int) -> Bool {
+  every terrace in 0..terrace_count {
+    (terrace >= edge or @levels[terrace].held() == 0)
+      and (terrace >= edge - 1 or @levels[terrace].water() == 0)
+  }
+}
+
 pub fn Hill.new() -> Hill { Hill { levels: [Level {}; terrace_count] } }
 
 pub fn Hill.held(self) -> Int { @levels.sum(level => level.pools.sum(pool => pool.cups)) }
@@ -40,6 +48,13 @@ pub fn Hill.next(self, market: Market, weather: Weather) -> Hill {
   }
 
   claim result.drained == @drained + @levels[terrace_count - 1].falling.sum()
+  claim if weather.is_clearing {
+    every level in result.levels { level.held() == 0 }
+  }
+
+  claim every tarp in market.tarps {
+    if weather.fills(tarp) { result.levels[tarp.terrace].falling[tarp.lip_column()] > 0 }
+  }
 
   var levels = @levels, caught = @caught
   for terrace in 0..terrace_count {
@@ -62,6 +77,10 @@ fn Hill.next_level(self, terrace: Terrace, market: Market, weather: Weather) -> 
     == @levels[terrace].held()
       + @spills_onto(terrace).sum()
       + rain_caught(market, terrace, weather).sum()
+  claim if weather.is_clearing { result.held() == 0 }
+  claim every tarp in market.tarps {
+    if tarp.terrace == terrace and weather.fills(tarp) { result.falling[tarp.lip_column()] > 0 }
+  }
 
   rain = rain_caught(market, terrace, weather)
   var level = @levels[terrace].gather(market, terrace, rain, @spills_onto(terrace))

@@ -15,6 +15,12 @@ pub data Level { pools: [Pool; column_count] = [Pool {}; column_count], falling:
 pub spec fn Level.held(self) -> Int { @pools.sum(pool => pool.cups) }
 pub spec fn Level.water(self) -> Int { @held() + @falling.sum() }
 
+spec fn Level.holds_only_in_tarps(self, market: Market, terrace: Terrace) -> Bool {
+  every column in 0..column_count {
+    @pools[column].cups == 0 or market.tarp_over(Spot { terrace, column }) is not none
+  }
+}
+
 // How much of this step's rain lands on a tarp, in each column of a terrace.
 pub fn rain_caught(market: Market, terrace: Terrace, weather: Weather) -> Row {
   claim every column in 0..column_count {
@@ -34,11 +40,24 @@ pub fn rain_caught(market: Market, terrace: Terrace, weather: Weather) -> Row {
 // `rain` is what the tarps have caught, and `spills` is what lands from the terrace above.
 pub fn Level.gather(self, market: Market, terrace: Terrace, rain: Row, spills: Row) -> Level {
   claim result.water() == @held() + spills.sum() + rain.sum()
+  claim result.holds_only_in_tarps(market, terrace)
+  claim every tarp in market.tarps {
+    if tarp.terrace == terrace and Weather { rain }.fills(tarp) {
+      result.pools[tarp.lip_column()].cups >= tarp.capacity()
+    }
+  }
 
   var level = Level {}
   for column, pool in @pools {
     invariant level.water()
       == @pools[..column].sum(it => it.cups) + spills[..column].sum() + rain[..column].sum()
+    invariant level.holds_only_in_tarps(market, terrace)
+    invariant every tarp in market.tarps {
+      if tarp.terrace == terrace and Weather { rain }.fills(tarp) {
+        level.pools[tarp.lip_column()].cups
+          >= (column - tarp.left).clamp(0, tarp.width) * tarp.width
+      }
+    }
 
     cups = pool.cups + spills[column] + rain[column]
     if market.tarp_over(Spot { terrace, column }) is some(tarp) {
@@ -54,10 +73,29 @@ pub fn Level.gather(self, market: Market, terrace: Terrace, rain: Row, spills: R
 
 // Lets each tarp pour what it's due to.
 pub fn Level.tip(edit self, market: Market, terrace: Terrace, is_clearing: Bool) {
+  proved require @holds_only_in_tarps(market, terrace)
   claim @water() == old @water()
+  claim if is_clearing {
+    every pool in @pools { pool.cups == 0 }
+  }
+
+  claim every tarp in market.tarps {
+    lip = tarp.lip_column()
+    if tarp.terrace == terrace and (old @pools)[lip].cups >= tarp.capacity() { @falling[lip] > 0 }
+  }
 
   for column in 0..column_count {
     invariant @water() == old @water()
+    invariant every later in column..column_count { @pools[later] == (old @pools)[later] }
+    invariant if is_clearing {
+      every done in 0..column { @pools[done].cups == 0 }
+    }
+
+    invariant every tarp in market.tarps {
+      lip = tarp.lip_column()
+      was_full = tarp.terrace == terrace and (old @pools)[lip].cups >= tarp.capacity()
+      if was_full and lip < column { @falling[lip] > 0 }
+    }
 
     if market.tarp_over(Spot { terrace, column }) is some(tarp) {
       gush = @pools[column].pour(tarp, is_clearing)

@@ -1,6 +1,6 @@
 // A storm is 32 bars of weather. Nothing in it is random.
 import ./grid { Column, column_count }
-import ./tarp { max_width }
+import ./tarp { Tarp, max_width }
 
 pub const steps_per_beat = 4
 pub const steps_per_bar = column_count
@@ -40,6 +40,11 @@ const downpour_cups = max_width
 
 // `rain` is what falls on every terrace of each column.
 pub data Weather { rain: Row = dry_row, is_clearing: Bool = false }
+
+// Whether this one step's rain would fill a tarp from empty.
+pub spec fn Weather.fills(self, tarp: Tarp) -> Bool {
+  every column in tarp.left..tarp.left + tarp.width { @rain[column] >= tarp.width }
+}
 
 pub fn Phase.first_step(self) -> Step { @first_bar * steps_per_bar }
 pub fn Phase.last_step(self) -> Step { (@first_bar + @bars) * steps_per_bar - 1 }

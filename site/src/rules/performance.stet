@@ -1,0 +1,65 @@
+// A storm passing over a market, one step at a time.
+import ./hill { Hill }
+import ./hit { Hit, hits }
+import ./market { Market }
+import ./storm {
+  Easing, Row, Step, Weather, clearing_step, cloudburst_step, phase_at, step_count, weather_at,
+}
+
+// All that happens on one step. `gutter` is what lands at the foot of the hill.
+pub data Beat { step: Step, weather: Weather, hits: List<Hit>, gutter: Row, hill_after: Hill }
+
+// `step` is the next one to play.
+pub type Performance { pub readonly step: Int, pub readonly hill: Hill }
+  claim 0 <= @step <= step_count
+  // In the last bar the hill dries from the top, by a terrace each step.
+  claim @hill.is_dry_above(@step - clearing_step)
+
+pub fn Performance.new() -> Performance { Performance { step: 0, hill: Hill() } }
+
+// The performance as it would be at `step`, had it been played from the beginning.
+pub fn Performance.at(step: Step, market: Market, easing: Easing) -> Performance {
+  var performance = Performance()
+  while performance.step < step { _ = performance.advance(market, easing) }
+  performance
+}
+
+pub fn Performance.is_over(self) -> Bool {
+  // By the end every cup has reached the gutter, whatever was done to the market on the way.
+  claim if result { @hill.drained == @hill.caught }
+
+  @step == step_count
+}
+
+pub fn Performance.advance(edit self, market: Market, easing: Easing) -> Beat {
+  require @step < step_count
+  claim result.step == old @step and @step == old @step + 1
+
+  // When the downpour breaks, every tarp overflows.
+  claim if old @step == cloudburst_step {
+    every tarp in market.tarps { @hill.levels[tarp.terrace].falling[tarp.lip_column()] > 0 }
+  }
+
+  step: Step = @step
+  weather = weather_at(step, easing)
+  struck = hits(@hill, market, weather)
+  gutter = @hill.spills_into_gutter()
+  @hill = @hill.next(market, weather)
+  @step += 1
+  Beat { step, weather, hits: struck, gutter, hill_after: @hill }
+}
+
+// If a phase has just ended, goes back to its beginning. The water stays where it is.
+pub fn Performance.repeat_phase(edit self) {
+  claim @hill == old @hill
+
+  played = Step.of(@step - 1) else return
+  if played == phase_at(played).last_step() { @step = phase_at(played).first_step() }
+}
+
+// The whole storm, from the first drop to the last.
+pub fn perform(market: Market, easing: Easing) -> List<Beat> {
+  var performance = Performance(), beats = List<Beat>()
+  while not performance.is_over() { beats.push(performance.advance(market, easing)) }
+  beats
+}
