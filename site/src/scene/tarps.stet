@@ -1,0 +1,96 @@
+import ../rules/tarp { Tarp, Width }
+import ./layout { ledge_y, left_of, tile_width, top_of }
+import ./sheet { Sheet }
+
+table cloth_color(width: Width) -> Literal {
+  1     => "#d6408b"
+  2     => "#f07818"
+  3     => "#14935f"
+  4..=5 => "#dc3b33"
+  else  => "#7247c9"
+}
+
+pub view TarpPicture(tarp: Tarp, cups: Int, sheet: Sheet) {
+  color = cloth_color(tarp.width)
+  outward = if tarp.lip is :right { 1 } else { -1 }
+
+  <g
+    class="tarp"
+    transform="translate({left_of(tarp.left)} {top_of(tarp.terrace)})"
+    stroke-linejoin="round"
+  >
+    <rect
+      x="1"
+      y="1"
+      width={F64(tarp.width) * tile_width - 2.0}
+      height={ledge_y - 1.0}
+      rx="5"
+      fill="#2648b8"
+      opacity="0.3"
+    />
+    <path
+      d="M{sheet.high_end.x} 2V{ledge_y}M{sheet.lip.text()}V{ledge_y}"
+      stroke="#5c3d28"
+      stroke-width="3.5"
+      stroke-linecap="round"
+    />
+    if sheet.fullness > 0.0 {
+      <path
+        class="pool"
+        d={sheet.water_path()}
+        transform="translate(0 -5)"
+        fill="#2fa4f2"
+        stroke="#fff"
+        stroke-width="1.5"
+      />
+    }
+    <g fill="none">
+      <path
+        class="cloth"
+        d={sheet.cloth_path()}
+        stroke="#1d2b53"
+        stroke-width="13"
+        stroke-linecap="round"
+      />
+      <path d={sheet.cloth_path()} stroke={color} stroke-width="10" stroke-linecap="round"/>
+      <path d={sheet.cloth_path()} stroke="#fffdf6" stroke-width="10" stroke-dasharray="0 12 7 1"/>
+    </g>
+    <path
+      class="spout"
+      d="M-9 -3H6L7 7L0 18L-8 7Z"
+      transform="translate({sheet.lip.text()}) scale({outward} 1)"
+      fill={color}
+      stroke="#1d2b53"
+      stroke-width="1.6"
+    />
+    <Gauge x={sheet.high_end.x + F64(20 * outward)} cups={cups} capacity={tarp.capacity()}/>
+  </g>
+}
+
+// A tag on the ledge, which turns yellow when the tarp is close to tipping.
+view Gauge(x: F64, cups: Int, capacity: Int) {
+  is_nearly_full = cups * 4 >= capacity * 3
+
+  <g transform="translate({x} {ledge_y + 2.0})">
+    <rect
+      x="-21"
+      y="-8"
+      width="42"
+      height="15"
+      rx="7.5"
+      fill={if is_nearly_full { "#ffd21f" } else { "#fffdf6" }}
+      stroke="#1d2b53"
+      stroke-width="1.4"
+    />
+    <text
+      class="gauge"
+      y="3.5"
+      text-anchor="middle"
+      font-size="11"
+      font-weight="700"
+      fill="#1d2b53"
+    >
+      "{cups}/{capacity}"
+    </text>
+  </g>
+}
