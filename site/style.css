@@ -62,3 +62,57 @@ body, .page {
 
   > svg { position: absolute; inset: 0; width: 100%; height: 100%; will-change: transform; }
 }
+
+.board {
+  touch-action: none;
+  outline: none;
+
+  &.over-market { cursor: pointer; }
+}
+
+.scene:has(.board:focus-visible) { outline: 3px solid #1877e0; outline-offset: 3px; }
+
+.actions { display: flex; gap: 4px; margin-left: auto; }
+
+.hint { margin: 0; font-size: 0.875rem; color: #4a5376; text-align: center; }
+
+.page h2 { margin: 0; font-size: 1.05rem; font-style: italic; font-weight: 700; color: var(--ink); }
+
+.tools {
+  grid-area: tools;
+  display: grid;
+  grid-template-columns: repeat(6, minmax(0, 1fr));
+  gap: 7px;
+
+  h2 { grid-column: 1 / -1; }
+  .tool + h2 { margin-top: 6px; }
+}
+
+/* Each tool is an enamel tile, and the one in hand is turned over to its dark side. */
+.tool {
+  grid-column: span 3;
+  display: grid;
+  justify-items: center;
+  gap: 0;
+  height: auto;
+  padding: 6px 2px 5px;
+  border: var(--rim);
+  background: var(--mint);
+  box-shadow: inset 2px 2px 0 #fffa;
+  color: var(--ink);
+  line-height: 1.15;
+
+  &:nth-of-type(3n + 2) { background: var(--peach); }
+  &:nth-of-type(3n) { background: var(--lemon); }
+  &:hover svg { rotate: -6deg; }
+
+  svg { width: 46px; height: 38px; transition: rotate 0.15s; }
+  b { font-size: 0.85rem; }
+  small { font-size: 0.75rem; font-weight: 400; color: inherit; }
+
+  &[aria-pressed="true"] {
+    background: #3554ad;
+    box-shadow: 0 0 0 3px #ffd21f;
+    color: #fff;
+  }
+}

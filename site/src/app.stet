@@ -1,12 +1,17 @@
-import ./rules/presets { big_market }
+import widgets/tooltips { Tooltips }
+import ./controls/keys
+import ./controls/masthead { Masthead }
+import ./controls/toolbox { Hint, Toolbox }
 import ./scene/scene { Scene }
 
 view Page() {
-  <div class="page light">
-    <header class="masthead">
-      <h1>"Tarpaulins Before the Rain"</h1>
-      <p>"A Freetown market, played by a storm"</p>
-    </header>
-    <main class="stage"><Scene market={big_market.market}/></main>
+  <div class="page light" on.keydown={keys.press(event)}>
+    <Masthead/>
+    <Toolbox/>
+    <main class="stage">
+      <Scene/>
+      <Hint/>
+    </main>
+    <Tooltips/>
   </div>
 }

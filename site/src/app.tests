@@ -1,4 +1,5 @@
 import test_tabs { css, open_tab }
+import ./helpers { click_tile, drag, gauges, has_stall, point, x_of, y_of }
 
 with test_tabs
 
@@ -6,4 +7,79 @@ test "the page opens on a market that's ready to play" {
   tab = open_tab("/")
   expect tab.count(css(".stall")) == 26
   expect tab.texts(css(".gauge")) == ["0/16", "0/4", "0/9", "0/1"]
+}
+
+test "a ware is set out where it's clicked, and a second click takes it away" {
+  tab = open_tab("/")
+  tab.click("Zinc roof")
+  click_tile(tab, 4, 15)
+  expect has_stall(tab, "zinc", 4, 15) and tab.count(css(".stall")) == 27
+  click_tile(tab, 4, 15)
+  expect tab.count(css(".stall")) == 26
+}
+
+test "a stall is dragged to another terrace" {
+  tab = open_tab("/")
+  tab.press("1")
+  drag(tab, (5, 0), (3, 1))
+  expect has_stall(tab, "rice", 3, 1) and not has_stall(tab, "rice", 5, 0)
+}
+
+test "a tarp grows as it's dragged, and is one step to undo and redo" {
+  tab = open_tab("/")
+  point(tab, 4, 5)
+  tab.pointer_down()
+  point(tab, 4, 6)
+  expect gauges(tab).last() == "0/4"
+  point(tab, 4, 9)
+  tab.pointer_up()
+  expect tab.texts(css(".tarp[transform='translate(310 288)']")) == ["0/25"]
+
+  tab.click("Undo")
+  expect gauges(tab).size == 4 and tab.is_disabled("Undo")
+  tab.click("Redo")
+  expect gauges(tab).last() == "0/25" and tab.is_disabled("Redo")
+}
+
+test "Escape or Undo gives up a drag" {
+  tab = open_tab("/")
+  point(tab, 4, 5)
+  tab.pointer_down()
+  tab.press(each("escape", "ctrl+z"))
+  point(tab, 4, 9)
+  tab.pointer_up()
+  expect gauges(tab).size == 4 and tab.is_disabled("Undo")
+}
+
+test "a click on the sky does nothing, and a tarp that's dropped there is gone" {
+  tab = open_tab("/")
+  click_tile(tab, -2, 3)
+  expect tab.is_disabled("Undo")
+  drag(tab, (0, 9), (-2, 9))
+  expect gauges(tab) == ["0/4", "0/9", "0/1"]
+}
+
+test "a second finger is ignored, and an interrupted touch leaves nothing behind" {
+  tab = open_tab("/")
+  board = css(".board")
+  tab.finger_down(board, x_of(5), y_of(4, 5))
+  tab.finger_move(board, x_of(6), y_of(4, 6))
+  tab.finger_down(board, x_of(9), y_of(5, 9), finger: 2)
+  tab.finger_move(board, x_of(12), y_of(5, 12), finger: 2)
+  tab.finger_up(finger: 2)
+  expect gauges(tab) == ["0/16", "0/4", "0/9", "0/1", "0/4"]
+  tab.cancel_touch()
+  expect gauges(tab).size == 4 and tab.is_disabled("Undo")
+}
+
+test "the keys alone can set out a stall, cover it and turn the tarp" {
+  tab = open_tab("/")
+  tab.focus(css(".board"))
+  for key in ["6", "right", "enter", "t"] { tab.press(key) }
+  tab.key_down("shift")
+  tab.press("right")
+  tab.key_up("shift")
+  for key in ["left", "enter"] { tab.press(key) }
+  expect tab.texts(css("#cursor-news"))
+    == ["Terrace 1, step 2: Jerrycan, under a tarp 2 wide that pours to the left"]
 }

@@ -23,16 +23,15 @@ pub fn left_of(column: Int) -> F64 { F64(column) * tile_width }
 pub fn middle_of(column: Int) -> F64 { left_of(column) + tile_width / 2.0 }
 pub fn top_of(terrace: Int) -> F64 { F64(terrace) * tile_height }
 
-// The spot at a point of the picture, if there is one.
-pub fn spot_under(x: F64, y: F64) -> Spot? {
+// The terrace and the column at a point of the picture. They go on counting beyond the hill.
+pub fn cell_under(x: F64, y: F64) -> (Int, Int) {
   across = x - market_left
   down = y - market_top + across * slope
-  Spot.at(try (down / tile_height).floor().to_int(), try (across / tile_width).floor().to_int())
+  ((down / tile_height).floor().to_int_clamped(), (across / tile_width).floor().to_int_clamped())
 }
 
-expect spot_under(105.0, 227.0) == Spot { terrace: 0, column: 0 }
-expect spot_under(1095.0, 163.0) == Spot { terrace: 0, column: 15 }
-expect spot_under(1095.0, 593.0) == Spot { terrace: 5, column: 15 }
-expect spot_under(1095.0, 595.0) is none
-expect spot_under(103.0, 300.0) is none
-expect spot_under(105.0, 225.0) is none
+expect cell_under(105.0, 227.0) == (0, 0)
+expect cell_under(1095.0, 163.0) == (0, 15)
+expect cell_under(1095.0, 593.0) == (5, 15)
+expect cell_under(1095.0, 595.0) == (6, 15)
+expect cell_under(103.0, 225.0) == (-1, -1)

@@ -1,13 +1,17 @@
 // The picture is a stack of drawings, so that the browser repaints only those that move.
 import ../rules/grid { Spot, spots }
 import ../rules/market { Market, Ware }
+import ../state/editor
+import ./board { Board }
 import ./hillside { Hillside }
 import ./layout { ledge_y, middle_of, onto_hill, top_of, view_box }
 import ./sheet { Sheet }
 import ./tarps { TarpPicture }
 import ./wares { WarePicture }
 
-pub view Scene(market: Market) {
+pub view Scene() {
+  market = editor.piece.market
+
   <div class="scene">
     <svg viewBox={view_box} aria-hidden="true"><Hillside/></svg>
     <svg viewBox={view_box} aria-hidden="true">
@@ -20,6 +24,7 @@ pub view Scene(market: Market) {
         }
       </g>
     </svg>
+    <Board/>
   </div>
 }
 

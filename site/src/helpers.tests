@@ -1,0 +1,28 @@
+// These measure the picture by hand, and not with the page's own layout.
+import test_tabs { BrowserTab, css }
+
+pub fn x_of(column: Int) -> F64 { 135.0 + 62.0 * F64(column) }
+pub fn y_of(terrace: Int, column: Int) -> F64 { 260.0 + 72.0 * F64(terrace) - 4.0 * F64(column) }
+
+pub fn point(tab: BrowserTab, terrace: Int, column: Int) {
+  tab.point_at(css(".board"), x_of(column), y_of(terrace, column))
+}
+
+// Each end is a terrace and a column.
+pub fn drag(tab: BrowserTab, from: (Int, Int), to: (Int, Int)) {
+  point(tab, from.0, from.1)
+  tab.pointer_down()
+  point(tab, to.0, to.1)
+  tab.pointer_up()
+}
+
+pub fn click_tile(tab: BrowserTab, terrace: Int, column: Int) {
+  drag(tab, (terrace, column), (terrace, column))
+}
+
+pub fn gauges(tab: BrowserTab) -> List<Text> { tab.texts(css(".gauge")) }
+
+pub fn has_stall(tab: BrowserTab, ware: Str, terrace: Int, column: Int) -> Bool {
+  place = "translate({31 + 62 * column} {64 + 72 * terrace})"
+  tab.count(css(".stall.{ware}[transform='{place}']")) == 1
+}

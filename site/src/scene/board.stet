@@ -1,0 +1,128 @@
+// The top layer of the picture, which takes the pointer and the keys.
+import ../rules/grid { Spot }
+import ../rules/market { Market }
+import ../state/editor
+import ./layout {
+  cell_under, ledge_y, left_of, onto_hill, scene_width, tile_width, top_of, view_box,
+}
+import ./wares { WarePicture }
+
+var cursor = Spot { terrace: 0, column: 0 }
+var is_cursor_shown = false
+
+// The pointer that's dragging. Other fingers are ignored until it lifts.
+var pointer: Int? = none
+
+pub view Board() {
+  <svg
+    class="board"
+    class.over-market={@is_cursor_shown}
+    viewBox={view_box}
+    tabindex="0"
+    role="application"
+    aria-label="Market"
+    aria-describedby="board-keys"
+    on.pointerdown={press(event)}
+    on.pointermove={move(event)}
+    on.pointerup={if lift(event) { editor.release() }}
+    on.pointercancel={if lift(event) { editor.cancel_drag() }}
+    on.pointerleave={@is_cursor_shown = false}
+    on.keydown={press_key(event)}
+    on.keyup={if event.key == "Shift" and @pointer is none { editor.release() }}
+    on.focus={if @pointer is none { @is_cursor_shown = true }}
+    on.blur={leave()}
+  >
+    if @is_cursor_shown { <Cursor/> }
+  </svg>
+  <p id="board-keys" class="sr-only">
+    "The arrow keys move, Enter uses the tool, and Shift with an arrow drags."
+  </p>
+  <p id="cursor-news" class="sr-only" aria-live="polite">
+    {describe(@cursor, editor.piece.market)}
+  </p>
+}
+
+view Cursor() {
+  <g transform="{onto_hill} translate({left_of(@cursor.column)} {top_of(@cursor.terrace)})">
+    <rect
+      width={tile_width}
+      height={ledge_y}
+      rx="6"
+      fill="#fff4"
+      stroke="#1d2b53"
+      stroke-width="3"
+    />
+    if editor.tool is :stall(ware) and editor.piece.market.ware_at(@cursor) is none {
+      <g transform="translate({tile_width / 2.0} {ledge_y})" opacity="0.4">
+        <WarePicture ware={ware}/>
+      </g>
+    }
+  </g>
+}
+
+fn describe(spot: Spot, market: Market) -> Text {
+  ware = market.ware_at(spot)?.label else "Nothing"
+  cover = match market.tarp_over(spot) {
+    some(tarp) => ", under a tarp {tarp.width} wide that pours to the {tarp.lip.name}"
+    none => ""
+  }
+
+  "Terrace {spot.terrace + 1}, step {spot.column + 1}: {ware}{cover}"
+}
+
+fn cell_of(event: PointerEvent) -> (Int, Int) {
+  scale = scene_width / event.width
+  cell_under(event.x * scale, event.y * scale)
+}
+
+fn press(event: PointerEvent) {
+  if event.button != 0 or editor.is_dragging { return }
+  (terrace, column) = cell_of(event)
+  @cursor = Spot.at(terrace, column) else return
+  @pointer = event.id
+  editor.press(@cursor)
+}
+
+fn move(event: PointerEvent) {
+  (terrace, column) = cell_of(event)
+  if @pointer == event.id { editor.drag_to(terrace, column) }
+  @cursor = Spot.nearest(terrace, column)
+  @is_cursor_shown = Spot.at(terrace, column) is not none
+}
+
+// Returns whether this was the pointer that was dragging.
+fn lift(event: PointerEvent) -> Bool {
+  if @pointer != event.id { return false }
+  @pointer = none
+  true
+}
+
+fn leave() {
+  editor.cancel_drag()
+  @pointer = none
+  @is_cursor_shown = false
+}
+
+fn press_key(event: KeyEvent) {
+  if @pointer is not none or event.alt or event.ctrl or event.meta { return }
+  match event.key {
+    "ArrowLeft" => move_cursor(0, -1, event.shift)
+    "ArrowRight" => move_cursor(0, 1, event.shift)
+    "ArrowUp" => move_cursor(-1, 0, event.shift)
+    "ArrowDown" => move_cursor(1, 0, event.shift)
+    "Enter" if not event.repeat => {
+      if not editor.is_dragging { editor.press(@cursor) }
+      editor.release()
+    }
+    else => return
+  }
+
+  @is_cursor_shown = true
+  event.prevent_default()
+}
+
+fn move_cursor(down: Int, across: Int, drags: Bool) {
+  if drags and not editor.is_dragging { editor.press(@cursor) }
+  @cursor = @cursor.moved(down, across)
+  editor.drag_to(@cursor.terrace, @cursor.column)
+}

@@ -1,0 +1,51 @@
+// The piece that's being made, and the hand that's making it.
+import extra/undo
+import ../rules/gesture { Gesture, Tool }
+import ../rules/grid { Spot }
+import ../rules/piece { Piece }
+import ../rules/presets { big_market }
+
+// The piece as it was after the last finished change.
+pub var settled = big_market
+pub var tool = Tool.tarp
+
+var gesture: Gesture? = none
+var history = undo.History<Piece>.new(max_steps: 200)
+
+// What's seen and heard, which includes a drag that's still going on.
+pub live piece = match @gesture {
+  some(held) => Piece { ..@settled, market: held.applied_to(@settled.market) }
+  none => @settled
+}
+
+pub live is_dragging = @gesture is not none
+pub live can_undo = @history.can_undo()
+pub live can_redo = @history.can_redo()
+
+pub fn choose(chosen: Tool) { @tool = chosen }
+
+pub fn press(spot: Spot) { @gesture = Gesture(@tool, spot) }
+
+pub fn drag_to(terrace: Int, column: Int) {
+  if edit @gesture is some(held) { held.move_to(terrace, column) }
+}
+
+pub fn release() { change_to(@piece) }
+pub fn cancel_drag() { @gesture = none }
+
+pub fn change_to(take next: Piece) {
+  cancel_drag()
+  if next == @settled { return }
+  @history.record(@settled)
+  @settled = next
+}
+
+pub fn undo_change() {
+  if @is_dragging { return cancel_drag() }
+  @history.undo(edit @settled)
+}
+
+pub fn redo_change() {
+  cancel_drag()
+  @history.redo(edit @settled)
+}
