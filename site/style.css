@@ -50,6 +50,8 @@ body, .page {
   gap: 8px;
 }
 
+.picture { position: relative; }
+
 .scene {
   position: relative;
   aspect-ratio: 1120 / 700;
@@ -115,4 +117,56 @@ body, .page {
     box-shadow: 0 0 0 3px #ffd21f;
     color: #fff;
   }
+}
+
+.transport {
+  display: flex;
+  gap: 10px;
+  margin-top: 4px;
+
+  > button { height: 46px; border: var(--rim); }
+  .play { width: 142px; font-size: 1.05rem; font-weight: 700; }
+  .loop[aria-pressed="true"] { background: #ffd21f; color: var(--ink); }
+}
+
+.timeline {
+  flex: 1;
+  display: flex;
+  min-height: 46px;
+  overflow: hidden;
+  border: var(--rim);
+  border-radius: var(--radius);
+
+  button {
+    position: relative;
+    flex-basis: 0;
+    border-radius: 0;
+    font-size: 0.85rem;
+    text-align: center;
+    outline-offset: -4px;
+  }
+
+  button:hover { filter: brightness(1.08); }
+  [aria-current="step"] { font-weight: 700; }
+  .played { position: absolute; inset: auto auto 0 0; height: 7px; background: #f0562f; }
+
+  .phase-early { background: var(--lemon); color: var(--ink); }
+  .phase-darkening { background: linear-gradient(90deg, var(--peach), #aaa9c9); color: var(--ink); }
+  .phase-thunder { background: #5d6399; color: #fff; }
+  .phase-downpour { background: #26335f; color: #fff; }
+  .phase-easing { background: linear-gradient(90deg, #9db7d6, var(--mint)); color: var(--ink); }
+}
+
+.ledger {
+  position: absolute;
+  right: 14px;
+  bottom: 7px;
+  display: grid;
+  margin: 0;
+  color: var(--cream);
+  font-size: 0.85rem;
+  font-variant-numeric: tabular-nums;
+  line-height: 1.3;
+  text-align: right;
+  pointer-events: none;
 }

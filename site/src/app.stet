@@ -2,6 +2,7 @@ import widgets/tooltips { Tooltips }
 import ./controls/keys
 import ./controls/masthead { Masthead }
 import ./controls/toolbox { Hint, Toolbox }
+import ./controls/transport { Ledger, Transport }
 import ./scene/scene { Scene }
 
 view Page() {
@@ -9,7 +10,8 @@ view Page() {
     <Masthead/>
     <Toolbox/>
     <main class="stage">
-      <Scene/>
+      <div class="picture"><Scene/><Ledger/></div>
+      <Transport/>
       <Hint/>
     </main>
     <Tooltips/>

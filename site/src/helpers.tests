@@ -1,5 +1,5 @@
 // These measure the picture by hand, and not with the page's own layout.
-import test_tabs { BrowserTab, css }
+import test_tabs { BrowserTab, css, wait }
 
 pub fn x_of(column: Int) -> F64 { 135.0 + 62.0 * F64(column) }
 pub fn y_of(terrace: Int, column: Int) -> F64 { 260.0 + 72.0 * F64(terrace) - 4.0 * F64(column) }
@@ -25,4 +25,10 @@ pub fn gauges(tab: BrowserTab) -> List<Text> { tab.texts(css(".gauge")) }
 pub fn has_stall(tab: BrowserTab, ware: Str, terrace: Int, column: Int) -> Bool {
   place = "translate({31 + 62 * column} {64 + 72 * terrace})"
   tab.count(css(".stall.{ware}[transform='{place}']")) == 1
+}
+
+// Starts the rain, and waits until just after that many more steps have landed.
+pub fn play_to(tab: BrowserTab, step: Int) {
+  tab.click("Let it rain")
+  wait(450ms + 150ms * step + 30ms)
 }

@@ -2,8 +2,9 @@ import widgets/shortcuts { Command, Listener }
 import ../rules/gesture { Tool }
 import ../rules/market { Ware }
 import ../state/editor
+import ../state/player
 
-type Action = choose(Tool) | undo | redo | cancel_drag
+type Action = play | stay | choose(Tool) | undo | redo | cancel_drag
 
 const ware_commands = Ware.all.map(ware => {
   Command { id: Action.choose(:stall(ware)), label: ware.label, keys: "{Int(ware) + 1}" }
@@ -12,6 +13,8 @@ const ware_commands = Ware.all.map(ware => {
 const commands = ware_commands + [
   Command { id: Action.choose(:tarp), label: "Tarpaulin", keys: "t" },
   Command { id: Action.choose(:broom), label: "Broom", keys: "b" },
+  Command { id: Action.play, label: "Play or pause", keys: "p" },
+  Command { id: Action.stay, label: "Stay in this part", keys: "s" },
   Command { id: Action.undo, label: "Undo", keys: "mod+z" },
   Command { id: Action.redo, label: "Redo", keys: "mod+shift+z" },
   Command { id: Action.cancel_drag, label: "Give up a drag", keys: "escape" },
@@ -20,8 +23,16 @@ const commands = ware_commands + [
 var listener = Listener()
 
 pub fn press(event: KeyEvent) {
+  // Space isn't one of the commands, because it has to go on pressing a button that has the focus.
+  if event.key == " " and event.target_is_self {
+    event.prevent_default()
+    if not event.repeat { player.toggle() }
+  }
+
   match @listener.press(event, commands) else return {
     :choose(tool) => editor.choose(tool)
+    :play => player.toggle()
+    :stay => player.toggle_loop()
     :undo => editor.undo_change()
     :redo => editor.redo_change()
     :cancel_drag => editor.cancel_drag()

@@ -7,7 +7,7 @@ import ./storm {
 }
 
 // All that happens on one step. `gutter` is what lands at the foot of the hill.
-pub data Beat { step: Step, weather: Weather, hits: List<Hit>, gutter: Row, hill_after: Hill }
+pub data Beat { step: Step, weather: Weather, hits: List<Hit>, gutter: Row, hill_before: Hill }
 
 // `step` is the next one to play.
 pub type Performance { pub readonly step: Int, pub readonly hill: Hill }
@@ -42,11 +42,11 @@ pub fn Performance.advance(edit self, market: Market, easing: Easing) -> Beat {
 
   step: Step = @step
   weather = weather_at(step, easing)
-  struck = hits(@hill, market, weather)
-  gutter = @hill.spills_into_gutter()
-  @hill = @hill.next(market, weather)
+  hill_before = @hill
+  @hill = hill_before.next(market, weather)
   @step += 1
-  Beat { step, weather, hits: struck, gutter, hill_after: @hill }
+  gutter = hill_before.spills_into_gutter()
+  Beat { step, weather, hits: hits(hill_before, market, weather), gutter, hill_before }
 }
 
 // If a phase has just ended, goes back to its beginning. The water stays where it is.

@@ -2,6 +2,7 @@
 import ../rules/grid { Spot }
 import ../rules/market { Market }
 import ../state/editor
+import ../state/player
 import ./layout {
   cell_under, ledge_y, left_of, onto_hill, scene_width, tile_width, top_of, view_box,
 }
@@ -110,6 +111,7 @@ fn press_key(event: KeyEvent) {
     "ArrowRight" => move_cursor(0, 1, event.shift)
     "ArrowUp" => move_cursor(-1, 0, event.shift)
     "ArrowDown" => move_cursor(1, 0, event.shift)
+    " " => if not event.repeat { player.toggle() }
     "Enter" if not event.repeat => {
       if not editor.is_dragging { editor.press(@cursor) }
       editor.release()

@@ -2,6 +2,7 @@
 import ../rules/grid { Spot, spots }
 import ../rules/market { Market, Ware }
 import ../state/editor
+import ../state/player
 import ./board { Board }
 import ./hillside { Hillside }
 import ./layout { ledge_y, middle_of, onto_hill, top_of, view_box }
@@ -20,7 +21,8 @@ pub view Scene() {
           if market.ware_at(spot) is some(ware) { <Stall spot={spot} ware={ware}/> }
         }
         for index, tarp in market.tarps key index {
-          <TarpPicture tarp={tarp} cups={0} sheet={Sheet(tarp, 0.0)}/>
+          cups = player.hill.held_by(tarp)
+          <TarpPicture tarp={tarp} cups={cups} sheet={Sheet(tarp, F64(cups))}/>
         }
       </g>
     </svg>

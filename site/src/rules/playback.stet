@@ -1,0 +1,63 @@
+// Gives each step of a performance its moment on the clock. Times are in seconds.
+import ./hill { Hill }
+import ./performance { Beat, Performance }
+import ./piece { Piece }
+import ./storm { Step }
+
+// A step is worked out this long before it lands, so that its drops can be seen falling.
+pub const lookahead = 0.25
+
+// A step is kept this long after it lands, while its splashes and its lightning fade.
+const afterglow = 0.8
+
+// The wait before the first drop also gives the speakers time to start.
+const lead_in = 0.45
+
+pub data Cue { at: F64, length: F64, beat: Beat }
+
+pub type Playback {
+  performance: Performance = Performance(),
+  pub readonly cues: List<Cue> = [],
+  next_at: F64 = 0.0,
+}
+
+pub fn Playback.new() -> Playback { Playback {} }
+
+// Works out the steps that are about to land, and returns them.
+pub fn Playback.cue_ahead(edit self, now: F64, piece: Piece, is_looping: Bool) -> List<Cue> {
+  // After a pause or a stall the pulse starts afresh, since catching up would bunch the notes.
+  if @next_at <= now { @next_at = now + lead_in }
+
+  var fresh = List<Cue>()
+  while @next_at <= now + lookahead and not @performance.is_over() {
+    beat = @performance.advance(piece.market, piece.easing)
+    if is_looping { @performance.repeat_phase() }
+    fresh.push(Cue { at: @next_at, length: piece.step_seconds(), beat })
+    @next_at += piece.step_seconds()
+  }
+
+  @forget_faded(now)
+  @cues.extend(fresh)
+  fresh
+}
+
+pub fn Playback.forget_faded(edit self, now: F64) { @cues.retain(cue => now - cue.at < afterglow) }
+
+pub fn Playback.jump_to(edit self, step: Step, piece: Piece) {
+  @performance = Performance.at(step, piece.market, piece.easing)
+}
+
+pub fn Playback.is_over(self) -> Bool { @performance.is_over() }
+
+pub fn Playback.landed(self, now: F64) -> Cue? { @cues.last_where(cue => cue.at <= now) }
+pub fn Playback.coming(self, now: F64) -> Cue? { @cues.first_where(cue => cue.at > now) }
+
+// The performance runs ahead of the clock, so these two say how far it has been heard.
+pub fn Playback.hill(self, now: F64) -> Hill {
+  @coming(now)?.beat.hill_before else @performance.hill
+}
+
+pub fn Playback.step(self, now: F64) -> Int {
+  coming = @coming(now) else return @performance.step
+  @landed(now)?.beat.step else coming.beat.step
+}

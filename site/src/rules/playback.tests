@@ -1,0 +1,44 @@
+import ./piece { Tempo }
+
+test "every step lands on the pulse, however unevenly the clock is read" (
+  tempo: Tempo,
+  gaps: List<u8>,
+) {
+  var playback = Playback(), now = 0.0
+  for gap in gaps {
+    for cue in playback.cue_ahead(now, Piece { tempo }, false) {
+      expect cue.at.is_near(0.45 + F64(cue.beat.step) * 15.0 / F64(tempo), 1e-9)
+      expect cue.at > now
+    }
+
+    // A gap as long as the lookahead is a stall, which the next test covers.
+    now += F64(gap) / 256.0 * lookahead
+  }
+}
+
+test "after a stall no step is skipped, late or bunched" {
+  var playback = Playback()
+  cues = [0.0, 0.3, 9.0, 9.4].flat_map(now => playback.cue_ahead(now, Piece {}, false))
+  expect cues.map(cue => "{cue.beat.step} at {cue.at.to_fixed(2)}")
+    == ["0 at 0.45", "1 at 9.45", "2 at 9.60"]
+}
+
+test "a jump keeps the pulse" {
+  var playback = Playback()
+  for now in [0.0, 0.3] { _ = playback.cue_ahead(now, Piece {}, false) }
+  playback.jump_to(256, Piece {})
+  cue = playback.cue_ahead(0.4, Piece {}, false)[0]
+  expect cue.beat.step == 256 and cue.at.is_near(0.6, 1e-9)
+  expect playback.step(0.5) == 0
+}
+
+test "the last phase can loop, and otherwise the storm ends" {
+  is_looping = each(true, false)
+  var playback = Playback()
+  playback.jump_to(511, Piece {})
+  steps = [0.0, 0.4]
+    .flat_map(now => playback.cue_ahead(now, Piece {}, is_looping))
+    .map(cue => Int(cue.beat.step))
+  if is_looping { expect steps == [511, 384] } else { expect steps == [511] }
+  expect playback.is_over() == not is_looping
+}

@@ -1,0 +1,52 @@
+// Runs the storm against the clock.
+import ../rules/playback { Playback }
+import ../rules/storm { Step }
+import ./editor
+
+pub var playback = Playback()
+pub var is_playing = false
+pub var is_looping = false
+
+// The moment that the picture shows.
+pub var now = 0.0
+
+pub live step = @playback.step(@now)
+pub live hill = @playback.hill(@now)
+
+fn read_clock() -> F64 { F64(Clock.monotonic_micros()) / 1e6 }
+
+pub fn play() {
+  if @playback.is_over() { jump_to(0) }
+  @is_playing = true
+}
+
+pub fn toggle() {
+  if @is_playing { @is_playing = false } else { play() }
+}
+
+pub fn toggle_loop() { @is_looping = not @is_looping }
+
+pub fn jump_to(target: Step) { @playback.jump_to(target, editor.piece) }
+
+// This uses a timer, since a hidden tab gets no frames and should still keep time.
+task keep_time {
+  run while @is_playing
+
+  while not @playback.is_over() {
+    _ = @playback.cue_ahead(read_clock(), editor.piece, @is_looping)
+    await sleep(25ms)
+  }
+
+  @is_playing = false
+}
+
+// After a pause, the drops that are already falling are seen to land.
+task animate {
+  run while not @playback.cues.is_empty()
+
+  loop {
+    @now = read_clock()
+    if not @is_playing { @playback.forget_faded(@now) }
+    _ = await Window.next_frame()
+  }
+}
