@@ -62,3 +62,27 @@ test "Space plays and pauses, and still presses a button that has the focus" {
   tab.press_in("Broom", "space")
   expect tab.attribute("Broom", "aria-pressed") == "true" and tab.is_visible("Let it rain")
 }
+
+test "the first drops are seen falling, and then splash on the stalls that they strike" {
+  tab = open_tab("/")
+  tab.click("Let it rain")
+  wait(400ms)
+  expect (tab.count(css(".drop")), tab.count(css(".splash")), tab.count(css(".struck")))
+    == (2, 0, 0)
+  wait(80ms)
+  expect (tab.count(css(".drop")), tab.count(css(".splash"))) == (0, 2)
+  expect tab.count(css(".struck.bottles")) == 1 and tab.count(css(".struck.rice")) == 1
+  expect tab.count(css(".splash[transform^='translate(31.0 390.0)']")) == 1
+}
+
+test "a tarp is drawn with the water that it holds, and pours when it's full" {
+  tab = open_tab("/")
+  play_to(tab, 4)
+  expect (tab.count(css(".pool")), tab.count(css(".gush"))) == (1, 0)
+  wait(1500ms)
+  expect (tab.count(css(".pool")), tab.count(css(".gush"))) == (3, 1)
+
+  // The widest is a quarter full, so it sags by 3 and a quarter of 22.
+  cloth = css(".tarp[transform='translate(496 0)'] .cloth")
+  expect tab.attribute(cloth, "d") == "M5.0 7.0Q124.0 26.5 243.0 12.0"
+}

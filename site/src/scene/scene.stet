@@ -1,40 +1,59 @@
 // The picture is a stack of drawings, so that the browser repaints only those that move.
 import ../rules/grid { Spot, spots }
-import ../rules/market { Market, Ware }
+import ../rules/market { Ware }
 import ../state/editor
 import ../state/player
 import ./board { Board }
 import ./hillside { Hillside }
 import ./layout { ledge_y, middle_of, onto_hill, top_of, view_box }
-import ./sheet { Sheet }
-import ./tarps { TarpPicture }
+import ./motion { end_of_spill, sheet_of, squashes }
+import ./rain { Rain }
+import ./tarps { SpillPath, TarpPicture }
 import ./wares { WarePicture }
 
-pub view Scene() {
-  market = editor.piece.market
+live squashed = squashes(player.playback.cues, player.now)
 
+pub view Scene() {
   <div class="scene">
-    <svg viewBox={view_box} aria-hidden="true"><Hillside/></svg>
-    <svg viewBox={view_box} aria-hidden="true">
-      <g transform={onto_hill}>
-        for spot in spots key spot.index() {
-          if market.ware_at(spot) is some(ware) { <Stall spot={spot} ware={ware}/> }
-        }
-        for index, tarp in market.tarps key index {
-          cups = player.hill.held_by(tarp)
-          <TarpPicture tarp={tarp} cups={cups} sheet={Sheet(tarp, F64(cups))}/>
-        }
-      </g>
-    </svg>
+    <Layer><Hillside/></Layer>
+    <Layer><Stalls/><Tarps/></Layer>
+    <Layer><Rain/></Layer>
     <Board/>
   </div>
 }
 
+view Layer(children: view()) {
+  <svg viewBox={view_box} aria-hidden="true">children()</svg>
+}
+
+view Stalls() {
+  <g transform={onto_hill}>
+    for spot in spots key spot.index() {
+      if editor.piece.market.ware_at(spot) is some(ware) { <Stall spot={spot} ware={ware}/> }
+    }
+  </g>
+}
+
 view Stall(spot: Spot, ware: Ware) {
+  squash = @squashed.get(spot.index()) else 0.0
+
   <g
     class="stall {ware.name}"
+    class.struck={squash != 0.0}
     transform="translate({middle_of(spot.column)} {top_of(spot.terrace) + ledge_y})"
   >
-    <WarePicture ware={ware}/>
+    <g transform="scale({1.0 + squash} {1.0 - squash})"><WarePicture ware={ware}/></g>
+  </g>
+}
+
+view Tarps() {
+  market = editor.piece.market
+
+  <g transform={onto_hill}>
+    for index, tarp in market.tarps key index {
+      sheet = sheet_of(tarp, player.playback, player.now)
+      <SpillPath tarp={tarp} end={end_of_spill(tarp, market)} fullness={sheet.fullness}/>
+      <TarpPicture tarp={tarp} cups={player.hill.held_by(tarp)} sheet={sheet}/>
+    }
   </g>
 }

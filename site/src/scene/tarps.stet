@@ -1,6 +1,6 @@
 import ../rules/tarp { Tarp, Width }
 import ./layout { ledge_y, left_of, tile_width, top_of }
-import ./sheet { Sheet }
+import ./sheet { Point, Sheet }
 
 table cloth_color(width: Width) -> Literal {
   1     => "#d6408b"
@@ -93,4 +93,21 @@ view Gauge(x: F64, cups: Int, capacity: Int) {
       "{cups}/{capacity}"
     </text>
   </g>
+}
+
+// A dotted line shows where the water will go, and grows bolder as the tarp fills.
+pub view SpillPath(tarp: Tarp, end: Point, fullness: F64) {
+  lip_x = left_of(tarp.left) + Sheet(tarp, 0.0).lip.x
+  top = top_of(tarp.terrace)
+
+  <path
+    class="spill-path"
+    d="M{lip_x} {top + 34.0}C{lip_x} {top + 62.0} {end.x} {top + 58.0} {end.x} {top + 76.0}L{end.text()}"
+    fill="none"
+    stroke="#1877e0"
+    stroke-width={3.0 + 2.0 * fullness}
+    stroke-opacity={0.35 + 0.55 * fullness}
+    stroke-linecap="round"
+    stroke-dasharray="0.1 9"
+  />
 }

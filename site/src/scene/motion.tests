@@ -1,0 +1,37 @@
+import ../rules/presets { presets }
+import ../rules/score { notes }
+import ../rules/sketch { sketch, span }
+
+test "in a whole storm, water is seen to arrive at each note and to splash as it sounds" {
+  set_time_limit(120s)
+  piece = presets[each(0..4)].piece
+  var playback = Playback(), clock = 0.0, checked = 0
+  while not playback.is_over() {
+    for cue in playback.cue_ahead(clock, piece, false) {
+      heard = notes(cue.beat, piece.tuning).filter(note => note.voice != :thunder)
+      seen = splashes(playback.cues, cue.at).filter(splash => splash.age == 0.0)
+      expect seen.map(splash => splash.at.x) == heard.map(note => 31.0 + 62.0 * F64(note.column))
+
+      before = cue.at - 0.001
+      arriving = drops(playback.cues, before).map(drop => drop.at)
+        + streams(playback, before, piece.market)
+          .filter(it => it.tail == 0.0 and it.head > 0.9)
+          .map(it => it.to)
+      for splash in seen {
+        expect arriving.any(point => point.x == splash.at.x and point.y.is_near(splash.at.y, 30.0))
+      }
+
+      checked += seen.size
+    }
+
+    clock += 0.1
+  }
+
+  expect checked > 500
+}
+
+test "the dotted line ends at the next tarp under the lip, or else in the gutter" {
+  market = sketch([], [span(0, 2, 4, :right), span(1, 1, 3, :left), span(3, 4, 4, :left)])
+  expect end_of_spill(market.tarps[0], market) == Point { x: 279.0, y: 222.5 }
+  expect end_of_spill(market.tarps[1], market) == Point { x: 93.0, y: 448.0 }
+}
