@@ -13,11 +13,6 @@
   --font-heading: "Iowan Old Style", "Palatino Linotype", Georgia, serif;
 }
 
-body, .page {
-  background: #fbf3e2;
-  color: var(--ink);
-}
-
 /* The stage is as wide as it can be while the whole instrument still fits the window's height. */
 .page {
   display: grid;
@@ -28,7 +23,10 @@ body, .page {
     / 232px minmax(0, max(680px, (100dvh - 178px) * 1.6));
   justify-content: center;
   gap: 10px 18px;
+  min-height: 100dvh;
   padding: 10px 18px;
+  background: #fbf3e2;
+  color: var(--ink);
 }
 
 .masthead {
@@ -169,4 +167,12 @@ body, .page {
   line-height: 1.3;
   text-align: right;
   pointer-events: none;
+}
+
+.gloom { position: absolute; inset: 0; background: #0e2468; will-change: opacity; }
+
+.countdown { font: italic 700 36px var(--font-heading); fill: var(--lemon); }
+
+@media (prefers-reduced-motion: reduce) {
+  .flash, .band path { display: none; }
 }

@@ -49,7 +49,10 @@ test "the storm ends with every cup in the sea, and then starts over dry" {
   // Ten tiles are covered. Each gets 4 + 16 + 12 + 80 + 19 cups, but two miss 3 in the dry beat.
   expect ledger(tab)
     == ["The storm has passed", "1,304 cups caught = 0 in tarps + 0 falling + 1,304 gone to sea"]
+  expect tab.count(css(".rainbow")) == 1
+
   play_to(tab, 0)
+  expect tab.count(css(".rainbow")) == 0
   expect ledger(tab) == ["Bar 1 of 32", "0 cups caught = 0 in tarps + 0 falling + 0 gone to sea"]
 }
 
@@ -82,7 +85,29 @@ test "a tarp is drawn with the water that it holds, and pours when it's full" {
   wait(1500ms)
   expect (tab.count(css(".pool")), tab.count(css(".gush"))) == (3, 1)
 
-  // The widest is a quarter full, so it sags by 3 and a quarter of 22.
+  // The widest is a quarter full, so it sags by 3 and half of 24.
   cloth = css(".tarp[transform='translate(496 0)'] .cloth")
-  expect tab.attribute(cloth, "d") == "M5.0 7.0Q124.0 26.5 243.0 12.0"
+  expect tab.attribute(cloth, "d") == "M5.0 7.0Q124.0 39.5 243.0 12.0"
+}
+
+test "the sky darkens, and lightning counts down to a downpour that tips every tarp" {
+  tab = open_tab("/")
+  tab.set_frame_rate(40)
+  expect tab.attribute(css(".sky.gloom"), "style") == "opacity: 0;"
+  tab.click("Thunder")
+  play_to(tab, 0)
+  for count in [4, 3, 2, 1] {
+    expect tab.texts(css(".countdown")) == ["Downpour in {count}"] and tab.count(css(".bolt")) == 1
+    wait(2300ms)
+    expect tab.texts(css(".countdown")) == ["Downpour in {count}"] and tab.count(css(".bolt")) == 0
+    wait(100ms)
+  }
+
+  expect phase(tab) == ["Downpour"] and tab.count(css(".countdown")) == 0
+  expect tab.count(css(".band")) == 16
+  expect tab.attribute(css(".sky.gloom"), "style") == "opacity: 0.8;"
+
+  // A lip hangs at 32 only while it pours.
+  wait(110ms)
+  expect tab.count(css(".spout[transform*=' 32.0)']")) == 4
 }

@@ -14,7 +14,7 @@ pub const market_height = tile_height * F64(terrace_count)
 // The ledge that stalls stand on is this far below the top of a tile.
 pub const ledge_y = 64.0
 
-const market_left = 104.0
+pub const market_left = 104.0
 const market_top = 226.0
 const slope = 0.065
 pub const onto_hill = "matrix(1 {-slope} 0 1 {market_left} {market_top})"

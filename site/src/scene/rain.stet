@@ -28,8 +28,8 @@ view Band(column: Column, strength: F64) {
     <rect
       width={tile_width}
       height={market_height - band_top}
-      fill="#4fa8f0"
-      fill-opacity={0.5 * strength}
+      fill="#6cc6ff"
+      fill-opacity={0.55 * strength}
     />
     <path
       d="M8 0V662M20 -47V662M43 -22V662M55 -69V662"

@@ -8,6 +8,7 @@ import ./hillside { Hillside }
 import ./layout { ledge_y, middle_of, onto_hill, top_of, view_box }
 import ./motion { end_of_spill, sheet_of, squashes }
 import ./rain { Rain }
+import ./sky { Clouds, Countdown, FairWeather, Lightning }
 import ./tarps { SpillPath, TarpPicture }
 import ./wares { WarePicture }
 
@@ -15,9 +16,12 @@ live squashed = squashes(player.playback.cues, player.now)
 
 pub view Scene() {
   <div class="scene">
+    <Layer><FairWeather/></Layer>
+    <div class="sky gloom" style.opacity={0.8 * sky.gloom}></div>
     <Layer><Hillside/></Layer>
+    <div class="gloom" style.opacity={0.36 * sky.gloom}></div>
     <Layer><Stalls/><Tarps/></Layer>
-    <Layer><Rain/></Layer>
+    <Layer><Rain/><Lightning/><Clouds/><Countdown/></Layer>
     <Board/>
   </div>
 }

@@ -15,7 +15,7 @@ pub fn Sheet.new(tarp: Tarp, cups: F64, tilt: F64 = 0.0) -> Sheet {
   Sheet {
     high_end: Point { x: high_x, y: 7.0 },
     lip: Point { x: lip_x, y: 12.0 + 20.0 * tilt },
-    sag: (3.0 + fullness * (14.0 + 2.0 * F64(tarp.width))) * (1.0 - 0.4 * tilt),
+    sag: (3.0 + fullness.sqrt() * (16.0 + 2.0 * F64(tarp.width))) * (1.0 - 0.4 * tilt),
     fullness,
   }
 }
@@ -29,7 +29,7 @@ pub fn Sheet.point(self, along: F64) -> Point {
 }
 
 pub fn Sheet.cloth_path(self) -> Text { @middle_path(1.0) }
-pub fn Sheet.water_path(self) -> Text { @middle_path(@fullness.pow(0.3)) + "Z" }
+pub fn Sheet.water_path(self) -> Text { @middle_path(@fullness.pow(0.15)) + "Z" }
 
 // The curve of the middle of the sheet, where `share` is how much of its length to take.
 fn Sheet.middle_path(self, share: F64) -> Text {
