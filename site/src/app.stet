@@ -1,9 +1,13 @@
+import widgets/toasts { ToastList }
 import widgets/tooltips { Tooltips }
+import ./audio/speakers { BrowserSpeakers, Speakers }
 import ./controls/keys
 import ./controls/masthead { Masthead }
 import ./controls/toolbox { Hint, Toolbox }
 import ./controls/transport { Ledger, Transport }
 import ./scene/scene { Scene }
+
+with Speakers = BrowserSpeakers {}
 
 view Page() {
   <div class="page light" on.keydown={keys.press(event)}>
@@ -14,6 +18,7 @@ view Page() {
       <Transport/>
       <Hint/>
     </main>
+    <ToastList/>
     <Tooltips/>
   </div>
 }

@@ -1,5 +1,10 @@
 // Runs the storm against the clock.
+import widgets/toasts
+
+import ../audio/mix { mix }
+import ../audio/speakers { Speakers }
 import ../rules/playback { Playback }
+import ../rules/score { notes }
 import ../rules/storm { Step }
 import ./editor
 
@@ -16,6 +21,10 @@ pub live hill = @playback.hill(@now)
 fn read_clock() -> F64 { F64(Clock.monotonic_micros()) / 1e6 }
 
 pub fn play() {
+  if not Speakers.switch_on() {
+    toasts.show("This browser can't make sound, so the storm will be silent.")
+  }
+
   if @playback.is_over() { jump_to(0) }
   @is_playing = true
 }
@@ -33,7 +42,11 @@ task keep_time {
   run while @is_playing
 
   while not @playback.is_over() {
-    _ = @playback.cue_ahead(read_clock(), editor.piece, @is_looping)
+    time = read_clock()
+    for cue in @playback.cue_ahead(time, editor.piece, @is_looping) {
+      Speakers.play(mix(notes(cue.beat, editor.piece.tuning)), cue.at, time)
+    }
+
     await sleep(25ms)
   }
 

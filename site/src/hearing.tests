@@ -1,0 +1,73 @@
+import test_tabs { css, open_tab, wait }
+
+import ./audio/mix { Sound }
+import ./audio/speakers { Speakers }
+import ./helpers { drag, play_to }
+import ./rules/score { Voice }
+
+type FakeSpeakers {}
+
+FakeSpeakers is Speakers {
+  fn switch_on(self) -> Bool { true }
+  fn play(self, _sounds: [Sound], _at: F64, _now: F64) {}
+}
+
+with test_tabs, Speakers = FakeSpeakers {}
+
+// When a voice was heard, in milliseconds after the first step.
+fn times_of(voice: Voice) -> List<Int> {
+  start = Speakers.play.calls[0].args.at
+  Speakers.play.calls
+    .filter(call => call.args.sounds.any(sound => sound.voice == voice))
+    .map(call => ((call.args.at - start) * 1000.0).round().to_int_clamped())
+}
+
+test "the page is silent until the rain starts, and then each stall sounds on its own step" {
+  tab = open_tab("/")
+  wait(2s)
+  expect Speakers.play.calls.is_empty()
+  play_to(tab, 16)
+  expect times_of(:stall(:rice)) == [0, 1200, 1500, 2400]
+  expect times_of(:stall(:zinc)) == [600, 1800]
+
+  // The last of these is the small tarp's spill, two terraces below it.
+  expect times_of(:stall(:jerrycan)) == [450, 900, 2100, 2400]
+}
+
+test "a tarp that's stretched in the rain silences its stalls" {
+  tab = open_tab("/")
+  play_to(tab, 16)
+  drag(tab, (5, 8), (5, 10))
+  wait(2400ms)
+  expect times_of(:stall(:rice)) == [0, 1200, 1500, 2400, 4800]
+}
+
+test "a pause lets the falling drops land, and pressing twice plays nothing twice" {
+  tab = open_tab("/")
+  play_to(tab, 3)
+  tab.press("p")
+  tab.press("p")
+  wait(600ms)
+  tab.press("p")
+  wait(170ms)
+  expect tab.count(css(".struck.rice")) == 1
+  wait(5s)
+  expect times_of(:stall(:rice)) == [0, 1200] and Speakers.play.calls.size == 9
+  expect tab.count(css(".struck, .splash, .drop, .band")) == 0
+}
+
+test "a hidden tab keeps time" {
+  tab = open_tab("/")
+  play_to(tab, 0)
+  tab.hide()
+  wait(2400ms)
+  expect times_of(:stall(:rice)) == [0, 1200, 1500, 2400]
+}
+
+test "a browser that has no sound says so, and still shows the storm" {
+  Speakers.switch_on.answer_next(false)
+  tab = open_tab("/")
+  play_to(tab, 0)
+  expect tab.is_visible("This browser can't make sound, so the storm will be silent.")
+  expect tab.count(css(".splash")) == 2
+}
