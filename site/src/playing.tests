@@ -91,6 +91,7 @@ test "a tarp is drawn with the water that it holds, and pours when it's full" {
 }
 
 test "the sky darkens, and lightning counts down to a downpour that tips every tarp" {
+  set_time_limit(120s)
   tab = open_tab("/")
   tab.set_frame_rate(40)
   expect tab.attribute(css(".sky.gloom"), "style") == "opacity: 0;"

@@ -13,11 +13,21 @@ pub table Ware | label: Str  | verb: Str {
 // What stands on the hill, and what's stretched over it.
 pub type Market { pub readonly stalls: List<Ware?>, pub readonly tarps: List<Tarp> }
   claim @stalls.size == spot_count
-  claim every a in @tarps {
-    every b in @tarps { a == b or not a.overlaps(b) }
+  claim every later in 0..@tarps.size {
+    every earlier in 0..later { not @tarps[earlier].overlaps(@tarps[later]) }
   }
 
 pub fn Market.new() -> Market { Market { stalls: List.filled(spot_count, none), tarps: [] } }
+
+// Returns none if there isn't one stall for each spot, or if any tarps overlap.
+pub fn Market.of(take stalls: List<Ware?>, take tarps: List<Tarp>) -> Market? {
+  if stalls.size != spot_count { return none }
+  for index, tarp in tarps {
+    if tarps[..index].any(earlier => earlier.overlaps(tarp)) { return none }
+  }
+
+  Market { stalls, tarps }
+}
 
 pub fn Market.ware_at(self, spot: Spot) -> Ware? { @stalls[spot.index()] }
 

@@ -58,8 +58,8 @@ task animate {
   run while not @playback.cues.is_empty()
 
   loop {
+    _ = await Window.next_frame()
     @now = read_clock()
     if not @is_playing { @playback.forget_faded(@now) }
-    _ = await Window.next_frame()
   }
 }
