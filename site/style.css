@@ -176,3 +176,14 @@
 @media (prefers-reduced-motion: reduce) {
   .flash, .band path { display: none; }
 }
+
+.settings {
+  grid-area: settings;
+  display: grid;
+  align-content: start;
+  gap: 9px;
+  margin-top: 4px;
+
+  select { border: var(--rim); background-color: var(--cream); color: var(--ink); }
+  small { margin-left: 4px; font-weight: 400; }
+}

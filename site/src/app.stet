@@ -3,6 +3,7 @@ import widgets/tooltips { Tooltips }
 import ./audio/speakers { BrowserSpeakers, Speakers }
 import ./controls/keys
 import ./controls/masthead { Masthead }
+import ./controls/settings { Settings }
 import ./controls/toolbox { Hint, Toolbox }
 import ./controls/transport { Ledger, Transport }
 import ./scene/scene { Scene }
@@ -18,6 +19,7 @@ view Page() {
       <Transport/>
       <Hint/>
     </main>
+    <Settings/>
     <ToastList/>
     <Tooltips/>
   </div>

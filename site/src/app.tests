@@ -83,3 +83,16 @@ test "the keys alone can set out a stall, cover it and turn the tarp" {
   expect tab.texts(css("#cursor-news"))
     == ["Terrace 1, step 2: Jerrycan, under a tarp 2 wide that pours to the left"]
 }
+
+test "a slide of the wind is one step to undo" {
+  tab = open_tab("/")
+  tab.type("Tuning", "Sunday hymn (wide)")
+  for tempo in ["104", "111", "130"] { tab.type("Wind", tempo) }
+  tab.click("Undo")
+  expect tab.value("Wind") == "100" and tab.value("Tuning") == "hymn"
+  tab.type("Wind", "80")
+  expect tab.is_disabled("Redo")
+  tab.click("Undo")
+  tab.click("Undo")
+  expect tab.value("Tuning") == "palm_wine" and tab.is_disabled("Undo")
+}

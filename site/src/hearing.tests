@@ -71,3 +71,23 @@ test "a browser that has no sound says so, and still shows the storm" {
   expect tab.is_visible("This browser can't make sound, so the storm will be silent.")
   expect tab.count(css(".splash")) == 2
 }
+
+test "the wind sets the pulse, and the tuning sets the notes" {
+  tab = open_tab("/")
+  tab.type("Wind", "120")
+  tab.type("Tuning", "Harmattan (dusky)")
+  expect tab.is_visible("120 beats a minute")
+  play_to(tab, 13)
+  expect times_of(:stall(:rice)) == [0, 1000, 1250, 2000]
+
+  // The bottles on the second terrace are a minor seventh up.
+  expect Speakers.play.calls[0].args.sounds[0].rate.is_near(1.7818, 0.0001)
+}
+
+test "rain that eases back out to sea is heard backward" {
+  tab = open_tab("/")
+  tab.type("The rain eases", "Back out to sea")
+  tab.click("Easing")
+  play_to(tab, 15)
+  expect times_of(:stall(:rice)) == [750, 1050, 2250]
+}

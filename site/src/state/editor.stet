@@ -2,7 +2,7 @@
 import extra/undo
 import ../rules/gesture { Gesture, Tool }
 import ../rules/grid { Spot }
-import ../rules/piece { Piece }
+import ../rules/piece { Piece, Tempo }
 import ../rules/presets { big_market }
 
 // The piece as it was after the last finished change.
@@ -10,6 +10,7 @@ pub var settled = big_market
 pub var tool = Tool.tarp
 
 var gesture: Gesture? = none
+var is_sliding = false
 var history = undo.History<Piece>.new(max_steps: 200)
 
 // What's seen and heard, which includes a drag that's still going on.
@@ -38,14 +39,25 @@ pub fn change_to(take next: Piece) {
   if next == @settled { return }
   @history.record(@settled)
   @settled = next
+  finish_change()
+}
+
+// A run of changes to the tempo is one step to undo.
+pub fn slide_tempo(tempo: Tempo) {
+  if not @is_sliding { @history.record(@settled) }
+  @settled.tempo = tempo
+  finish_change()
+  @is_sliding = true
 }
 
 pub fn undo_change() {
   if @is_dragging { return cancel_drag() }
-  @history.undo(edit @settled)
+  if @history.undo(edit @settled) { finish_change() }
 }
 
 pub fn redo_change() {
   cancel_drag()
-  @history.redo(edit @settled)
+  if @history.redo(edit @settled) { finish_change() }
 }
+
+fn finish_change() { @is_sliding = false }
