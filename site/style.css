@@ -187,3 +187,49 @@
   select { border: var(--rim); background-color: var(--cream); color: var(--ink); }
   small { margin-left: 4px; font-weight: 400; }
 }
+
+.actions > button:not(.ghost) { border: var(--rim); background: var(--cream); color: var(--ink); }
+
+dialog {
+  width: min(42rem, 100vw - 24px);
+  max-width: none;
+  border: 3px solid var(--ink);
+  background: var(--cream);
+  color: var(--ink);
+
+  .page & h2 { font-size: 1.3rem; }
+}
+
+.field-row {
+  display: grid;
+  grid-template-columns: 1fr auto;
+  align-items: end;
+  gap: 8px;
+}
+
+.markets {
+  display: grid;
+  grid-template-columns: repeat(auto-fill, minmax(16rem, 1fr));
+  gap: 4px;
+  margin: 0;
+  padding: 0;
+  list-style: none;
+
+  &:not(:has(li)) { display: none; }
+  li { display: flex; align-items: center; margin: 0; --tile: var(--mint); }
+  li:nth-child(3n + 2) { --tile: var(--peach); }
+  li:nth-child(3n) { --tile: var(--lemon); }
+}
+
+.market {
+  flex: 1;
+  display: flex;
+  align-items: center;
+  gap: 10px;
+  padding: 5px;
+  text-align: left;
+
+  &:hover { background: #1d2b5312; }
+  svg { flex: none; width: 96px; height: 58px; border: var(--rim); border-radius: 8px; background: var(--tile); }
+  span { display: grid; line-height: 1.25; overflow-wrap: anywhere; }
+}

@@ -1,7 +1,13 @@
 import icons { Icon }
 import ../state/editor
+import ./markets { MarketsDialog }
+import ./share { ShareDialog }
+
+type Panel = markets | share
 
 pub view Masthead() {
+  var panel: Panel? = none
+
   <header class="masthead">
     <h1>"Tarpaulins Before the Rain"</h1>
     <p>"A Freetown market, played by a storm"</p>
@@ -24,6 +30,13 @@ pub view Masthead() {
       >
         <Icon name={icons.redo_2}/>
       </button>
+      <button on.click={@panel = :markets}><Icon name={icons.store}/>"Markets"</button>
+      <button on.click={@panel = :share}><Icon name={icons.share_2}/>"Share"</button>
     </div>
   </header>
+  match @panel {
+    some(:markets) => <MarketsDialog on.close={@panel = none}/>
+    some(:share) => <ShareDialog on.close={@panel = none}/>
+    none => {}
+  }
 }

@@ -1,12 +1,17 @@
 // The piece that's being made, and the hand that's making it.
+import router
+import storage
 import extra/undo
+import ../rules/code { decode, encode }
 import ../rules/gesture { Gesture, Tool }
 import ../rules/grid { Spot }
 import ../rules/piece { Piece, Tempo }
 import ../rules/presets { big_market }
 
+live autosave = storage.slot<Text>("piece", "")
+
 // The piece as it was after the last finished change.
-pub var settled = big_market
+pub var settled = decode(@autosave.value) else big_market
 pub var tool = Tool.tarp
 
 var gesture: Gesture? = none
@@ -34,12 +39,18 @@ pub fn drag_to(terrace: Int, column: Int) {
 pub fn release() { change_to(@piece) }
 pub fn cancel_drag() { @gesture = none }
 
-pub fn change_to(take next: Piece) {
+pub fn change_to(next: Piece) {
+  if visit(next) { finish_change() }
+}
+
+// Shows a piece without saving it, and returns whether it's a different one.
+pub fn visit(next: Piece) -> ignorable Bool {
   cancel_drag()
-  if next == @settled { return }
+  if next == @settled { return false }
   @history.record(@settled)
   @settled = next
-  finish_change()
+  @is_sliding = false
+  true
 }
 
 // A run of changes to the tempo is one step to undo.
@@ -60,4 +71,10 @@ pub fn redo_change() {
   if @history.redo(edit @settled) { finish_change() }
 }
 
-fn finish_change() { @is_sliding = false }
+fn finish_change() {
+  @is_sliding = false
+  @autosave.set(encode(@settled))
+
+  // A shared link would otherwise bring its own market back at the next reload.
+  if not router.fragment().is_empty() { router.replace("/") }
+}

@@ -1,0 +1,120 @@
+import test_tabs { BrowserTab, css, open_tab, wait }
+
+import ./helpers { gauges, has_stall }
+
+with test_tabs
+
+fn open_market(tab: BrowserTab, name: Str) {
+  tab.click("Markets")
+  tab.click("Open {name}")
+}
+
+fn save_as(tab: BrowserTab, name: Str) {
+  tab.type("Name this market", name)
+  tab.press("enter")
+}
+
+// Shares a changed King Jimmy, and returns the link's address on this site.
+fn shared_address() -> Text {
+  tab = open_tab("/", browser: "sender")
+  open_market(tab, "King Jimmy")
+  tab.click("Jerrycan")
+  tab.press_in(css(".board"), "enter")
+  tab.click("Share")
+  tab.click("Copy link")
+  link = tab.value("Link")
+  expect tab.copied() == link and link.starts_with("http")
+  "/#{link.cut('#').1 else ""}"
+}
+
+test "the market is still there after a reload, and so is an undo" {
+  tab = open_tab("/")
+  open_market(tab, "Dove Cot")
+  open_market(tab, "Bare hillside")
+  expect tab.count(css(".stall, .tarp")) == 0
+  tab.click("Undo")
+  tab.reload()
+  expect gauges(tab) == ["0/25", "0/9", "0/4"] and tab.value("Wind") == "78"
+}
+
+test "opening a market starts its storm from the beginning" {
+  tab = open_tab("/")
+  tab.click("Thunder")
+  open_market(tab, "Dove Cot")
+  tab.click("Let it rain")
+  wait(450ms + 193ms * 5 + 30ms)  // This market is slower, at 78 beats a minute.
+  expect tab.is_visible("Bar 1 of 32") and gauges(tab) == ["5/25", "0/9", "0/4"]
+}
+
+test "a link gives someone else the same market and storm" {
+  tab = open_tab(shared_address())
+  expect has_stall(tab, "jerrycan", 0, 0) and gauges(tab) == ["0/36", "0/4", "0/4", "0/1"]
+  expect [tab.value("Tuning"), tab.value("The rain eases"), tab.value("Wind")]
+    == ["balangi", "seaward", "124"]
+}
+
+test "listening to a link leaves one's own market alone" {
+  address = shared_address()
+  tab = open_tab("/")
+  tab.type("Wind", "71")
+  tab.visit(address)
+  expect tab.value("Wind") == "124"
+  expect open_tab("/").value("Wind") == "71"
+  tab.click("Undo")
+  expect tab.value("Wind") == "71"
+}
+
+test "a change to a shared market outlasts a reload" {
+  tab = open_tab(shared_address())
+  tab.type("Wind", "90")
+  tab.reload()
+  expect tab.value("Wind") == "90" and has_stall(tab, "jerrycan", 0, 0)
+}
+
+test "a damaged link is explained, and damaged storage is passed over" {
+  tab = open_tab("/")
+  tab.store(:local, "piece", `"nonsense"`)
+  other = open_tab("/#AQAAZA")
+  expect other.is_visible("That link is damaged or cut short, so its market couldn't be opened.")
+  expect other.count(css(".stall")) == 26
+}
+
+test "a market is saved under a name, which is only replaced knowingly" {
+  tab = open_tab("/")
+  tab.click("Markets")
+  save_as(tab, "  ")
+  expect tab.is_disabled("Save") and tab.count(css(".saved li")) == 0
+  save_as(tab, " Mine ")
+  expect tab.texts(css(".saved b, .saved small")) == ["Mine", "26 stalls and 4 tarps"]
+
+  tab.click("Open Dove Cot")
+  tab.click("Markets")
+  tab.type("Name this market", "Mine")
+  tab.click("Replace")
+  expect tab.texts(css(".saved small")) == ["18 stalls and 3 tarps"]
+
+  tab.click("Open Bare hillside")
+  tab.reload()
+  open_market(tab, "Mine")
+  expect tab.count(css(".stall")) == 18
+}
+
+test "a deleted market can be put back, even if its name has been taken" {
+  tab = open_tab("/")
+  tab.click("Markets")
+  save_as(tab, "Mine")
+  tab.click("Delete Mine")
+  expect tab.count(css(".saved li")) == 0
+  save_as(tab, "Mine")
+  tab.click("Put it back")
+  expect tab.texts(css(".saved b")) == ["Mine", "Mine (earlier)"]
+}
+
+test "two tabs can each save a market" {
+  (first, second) = (open_tab("/"), open_tab("/"))
+  first.click("Markets")
+  second.click("Markets")
+  save_as(first, "One")
+  save_as(second, "Two")
+  expect first.texts(css(".saved b")) == ["One", "Two"]
+}
