@@ -6,10 +6,28 @@ import ./mix { Sound }
 import ./synth { sample_rate }
 import ./voices { recipe_for, street, voices }
 
-pub type Rig { context: BaseAudioContext, input: GainNode, buffers: Map<Voice, AudioBuffer> }
+// Every voice, synthesized once and ready to play.
+pub type Kit { buffers: Map<Voice, AudioBuffer> }
 
-pub fn Rig.new(context: BaseAudioContext) -> Rig {
-  input = GainNode(context, gain: 0.42)
+pub fn Kit.new() -> Kit {
+  Kit { buffers: Map.of(voices, voice => (voice, voice_buffer(voice))) }
+}
+
+// `at` is a time on the clock of the output's context.
+pub fn Kit.play(self, sound: Sound, at: F64, output: AudioNode) {
+  context = output.context
+  source = AudioBufferSourceNode(context, buffer: @buffers[sound.voice], playback_rate: sound.rate)
+  volume = GainNode(context, gain: sound.gain)
+  panner = StereoPannerNode(context, pan: sound.pan)
+  source.connect(volume)
+  volume.connect(panner)
+  panner.connect(output)
+  source.start(at)
+}
+
+// Returns the node to play into. It adds the street's echo on the way to the context's destination.
+pub fn open_street(context: BaseAudioContext) -> GainNode {
+  input = GainNode(context, gain: 0.38)
   echo = ConvolverNode(context, buffer: echo_buffer(context))
   echo_level = GainNode(context, gain: 0.3)
   limiter = WaveShaperNode(context, curve: soft_limit())
@@ -19,18 +37,7 @@ pub fn Rig.new(context: BaseAudioContext) -> Rig {
   echo.connect(echo_level)
   echo_level.connect(limiter)
   limiter.connect(context.destination)
-  Rig { context, input, buffers: Map.of(voices, voice => (voice, voice_buffer(voice))) }
-}
-
-// `at` is a time on the context's own clock.
-pub fn Rig.play(self, sound: Sound, at: F64) {
-  source = AudioBufferSourceNode(@context, buffer: @buffers[sound.voice], playback_rate: sound.rate)
-  volume = GainNode(@context, gain: sound.gain)
-  panner = StereoPannerNode(@context, pan: sound.pan)
-  source.connect(volume)
-  volume.connect(panner)
-  panner.connect(@input)
-  source.start(at)
+  input
 }
 
 // This rounds off the loudest peaks. A compressor would take the force out of the downpour.

@@ -2,7 +2,7 @@
 import browser
 
 import ./mix { Sound }
-import ./rig { Rig }
+import ./rig { Kit, open_street }
 
 pub port Speakers {
   // Returns false if there's no sound to be had. A browser allows it only after a press.
@@ -16,7 +16,9 @@ pub port Speakers {
 // between the two clocks is measured again only when it's out by this many seconds.
 const tolerated_drift = 0.06
 
-var output: (AudioContext, Rig)? = none
+data Output { context: AudioContext, kit: Kit, street: GainNode }
+
+var output: Output? = none
 var clock_gap = 0.0
 
 pub data BrowserSpeakers {}
@@ -29,22 +31,21 @@ pub BrowserSpeakers is Speakers {
 fn open_output() -> Bool {
   if @output is none and window.supports("AudioContext") {
     fresh = AudioContext()
-    @output = (fresh, Rig(fresh))
+    @output = Output { context: fresh, kit: Kit(), street: open_street(fresh) }
   }
 
-  (context, _) = @output else return false
-  resume(context)
+  resume(@output?.context else return false)
   true
 }
 
 fn schedule(sounds: [Sound], at: F64, now: F64) {
-  (context, rig) = @output else return
+  Output { context, kit, street } = @output else return
 
   // Sounds that were queued on a stopped clock would all come at once when it starts.
   if context.state is not :running { return }
   gap = context.current_time - now
   if (gap - @clock_gap).abs() > tolerated_drift { @clock_gap = gap }
-  for sound in sounds { rig.play(sound, max(at + @clock_gap, 0.0)) }
+  for sound in sounds { kit.play(sound, max(at + @clock_gap, 0.0), street) }
 }
 
 action resume(context: AudioContext) {

@@ -2,6 +2,7 @@ import browser
 import widgets/dialog { Dialog }
 import widgets/toasts
 
+import ../audio/recording { record }
 import ../rules/code { encode }
 import ../state/editor
 
@@ -18,7 +19,12 @@ pub view ShareDialog(on.close) {
       <label>"Link" <input readonly value={@link}/></label>
       <button class="primary" autofocus on.click={copy_link(@link)}>"Copy link"</button>
     </div>
-    <footer><button on.click={on.close()}>"Close"</button></footer>
+    <footer>
+      <button disabled={download.running} on.click={download()}>
+        if download.running { "Recording…" } else { "Download the sound" }
+      </button>
+      <button on.click={on.close()}>"Close"</button>
+    </footer>
   </Dialog>
 }
 
@@ -33,4 +39,12 @@ action copy_link(link: Text) {
       kind: :warning,
     )
   }
+}
+
+action download() {
+  skip if running
+
+  Files.download(
+    File([Uint8Array(await record(editor.settled))], "tarpaulins.wav", type: "audio/wav")
+  )
 }

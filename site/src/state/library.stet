@@ -1,4 +1,5 @@
 // Pieces that come from somewhere else: the shelf of saved markets, and shared links.
+import json { Json }
 import router
 import storage
 import widgets/toasts
@@ -9,21 +10,24 @@ import ./editor
 import ./player
 
 // Each saved market's code, by its name.
-live shelf = storage.slot("shelf", Map<Text, Text>())
+data Shelf is Json { codes: Map<Text, Text> = Map() }
 
-pub live saved = @shelf.value.keys().filter_map(name => (copy name, try decode(@shelf.value[name])))
+live shelf = storage.slot("shelf", Shelf {})
 
-pub fn has(name: Str) -> Bool { @shelf.value.has(name) }
+pub live saved =
+  @shelf.value.codes.keys().filter_map(name => (copy name, try decode(@shelf.value.codes[name])))
+
+pub fn has(name: Str) -> Bool { @shelf.value.codes.has(name) }
 
 pub fn save(name: Str, piece: Piece) {
   code = encode(piece)
-  @shelf.change(it => it[name] = copy code)
+  @shelf.change(it => it.codes[name] = copy code)
 }
 
 pub action delete(name: Text, piece: Piece) {
   overlap if running
 
-  _ = @shelf.change(it => it.retain((other, _) => other != name))
+  _ = @shelf.change(it => it.codes.retain((other, _) => other != name))
   if await toasts.show_with_button("Deleted {name}", "Put it back") {
     // The name may have been given to another market meanwhile.
     var free_name = copy name
