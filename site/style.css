@@ -48,7 +48,7 @@
   gap: 8px;
 }
 
-.picture { position: relative; }
+.picture { position: relative; container-type: inline-size; }
 
 .scene {
   position: relative;
@@ -76,7 +76,7 @@
 
 .hint { margin: 0; font-size: 0.875rem; color: #4a5376; text-align: center; }
 
-.page h2 { margin: 0; font-size: 1.05rem; font-style: italic; font-weight: 700; color: var(--ink); }
+h2 { margin: 0; font: italic 700 1.15rem / 1.2 var(--font-heading); color: var(--ink); }
 
 .tools {
   grid-area: tools;
@@ -139,7 +139,10 @@
     position: relative;
     flex-basis: 0;
     border-radius: 0;
+    min-width: min-content;
+    padding: 0 4px;
     font-size: 0.85rem;
+    line-height: 1.1;
     text-align: center;
     outline-offset: -4px;
   }
@@ -162,7 +165,7 @@
   display: grid;
   margin: 0;
   color: var(--cream);
-  font-size: 0.85rem;
+  font-size: max(0.7rem, 1.4cqw);
   font-variant-numeric: tabular-nums;
   line-height: 1.3;
   text-align: right;
@@ -197,14 +200,17 @@ dialog {
   background: var(--cream);
   color: var(--ink);
 
-  .page & h2 { font-size: 1.3rem; }
+  h2 { margin: 18px 0 10px; font-size: 1.4rem; outline: none; }
+  h2:first-child { margin-top: 0; }
 }
 
 .field-row {
   display: grid;
   grid-template-columns: 1fr auto;
-  align-items: end;
   gap: 8px;
+  margin-top: 12px;
+
+  button { align-self: end; }
 }
 
 .markets {
@@ -225,6 +231,7 @@ dialog {
   flex: 1;
   display: flex;
   align-items: center;
+  justify-content: start;
   gap: 10px;
   padding: 5px;
   text-align: left;
@@ -232,4 +239,38 @@ dialog {
   &:hover { background: #1d2b5312; }
   svg { flex: none; width: 96px; height: 58px; border: var(--rim); border-radius: 8px; background: var(--tile); }
   span { display: grid; line-height: 1.25; overflow-wrap: anywhere; }
+}
+
+.invitation { font: italic 700 23px var(--font-heading); fill: var(--ink); }
+
+.lessons { display: grid; gap: 6px; margin: 0; }
+dl.shortcuts { display: block; columns: 11rem; column-gap: 24px; > * { break-inside: avoid; } }
+
+@media (max-height: 720px) {
+  .tool small { display: none; }
+}
+
+/* On a narrow screen the tools go under the stage, and the ledger comes out of the picture. */
+@media (max-width: 980px) {
+  .page {
+    grid-template: "masthead" "stage" "tools" "settings" 1fr / minmax(0, max(520px, 150dvh));
+    padding: 8px;
+  }
+
+  .masthead > p, .tools h2, .tool small { display: none; }
+  .ledger { position: static; margin-top: 8px; color: inherit; font-size: 0.72rem; text-align: center; }
+  .hint { min-height: 3lh; }
+  .tools { grid-template-columns: repeat(8, minmax(0, 1fr)); }
+  .tool { grid-column: auto; b { font-size: 0.75rem; } }
+  .settings { grid-template-columns: repeat(auto-fit, minmax(10rem, 1fr)); h2 { grid-column: 1 / -1; } }
+  .transport { flex-wrap: wrap; > button { flex: 1; } }
+  .timeline { order: 1; flex-basis: 100%; button { font-size: 0.68rem; } }
+}
+
+@media (max-width: 520px) {
+  .masthead { justify-content: center; }
+  .actions { margin-left: 0; }
+  .scene { margin-inline: -8px; border-radius: 0; }
+  .tools { grid-template-columns: repeat(4, minmax(0, 1fr)); }
+  .settings { grid-template-columns: 1fr; }
 }

@@ -96,3 +96,32 @@ test "a slide of the wind is one step to undo" {
   tab.click("Undo")
   expect tab.value("Tuning") == "palm_wine" and tab.is_disabled("Undo")
 }
+
+test "the help lists the keys, and typing in a dialog runs none of them" {
+  tab = open_tab("/")
+  tab.click("How it plays")
+  expect tab.has_text(css("dl.shortcuts"), "Play or pause")
+  tab.press("escape")
+  tab.click("Markets")
+  tab.type("Name this market", "bps1")
+  tab.press("escape")
+  expect tab.attribute("Tarpaulin", "aria-pressed") == "true" and tab.is_visible("Let it rain")
+}
+
+test "the page fits a phone, and all of it is in sight on a laptop" {
+  tab = open_tab("/")
+  for part in [css(".hint"), css(".settings")] {
+    box = tab.bounding_box(part)
+    expect box.y + box.height <= 800.0
+  }
+
+  tab.resize(360, 740)
+  expect not tab.overflows_horizontally(css("html"))
+}
+
+test "the page survives someone pressing things at random" {
+  set_time_limit(120s)
+  tab = open_tab("/")
+  tab.set_frame_rate(4)
+  tab.run_random_steps(60)
+}

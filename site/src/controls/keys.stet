@@ -38,3 +38,5 @@ pub fn press(event: KeyEvent) {
     :cancel_drag => editor.cancel_drag()
   }
 }
+
+pub view KeySheet() { <shortcuts.Sheet commands={commands}/> }

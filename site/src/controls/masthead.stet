@@ -1,9 +1,10 @@
 import icons { Icon }
 import ../state/editor
+import ./help { HelpDialog }
 import ./markets { MarketsDialog }
 import ./share { ShareDialog }
 
-type Panel = markets | share
+type Panel = markets | share | help
 
 pub view Masthead() {
   var panel: Panel? = none
@@ -32,11 +33,20 @@ pub view Masthead() {
       </button>
       <button on.click={@panel = :markets}><Icon name={icons.store}/>"Markets"</button>
       <button on.click={@panel = :share}><Icon name={icons.share_2}/>"Share"</button>
+      <button
+        class="icon"
+        aria-label="How it plays"
+        data-tip="How it plays"
+        on.click={@panel = :help}
+      >
+        "?"
+      </button>
     </div>
   </header>
   match @panel {
     some(:markets) => <MarketsDialog on.close={@panel = none}/>
     some(:share) => <ShareDialog on.close={@panel = none}/>
+    some(:help) => <HelpDialog on.close={@panel = none}/>
     none => {}
   }
 }

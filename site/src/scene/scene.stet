@@ -8,7 +8,7 @@ import ./hillside { Hillside }
 import ./layout { ledge_y, middle_of, onto_hill, top_of, view_box }
 import ./motion { end_of_spill, sheet_of, squashes }
 import ./rain { Rain }
-import ./sky { Clouds, Countdown, FairWeather, Lightning }
+import ./sky { Clouds, Countdown, FairWeather, Invitation, Lightning }
 import ./tarps { SpillPath, TarpPicture }
 import ./wares { WarePicture }
 
@@ -21,7 +21,7 @@ pub view Scene() {
     <Layer><Hillside/></Layer>
     <div class="gloom" style.opacity={0.36 * sky.gloom}></div>
     <Layer><Stalls/><Tarps/></Layer>
-    <Layer><Rain/><Lightning/><Clouds/><Countdown/></Layer>
+    <Layer><Rain/><Lightning/><Clouds/><Countdown/><Invitation/></Layer>
     <Board/>
   </div>
 }

@@ -85,3 +85,11 @@ pub view Countdown() {
     </text>
   }
 }
+
+pub view Invitation() {
+  if player.step == 0 and not player.is_playing {
+    <text class="invitation" x="130" y="100">
+      "Rain is coming. Turn up your sound, and let it rain."
+    </text>
+  }
+}

@@ -106,7 +106,7 @@ pub view SpillPath(tarp: Tarp, end: Point, fullness: F64) {
     fill="none"
     stroke="#1877e0"
     stroke-width={3.0 + 2.0 * fullness}
-    stroke-opacity={0.35 + 0.55 * fullness}
+    stroke-opacity={0.55 + 0.4 * fullness}
     stroke-linecap="round"
     stroke-dasharray="0.1 9"
   />
