@@ -125,3 +125,14 @@ test "the page survives someone pressing things at random" {
   tab.set_frame_rate(4)
   tab.run_random_steps(60)
 }
+
+test "a nudge of the mouse doesn't pull a tarp that the keys are stretching" {
+  tab = open_tab("/")
+  tab.focus(css(".board"))
+  tab.key_down("shift")
+  tab.press("right")
+  point(tab, 3, 6)
+  tab.press("right")
+  tab.key_up("shift")
+  expect gauges(tab) == ["0/16", "0/4", "0/9", "0/1", "0/9"]
+}

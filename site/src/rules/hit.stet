@@ -17,20 +17,37 @@ pub type Hit {
 }
   claim @rain + @spill > 0
 
+// Whether water is landing on something at this spot.
+spec fn is_struck(spot: Spot, hill: Hill, market: Market, weather: Weather) -> Bool {
+  is_spilled_on = spot.terrace > 0 and hill.levels[spot.terrace - 1].falling[spot.column] > 0
+  is_bare = market.ware_at(spot) is none and not market.tarps.any(tarp => tarp.covers(spot))
+  (weather.rain[spot.column] > 0 or is_spilled_on) and not is_bare
+}
+
+// A stall is hit only if there's no tarp over it.
+spec fn Hit.is_on_top(self, market: Market) -> Bool {
+  match @surface {
+    :stall(ware) =>
+      market.ware_at(@spot) == ware and not market.tarps.any(tarp => tarp.covers(@spot))
+    :tarp(tarp, _) => market.tarps.has(tarp) and tarp.covers(@spot)
+  }
+}
+
 pub fn hits(hill: Hill, market: Market, weather: Weather) -> List<Hit> {
+  claim every hit in result {
+    is_struck(hit.spot, hill, market, weather) and hit.is_on_top(market)
+  }
+
+  claim every spot in spots {
+    if is_struck(spot, hill, market, weather) { result.any(hit => hit.spot == spot) }
+  }
+
   spots.filter_map(spot => hit_at(spot, hill, market, weather))
 }
 
 fn hit_at(spot: Spot, hill: Hill, market: Market, weather: Weather) -> Hit? {
-  spec is_covered = market.tarps.any(tarp => tarp.covers(spot))
-  spec is_wet = weather.rain[spot.column] > 0 or hill.spills_onto(spot.terrace)[spot.column] > 0
-  claim (result is not none) == (is_wet and (is_covered or market.ware_at(spot) is not none))
-  claim if result is some(hit) {
-    hit.spot == spot and match hit.surface {
-      :stall(ware) => not is_covered and market.ware_at(spot) == ware
-      :tarp(tarp, _) => market.tarps.has(tarp) and tarp.covers(spot)
-    }
-  }
+  claim (result is not none) == is_struck(spot, hill, market, weather)
+  claim if result is some(hit) { hit.spot == spot and hit.is_on_top(market) }
 
   rain = weather.rain[spot.column]
   spill = hill.spills_onto(spot.terrace)[spot.column]

@@ -35,6 +35,10 @@ pub fn Performance.advance(edit self, market: Market, easing: Easing) -> Beat {
   require @step < step_count
   claim result.step == old @step and @step == old @step + 1
 
+  claim @hill == (old @hill).next(market, result.weather)
+  claim result.hits == hits(old @hill, market, result.weather)
+  claim result.gutter == (old @hill).spills_into_gutter()
+
   // When the downpour breaks, every tarp overflows.
   claim if old @step == cloudburst_step {
     every tarp in market.tarps { @hill.levels[tarp.terrace].falling[tarp.lip_column()] > 0 }

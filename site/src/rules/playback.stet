@@ -7,6 +7,9 @@ import ./storm { Step }
 // A step is worked out this long before it lands, so that its drops can be seen falling.
 pub const lookahead = 0.25
 
+// With less notice than this, a drop would land unseen and its sound could be late.
+const least_notice = 0.06
+
 // A step is kept this long after it lands, while its splashes and its lightning fade.
 const afterglow = 0.8
 
@@ -26,7 +29,7 @@ pub fn Playback.new() -> Playback { Playback {} }
 // Works out the steps that are about to land, and returns them.
 pub fn Playback.cue_ahead(edit self, now: F64, piece: Piece, is_looping: Bool) -> List<Cue> {
   // After a pause or a stall the pulse starts afresh, since catching up would bunch the notes.
-  if @next_at <= now { @next_at = now + lead_in }
+  if @next_at < now + least_notice { @next_at = now + lead_in }
 
   var fresh = List<Cue>()
   while @next_at <= now + lookahead and not @performance.is_over() {

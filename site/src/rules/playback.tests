@@ -11,14 +11,26 @@ test "every step lands on the pulse, however unevenly the clock is read" (
       expect cue.at > now
     }
 
-    // A gap as long as the lookahead is a stall, which the next test covers.
-    now += F64(gap) / 256.0 * lookahead
+    // A longer gap is a stall, which the next tests cover.
+    now += F64(gap) / 256.0 * (lookahead - least_notice)
+  }
+}
+
+test "whatever the pauses, steps come in order and with time to be seen falling" (gaps: List<u8>) {
+  var playback = Playback(), now = 0.0, next_step = 0
+  for gap in gaps {
+    for cue in playback.cue_ahead(now, Piece {}, false) {
+      expect cue.beat.step == next_step and cue.at - now > 0.05
+      next_step += 1
+    }
+
+    now += F64(gap) / 500.0
   }
 }
 
 test "after a stall no step is skipped, late or bunched" {
   var playback = Playback()
-  cues = [0.0, 0.3, 9.0, 9.4].flat_map(now => playback.cue_ahead(now, Piece {}, false))
+  cues = [0.0, 0.3, 9.0, 9.38].flat_map(now => playback.cue_ahead(now, Piece {}, false))
   expect cues.map(cue => "{cue.beat.step} at {cue.at.to_fixed(2)}")
     == ["0 at 0.45", "1 at 9.45", "2 at 9.60"]
 }
@@ -36,7 +48,7 @@ test "the last phase can loop, and otherwise the storm ends" {
   is_looping = each(true, false)
   var playback = Playback()
   playback.jump_to(511, Piece {})
-  steps = [0.0, 0.4]
+  steps = [0.0, 0.38]
     .flat_map(now => playback.cue_ahead(now, Piece {}, is_looping))
     .map(cue => Int(cue.beat.step))
   if is_looping { expect steps == [511, 384] } else { expect steps == [511] }

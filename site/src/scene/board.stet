@@ -85,8 +85,9 @@ fn press(event: PointerEvent) {
 }
 
 fn move(event: PointerEvent) {
+  if editor.is_dragging and @pointer != event.id { return }
   (terrace, column) = cell_of(event)
-  if @pointer == event.id { editor.drag_to(terrace, column) }
+  editor.drag_to(terrace, column)
   @cursor = Spot.nearest(terrace, column)
   @is_cursor_shown = Spot.at(terrace, column) is not none
 }
