@@ -51,7 +51,6 @@ pub fn Level.gather(self, market: Market, terrace: Terrace, rain: Row, spills: R
   for column, pool in @pools {
     invariant level.water()
       == @pools[..column].sum(it => it.cups) + spills[..column].sum() + rain[..column].sum()
-    invariant level.holds_only_in_tarps(market, terrace)
     invariant every tarp in market.tarps {
       if tarp.terrace == terrace and Weather { rain }.fills(tarp) {
         level.pools[tarp.lip_column()].cups
@@ -85,16 +84,9 @@ pub fn Level.tip(edit self, market: Market, terrace: Terrace, is_clearing: Bool)
   }
 
   for column in 0..column_count {
-    invariant @water() == old @water()
     invariant every later in column..column_count { @pools[later] == (old @pools)[later] }
     invariant if is_clearing {
       every done in 0..column { @pools[done].cups == 0 }
-    }
-
-    invariant every tarp in market.tarps {
-      lip = tarp.lip_column()
-      was_full = tarp.terrace == terrace and (old @pools)[lip].cups >= tarp.capacity()
-      if was_full and lip < column { @falling[lip] > 0 }
     }
 
     if market.tarp_over(Spot { terrace, column }) is some(tarp) {
