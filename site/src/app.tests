@@ -136,3 +136,18 @@ test "a nudge of the mouse doesn't pull a tarp that the keys are stretching" {
   tab.key_up("shift")
   expect gauges(tab) == ["0/16", "0/4", "0/9", "0/1", "0/9"]
 }
+
+test "a tarp's dotted line follows its spout when it's turned" {
+  tab = open_tab("/")
+  onto_next_tarp = css(".spill-path[d^='M739 34'][d*='L713.0 ']")
+  expect tab.count(onto_next_tarp) == 1
+  click_tile(tab, 0, 9)
+  expect tab.count(onto_next_tarp) == 0
+  expect tab.count(css(".spill-path[d^='M501 34'][d$='L527.0 448.0']")) == 1
+}
+
+test "a right click changes nothing" {
+  tab = open_tab("/")
+  tab.right_click(css(".board"))
+  expect gauges(tab).size == 4 and tab.is_disabled("Undo")
+}

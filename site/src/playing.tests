@@ -112,3 +112,20 @@ test "the sky darkens, and lightning counts down to a downpour that tips every t
   wait(110ms)
   expect tab.count(css(".spout[transform*=' 32.0)']")) == 4
 }
+
+test "the band is drawn over the column that's sounding, and the timeline keeps up" {
+  tab = open_tab("/")
+  play_to(tab, 24)
+
+  // It's on the ninth column, with a fringe on each side.
+  expect tab.count(css(".band")) == 3
+  for x in [434, 496, 558] {
+    expect tab.count(css(".band[transform^='translate({x} ']")) == 1
+  }
+
+  expect tab.attribute(css(".phase-early .played"), "style") == "width: 37%;"
+  tab.click("Pause")
+  wait(1s)
+  tab.click("Downpour")
+  expect tab.count(css(".played[style='width: 100%;']")) == 3 and phase(tab) == ["Downpour"]
+}

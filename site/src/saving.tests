@@ -118,3 +118,12 @@ test "two tabs can each save a market" {
   save_as(second, "Two")
   expect first.texts(css(".saved b")) == ["One", "Two"]
 }
+
+test "a market's thumbnail has its stalls and tarps in their places" {
+  tab = open_tab("/")
+  tab.click("Markets")
+  dove_cot = "[aria-label='Open Dove Cot']"
+  expect tab.count(css("{dove_cot} circle")) == 18
+  expect tab.count(css("{dove_cot} circle[cx='13'][cy='0']")) == 1
+  expect tab.count(css("{dove_cot} path[d^='M11 0'][d$='h3']")) == 1
+}
