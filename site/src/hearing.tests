@@ -1,26 +1,9 @@
 import test_tabs { css, open_tab, wait }
 
-import ./audio/mix { Sound }
 import ./audio/speakers { Speakers }
-import ./helpers { drag, play_to }
-import ./rules/score { Voice }
-
-type FakeSpeakers {}
-
-FakeSpeakers is Speakers {
-  fn switch_on(self) -> Bool { true }
-  fn play(self, _sounds: [Sound], _at: F64, _now: F64) {}
-}
+import ./helpers { FakeSpeakers, drag, play_to, times_of }
 
 with test_tabs, Speakers = FakeSpeakers {}
-
-// When a voice was heard, in milliseconds after the first step.
-fn times_of(voice: Voice) -> List<Int> {
-  start = Speakers.play.calls[0].args.at
-  Speakers.play.calls
-    .filter(call => call.args.sounds.any(sound => sound.voice == voice))
-    .map(call => ((call.args.at - start) * 1000.0).round().to_int_clamped())
-}
 
 test "the page is silent until the rain starts, and then each stall sounds on its own step" {
   tab = open_tab("/")

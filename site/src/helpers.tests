@@ -1,6 +1,10 @@
-// These measure the picture by hand, and not with the page's own layout.
 import test_tabs { BrowserTab, css, wait }
 
+import ./audio/mix { Sound }
+import ./audio/speakers { Speakers }
+import ./rules/score { Voice }
+
+// These measure the picture by hand, and not with the page's own layout.
 pub fn x_of(column: Int) -> F64 { 135.0 + 62.0 * F64(column) }
 pub fn y_of(terrace: Int, column: Int) -> F64 { 260.0 + 72.0 * F64(terrace) - 4.0 * F64(column) }
 
@@ -31,4 +35,19 @@ pub fn has_stall(tab: BrowserTab, ware: Str, terrace: Int, column: Int) -> Bool 
 pub fn play_to(tab: BrowserTab, step: Int) {
   tab.click("Let it rain")
   wait(450ms + 150ms * step + 30ms)
+}
+
+pub data FakeSpeakers {}
+
+pub FakeSpeakers is Speakers {
+  fn switch_on(self) -> Bool { true }
+  fn play(self, _sounds: [Sound], _at: F64, _now: F64) {}
+}
+
+// When a voice was heard, in milliseconds after the first step.
+pub fn times_of(voice: Voice) -> List<Int> {
+  start = Speakers.play.calls[0].args.at
+  Speakers.play.calls
+    .filter(call => call.args.sounds.any(sound => sound.voice == voice))
+    .map(call => ((call.args.at - start) * 1000.0).round().to_int_clamped())
 }
