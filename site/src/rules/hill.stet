@@ -87,3 +87,9 @@ fn Hill.next_level(self, terrace: Terrace, market: Market, weather: Weather) -> 
   level.tip(market, terrace, weather.is_clearing)
   level
 }
+
+// `market` needn't be the one that caught the water, since it can be changed at any moment.
+pub proof fn the_count_adds_up_and_agrees_with_the_gauges(hill: Hill, market: Market) {
+  claim hill.held() == market.tarps.sum(tarp => hill.held_by(tarp))
+  claim hill.caught == hill.held() + hill.falling() + hill.drained
+}

@@ -1,6 +1,7 @@
 import ../rules/presets { presets }
 import ../rules/score { notes }
 import ../rules/sketch { sketch, span }
+import ../rules/storm { Phase }
 
 test "in a whole storm, water is seen to arrive at each note and to splash as it sounds" {
   set_time_limit(120s)
@@ -34,4 +35,42 @@ test "the dotted line ends at the next tarp under the lip, or else in the gutter
   market = sketch([], [span(0, 2, 4, :right), span(1, 1, 3, :left), span(3, 4, 4, :left)])
   expect end_of_spill(market.tarps[0], market) == Point { x: 279.0, y: 222.5 }
   expect end_of_spill(market.tarps[1], market) == Point { x: 93.0, y: 448.0 }
+}
+
+type Change = stretch(Tarp) | take_down(which: u8) | turn(which: u8)
+
+// The market is changed, and then a few frames go by.
+data Move { change: Change, is_raining: Bool, frames: Frames }
+type Frames = Int where 1 <= it <= 20
+type Moves = List<Move> where it.size <= 12
+
+fn Change.apply(self, edit market: Market) {
+  match self {
+    :stretch(tarp) => market.stretch(tarp)
+    _ if market.tarps.is_empty() => {}
+    :take_down(which) => market.take_down(market.tarps[Int(which) % market.tarps.size])
+    :turn(which) => market.stretch(market.tarps[Int(which) % market.tarps.size].turned())
+  }
+}
+
+test "every cup on the hill is in the picture, however and whenever the tarps change" (
+  phase: Phase,
+  moves: Moves,
+) {
+  set_time_limit(120s)
+  var piece = copy presets[0].piece, playback = Playback(), now = 0.0
+  playback.jump_to(phase.first_step(), piece)
+  for move in moves {
+    move.change.apply(edit piece.market)
+    for _ in 0..move.frames {
+      if move.is_raining { _ = playback.cue_ahead(now, piece, false) }
+      hill = playback.hill(now)
+
+      // A gush whose head has landed is only the trace of water that's now further down.
+      gushes = streams(playback, now, piece.market).filter(gush => gush.head < 1.0)
+      in_gauges = piece.market.tarps.sum(tarp => hill.held_by(tarp))
+      expect in_gauges + gushes.sum(gush => gush.cups) == hill.caught - hill.drained
+      now += 0.05
+    }
+  }
 }
