@@ -1,6 +1,7 @@
 import icons { Icon }
 
 import ../rules/storm { Phase, bar_count, phase_at, step_count, steps_per_bar }
+import ../state/editor
 import ../state/player
 
 pub view Transport() {
@@ -48,6 +49,7 @@ view PhaseButton(phase: Phase) {
 // Where the storm has got to, and where every cup of its water is.
 pub view Ledger() {
   hill = player.hill
+  market = editor.piece.market
 
   <p class="ledger">
     <b>
@@ -58,8 +60,8 @@ pub view Ledger() {
       }
     </b>
     <span>
-      "{hill.caught.with_noun("cup", "cups")} caught = {hill.held().with_commas()} in tarps"
-      " + {hill.falling().with_commas()} falling + {hill.drained.with_commas()} gone to sea"
+      "{hill.caught.with_noun("cup", "cups")} caught = {hill.held(market).with_commas()} in tarps"
+      " + {hill.falling(market).with_commas()} falling + {hill.drained.with_commas()} gone to sea"
     </span>
   </p>
 }

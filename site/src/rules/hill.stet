@@ -1,8 +1,8 @@
 // All the water that the tarps have caught, on its way down to the gutter.
-import ./grid { Terrace, column_count, terrace_count }
+import ./grid { Spot, Terrace, column_count, spots, terrace_count }
 import ./level { Level, rain_caught }
 import ./market { Market }
-import ./storm { Row, Weather, dry_row }
+import ./storm { Cups, Row, Weather, dry_row }
 import ./tarp { Tarp }
 
 pub type Hill {
@@ -23,11 +23,19 @@ pub spec fn Hill.is_dry_above(self, edge: Int) -> Bool {
 
 pub fn Hill.new() -> Hill { Hill { levels: [Level {}; terrace_count] } }
 
-pub fn Hill.held(self) -> Int { @levels.sum(level => level.pools.sum(pool => pool.cups)) }
-pub fn Hill.falling(self) -> Int { @levels.sum(level => level.falling.sum()) }
+pub fn Hill.held(self, market: Market) -> Int { market.tarps.sum(tarp => @held_by(tarp)) }
+
+pub fn Hill.falling(self, market: Market) -> Int {
+  @levels.sum(level => level.falling.sum()) + spots.sum(spot => @stranded_at(spot, market))
+}
 
 pub fn Hill.held_by(self, tarp: Tarp) -> Int {
   @levels[tarp.terrace].pools[tarp.left..tarp.left + tarp.width].sum(pool => pool.cups)
+}
+
+// Water that's been left with no tarp. It waits at this spot, and falls from it at the next step.
+pub fn Hill.stranded_at(self, spot: Spot, market: Market) -> Cups {
+  if market.tarp_over(spot) is none { @levels[spot.terrace].pools[spot.column].cups } else { 0 }
 }
 
 // The water that lands on a terrace at the next step.
@@ -90,6 +98,67 @@ fn Hill.next_level(self, terrace: Terrace, market: Market, weather: Weather) -> 
 
 // `market` needn't be the one that caught the water, since it can be changed at any moment.
 pub proof fn the_count_adds_up_and_agrees_with_the_gauges(hill: Hill, market: Market) {
-  claim hill.held() == market.tarps.sum(tarp => hill.held_by(tarp))
-  claim hill.caught == hill.held() + hill.falling() + hill.drained
+  claim hill.held(market) == market.tarps.sum(tarp => hill.held_by(tarp))
+  claim hill.caught == hill.held(market) + hill.falling(market) + hill.drained
+
+  // Add up the tarps' shares of the pools by tarp, and again by spot.
+  prove every tarp in market.tarps {
+    hill.held_by(tarp) == spots.sum(spot => hill.share(tarp, spot))
+  } by {
+    a_tarp_holds_what_it_covers(hill, tarp)
+  }
+
+  prove every spot in spots {
+    market.tarps.sum(tarp => hill.share(tarp, spot))
+      == hill.pool_at(spot) - hill.stranded_at(spot, market)
+  } by {
+    a_pool_is_in_one_tarp_or_stranded(hill, market, spot)
+  }
+
+  sum_by_rows_or_columns(
+    market.tarps,
+    spots,
+    (tarp, spot) => hill.share(tarp, spot),
+    tarp => spots.sum(spot => hill.share(tarp, spot)),
+    spot => hill.pool_at(spot) - hill.stranded_at(spot, market),
+  )
+  every_pool_is_at_one_spot(hill)
+  prove hill.held(market) == market.tarps.sum(tarp => spots.sum(spot => hill.share(tarp, spot)))
+  prove spots.sum(spot => hill.pool_at(spot) - hill.stranded_at(spot, market))
+    == spots.sum(spot => hill.pool_at(spot)) - spots.sum(spot => hill.stranded_at(spot, market))
+  prove hill.levels.sum(level => level.water())
+    == hill.levels.sum(level => level.held()) + hill.levels.sum(level => level.falling.sum())
+}
+
+spec fn Hill.pool_at(self, spot: Spot) -> Int { @levels[spot.terrace].pools[spot.column].cups }
+
+spec fn Hill.share(self, tarp: Tarp, spot: Spot) -> Int {
+  if tarp.covers(spot) { @pool_at(spot) } else { 0 }
+}
+
+proof fn a_tarp_holds_what_it_covers(hill: Hill, tarp: Tarp) {
+  claim hill.held_by(tarp) == spots.sum(spot => hill.share(tarp, spot))
+
+  first = tarp.terrace * column_count + tarp.left
+  prove every index, spot in spots { spot.index() == index }
+  prove spots[..first].sum(spot => hill.share(tarp, spot)) == 0
+  prove spots[first + tarp.width..].sum(spot => hill.share(tarp, spot)) == 0
+  prove every width in 0..=tarp.width {
+    spots[first..first + width].sum(spot => hill.share(tarp, spot))
+      == hill.levels[tarp.terrace].pools[tarp.left..tarp.left + width].sum(pool => pool.cups)
+  }
+}
+
+proof fn a_pool_is_in_one_tarp_or_stranded(hill: Hill, market: Market, spot: Spot) {
+  claim market.tarps.sum(tarp => hill.share(tarp, spot))
+    == hill.pool_at(spot) - hill.stranded_at(spot, market)
+
+  prove every count in 0..=market.tarps.size {
+    market.tarps[..count].sum(tarp => hill.share(tarp, spot))
+      == if market.tarps[..count].any(tarp => tarp.covers(spot)) { hill.pool_at(spot) } else { 0 }
+  }
+}
+
+proof fn every_pool_is_at_one_spot(hill: Hill) {
+  claim spots.sum(spot => hill.pool_at(spot)) == hill.levels.sum(level => level.held())
 }

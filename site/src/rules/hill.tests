@@ -21,10 +21,11 @@ fn rain_on(edit hill: Hill, market: Market, steps: Int) -> List<(Int, Int, Int, 
 test "a tarp holds for as many bars as it's wide, and pours for as many steps" {
   width = each(1..=8)
   var hill = Hill()
-  gushes = rain_on(edit hill, sketch([], [span(5, 0, width - 1, :left)]), width * 16)
+  market = sketch([], [span(5, 0, width - 1, :left)])
+  gushes = rain_on(edit hill, market, width * 16)
   full_at = (width - 1) * 16 + width - 1
   expect gushes == List.filled_by(width, i => (full_at + i, 5, 0, width))
-  expect hill.drained == width * width and hill.held() == 0
+  expect hill.drained == width * width and hill.held(market) == 0
 }
 
 test "a spill falls straight down from the lip, one terrace a step" {
@@ -47,7 +48,7 @@ test "a tarp that's taken down drops its water, and one that's turned keeps it" 
   expect hill.next(sketch([], [tarp.turned()]), dry).held_by(tarp) == 8
 
   hill = hill.next(Market(), dry)
-  expect (hill.held(), hill.falling(), hill.levels[0].falling[7]) == (0, 8, 8)
+  expect (hill.held_by(tarp), hill.falling(Market()), hill.levels[0].falling[7]) == (0, 8, 8)
 }
 
 test "rain on an open stall isn't caught" {

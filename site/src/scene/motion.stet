@@ -31,6 +31,14 @@ pub fn drops(cues: [Cue], now: F64) -> List<Drop> {
   })
 }
 
+// Water with no tarp hangs in one drop, at the point where its gush will start.
+pub fn stranded(hill: Hill, market: Market) -> List<Drop> {
+  spots.filter_map(spot => {
+    cups = hill.stranded_at(spot, market)
+    if cups > 0 { Drop { at: on_stall(spot), cups } } else { none }
+  })
+}
+
 pub fn splashes(cues: [Cue], now: F64) -> List<Splash> {
   var found = List<Splash>()
   for cue in cues {

@@ -69,7 +69,8 @@ test "every cup on the hill is in the picture, however and whenever the tarps ch
       // A gush whose head has landed is only the trace of water that's now further down.
       gushes = streams(playback, now, piece.market).filter(gush => gush.head < 1.0)
       in_gauges = piece.market.tarps.sum(tarp => hill.held_by(tarp))
-      expect in_gauges + gushes.sum(gush => gush.cups) == hill.caught - hill.drained
+      in_drops = stranded(hill, piece.market).sum(drop => drop.cups)
+      expect in_gauges + in_drops + gushes.sum(gush => gush.cups) == hill.caught - hill.drained
       now += 0.05
     }
   }

@@ -2,7 +2,7 @@ import ../rules/grid { Column, column_count }
 import ../state/editor
 import ../state/player
 import ./layout { left_of, market_height, onto_hill, tile_width }
-import ./motion { Drop, Splash, Stream, drops, splashes, streams, wetness }
+import ./motion { Drop, Splash, Stream, drops, splashes, stranded, streams, wetness }
 
 // The band starts this far above the market, behind the clouds.
 const band_top = -230.0
@@ -15,6 +15,9 @@ pub view Rain() {
     }
     for index, stream in streams(player.playback, player.now, editor.piece.market) key index {
       <Gush stream={stream}/>
+    }
+    for index, drop in stranded(player.hill, editor.piece.market) key index {
+      <StrandedWater drop={drop}/>
     }
     for index, drop in drops(player.playback.cues, player.now) key index { <Raindrop drop={drop}/> }
     for index, splash in splashes(player.playback.cues, player.now) key index {
@@ -54,6 +57,17 @@ view Raindrop(drop: Drop) {
     stroke="#fff"
     stroke-width="1.4"
   />
+}
+
+// A swollen drop, with a drip about to leave it.
+view StrandedWater(drop: Drop) {
+  <g class="stranded" transform="translate({drop.at.text()}) scale({size_of(drop.cups)})">
+    <g fill="#1f8ff0" stroke="#fff" stroke-width="1.2" stroke-linejoin="round">
+      <path d="M0 -14C2 -8 9.5 -5.5 9.5 1a9.5 8.5 0 0 1 -19 0C-9.5 -5.5 -2 -8 0 -14Z"/>
+      <path d="M0 9.5C0.5 12 2.6 12.6 2.6 14.4a2.6 2.6 0 0 1 -5.2 0C-2.6 12.6 -0.5 12 0 9.5Z"/>
+    </g>
+    <path d="M-5.8 0.5Q-5.8 4.6 -2.4 5.8" stroke="#c9ecff" stroke-width="1.6"/>
+  </g>
 }
 
 view Gush(stream: Stream) {
