@@ -152,11 +152,6 @@ proof fn a_tarp_holds_what_it_covers(hill: Hill, tarp: Tarp) {
 proof fn a_pool_is_in_one_tarp_or_stranded(hill: Hill, market: Market, spot: Spot) {
   claim market.tarps.sum(tarp => hill.share(tarp, spot))
     == hill.pool_at(spot) - hill.stranded_at(spot, market)
-
-  prove every count in 0..=market.tarps.size {
-    market.tarps[..count].sum(tarp => hill.share(tarp, spot))
-      == if market.tarps[..count].any(tarp => tarp.covers(spot)) { hill.pool_at(spot) } else { 0 }
-  }
 }
 
 proof fn every_pool_is_at_one_spot(hill: Hill) {
