@@ -115,3 +115,21 @@ test "water is stranded however its tarp goes" {
 
   expect count(tab) == all_falling and is_stranded_at(tab, 0, 7)
 }
+
+test "water that has begun to fall stays on its tile when a tarp is stretched across it" {
+  tab = half_full_tarp()
+  sweep(tab)
+
+  // By now just one step has been cued, and it lands after the pause.
+  tab.click("Let it rain")
+  wait(300ms)
+  tab.click("Pause")
+  wait(2s)
+  from_its_tile = css(".gush:has([d^='M465.0 30.0'])")
+  expect tab.count(from_its_tile) == 1
+
+  tab.click("Tarpaulin")
+  drag(tab, (0, 6), (0, 13))
+  expect gauges(tab) == ["0/64"] and count(tab) == all_falling
+  expect tab.count(from_its_tile) == 1
+}
