@@ -53,7 +53,7 @@ fn Change.apply(self, edit market: Market) {
   }
 }
 
-test "every cup on the hill is in the picture, however and whenever the tarps change" (
+test "every cup is in the picture and falls in its own column, however the tarps change" (
   phase: Phase,
   moves: Moves,
 ) {
@@ -71,6 +71,10 @@ test "every cup on the hill is in the picture, however and whenever the tarps ch
       in_gauges = piece.market.tarps.sum(tarp => hill.held_by(tarp))
       in_drops = stranded(hill, piece.market).sum(drop => drop.cups)
       expect in_gauges + in_drops + gushes.sum(gush => gush.cups) == hill.caught - hill.drained
+      for gush in gushes {
+        expect (gush.from.x / 62.0).floor() == (gush.to.x / 62.0).floor()
+      }
+
       now += 0.05
     }
   }
