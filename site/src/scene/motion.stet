@@ -85,9 +85,12 @@ fn falling_from(hill: Hill, market: Market, tail: F64, head: F64) -> List<Stream
   spots.filter_map(spot => {
     cups = hill.levels[spot.terrace].falling[spot.column]
     if cups == 0 { return none }
+
+    // A tarp may have been put here since the water left, with its lip somewhere else.
     from = match market.tarp_over(spot) {
-      some(tarp) => on_hill(tarp, Sheet(tarp, 0.0, tilt: 1.0).lip)
-      none => on_stall(spot)
+      some(tarp) if tarp.lip_column() == spot.column =>
+        on_hill(tarp, Sheet(tarp, 0.0, tilt: 1.0).lip)
+      else => on_stall(spot)
     }
 
     Stream { from, to: landing_below(spot, hill, market), cups, tail, head }
