@@ -44,7 +44,7 @@ These are only tested:
 - **Each sound lands on the beat,** in the scheduler, at fake speakers and in the samples of a real recording. If the page stalls for about a fifth of a second, the pulse starts afresh and no step is skipped.
 - **Each drop or spill is seen** to arrive and splash as its note sounds, through the whole storm of each ready-made market.
 - **Every caught cup that hasn't gone to sea is in the picture:** on a gauge, in a hanging drop or in a gush. That's tried frame by frame while the tarps are changed at random, in the rain and out of it.
-- When a tarp tips, how long it pours and which column it pours down.
+- When a tarp tips, how long it pours and which column it pours down, and that water with no tarp falls from the tile where it hung.
 - The gestures, undo, saving, and the figures and positions that the page draws.
 - The voices' pitch and range. They've been measured, but nobody has yet listened to them.
 

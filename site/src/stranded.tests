@@ -133,3 +133,16 @@ test "water that has begun to fall stays on its tile when a tarp is stretched ac
   expect gauges(tab) == ["0/64"] and count(tab) == all_falling
   expect tab.count(from_its_tile) == 1
 }
+
+test "in the rain, the count keeps up with a drag that's still going on" {
+  tab = half_full_tarp()
+  play_to(tab, 9)
+  point(tab, 0, 3)
+  tab.pointer_down()
+  point(tab, 2, 3)
+  expect gauges(tab) == ["0/64"] and is_stranded_at(tab, 0, 7)
+  expect count(tab) == "48 cups caught = 0 in tarps + 48 falling + 0 gone to sea"
+  wait(750ms)
+  expect gauges(tab) == ["48/64"] and tab.count(css(".stranded")) == 0
+  expect count(tab) == "48 cups caught = 48 in tarps + 0 falling + 0 gone to sea"
+}

@@ -56,3 +56,18 @@ test "rain on an open stall isn't caught" {
   expect rain_on(edit hill, sketch(["bizrcj"]), 16).is_empty()
   expect hill.caught == 0
 }
+
+test "stranded water falls from the spot where it waited, whichever tarps are left" (
+  before: List<Tarp>,
+  after: List<Tarp>,
+) {
+  var hill = Hill()
+  _ = rain_on(edit hill, sketch([], before), 16)
+  market = sketch([], after)
+  next = hill.next(market, dry)
+  for spot in spots {
+    if market.tarp_over(spot) is not none { continue }
+    expect next.levels[spot.terrace].falling[spot.column]
+      == hill.stranded_at(spot, market) + hill.spills_onto(spot.terrace)[spot.column]
+  }
+}
