@@ -13,11 +13,23 @@ pub type Voice = stall(Ware) | tarp | gutter | thunder
 pub data Note { voice: Voice, cents: Int, column: Column, force: Int }
 
 pub fn notes(beat: Beat, tuning: Tuning) -> List<Note> {
-  claim every note in result { has_cause(note, beat) }
-  claim every hit in beat.hits { result.any(note => is_sound_of(note, hit)) }
+  claim every note in result { has_cause(note, beat, tuning) and note.force > 0 }
+  claim every hit in beat.hits { result.any(note => is_sound_of(note, hit, tuning)) }
+  claim every column, cups in beat.gutter {
+    if cups > 0 {
+      result.any(note => note.voice == :gutter and note.column == column)
+    }
+  }
+
+  // Nothing sounds twice, and no clap is left out.
+  spec claps = if thunder_at(beat.step) is none { 0 } else { 1 }
+  claim result.count(note => note.voice == :thunder) == claps
+  claim result.size == beat.hits.size + beat.gutter.count(cups => cups > 0) + claps
 
   var heard = beat.hits.map(hit => note_for(hit, tuning))
   for column, cups in beat.gutter {
+    invariant heard.size == beat.hits.size + beat.gutter[..column].count(it => it > 0)
+
     if cups > 0 {
       heard.push(Note { voice: :gutter, cents: 0, column, force: cups })
     }
@@ -28,18 +40,19 @@ pub fn notes(beat: Beat, tuning: Tuning) -> List<Note> {
 }
 
 // Only the thunder can sound without water landing on something.
-spec fn has_cause(note: Note, beat: Beat) -> Bool {
+spec fn has_cause(note: Note, beat: Beat, tuning: Tuning) -> Bool {
   match note.voice {
-    :stall(_) | :tarp => beat.hits.any(hit => is_sound_of(note, hit))
+    :stall(_) | :tarp => beat.hits.any(hit => is_sound_of(note, hit, tuning))
     :gutter => beat.gutter[note.column] > 0
     :thunder => thunder_at(beat.step) is not none
   }
 }
 
-spec fn is_sound_of(note: Note, hit: Hit) -> Bool {
+// A stall's pitch is its terrace's, and a tarp's is set by its load.
+spec fn is_sound_of(note: Note, hit: Hit, tuning: Tuning) -> Bool {
   note.column == hit.spot.column and match hit.surface {
-    :stall(ware) => note.voice == :stall(ware)
-    :tarp(_, _) => note.voice == :tarp
+    :stall(ware) => note.voice == :stall(ware) and note.cents == tuning.cents(hit.spot.terrace)
+    :tarp(tarp, load) => note.voice == :tarp and note.cents == drum_cents(tarp, load, tuning)
   }
 }
 

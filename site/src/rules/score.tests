@@ -1,3 +1,4 @@
+import ./grid { Spot }
 import ./market { Market }
 import ./performance { perform }
 import ./sketch { sketch, span }
@@ -18,6 +19,20 @@ test "a staircase of basins plays the tuning from the top down" {
   market = sketch(["b", ".b", "..b", "...b", "....b", ".....b"])
   heard = part(market, :stall(:basin), 16, tuning: :harmattan)
   expect heard.map(it => it.1.cents) == [1200, 1000, 700, 500, 300, 0]
+}
+
+test "every ware plays the same scale, and each tuning has its own" {
+  ware = Ware.all[each(0..6)]
+  var market = Market()
+  for terrace in 0..6 { market.set_stall(Spot { terrace, column: 0 }, ware) }
+  scales =
+    Tuning.all.map(tuning => part(market, :stall(ware), 1, tuning: tuning).map(it => it.1.cents))
+  expect scales == [
+    [1200, 900, 700, 400, 200, 0],
+    [1200, 1000, 700, 500, 300, 0],
+    [1900, 1400, 1100, 700, 400, 0],
+    [1200, 857, 686, 343, 171, 0],
+  ]
 }
 
 test "a tarp drums lower until it tips, and then starts high again" {
