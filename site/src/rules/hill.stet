@@ -1,6 +1,6 @@
 // All the water that the tarps have caught, on its way down to the gutter.
 import ./grid { Spot, Terrace, column_count, spots, terrace_count }
-import ./level { Level, rain_caught }
+import ./level { Level, a_tarp_catches_all_the_rain_over_it, rain_caught }
 import ./market { Market }
 import ./storm { Cups, Row, Weather, dry_row }
 import ./tarp { Tarp }
@@ -18,6 +18,27 @@ pub spec fn Hill.is_dry_above(self, edge: Int) -> Bool {
   every terrace in 0..terrace_count {
     (terrace >= edge or @levels[terrace].held() == 0)
       and (terrace >= edge - 1 or @levels[terrace].water() == 0)
+  }
+}
+
+// What's about to land on a spot from the one straight above it.
+pub spec fn Hill.spill_at(self, spot: Spot) -> Int {
+  if spot.terrace == 0 { 0 } else { @levels[spot.terrace - 1].falling[spot.column] }
+}
+
+// All that a tarp has once the next step's water has landed on it, and before it pours.
+pub spec fn Hill.load(self, tarp: Tarp, weather: Weather) -> Int {
+  @levels[tarp.terrace].load(tarp, weather.rain, @spills_onto(tarp.terrace))
+}
+
+// Water falls straight down through a spot that has no tarp, and changes column only by running to
+// a tarp's lip. `next` is the spot's terrace, one step later.
+spec fn Hill.runs_true(self, next: Level, spot: Spot, market: Market, weather: Weather) -> Bool {
+  (held, falling) = (next.pools[spot.column].cups, next.falling[spot.column])
+  match market.tarp_over(spot) {
+    none => held == 0 and falling == @pool_at(spot) + @spill_at(spot)
+    some(tarp) if spot.column == tarp.lip_column() => held + falling == @load(tarp, weather)
+    some(_) => held == 0 and falling == 0
   }
 }
 
@@ -55,6 +76,10 @@ pub fn Hill.next(self, market: Market, weather: Weather) -> Hill {
     result.levels[terrace].water() == @levels[terrace].held() + from_above + from_sky
   }
 
+  claim every spot: Spot {
+    @runs_true(result.levels[spot.terrace], spot, market, weather)
+  }
+
   claim result.drained == @drained + @levels[terrace_count - 1].falling.sum()
   claim if weather.is_clearing {
     every level in result.levels { level.held() == 0 }
@@ -85,12 +110,30 @@ fn Hill.next_level(self, terrace: Terrace, market: Market, weather: Weather) -> 
     == @levels[terrace].held()
       + @spills_onto(terrace).sum()
       + rain_caught(market, terrace, weather).sum()
+  claim every column in 0..column_count {
+    @runs_true(result, Spot { terrace, column }, market, weather)
+  }
+
   claim if weather.is_clearing { result.held() == 0 }
   claim every tarp in market.tarps {
     if tarp.terrace == terrace and weather.fills(tarp) { result.falling[tarp.lip_column()] > 0 }
   }
 
   rain = rain_caught(market, terrace, weather)
+  prove every tarp in market.tarps {
+    if tarp.terrace == terrace {
+      @levels[terrace].load(tarp, rain, @spills_onto(terrace)) == @load(tarp, weather)
+    }
+  } by {
+    a_tarp_catches_all_the_rain_over_it(
+      @levels[terrace],
+      market,
+      tarp,
+      weather,
+      @spills_onto(terrace),
+    )
+  }
+
   var level = @levels[terrace].gather(market, terrace, rain, @spills_onto(terrace))
   level.tip(market, terrace, weather.is_clearing)
   level

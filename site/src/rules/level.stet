@@ -15,10 +15,58 @@ pub data Level { pools: [Pool; column_count] = [Pool {}; column_count], falling:
 pub spec fn Level.held(self) -> Int { @pools.sum(pool => pool.cups) }
 pub spec fn Level.water(self) -> Int { @held() + @falling.sum() }
 
+// All that a tarp has once a step's water has landed on it, and before it pours.
+pub spec fn Level.load(self, tarp: Tarp, rain: Row, spills: Row) -> Int {
+  @water_between(tarp.left, tarp.left + tarp.width, rain, spills)
+}
+
+spec fn Level.water_between(self, from: Int, to: Int, rain: Row, spills: Row) -> Int {
+  range_list(from, to).sum(column => @pools[column].cups + rain[column] + spills[column])
+}
+
+// Whether one spot is as it should be, once the water of the first `done` columns has been
+// gathered.
+spec fn Level.has_gathered(
+  self,
+  before: Level,
+  done: Int,
+  spot: Spot,
+  market: Market,
+  rain: Row,
+  spills: Row,
+) -> Bool {
+  column = spot.column
+  (pool, falling) = (@pools[column], @falling[column])
+  match market.tarp_over(spot) {
+    none if column < done =>
+      pool == Pool {} and falling == before.pools[column].cups + rain[column] + spills[column]
+    some(tarp) if column == tarp.lip_column() => {
+      end = done.clamp(tarp.left, tarp.left + tarp.width)
+      gushes_left = if column < done { before.pools[column].gushes_left } else { 0 }
+      pool.cups == before.water_between(tarp.left, end, rain, spills)
+        and pool.gushes_left == gushes_left
+        and falling == 0
+    }
+    else => pool == Pool {} and falling == 0
+  }
+}
+
 spec fn Level.holds_only_in_tarps(self, market: Market, terrace: Terrace) -> Bool {
   every column in 0..column_count {
     @pools[column].cups == 0 or market.tarp_over(Spot { terrace, column }) is not none
   }
+}
+
+pub proof fn a_tarp_catches_all_the_rain_over_it(
+  level: Level,
+  market: Market,
+  tarp: Tarp,
+  weather: Weather,
+  spills: Row,
+) {
+  require market.tarps.has(tarp)
+  claim level.load(tarp, rain_caught(market, tarp.terrace, weather), spills)
+    == level.load(tarp, weather.rain, spills)
 }
 
 // How much of this step's rain lands on a tarp, in each column of a terrace.
@@ -47,6 +95,10 @@ pub fn Level.gather(self, market: Market, terrace: Terrace, rain: Row, spills: R
     }
   }
 
+  claim every column in 0..column_count {
+    result.has_gathered(self, column_count, Spot { terrace, column }, market, rain, spills)
+  }
+
   var level = Level {}
   for column, pool in @pools {
     invariant level.water()
@@ -56,6 +108,10 @@ pub fn Level.gather(self, market: Market, terrace: Terrace, rain: Row, spills: R
         level.pools[tarp.lip_column()].cups
           >= (column - tarp.left).clamp(0, tarp.width) * tarp.width
       }
+    }
+
+    invariant every other in 0..column_count {
+      level.has_gathered(self, column, Spot { terrace, column: other }, market, rain, spills)
     }
 
     cups = pool.cups + spills[column] + rain[column]
@@ -74,6 +130,11 @@ pub fn Level.gather(self, market: Market, terrace: Terrace, rain: Row, spills: R
 pub fn Level.tip(edit self, market: Market, terrace: Terrace, is_clearing: Bool) {
   proved require @holds_only_in_tarps(market, terrace)
   claim @water() == old @water()
+  claim every column in 0..column_count {
+    @pools[column].cups + @falling[column] == (old @pools)[column].cups + (old @falling)[column]
+      and @pools[column].cups <= (old @pools)[column].cups
+  }
+
   claim if is_clearing {
     every pool in @pools { pool.cups == 0 }
   }

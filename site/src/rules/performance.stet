@@ -1,4 +1,5 @@
 // A storm passing over a market, one step at a time.
+import ./grid { terrace_count }
 import ./hill { Hill }
 import ./hit { Hit, hits }
 import ./market { Market }
@@ -35,9 +36,10 @@ pub fn Performance.advance(edit self, market: Market, easing: Easing) -> Beat {
   require @step < step_count
   claim result.step == old @step and @step == old @step + 1
 
+  claim result.weather == weather_at(result.step, easing) and result.hill_before == old @hill
   claim @hill == (old @hill).next(market, result.weather)
   claim result.hits == hits(old @hill, market, result.weather)
-  claim result.gutter == (old @hill).spills_into_gutter()
+  claim result.gutter == (old @hill).levels[terrace_count - 1].falling
 
   // When the downpour breaks, every tarp overflows.
   claim if old @step == cloudburst_step {
