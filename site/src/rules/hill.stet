@@ -42,6 +42,16 @@ spec fn Hill.runs_true(self, next: Level, spot: Spot, market: Market, weather: W
   }
 }
 
+// A tarp pours by the rule in `has_poured`, and nothing counts down gushes but a tarp's lip.
+spec fn Hill.tips_on_time(self, next: Level, spot: Spot, market: Market, weather: Weather) -> Bool {
+  (before, after) = (@levels[spot.terrace].pools[spot.column], next.pools[spot.column])
+  match market.tarp_over(spot) {
+    some(tarp) if spot.column == tarp.lip_column() =>
+      after.has_poured(tarp, @load(tarp, weather), before.gushes_left, weather.is_clearing)
+    else => after.gushes_left == 0
+  }
+}
+
 pub fn Hill.new() -> Hill { Hill { levels: [Level {}; terrace_count] } }
 
 pub fn Hill.held(self, market: Market) -> Int { market.tarps.sum(tarp => @held_by(tarp)) }
@@ -80,6 +90,10 @@ pub fn Hill.next(self, market: Market, weather: Weather) -> Hill {
     @runs_true(result.levels[spot.terrace], spot, market, weather)
   }
 
+  claim every spot: Spot {
+    @tips_on_time(result.levels[spot.terrace], spot, market, weather)
+  }
+
   claim result.drained == @drained + @levels[terrace_count - 1].falling.sum()
   claim if weather.is_clearing {
     every level in result.levels { level.held() == 0 }
@@ -91,7 +105,28 @@ pub fn Hill.next(self, market: Market, weather: Weather) -> Hill {
 
   var levels = @levels, caught = @caught
   for terrace in 0..terrace_count {
-    invariant every done in 0..terrace { levels[done] == @next_level(done, market, weather) }
+    invariant every done in 0..terrace {
+      levels[done].water()
+          == @levels[done].held()
+            + @spills_onto(done).sum()
+            + rain_caught(market, done, weather).sum()
+        and (not weather.is_clearing or levels[done].held() == 0)
+    }
+
+    invariant every spot: Spot {
+      if spot.terrace < terrace { @runs_true(levels[spot.terrace], spot, market, weather) }
+    }
+
+    invariant every spot: Spot {
+      if spot.terrace < terrace { @tips_on_time(levels[spot.terrace], spot, market, weather) }
+    }
+
+    invariant every tarp in market.tarps {
+      if tarp.terrace < terrace and weather.fills(tarp) {
+        levels[tarp.terrace].falling[tarp.lip_column()] > 0
+      }
+    }
+
     invariant caught
       == levels[..terrace].sum(it => it.water())
         + @levels[terrace..].sum(it => it.water())
@@ -112,6 +147,10 @@ fn Hill.next_level(self, terrace: Terrace, market: Market, weather: Weather) -> 
       + rain_caught(market, terrace, weather).sum()
   claim every column in 0..column_count {
     @runs_true(result, Spot { terrace, column }, market, weather)
+  }
+
+  claim every column in 0..column_count {
+    @tips_on_time(result, Spot { terrace, column }, market, weather)
   }
 
   claim if weather.is_clearing { result.held() == 0 }

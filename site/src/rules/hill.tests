@@ -51,6 +51,21 @@ test "a tarp that's taken down drops its water, and one that's turned keeps it" 
   expect (hill.held_by(tarp), hill.falling(Market()), hill.levels[0].falling[7]) == (0, 8, 8)
 }
 
+test "a pour goes on for as long as there's a lip on its tile" {
+  var hill = Hill()
+  expect rain_on(edit hill, sketch([], [span(5, 0, 3, :right)]), 52) == [(51, 5, 3, 4)]
+
+  (swapped_in, gushes) = each(
+    (span(5, 3, 3, :left), [4, 4, 4, 0]),
+    (span(5, 3, 10, :left), [4, 4, 4, 0]),
+    (span(5, 0, 3, :left), [0, 0, 0, 0]),
+  )
+  for cups in gushes {
+    hill = hill.next(sketch([], [swapped_in]), dry)
+    expect hill.levels[5].falling.sum() == cups
+  }
+}
+
 test "rain on an open stall isn't caught" {
   var hill = Hill()
   expect rain_on(edit hill, sketch(["bizrcj"]), 16).is_empty()

@@ -5,7 +5,25 @@ import ./storm { Cups, Row, Weather, dry_row }
 import ./tarp { Tarp }
 
 // The water in a tarp. While the tarp is tipping, `gushes_left` counts the steps that it has to go.
-pub data Pool { cups: Cups = 0, gushes_left: Size = 0 }
+pub type Pool { pub readonly cups: Cups = 0, pub readonly gushes_left: Size = 0 }
+  // A tarp never runs dry before its last gush, so a fill has no gaps.
+  claim @cups >= @gushes_left
+
+// Whether this is what's left in a tarp that had `cups`, and `gushes_left`, once it has poured what
+// it should on one step. Each gush is an even share of what's still to pour, rounded up.
+pub spec fn Pool.has_poured(
+  self,
+  tarp: Tarp,
+  cups: Int,
+  gushes_left: Int,
+  is_clearing: Bool,
+) -> Bool {
+  is_full = cups >= tarp.width * tarp.width
+  if is_clearing { return self == Pool {} }
+  if gushes_left == 0 and not is_full { return @cups == cups and @gushes_left == 0 }
+  gushes = if gushes_left > 0 { gushes_left } else { tarp.width }
+  @cups == cups - cups.ceil_div(gushes) and @gushes_left == gushes - 1
+}
 
 // A tarp's pool is kept at the column of its lip, and not with the tarp. So the market can be
 // changed at any moment, and water that's left without a tarp simply falls at the next step.
@@ -135,6 +153,14 @@ pub fn Level.tip(edit self, market: Market, terrace: Terrace, is_clearing: Bool)
       and @pools[column].cups <= (old @pools)[column].cups
   }
 
+  claim every column in 0..column_count {
+    before = (old @pools)[column]
+    match market.tarp_over(Spot { terrace, column }) {
+      some(tarp) => @pools[column].has_poured(tarp, before.cups, before.gushes_left, is_clearing)
+      none => @pools[column] == before
+    }
+  }
+
   claim if is_clearing {
     every pool in @pools { pool.cups == 0 }
   }
@@ -161,6 +187,7 @@ pub fn Level.tip(edit self, market: Market, terrace: Terrace, is_clearing: Bool)
 // as many gushes as it's wide.
 fn Pool.pour(edit self, tarp: Tarp, is_clearing: Bool) -> Cups {
   claim @cups + result == old @cups
+  claim @has_poured(tarp, old @cups, old @gushes_left, is_clearing)
   claim if old @cups >= tarp.capacity() { result > 0 }
   claim if old @cups < tarp.capacity() and old @gushes_left == 0 and not is_clearing { result == 0 }
 
