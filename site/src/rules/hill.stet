@@ -178,6 +178,30 @@ fn Hill.next_level(self, terrace: Terrace, market: Market, weather: Weather) -> 
   level
 }
 
+// The gauge is what sets the pitch of the next drop.
+pub proof fn a_gauge_gains_what_lands_and_loses_what_pours(
+  hill: Hill,
+  market: Market,
+  weather: Weather,
+  tarp: Tarp,
+) {
+  require market.tarps.has(tarp)
+
+  next = hill.next(market, weather)
+  level = next.levels[tarp.terrace]
+  claim next.held_by(tarp) == hill.load(tarp, weather) - level.falling[tarp.lip_column()]
+
+  prove every column in tarp.left..tarp.left + tarp.width {
+    hill.runs_true(level, Spot { terrace: tarp.terrace, column }, market, weather)
+  }
+
+  prove every column in tarp.left..tarp.left + tarp.width {
+    column == tarp.lip_column() or level.pools[column].cups == 0
+  }
+
+  prove next.held_by(tarp) == level.pools[tarp.lip_column()].cups
+}
+
 // `market` needn't be the one that caught the water, since it can be changed at any moment.
 pub proof fn the_count_adds_up_and_agrees_with_the_gauges(hill: Hill, market: Market) {
   claim hill.held(market) == market.tarps.sum(tarp => hill.held_by(tarp))

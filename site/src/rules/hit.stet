@@ -5,7 +5,7 @@ import ./market { Market, Ware }
 import ./storm { Cups, Weather }
 import ./tarp { Tarp }
 
-// `load` is what the tarp holds, with the water that has just struck it.
+// `load` is what the tarp held before this step, with the water that has just struck this spot.
 pub type Surface = stall(Ware) | tarp(tarp: Tarp, load: Int)
 
 // There's no hit without water, whether it's rain from the sky or a spill from above.
@@ -19,9 +19,8 @@ pub type Hit {
 
 // Whether water is landing on something at this spot.
 spec fn is_struck(spot: Spot, hill: Hill, market: Market, weather: Weather) -> Bool {
-  is_spilled_on = spot.terrace > 0 and hill.levels[spot.terrace - 1].falling[spot.column] > 0
   is_bare = market.ware_at(spot) is none and not market.tarps.any(tarp => tarp.covers(spot))
-  (weather.rain[spot.column] > 0 or is_spilled_on) and not is_bare
+  (weather.rain[spot.column] > 0 or hill.spill_at(spot) > 0) and not is_bare
 }
 
 // A stall is hit only if there's no tarp over it.
@@ -33,14 +32,30 @@ spec fn Hit.is_on_top(self, market: Market) -> Bool {
   }
 }
 
+spec fn Hit.has_its_water(self, hill: Hill, weather: Weather) -> Bool {
+  @rain == weather.rain[@spot.column] and @spill == hill.spill_at(@spot) and match @surface {
+    :stall(_) => true
+    :tarp(tarp, load) => load == hill.held_by(tarp) + @rain + @spill
+  }
+}
+
 pub fn hits(hill: Hill, market: Market, weather: Weather) -> List<Hit> {
   claim every hit in result {
     is_struck(hit.spot, hill, market, weather) and hit.is_on_top(market)
   }
 
-  claim every spot in spots {
+  claim every hit in result { hit.has_its_water(hill, weather) }
+  claim every spot: Spot {
     if is_struck(spot, hill, market, weather) { result.any(hit => hit.spot == spot) }
   }
+
+  // No spot is hit twice.
+  claim every later in 0..result.size {
+    every earlier in 0..later { result[earlier].spot.index() < result[later].spot.index() }
+  }
+
+  prove every spot: Spot { spots[spot.index()] == spot }
+  prove every index, spot in spots { spot.index() == index }
 
   spots.filter_map(spot => hit_at(spot, hill, market, weather))
 }
@@ -48,6 +63,7 @@ pub fn hits(hill: Hill, market: Market, weather: Weather) -> List<Hit> {
 fn hit_at(spot: Spot, hill: Hill, market: Market, weather: Weather) -> Hit? {
   claim (result is not none) == is_struck(spot, hill, market, weather)
   claim if result is some(hit) { hit.spot == spot and hit.is_on_top(market) }
+  claim if result is some(hit) { hit.has_its_water(hill, weather) }
 
   rain = weather.rain[spot.column]
   spill = hill.spills_onto(spot.terrace)[spot.column]

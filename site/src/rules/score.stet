@@ -1,5 +1,5 @@
 // Turns what happens on a step into the notes that are heard.
-import ./grid { Column, column_count, terrace_count }
+import ./grid { Column, Terrace, column_count, terrace_count }
 import ./hit { Hit }
 import ./market { Ware }
 import ./performance { Beat }
@@ -82,6 +82,20 @@ pub proof fn a_tarp_drums_lower_as_it_sags(tarp: Tarp, less: Size, more: Size, t
   }
 
   claim drum_cents(tarp, tarp.capacity(), tuning) < drum_cents(tarp, 0, tuning)
+}
+
+pub proof fn a_tarp_drops_a_note_for_each_fifth_that_it_fills(
+  tarp: Tarp,
+  load: Size,
+  fifths: Terrace,
+  tuning: Tuning,
+) {
+  full = tarp.width * tarp.width
+  claim if fifths * full <= 5 * load < (fifths + 1) * full {
+    drum_cents(tarp, load, tuning) == tuning.cents(fifths)
+  }
+
+  claim if load >= full { drum_cents(tarp, load, tuning) == 0 }
 }
 
 // The storm comes in from the sea on the left, and each clap is nearer, sharper and louder.
