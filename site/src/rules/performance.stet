@@ -20,6 +20,8 @@ pub fn Performance.new() -> Performance { Performance { step: 0, hill: Hill() } 
 
 // The performance as it would be at `step`, had it been played from the beginning.
 pub fn Performance.at(step: Step, market: Market, easing: Easing) -> Performance {
+  claim result.step == step
+
   var performance = Performance()
   while performance.step < step { _ = performance.advance(market, easing) }
   performance
@@ -58,6 +60,9 @@ pub fn Performance.advance(edit self, market: Market, easing: Easing) -> Beat {
 // If a phase has just ended, goes back to its beginning. The water stays where it is.
 pub fn Performance.repeat_phase(edit self) {
   claim @hill == old @hill
+
+  // A repeat goes back by whole bars, so the groove doesn't stumble.
+  claim @step <= old @step and @step % 16 == old @step % 16
 
   played = Step.of(@step - 1) else return
   if played == phase_at(played).last_step() { @step = phase_at(played).first_step() }

@@ -16,4 +16,10 @@ pub data Piece {
   tempo: Tempo = 100,
 }
 
-pub fn Piece.step_seconds(self) -> F64 { 60.0 / F64(@tempo * steps_per_beat) }
+pub fn Piece.step_seconds(self) -> F64 {
+  // A step is a sixteenth, so four of them make a beat.
+  claim (4.0 * result * F64(@tempo) - 60.0).abs() <= 1e-9
+  claim 0.1 <= result <= 0.22
+
+  60.0 / F64(@tempo * steps_per_beat)
+}

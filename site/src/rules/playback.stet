@@ -26,13 +26,56 @@ pub type Playback {
 
 pub fn Playback.new() -> Playback { Playback {} }
 
+// When the step after these is due. `start` is when the first of them was.
+spec fn due_after(cues: [Cue], start: F64) -> F64 {
+  if cues.last() is some(cue) { cue.at + cue.length } else { start }
+}
+
+// Whether each cue lasts a sixteenth, and lands just as the one before it ends.
+spec fn keep_the_pulse(cues: [Cue], start: F64, piece: Piece) -> Bool {
+  every index, cue in cues {
+    identical(cue.length, piece.step_seconds())
+      and identical(cue.at, due_after(cues[..index], start))
+  }
+}
+
 // Works out the steps that are about to land, and returns them.
 pub fn Playback.cue_ahead(edit self, now: F64, piece: Piece, is_looping: Bool) -> List<Cue> {
+  // The pulse carries on from the last call, unless there's no longer time to cue its next step.
+  spec start = if old @next_at < now + 0.06 { now + 0.45 } else { old @next_at }
+  claim keep_the_pulse(result, start, piece) and identical(@next_at, due_after(result, start))
+
+  // No step is cued too late to be played, and none that's due is held back.
+  claim if 0.0 <= now <= 1e9 {
+    every cue in result { cue.at >= now + 0.05 }
+  }
+
+  claim if @next_at <= now + 0.25 { @is_over() }
+
+  // No step is skipped or played twice.
+  claim if not is_looping {
+    @performance.step == old @performance.step + result.size
+      and every index, cue in result { cue.beat.step == old @performance.step + index }
+  }
+
+  // The picture is given every cue that the speakers are.
+  claim @cues.size >= result.size and identical(@cues[@cues.size - result.size..], result[..])
+
   // After a pause or a stall the pulse starts afresh, since catching up would bunch the notes.
   if @next_at < now + least_notice { @next_at = now + lead_in }
 
   var fresh = List<Cue>()
   while @next_at <= now + lookahead and not @performance.is_over() {
+    invariant keep_the_pulse(fresh, start, piece) and identical(@next_at, due_after(fresh, start))
+    invariant if 0.0 <= now <= 1e9 {
+      not (@next_at < now + 0.05) and every cue in fresh { cue.at >= now + 0.05 }
+    }
+
+    invariant if not is_looping {
+      @performance.step == old @performance.step + fresh.size
+        and every index, cue in fresh { cue.beat.step == old @performance.step + index }
+    }
+
     beat = @performance.advance(piece.market, piece.easing)
     if is_looping { @performance.repeat_phase() }
     fresh.push(Cue { at: @next_at, length: piece.step_seconds(), beat })
@@ -44,9 +87,16 @@ pub fn Playback.cue_ahead(edit self, now: F64, piece: Piece, is_looping: Bool) -
   fresh
 }
 
-pub fn Playback.forget_faded(edit self, now: F64) { @cues.retain(cue => now - cue.at < afterglow) }
+pub fn Playback.forget_faded(edit self, now: F64) {
+  claim identical(@next_at, old @next_at) and identical(@performance, old @performance)
+
+  @cues.retain(cue => now - cue.at < afterglow)
+}
 
 pub fn Playback.jump_to(edit self, step: Step, piece: Piece) {
+  claim @performance.step == step
+  claim identical(@next_at, old @next_at) and identical(@cues, old @cues)
+
   @performance = Performance.at(step, piece.market, piece.easing)
 }
 

@@ -1,4 +1,8 @@
+import ./performance { perform }
 import ./piece { Tempo }
+import ./sketch { sketch }
+import ./storm { Easing }
+import ./tarp { Tarp }
 
 test "every step lands on the pulse, however unevenly the clock is read" (
   tempo: Tempo,
@@ -53,4 +57,40 @@ test "the last phase can loop, and otherwise the storm ends" {
     .map(cue => Int(cue.beat.step))
   if is_looping { expect steps == [511, 384] } else { expect steps == [511] }
   expect playback.is_over() == not is_looping
+}
+
+test "rounding doesn't pull an hour of repeats off the beat, even in a tab that's a month old" {
+  set_time_limit(120s)
+  (tempo, opened) = (each(70, 97, 140), 30.0 * 86_400.0)
+  var playback = Playback(), played = 0
+  for tick in 0..36_000 {
+    for cue in playback.cue_ahead(opened + F64(tick) / 10.0, Piece { tempo }, true) {
+      expect cue.beat.step == played % 64
+      expect (cue.at - opened).is_near(0.45 + F64(played) * 15.0 / F64(tempo), 2e-5)
+      played += 1
+    }
+  }
+
+  expect played >= 240 * tempo - 4
+}
+
+test "a storm that's paused on the way is still the one that a recording plays" (
+  tarps: List<Tarp>,
+  easing: Easing,
+  tempo: Tempo,
+  pauses: List<u8>,
+) {
+  piece = Piece {
+    market: sketch(["bizr", "", "", "", "", "cjcjcjcjcjcjcjcj"], tarps),
+    easing,
+    tempo,
+  }
+
+  var playback = Playback(), now = 0.0, beats = List<Beat>()
+  for tick in 0..3000 {
+    for cue in playback.cue_ahead(now, piece, false) { beats.push(cue.beat) }
+    now += if pauses.any(pause => Int(pause) * 2 == tick) { 5.0 } else { 0.1 }
+  }
+
+  expect beats == perform(piece.market, easing)
 }
