@@ -9,25 +9,43 @@
   // Ten milliseconds are a whole number of samples.
   const tickMs = 10;
 
+  // Now and then the page is held up just after it has read its clock, as by garbage collection. It
+  // works far enough ahead that this shouldn't be heard.
+  const holdUpMs = 100;
+  const holdUpEveryMs = 1070;
+
   const realTimeout = setTimeout.bind(window);
   const timers = new Map();
   let pageMs = 5000;
   let lastTimer = 0;
+  let heldUpMs = 0;
 
-  performance.now = () => pageMs;
+  performance.now = () => {
+    const read = pageMs;
+    endHoldUp();
+    return read;
+  };
+
+  function endHoldUp() {
+    pageMs += heldUpMs;
+    heldUpMs = 0;
+  }
+
   window.clearTimeout = (id) => timers.delete(id);
   window.setTimeout = (run, ms = 0, ...args) => {
     timers.set(++lastTimer, { due: pageMs + ms, run: () => run(...args) });
     return lastTimer;
   };
 
-  async function tick() {
+  async function tick(holdUp = 0) {
     pageMs += tickMs;
+    heldUpMs = holdUp;
     for (const [id, timer] of [...timers]) {
       if (timer.due <= pageMs && timers.delete(id)) timer.run();
     }
 
     await scheduler.yield();
+    endHoldUp();
   }
 
   let speakers;
@@ -97,8 +115,9 @@
     await press("Let it rain");
     const pressed = pageMs;
     while (pageMs - pressed < listenSeconds * 1000) {
-      await speakers.playUntil((pageMs + tickMs - pressed) / 1000);
-      await tick();
+      const holdUp = (pageMs - pressed + tickMs) % holdUpEveryMs === 0 ? holdUpMs : 0;
+      await speakers.playUntil((pageMs + tickMs + holdUp - pressed) / 1000);
+      await tick(holdUp);
     }
 
     return speakers.finish();

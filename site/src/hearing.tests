@@ -74,3 +74,20 @@ test "rain that eases back out to sea is heard backward" {
   play_to(tab, 15)
   expect times_of(:stall(:rice)) == [750, 1050, 2250]
 }
+
+// When each step was played, in milliseconds after the first, if the audio clock seems to be ahead
+// of the page's by these many seconds in turn.
+fn pulse_with(gaps: [F64?]) -> List<Int> {
+  for gap in gaps { Speakers.clock_gap.answer_next(gap) }
+  play_to(open_tab("/"), gaps.size - 2)
+  times = Speakers.play.calls.map(call => call.args.at)
+  times.map(at => ((at - times[0]) * 1000.0).round().to_int_clamped())
+}
+
+test "an audio clock that moves in jumps doesn't make the pulse wobble" {
+  expect pulse_with([7.0, 6.98, 7.02, 6.99, 7.01]) == [0, 150, 300, 450, 600]
+}
+
+test "nothing is saved up while the audio clock is stopped, and the pulse goes on when it starts" {
+  expect pulse_with([none, 7.0, 7.0, none, none, 6.7, 6.7]) == [0, 150, 300, 450]
+}

@@ -41,7 +41,8 @@ pub data FakeSpeakers {}
 
 pub FakeSpeakers is Speakers {
   fn switch_on(self) -> Bool { true }
-  fn play(self, _sounds: [Sound], _at: F64, _now: F64) {}
+  fn clock_gap(self) -> F64? { 0.0 }
+  fn play(self, _sounds: [Sound], _at: F64) {}
 }
 
 // When a voice was heard, in milliseconds after the first step.

@@ -8,25 +8,27 @@ pub port Speakers {
   // Returns false if there's no sound to be had. A browser allows it only after a press.
   switch_on() -> Bool
 
-  // `at` and `now` are seconds on the page's clock.
-  play(sounds: [Sound], at: F64, now: F64)
-}
+  // How many seconds the audio clock is ahead of the page's, or none while it's stopped.
+  clock_gap() -> F64?
 
-// The audio clock moves in jumps, so following it closely would make the pulse wobble. The gap
-// between the two clocks is measured again only when it's out by this many seconds.
-const tolerated_drift = 0.06
+  // `at` is a time on the audio clock.
+  play(sounds: [Sound], at: F64)
+}
 
 data Output { context: AudioContext, kit: Kit, street: GainNode }
 
 var output: Output? = none
-var clock_gap = 0.0
 
 pub data BrowserSpeakers {}
 
 pub BrowserSpeakers is Speakers {
   fn switch_on(self) -> Bool { open_output() }
-  fn play(self, sounds: [Sound], at: F64, now: F64) { schedule(sounds, at, now) }
+  fn clock_gap(self) -> F64? { measure_gap() }
+  fn play(self, sounds: [Sound], at: F64) { schedule(sounds, at) }
 }
+
+// The page's clock, in seconds.
+pub fn read_clock() -> F64 { F64(Clock.monotonic_micros()) / 1e6 }
 
 fn open_output() -> Bool {
   if @output is none and window.supports("AudioContext") {
@@ -38,14 +40,16 @@ fn open_output() -> Bool {
   true
 }
 
-fn schedule(sounds: [Sound], at: F64, now: F64) {
-  Output { context, kit, street } = @output else return
+// The two clocks are read together, since any delay between them would be taken for drift.
+fn measure_gap() -> F64? {
+  context = try @output?.context
+  if context.state is not :running { return none }
+  context.current_time - read_clock()
+}
 
-  // Sounds that were queued on a stopped clock would all come at once when it starts.
-  if context.state is not :running { return }
-  gap = context.current_time - now
-  if (gap - @clock_gap).abs() > tolerated_drift { @clock_gap = gap }
-  for sound in sounds { kit.play(sound, max(at + @clock_gap, 0.0), street) }
+fn schedule(sounds: [Sound], at: F64) {
+  Output { kit, street, .. } = @output else return
+  for sound in sounds { kit.play(sound, at, street) }
 }
 
 action resume(context: AudioContext) {

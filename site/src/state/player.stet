@@ -1,9 +1,10 @@
 // Runs the storm against the clock.
 import widgets/toasts
 
+import ../audio/clock_link { ClockLink }
 import ../audio/mix { mix }
-import ../audio/speakers { Speakers }
-import ../rules/playback { Playback }
+import ../audio/speakers { Speakers, read_clock }
+import ../rules/playback { Cue, Playback }
 import ../rules/score { notes }
 import ../rules/storm { Step }
 import ./editor
@@ -15,10 +16,10 @@ pub var is_looping = false
 // The moment that the picture shows.
 pub var now = 0.0
 
+var clock_link = ClockLink()
+
 pub live step = @playback.step(@now)
 pub live hill = @playback.hill(@now)
-
-fn read_clock() -> F64 { F64(Clock.monotonic_micros()) / 1e6 }
 
 pub fn play() {
   if not Speakers.switch_on() {
@@ -42,15 +43,17 @@ task keep_time {
   run while @is_playing
 
   while not @playback.is_over() {
-    time = read_clock()
-    for cue in @playback.cue_ahead(time, editor.piece, @is_looping) {
-      Speakers.play(mix(notes(cue.beat, editor.piece.tuning)), cue.at, time)
-    }
-
+    for cue in @playback.cue_ahead(read_clock(), editor.piece, @is_looping) { sound(cue) }
     await sleep(25ms)
   }
 
   @is_playing = false
+}
+
+fn sound(cue: Cue) {
+  // Sounds that were queued on a stopped clock would all come at once when it starts.
+  gap = Speakers.clock_gap() else return
+  Speakers.play(mix(notes(cue.beat, editor.piece.tuning)), @clock_link.place(cue.at, gap))
 }
 
 // After a pause, the drops that are already falling are seen to land.
