@@ -1,0 +1,20 @@
+test "an hour on a sound card that runs fast or slow has no lurch, and keeps up with the picture" {
+  // The card is out by `error` of a second each second, and its clock moves by `jump` at a time.
+  (error, jump) = (each(-3e-4, -5e-5, 0.0, 5e-5, 3e-4), each(0.003, 0.0232, 0.0427))
+  var link = ClockLink(), previous: F64? = none
+  for step in 0..24_000 {
+    now = F64(step) * 0.15 + F64(step % 7) * 0.004
+    audio_now = (now * (1.0 + error) / jump).floor() * jump
+    due = F64(step) * 0.15 + 0.25
+    at = link.place(500.0 + due, audio_now - (500.0 + now))
+    if previous is some(last) { expect (at - last).is_near(0.15, 0.0005) }
+    expect (at - audio_now).is_near(due - now, 0.045)
+    previous = at
+  }
+}
+
+test "a sound card that starts late is caught up with at once" {
+  var link = ClockLink()
+  times = [(10.45, -10.2), (10.6, -10.28), (10.75, -10.29)].map(((at, gap)) => link.place(at, gap))
+  expect times.map(at => at.to_fixed(3)) == ["0.250", "0.320", "0.470"]
+}
