@@ -1,7 +1,7 @@
 import test_tabs { css, open_tab, wait }
 
 import ./audio/speakers { Speakers }
-import ./helpers { FakeSpeakers, drag, play_to, times_of }
+import ./helpers { FakeSpeakers, click_tile, drag, play_to, times_of }
 
 with test_tabs, Speakers = FakeSpeakers {}
 
@@ -23,6 +23,22 @@ test "a tarp that's stretched in the rain silences its stalls" {
   drag(tab, (5, 8), (5, 10))
   wait(2400ms)
   expect times_of(:stall(:rice)) == [0, 1200, 1500, 2400, 4800]
+}
+
+test "a drop that's already falling is seen and heard, though its stall has been swept away" {
+  tab = open_tab("/")
+  tab.click("Broom")
+  play_to(tab, 9)
+  click_tile(tab, 5, 10)
+  expect tab.count(css(".stall.rice")) == 2
+  wait(100ms)
+  expect tab.count(css(".drop[transform^='translate(651.0 3']")) == 1
+  wait(50ms)
+  expect tab.count(css(".splash[transform^='translate(651.0 390.0)']")) == 1
+
+  wait(2400ms)
+  expect tab.count(css(".splash[transform^='translate(651.0 390.0)']")) == 0
+  expect times_of(:stall(:rice)) == [0, 1200, 1500, 2400, 3600]
 }
 
 test "a pause lets the falling drops land, and pressing twice plays nothing twice" {

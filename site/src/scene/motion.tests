@@ -1,7 +1,10 @@
+import ../rules/market { Ware }
+import ../rules/piece { Piece, Tempo }
 import ../rules/presets { presets }
-import ../rules/score { notes }
+import ../rules/score { Note, notes }
 import ../rules/sketch { sketch, span }
-import ../rules/storm { Phase }
+import ../rules/storm { Easing, Phase }
+import ../rules/tuning { Tuning }
 
 test "in a whole storm, water is seen to arrive at each note and to splash as it sounds" {
   set_time_limit(120s)
@@ -78,4 +81,120 @@ test "every cup is in the picture and falls in its own column, however the tarps
       now += 0.05
     }
   }
+}
+
+// All that someone can do to a storm that's under way.
+type Act =
+  | rig(Change)
+  | set_stall(Spot, Ware?)
+  | set_tempo(Tempo)
+  | set_easing(Easing)
+  | jump(Phase)
+  | toggle_pause
+  | toggle_loop
+
+// Each act is followed by some frames.
+type Session = List<(Act, Frames)> where it.size <= 24
+
+const frame_seconds = 0.025
+
+data Picture { drops: List<Drop> = [], gushes: List<Stream> = [], splashes: List<Splash> = [] }
+
+// The terrace and the column of a point. The gutter is terrace 6.
+fn tile_of(point: Point) -> (Int, Int) {
+  ((point.y / 72.0).floor().to_int_clamped(), (point.x / 62.0).floor().to_int_clamped())
+}
+
+// The notes sound between these two frames, `wait` seconds after the first.
+fn expect_seen(heard: [Note], tuning: Tuning, before: Picture, wait: F64, after: Picture) {
+  fresh = after.splashes.filter(splash => splash.age < 0.1)
+  expect fresh.size == heard.size
+  for index, note in heard {
+    splash = fresh[index]
+    (terrace, column) = tile_of(splash.at)
+    expect column == note.column and (terrace == 6) == (note.voice == :gutter)
+    if note.voice is :stall(_) { expect note.cents == tuning.rising[5 - terrace] }
+
+    spills = before.gushes.filter(it => {
+      tile_of(it.to) == (terrace, column) and it.tail == 0.0 and it.head > 0.75
+    })
+
+    // The rest is in a drop, which at 550 pixels a second is just high enough to land on the beat.
+    rain = splash.cups - spills.sum(it => it.cups)
+    expect splash.cups > 0
+    expect rain == 0 or before.drops.any(drop => {
+      drop.cups == rain
+        and drop.at.x == splash.at.x
+        and drop.at.y.is_near(splash.at.y - 550.0 * wait, 0.01)
+    })
+  }
+}
+
+// Plays a session frame by frame, and returns how many notes were heard.
+fn watch(take piece: Piece, phase: Phase, session: [(Act, Frames)]) -> Int {
+  var playback = Playback(), is_playing = true, is_looping = false, now = 0.0
+  var queued = List<(F64, List<Note>)>(), before = Picture {}, count = 0
+  playback.jump_to(phase.first_step(), piece)
+  for (act, frames) in session {
+    match act {
+      :rig(change) => change.apply(edit piece.market)
+      :set_stall(spot, ware) => piece.market.set_stall(spot, ware)
+      :set_tempo(tempo) => piece.tempo = tempo
+      :set_easing(easing) => piece.easing = easing
+      :jump(target) => playback.jump_to(target.first_step(), piece)
+      :toggle_pause => is_playing = not is_playing
+      :toggle_loop => is_looping = not is_looping
+    }
+
+    for _ in 0..frames {
+      if is_playing {
+        for cue in playback.cue_ahead(now, piece, is_looping) {
+          queued.push((cue.at, notes(cue.beat, piece.tuning).filter(it => it.voice != :thunder)))
+        }
+      } else {
+        playback.forget_faded(now)
+      }
+
+      after = Picture {
+        drops: drops(playback.cues, now),
+        gushes: streams(playback, now, piece.market),
+        splashes: splashes(playback.cues, now),
+      }
+
+      for (at, heard) in queued {
+        if at > now { continue }
+        expect_seen(heard, piece.tuning, before, at - (now - frame_seconds), after)
+        count += heard.size
+      }
+
+      queued.retain(it => it.0 > now)
+      before = after
+      now += frame_seconds
+    }
+  }
+
+  count
+}
+
+test "on any market, whatever is done in the rain, each note's water is seen to arrive" (
+  tarps: List<Tarp>,
+  phase: Phase,
+  session: Session,
+) {
+  set_time_limit(120s)
+  market =
+    sketch(["b.i.z.r.c.j.b.i.", ".ccc", "", "zzzzzzzzzzzzzzzz", "", "r..j..r..j..r..j"], tarps)
+  _ = watch(Piece { market }, phase, session)
+}
+
+test "each note's water is seen while a wide tarp is dragged about in the downpour" {
+  (tempo, frames): (Tempo, Frames) = (each(70, 140), each(1, 3, 7))
+  var session = List<(Act, Frames)>()
+  for index in 0..200 {
+    left = index * 4 % 9
+    session.push((:rig(:stretch(span(index % 6, left, left + 7, :left))), frames))
+    session.push((:rig(if index % 3 == 0 { :turn(0) } else { :take_down(0) }), frames))
+  }
+
+  expect watch(Piece { ..presets[1].piece, tempo }, :downpour, session) > 200
 }
