@@ -7,6 +7,10 @@ import ./controls/settings { Settings }
 import ./controls/toolbox { Hint, Toolbox }
 import ./controls/transport { Ledger, Transport }
 import ./scene/scene { Scene }
+import ./state/player
+
+// No click, preview or background sound can be added without water to make it.
+claim never uses Speakers.play except [player.sound]
 
 with Speakers = BrowserSpeakers {}
 

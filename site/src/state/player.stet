@@ -51,6 +51,11 @@ task keep_time {
 }
 
 fn sound(cue: Cue) {
+  claim Speakers.play.calls.size <= 1
+  claim before notes(beat, _) { identical(beat, cue.beat) }
+  claim before mix(heard) { last notes returned made and identical(heard, made[..]) }
+  claim before Speakers.play(sounds, _) { last mix returned mixed and identical(sounds, mixed[..]) }
+
   // Sounds that were queued on a stopped clock would all come at once when it starts.
   gap = Speakers.clock_gap() else return
   Speakers.play(mix(notes(cue.beat, editor.piece.tuning)), @clock_link.place(cue.at, gap))
