@@ -1,11 +1,21 @@
 // This listens to real samples, from Chromium's own Web Audio.
 import test_tabs { becomes_true, open_tab }
 
+import ./audio/voices { recipe_for }
 import ./rules/code { encode }
+import ./rules/market { Ware }
 import ./rules/piece { Piece }
 import ./rules/sketch { sketch }
 
 with test_tabs
+
+fn recording_of(piece: Piece) -> List<u8> {
+  tab = open_tab("/#{encode(piece)}")
+  tab.click("Share")
+  tab.click("Download the sound")
+  expect becomes_true(60s, () => tab.downloads().size == 1)
+  tab.downloads()[0].body
+}
 
 // The left channel's peak in the ten milliseconds from `start`.
 fn peak(file: [u8], start: Duration) -> Int {
@@ -17,12 +27,7 @@ fn peak(file: [u8], start: Duration) -> Int {
 
 test "a recording is the whole storm, quiet until each drop lands and loudest in the downpour" {
   set_time_limit(120s)
-  tab = open_tab("/#{encode(Piece { market: sketch(["....c"]) })}")
-  tab.click("Share")
-  tab.click("Download the sound")
-  expect becomes_true(60s, () => tab.downloads().size == 1)
-
-  file = tab.downloads()[0].body
+  file = recording_of(Piece { market: sketch(["....c"]) })
   expect file.size == 44 + 4 * 4410 * 788
   expect peak(file, 590ms) == 0
   for bar in 0..12 {
@@ -31,4 +36,47 @@ test "a recording is the whole storm, quiet until each drop lands and loudest in
   }
 
   expect peak(file, 600ms + 2400ms * 20) > 2 * peak(file, 600ms)
+}
+
+const excerpt_size = 1000
+
+// Channel 0 is the left.
+fn excerpt(file: [u8], first: Int, channel: Int) -> List<F64> {
+  List.filled_by(excerpt_size, index => {
+    F64(i16.wrap(file.le16(44 + 4 * (first + index) + 2 * channel) else panic("it's too short")))
+  })
+}
+
+fn sped_up(wave: [F32], rate: F64) -> List<F64> {
+  List.filled_by(excerpt_size, index => {
+    place = F64(index) * rate
+    at = place.floor().to_int_clamped()
+    F64(wave[at]) + (place - F64(at)) * F64(wave[at + 1] - wave[at])
+  })
+}
+
+fn dot(a: [F64], b: [F64]) -> F64 { List.filled_by(a.size, at => a[at] * b[at]).sum() }
+
+test "each ware is heard in its own voice, at its terrace's pitch, on its side of the hill" {
+  set_time_limit(120s)
+  market = sketch(["c", "...z", "......r", ".........i", "............j", "...............b"])
+  file = recording_of(Piece { market, tuning: :harmattan })
+
+  // The roof and the sack move by half of their terraces' 1000 and 700 cents.
+  wares = [
+    (Ware.calabash, 1200),
+    (:zinc, 500),
+    (:rice, 350),
+    (:bottles, 500),
+    (:jerrycan, 300),
+    (:basin, 0),
+  ]
+  for index, (ware, cents) in wares {
+    lands = 3 * index * 6615
+    (left, right) = (excerpt(file, lands, 0), excerpt(file, lands, 1))
+    voice = sped_up(recipe_for(:stall(ware)).render(), (F64(cents) / 1200.0).exp2())
+    likeness = dot(left, voice) / (dot(left, left) * dot(voice, voice)).sqrt()
+    expect likeness > 0.9
+    expect (dot(left, left) > dot(right, right)) == (index < 3)
+  }
 }

@@ -34,3 +34,33 @@ test "the tuned voices are on D, and not a semitone to either side" {
     expect strength(wave, pitch) > 2.0 * strength(wave, neighbor)
   }
 }
+
+// How many milliseconds a sound takes to fade to a tenth.
+fn ring(wave: [F32]) -> Int {
+  (wave.find_last_where(it => it.abs() > 0.1) else 0) * 10 / 441
+}
+
+// Roughly its frequency, from how often it crosses zero in its first tenth of a second.
+fn brightness(wave: [F32]) -> Int {
+  5 * List.filled_by(4410, at => at).count(at => (wave[at] < 0.0) != (wave[at + 1] < 0.0))
+}
+
+table sounds_like(ring: Int, brightness: Int) -> Voice? {
+  700..=1500  | 200..=400   => :stall(:basin)     // A ring.
+  250..=600   | 500..=900   => :stall(:bottles)   // A chime.
+  120..=250   | 6000..=9999 => :stall(:zinc)      // A rattle.
+  100..=250   | 40..=160    => :stall(:rice)      // A thud.
+  50..=200    | 300..=450   => :stall(:calabash)  // A knock.
+  300..=600   | 40..=160    => :stall(:jerrycan)  // A boom.
+  50..=200    | 161..=299   => :tarp              // A drum.
+  30..=119    | 2000..=5999 => :gutter            // A splash.
+  1000..=3000 | 800..=2000  => :thunder           // A crack that rolls on.
+  _           | _           => none
+}
+
+test "each voice can be told from the others by how long it rings and how bright it is" {
+  for voice in voices {
+    wave = recipe_for(voice).render()
+    expect sounds_like(ring(wave), brightness(wave)) == voice
+  }
+}
