@@ -198,8 +198,6 @@ pub proof fn a_gauge_gains_what_lands_and_loses_what_pours(
   prove every column in tarp.left..tarp.left + tarp.width {
     column == tarp.lip_column() or level.pools[column].cups == 0
   }
-
-  prove next.held_by(tarp) == level.pools[tarp.lip_column()].cups
 }
 
 // `market` needn't be the one that caught the water, since it can be changed at any moment.

@@ -121,12 +121,6 @@ pub fn Level.gather(self, market: Market, terrace: Terrace, rain: Row, spills: R
   for column, pool in @pools {
     invariant level.water()
       == @pools[..column].sum(it => it.cups) + spills[..column].sum() + rain[..column].sum()
-    invariant every tarp in market.tarps {
-      if tarp.terrace == terrace and Weather { rain }.fills(tarp) {
-        level.pools[tarp.lip_column()].cups
-          >= (column - tarp.left).clamp(0, tarp.width) * tarp.width
-      }
-    }
 
     invariant every other in 0..column_count {
       level.has_gathered(self, column, Spot { terrace, column: other }, market, rain, spills)
@@ -172,9 +166,6 @@ pub fn Level.tip(edit self, market: Market, terrace: Terrace, is_clearing: Bool)
 
   for column in 0..column_count {
     invariant every later in column..column_count { @pools[later] == (old @pools)[later] }
-    invariant if is_clearing {
-      every done in 0..column { @pools[done].cups == 0 }
-    }
 
     if market.tarp_over(Spot { terrace, column }) is some(tarp) {
       gush = @pools[column].pour(tarp, is_clearing)

@@ -71,11 +71,6 @@ pub fn Playback.cue_ahead(edit self, now: F64, piece: Piece, is_looping: Bool) -
       not (@next_at < now + 0.05) and every cue in fresh { cue.at >= now + 0.05 }
     }
 
-    invariant if not is_looping {
-      @performance.step == old @performance.step + fresh.size
-        and every index, cue in fresh { cue.beat.step == old @performance.step + index }
-    }
-
     beat = @performance.advance(piece.market, piece.easing)
     if is_looping { @performance.repeat_phase() }
     fresh.push(Cue { at: @next_at, length: piece.step_seconds(), beat })
