@@ -2,10 +2,10 @@
 
 A hillside Freetown market is a drum machine played by rain. It's a web page that synthesizes its own sound, written in Stet. Stet's pages are experimental, and this one has been tried only in Chromium.
 
-    stet run --watch    # serves it on port 8080
-    stet test           # the page tests need Chromium
+    stet run --watch      # serves it on port 8080
+    stet test --scripts   # needs Chromium, and Python for the script
     stet prove
-    stet release        # writes the site to site/dist
+    stet release          # writes the site to site/dist
 
 ## Playing it
 
@@ -22,33 +22,52 @@ The market that you last changed, in any tab, comes back after a reload. Opening
 
 - It asks for thunder, and also that each sound comes from a drop or a spill. Thunder is the one exception. It falls on the first beat of a bar, with its lightning. There's no other background sound, and no preview when you set out a stall.
 - "On the beat" is taken to mean on a sixteenth.
+- Drops that strike one tarp on the same step don't count each other's water. So at the cloudburst a wide, empty tarp drums high, though that very step fills it.
 - You can change the market in the rain, and the water that's been caught stays on the hill. So what you hear after a change or a repeat is a live performance. A link, a recording or a jump on the timeline gives the piece as the present market would play it from the start.
 
 ## The rules that it keeps
 
-These are proved, for every market, and even if it's changed between any two steps:
+These are proved, for every market, and even if it's changed between any two steps. Each says where its proof stops.
+
+**The water**
 
 - **Caught water is never lost.** Every cup that a tarp has caught is in a tarp, falling, or in the gutter.
-- **The count adds up, and "in tarps" is the sum of the gauges,** whichever tarps are up now. That the page prints those figures is only tested.
-- **Water always goes on downhill.** A terrace gains only the rain on its own tarps and what fell from the one just above. When the storm ends, every cup has reached the gutter.
-- **Every note but the thunder comes from water** landing on a stall, a tarp or the gutter, and each such landing makes a note. A covered stall makes none. Mixing the notes, which plays a unison only once, is only tested.
-- **When the downpour breaks, every tarp overflows.** A thunderclap's count is the number of bars until then.
-- **A fuller tarp is never given a higher pitch,** and a full one's is lower than an empty one's. That each drop uses its tarp's true load is only tested.
-- **A piece's code gives back the same piece:** its stalls, tarps, tuning, easing and tempo. Putting that code in links and storage is only tested.
+- **The count adds up, and "in tarps" is the sum of the gauges,** whichever tarps are up now. A gauge gains what lands on its tarp, and loses what pours. That the page prints those figures is only tested.
+- **Water always goes on downhill.** It falls straight down, a terrace each step, and changes column only by running to a tarp's lip. Water with no tarp falls from the tile where it hung. When the storm ends, every cup has reached the gutter.
+- **A tarp tips on the step that fills it,** which takes its width times its width in cups. It pours for as many steps as it's wide, an even share each time, with no dry gush, and ends empty. In the last bar it pours everything at once. A pour belongs to the lip's tile: it stops if the lip is moved, and a new tarp with its lip there finishes it.
+- **When the downpour breaks, every tarp overflows.** A thunderclap's count is the number of bars until then. That there are five claps, and the countdown that's shown, are only tested.
 - **Tarps never overlap.**
 
-The same piece plays the same notes because they're worked out by pure functions of it, which use no clock and nothing random. The proofs cover calls that return, and don't rule out a panic.
+**The sound**
+
+- **Every note but the thunder comes from water** landing on a stall, a tarp or the gutter, and each such landing makes just one note. A covered stall makes none. How hard a note is struck is only tested.
+- **A stall's note has its terrace's pitch,** and a higher terrace's is higher. Each tuning's own intervals are only tested.
+- **A tarp goes down a note for each fifth that it fills,** so a fuller one is never higher. A drop's note goes by what the gauge read before the step, plus the water that lands on its own tile.
+- **The mix neither adds nor drops a sound,** except that notes in unison are played once, by the hardest struck. Turning a pitch into a playback speed, and that no sound is turned down to nothing, are only tested.
+- **The speakers are given nothing but the mix of a step's notes.** That rests on Stet's experimental model of a page, and doesn't cover code that goes to Web Audio without the Speakers port. That every step is sent to them is only tested.
+
+**The beat**
+
+- **Each step is cued a sixteenth after the one before,** at least 50 ms ahead, and a jump keeps that pulse. No step is skipped or played twice, unless you jump or **Stay here** is on. That goes back by whole bars, and the order of its steps is only tested. After a pause, or if the page stalls for about a fifth of a second, the pulse starts afresh. That rounding doesn't build up is only tested, over an hour.
+- **The audio clock is given the same pulse.** Each sound is scheduled within about 60 ms of its picture. Jitter of up to 30 ms moves nothing, and drift of up to 60 ms moves a step by no more than half a millisecond. If the audio clock slips by more than that, the sound jumps back into step with the picture, and the pulse breaks once. That slow drift never gets so far, and the reading of the two clocks, are only tested.
+
+**The piece**
+
+- **A piece's code gives back the same piece:** its stalls, tarps, tuning, easing and tempo. Putting that code in links and storage is only tested.
+
+The same piece plays the same notes because they're worked out by pure functions of it, which use no clock and nothing random. The proofs cover calls that return, and don't rule out a panic. That no step is played after the storm's end is checked at run time.
 
 These are only tested:
 
-- **Each sound lands on the beat,** in the scheduler, at fake speakers and in the samples of a real recording. If the page stalls for about a fifth of a second, the pulse starts afresh and no step is skipped.
-- **Each drop or spill is seen** to arrive and splash as its note sounds, through the whole storm of each ready-made market.
+- **A recording is what the speakers play.** test/live_and_recorded.py plays one whole storm on the built site, with every ware and a cascade of tarps, and compares every sample. Its audio clock is simulated and moves in jumps, and the page is held up now and then. No test uses a real sound card.
+- **Each drop or spill is seen** to arrive and splash as its note sounds. That's tried through the whole storm of each ready-made market, and frame by frame under random tarps, while tarps, stalls, tempo and easing change and the storm is paused, repeated and jumped. Those tests read the positions that the page is given, and a few others read the page.
 - **Every caught cup that hasn't gone to sea is in the picture:** on a gauge, in a hanging drop or in a gush. That's tried frame by frame while the tarps are changed at random, in the rain and out of it.
-- When a tarp tips, how long it pours and which column it pours down, and that water with no tarp falls from the tile where it hung.
+- Whole storms on random markets give the same notes as a slow, plain model. How much it rains on each step rests on examples.
+- Each ware has its own picture, on its button, in the preview and on the hill, and stands on its tile. A picture is known by one colored part. How it looks, and the scenery, were checked only by eye.
+- Each voice's pitch, range, ring and brightness, and that each ware has its own in a real recording. They've been measured, but nobody has yet listened to them.
 - The gestures, undo, saving, and the figures and positions that the page draws.
-- The voices' pitch and range. They've been measured, but nobody has yet listened to them.
 
-The live link to the audio clock, in audio/speakers.stet, was measured by hand, and no test checks its timing. It doesn't allow for the delay of wireless headphones. The artwork was checked only by eye. A change to the market is heard a quarter of a second later, since drops that are already falling still land. For that long, the water of a tarp that has just gone hangs in sight, and may still gain those drops or run to where the tarp's lip was.
+The page doesn't allow for the delay of wireless headphones. A change to the market is heard a quarter of a second later, since drops that are already falling still land. For that long, the water of a tarp that has just gone hangs in sight, and may still gain those drops or run to where the tarp's lip was.
 
 ## The code
 
