@@ -5,6 +5,7 @@ import ./audio/voices { recipe_for }
 import ./rules/code { encode }
 import ./rules/market { Ware }
 import ./rules/piece { Piece }
+import ./rules/presets { presets }
 import ./rules/sketch { sketch }
 
 with test_tabs
@@ -36,6 +37,27 @@ test "a recording is the whole storm, quiet until each drop lands and loudest in
   }
 
   expect peak(file, 600ms + 2400ms * 20) > 2 * peak(file, 600ms)
+}
+
+// Both channels of some steps.
+fn samples_of(file: [u8], piece: Piece, first_step: Int, steps: Int) -> List<Int> {
+  first = first_step * 15 * 44100 / piece.tempo
+  List.filled_by(2 * steps * 15 * 44100 / piece.tempo, index => {
+    Int(i16.wrap(file.le16(44 + 4 * first + 2 * index) else panic("it's too short")))
+  })
+}
+
+test "the cloudburst is louder than each clap that led up to it, and the downpour isn't clipped" {
+  set_time_limit(120s)
+  piece = presets[each(0, 1)].piece
+  file = recording_of(piece)
+  cloudburst = samples_of(file, piece, 256, 1).sum(it => it * it)
+  for clap in [192, 208, 224, 240] {
+    expect cloudburst > samples_of(file, piece, clap, 1).sum(it => it * it)
+  }
+
+  // The limiter's ceiling is 31,704.
+  expect samples_of(file, piece, 256, 128).all(it => it.abs() < 31_600)
 }
 
 const excerpt_size = 1000
