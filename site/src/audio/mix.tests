@@ -40,3 +40,22 @@ test "no sound is dropped by being turned down to nothing" (
   // The faintest that there can be is one cup in the gutter, under every other note at full force.
   for sound in mix(notes) { expect 0.004 < sound.gain < 1.5 and sound.pan.abs() < 1.0 }
 }
+
+// Sounds that differ add up by their power, and not by their gain.
+fn power_of(notes: [Note]) -> F64 { mix(notes).sum(sound => sound.gain.powi(2)) }
+
+test "a step is never quieter for striking more things, or for striking them harder" (
+  struck: List<(Voice, Terrace, u8)>,
+  tuning: Tuning,
+) {
+  notes = struck.map(((voice, terrace, extra)) => {
+    Note { voice, cents: tuning.cents(terrace), column: 0, force: Int(extra) % 12 + 1 }
+  })
+
+  for count in 1..=notes.size {
+    (fewer, more) = (notes[..count - 1], notes[..count])
+    harder = more.map(note => Note { ..note, force: note.force + 1 })
+    expect power_of(more) > power_of(fewer) - 1e-9
+    expect power_of(harder) > power_of(more) - 1e-9
+  }
+}
