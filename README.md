@@ -43,7 +43,7 @@ These are proved, for every market, and even if it's changed between any two ste
 - **Every note but the thunder comes from water** landing on a stall, a tarp or the gutter, and each such landing makes just one note. A covered stall makes none. How hard a note is struck is only tested.
 - **A stall's note has its terrace's pitch,** and a higher terrace's is higher. Each tuning's own intervals are only tested.
 - **A tarp goes down a note for each fifth that it fills,** so a fuller one is never higher. A drop's note goes by what the gauge read before the step, plus the water that lands on its own tile.
-- **The mix neither adds nor drops a sound,** except that notes in unison are played once, by the hardest struck. Turning a pitch into a playback speed, and that no sound is turned down to nothing, are only tested.
+- **The mix neither adds nor drops a sound,** except that notes in unison are played once, by the hardest struck. Turning a pitch into a playback speed is only tested, and so is all loudness: that no sound is turned down to nothing, that more water never makes a step quieter, and that the cloudburst tops the claps before it.
 - **The speakers are given nothing but the mix of a step's notes.** That rests on Stet's experimental model of a page, and doesn't cover code that goes to Web Audio without the Speakers port. That every step is sent to them is only tested.
 
 **The beat**

@@ -5,8 +5,8 @@ import ../rules/score { Note, Voice }
 // `rate` is the speed at which the voice is played back, and `pan` runs from -1 to 1.
 pub data Sound { voice: Voice, rate: F64, gain: F64, pan: F64 }
 
-// The gains of one step add up to no more than this, however crowded the market is.
-const headroom = 3.0
+// However crowded the market is, a step is no louder than one sound with this gain.
+const headroom = 1.8
 
 table level(voice: Voice) -> F64 {
   :stall(:basin)    => 0.55
@@ -32,7 +32,9 @@ pub fn mix(notes: [Note]) -> List<Sound> {
   claim result.size == without_unisons(notes).size
 
   sounds = without_unisons(notes).map(sound_of)
-  total = sounds.sum(sound => sound.gain)
+
+  // Sounds that differ add up by their power. By their gains, a crowd would be turned down too far.
+  total = sounds.sum(sound => sound.gain * sound.gain).sqrt()
   sounds.map(sound => Sound { ..sound, gain: sound.gain * min(headroom / total, 1.0) })
 }
 

@@ -16,7 +16,7 @@ test "of two copies of a note the harder is heard, and the downpour's is over tw
 
 test "a crowded step is turned down, and a dry one is silent" {
   crowd = mix(List.filled_by(40, index => Note { ..basin, cents: index, force: 500 }))
-  expect crowd.size == 40 and crowd.sum(sound => sound.gain).is_near(3.0, 1e-9)
+  expect crowd.size == 40 and crowd.sum(sound => sound.gain.powi(2)).is_near(1.8 * 1.8, 1e-9)
   expect mix([]).is_empty()
 }
 

@@ -27,7 +27,7 @@ pub fn Kit.play(self, sound: Sound, at: F64, output: AudioNode) {
 
 // Returns the node to play into. It adds the street's echo on the way to the context's destination.
 pub fn open_street(context: BaseAudioContext) -> GainNode {
-  input = GainNode(context, gain: 0.38)
+  input = GainNode(context, gain: 0.3)
   echo = ConvolverNode(context, buffer: echo_buffer(context))
   echo_level = GainNode(context, gain: 0.3)
   limiter = WaveShaperNode(context, curve: soft_limit())
