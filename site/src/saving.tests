@@ -64,6 +64,27 @@ test "listening to a link leaves one's own market alone" {
   expect tab.value("Wind") == "71"
 }
 
+test "one's own market is put on the shelf when another takes its place" {
+  address = shared_address()
+  (tab, stale) = (open_tab("/"), open_tab("/"))
+  tab.type("Wind", "71")
+  match each("a link", "a ready-made market", "another tab") {
+    "a link" => {
+      tab.visit(address)
+      tab.type("Wind", "90")
+    }
+    "a ready-made market" => open_market(tab, "Dove Cot")
+    else => stale.type("Wind", "90")
+  }
+
+  notice = "Your earlier market is kept in Markets, as Unsaved market 1."
+  expect tab.is_visible(notice) or stale.is_visible(notice)
+  tab.reload()
+  expect tab.value("Wind") != "71"
+  open_market(tab, "Unsaved market 1")
+  expect tab.value("Wind") == "71"
+}
+
 test "a change to a shared market outlasts a reload" {
   tab = open_tab(shared_address())
   tab.type("Wind", "90")
@@ -97,6 +118,18 @@ test "a market is saved under a name, which is only replaced knowingly" {
   tab.reload()
   open_market(tab, "Mine")
   expect tab.count(css(".stall")) == 18
+}
+
+test "a market that's been replaced under its name can be kept too" {
+  tab = open_tab("/")
+  tab.click("Markets")
+  save_as(tab, "Mine")
+  tab.click("Open Dove Cot")
+  tab.click("Markets")
+  save_as(tab, "Mine")
+  tab.click("Keep both")
+  expect tab.texts(css(".saved b, .saved small"))
+    == ["Mine", "18 stalls and 3 tarps", "Mine (earlier)", "26 stalls and 4 tarps"]
 }
 
 test "a deleted market can be put back, even if its name has been taken" {
