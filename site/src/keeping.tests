@@ -1,0 +1,94 @@
+// Two tabs are used at random, and whatever was made in them has to be found afterward.
+import random
+import test_tabs { BrowserTab, css, open_tab }
+
+import ./rules/code { encode }
+import ./rules/piece { Piece, Tempo }
+import ./rules/sketch { sketch }
+
+with test_tabs
+
+type Act = set_wind(Tempo) | undo | redo | open_ready_made | open_link | reload
+
+data Turn { act: Act, is_in_second_tab: Bool }
+
+const linked = Piece { market: sketch(["bizr"]) }
+
+// Only the wind is changed, so a market is known by its stalls, and its version by its wind.
+data Version { stalls: Int, wind: Text }
+
+// The link's market, Big Market and Dove Cot, which can always be opened again.
+const given = [
+  Version { stalls: 4, wind: "100" },
+  Version { stalls: 26, wind: "100" },
+  Version { stalls: 18, wind: "78" },
+]
+
+fn shown_in(tab: BrowserTab) -> Version {
+  Version { stalls: tab.count(css(".stall")), wind: tab.value("Wind") }
+}
+
+fn Act.do_in(self, tab: BrowserTab) {
+  match self {
+    :set_wind(tempo) => tab.type("Wind", "{tempo}")
+    :undo => if tab.is_enabled("Undo") { tab.click("Undo") }
+    :redo => if tab.is_enabled("Redo") { tab.click("Redo") }
+    :open_ready_made => {
+      tab.click("Markets")
+      tab.click("Open Dove Cot")
+    }
+    :open_link => tab.visit("/#{encode(linked)}")
+    :reload => tab.reload()
+  }
+}
+
+// The market that a new tab opens on, and then those on its shelf.
+fn findable() -> List<Version> {
+  tab = open_tab("/")
+  var found: List<Version> = [shown_in(tab)]
+  tab.click("Markets")
+  for name in tab.texts(css(".saved b")) {
+    tab.click("Open {name}")
+    found.push(shown_in(tab))
+    tab.click("Markets")
+  }
+
+  found
+}
+
+fn expect_nothing_lost(turns: [Turn]) {
+  tabs = [open_tab("/"), open_tab("/")]
+  var made = List<Version>()
+  for turn in turns {
+    tab = tabs[if turn.is_in_second_tab { 1 } else { 0 }]
+    before = shown_in(tab)
+    turn.act.do_in(tab)
+    after = shown_in(tab)
+    if after == before or turn.act is :open_ready_made | :open_link | :reload { continue }
+
+    // The only version that may go is one that its maker has just changed into another.
+    if after.stalls == before.stalls { made.retain(version => version != before) }
+    if not given.has(after) { made.push(after) }
+  }
+
+  found = findable()
+  for version in made { expect found.has(version) }
+}
+
+// A page is slow to open, so this draws a few long sessions, and not hundreds of short ones.
+test "no market that's been made is lost, whatever is done in two tabs" {
+  set_time_limit(120s)
+  var rng = random.new(each(0..8)), turns = List<Turn>()
+  for _ in 0..40 {
+    change = Act.set_wind(70 + rng.below(71))
+    acts = [change, change, change, :undo, :undo, :redo, :open_ready_made, :open_link, :reload]
+    turns.push(Turn { act: acts[rng.below(acts.size)], is_in_second_tab: rng.below(4) == 0 })
+  }
+
+  expect_nothing_lost(turns)
+}
+
+test "going back to a link by Redo doesn't lose one's own market" {
+  acts = [Act.set_wind(71), :open_link, :undo, :redo]
+  expect_nothing_lost(acts.map(act => Turn { act, is_in_second_tab: false }))
+}
