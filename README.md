@@ -16,7 +16,7 @@ A hillside Freetown market is a drum machine played by rain. It's a web page tha
 - Choose the tuning, the wind's tempo and how the rain eases. In the last bar the traders tip out their tarps.
 - **Markets** has five to start from, and keeps yours by name. **Share** gives a link or a WAV file. **?** lists the keys.
 
-The market that you last changed, in any tab, comes back after a reload. Opening a link leaves it alone, but changing the shared market replaces it, so save by name what you want to keep.
+The market that you last changed, in any tab, comes back after a reload. Listening to a link leaves it alone. If another market takes its place, whether from **Markets**, a link that you change or another tab, it's kept in **Markets** as an "Unsaved market". One that you delete or replace by name can be put back for ten seconds.
 
 ## Where the brief was open
 

@@ -85,6 +85,20 @@ test "one's own market is put on the shelf when another takes its place" {
   expect tab.value("Wind") == "71"
 }
 
+test "nothing is put on the shelf for a change, a reload, or a market that can be opened again" {
+  tab = open_tab("/")
+  open_market(tab, "Dove Cot")
+  open_market(tab, "King Jimmy")
+  tab.type("Wind", "71")
+  tab.reload()
+  tab.type("Tuning", "Sunday hymn (wide)")
+  for button in ["Undo", "Redo", "Markets"] { tab.click(button) }
+  save_as(tab, "Mine")
+  tab.click("Open Dove Cot")
+  tab.click("Markets")
+  expect tab.texts(css(".saved b")) == ["Mine"]
+}
+
 test "a change to a shared market outlasts a reload" {
   tab = open_tab(shared_address())
   tab.type("Wind", "90")

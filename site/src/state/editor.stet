@@ -7,16 +7,24 @@ import ../rules/gesture { Gesture, Tool }
 import ../rules/grid { Spot }
 import ../rules/piece { Piece, Tempo }
 import ../rules/presets { big_market }
+import ./library
+
+// A draft keeps its number when it's changed, and one that's opened in its place gets the next.
+data Draft { piece: Piece, number: Int = 0 }
 
 live autosave = storage.slot<Text>("piece", "")
+var draft = Draft { piece: decode(@autosave.value) else big_market }
+
+// The draft's number and the code, as this tab last read or wrote the autosave.
+var last_saved = (0, copy @autosave.value)
 
 // The piece as it was after the last finished change.
-pub var settled = decode(@autosave.value) else big_market
+pub live settled = @draft.piece
 pub var tool = Tool.tarp
 
 var gesture: Gesture? = none
 var is_sliding = false
-var history = undo.History<Piece>.new(max_steps: 200)
+var history = undo.History<Draft>.new(max_steps: 200)
 
 // What's seen and heard, which includes a drag that's still going on.
 pub live piece = match @gesture {
@@ -40,40 +48,58 @@ pub fn release() { change_to(@piece) }
 pub fn cancel_drag() { @gesture = none }
 
 pub fn change_to(next: Piece) {
-  if visit(next) { finish_change() }
+  if show(Draft { ..@draft, piece: next }) { finish_change() }
 }
 
-// Shows a piece without saving it, and returns whether it's a different one.
-pub fn visit(next: Piece) -> ignorable Bool {
+pub fn open(other: Piece) {
+  if visit(other) { finish_change() }
+}
+
+// Opens a piece without saving it.
+pub fn visit(other: Piece) -> ignorable Bool {
+  show(Draft { piece: other, number: @draft.number + 1 })
+}
+
+// Returns whether it's a different piece.
+fn show(next: Draft) -> Bool {
   cancel_drag()
-  if next == @settled { return false }
-  @history.record(@settled)
-  @settled = next
+  if next.piece == @settled { return false }
+  @history.record(@draft)
+  @draft = next
   @is_sliding = false
   true
 }
 
 // A run of changes to the tempo is one step to undo.
 pub fn slide_tempo(tempo: Tempo) {
-  if not @is_sliding { @history.record(@settled) }
-  @settled.tempo = tempo
+  if not @is_sliding { @history.record(@draft) }
+  @draft.piece.tempo = tempo
   finish_change()
   @is_sliding = true
 }
 
 pub fn undo_change() {
   if @is_dragging { return cancel_drag() }
-  if @history.undo(edit @settled) { finish_change() }
+  if @history.undo(edit @draft) { finish_change() }
 }
 
 pub fn redo_change() {
   cancel_drag()
-  if @history.redo(edit @settled) { finish_change() }
+  if @history.redo(edit @draft) { finish_change() }
 }
 
 fn finish_change() {
   @is_sliding = false
-  @autosave.set(encode(@settled))
+
+  // Only this draft's own last version may be written over. Anything else is another market, or
+  // another tab's work.
+  if @last_saved != (@draft.number, @autosave.value) and decode(@autosave.value) is some(other) {
+    if other != @settled { library.set_aside(other) }
+  }
+
+  code = encode(@settled)
+  @autosave.set(code)
+  @last_saved = (@draft.number, code)
 
   // A shared link would otherwise bring its own market back at the next reload.
   if not router.fragment().is_empty() { router.replace("/") }

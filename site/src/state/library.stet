@@ -6,6 +6,7 @@ import widgets/toasts
 
 import ../rules/code { decode, encode }
 import ../rules/piece { Piece }
+import ../rules/presets { presets }
 import ./editor
 import ./player
 
@@ -20,24 +21,46 @@ pub live saved =
 pub fn has(name: Str) -> Bool { @shelf.value.codes.has(name) }
 
 pub fn save(name: Str, piece: Piece) {
+  replaced = decode(@shelf.value.codes.get(name) else "")
+  shelve(name, piece)
+  if replaced is some(earlier) and earlier != piece {
+    offer_back("Replaced {name}", "Keep both", name, earlier)
+  }
+}
+
+pub fn delete(name: Text, piece: Piece) {
+  _ = @shelf.change(it => it.codes.retain((other, _) => other != name))
+  offer_back("Deleted {name}", "Put it back", name, piece)
+}
+
+// Finds a name for a market that's about to be written over, unless it can be opened again anyway.
+pub fn set_aside(piece: Piece) {
+  if presets.any(it => it.piece == piece) or @saved.any(it => it.1 == piece) { return }
+  var number = 1
+  while has("Unsaved market {number}") { number += 1 }
+  name = "Unsaved market {number}"
+  shelve(name, piece)
+  toasts.show("Your earlier market is kept in Markets, as {name}.")
+}
+
+fn shelve(name: Str, piece: Piece) {
   code = encode(piece)
   @shelf.change(it => it.codes[name] = copy code)
 }
 
-pub action delete(name: Text, piece: Piece) {
+action offer_back(notice: Text, button: Text, name: Text, piece: Piece) {
   overlap if running
 
-  _ = @shelf.change(it => it.codes.retain((other, _) => other != name))
-  if await toasts.show_with_button("Deleted {name}", "Put it back") {
-    // The name may have been given to another market meanwhile.
+  if await toasts.show_with_button(notice, button) {
+    // Another market may have the name by now.
     var free_name = copy name
     while has(free_name) { free_name += " (earlier)" }
-    save(free_name, piece)
+    shelve(free_name, piece)
   }
 }
 
 pub fn open(piece: Piece) {
-  editor.change_to(piece)
+  editor.open(piece)
   player.jump_to(0)
 }
 
