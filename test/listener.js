@@ -2,8 +2,8 @@
 // it's told to, and an AudioContext that renders into a buffer, a block at a time, in step with that
 // clock. So a sound that's scheduled late is heard late, and the machine's speed makes no difference.
 (() => {
-  const rate = 44100;
-  const blockFrames = 1024;
+  // live_and_recorded.py puts soundCard ahead of this file.
+  const { rate, blockFrames } = soundCard;
   const listenSeconds = 68;
 
   // Ten milliseconds are a whole number of samples.
@@ -63,6 +63,10 @@
       return this.#state;
     }
 
+    get baseLatency() {
+      return blockFrames / rate;
+    }
+
     async resume() {
       this.#state = "running";
     }
@@ -83,10 +87,10 @@
     }
   };
 
-  let firstSound;
+  const startTimes = new Set();
   const start = AudioBufferSourceNode.prototype.start;
   AudioBufferSourceNode.prototype.start = function (...args) {
-    if (this.context === speakers) firstSound ??= args[0];
+    if (this.context === speakers) startTimes.add(args[0]);
     start.apply(this, args);
   };
 
@@ -131,6 +135,7 @@
   }
 
   function compare(live, recorded) {
+    const [firstSound] = startTimes;
     const found = { firstSound, loudest: 0, difference: 0, differsAt: 0, unrecorded: 0 };
     const offset = Math.round(firstSound * rate);
     for (const channel of [0, 1]) {
@@ -153,7 +158,7 @@
   addEventListener("error", (event) => report({ error: event.message }));
   addEventListener("load", async () => {
     try {
-      report(compare(await playLive(), await record()));
+      report({ ...compare(await playLive(), await record()), startTimes: [...startTimes] });
     } catch (error) {
       report({ error: error.stack });
     }

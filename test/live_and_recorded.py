@@ -12,6 +12,7 @@ import subprocess
 import sys
 import tempfile
 import threading
+from concurrent.futures import ThreadPoolExecutor
 from pathlib import Path
 
 SITE = Path(os.environ["SITE"])
@@ -33,15 +34,15 @@ HARMATTAN, SQUALLS = 1, 1
 # At this tempo a step is a whole number of samples, so that the two can be laid side by side.
 TEMPO = 126
 
+# A card's clock moves a block at a time.
+SOUND_CARDS = [{"rate": 44100, "blockFrames": 1024}, {"rate": 44100, "blockFrames": 4096}]
+
 
 def link():
     stalls = [".bizrcj".index(letter) for letter in "".join(STALLS)]
     tarps = [byte for tarp in TARPS for byte in tarp]
     code = bytes([1, HARMATTAN, SQUALLS, TEMPO, *stalls, *tarps, 255])
     return "/#" + base64.urlsafe_b64encode(code).decode().rstrip("=")
-
-
-reports = queue.Queue()
 
 
 class Handler(http.server.SimpleHTTPRequestHandler):
@@ -54,14 +55,15 @@ class Handler(http.server.SimpleHTTPRequestHandler):
             tag = b'<script src="/listener.js"></script>'
             self.reply("text/html", page.replace(b"<script", tag + b"<script", 1))
         elif self.path == "/listener.js":
-            self.reply("text/javascript", LISTENER.read_bytes())
+            card = f"const soundCard = {json.dumps(self.server.card)};\n"
+            self.reply("text/javascript", card.encode() + LISTENER.read_bytes())
         else:
             super().do_GET()
 
     def do_POST(self):
         report = json.loads(self.rfile.read(int(self.headers["Content-Length"])))
         self.reply("text/plain", b"")
-        reports.put(report)
+        self.server.reports.put(report)
 
     def reply(self, kind, body):
         self.send_response(200)
@@ -73,13 +75,14 @@ class Handler(http.server.SimpleHTTPRequestHandler):
         pass
 
 
-def listen():
+def listen(card):
     names = [os.environ.get("CHROME"), os.environ.get("CHROME_PATH"), "chromium", "google-chrome"]
     chromium = next((name for name in names if name and shutil.which(name)), None)
     if chromium is None:
         sys.exit("This needs Chromium, on PATH or in CHROME_PATH.")
 
     server = http.server.ThreadingHTTPServer(("127.0.0.1", 0), Handler)
+    server.card, server.reports = card, queue.Queue()
     threading.Thread(target=server.serve_forever, daemon=True).start()
     with tempfile.TemporaryDirectory(ignore_cleanup_errors=True) as profile:
         flags = ["--headless", "--no-sandbox", "--disable-gpu", "--disable-dev-shm-usage"]
@@ -91,20 +94,33 @@ def listen():
             start_new_session=True,
         )
         try:
-            return reports.get(timeout=240)
+            return server.reports.get(timeout=240)
         finally:
             os.killpg(browser.pid, signal.SIGKILL)
             browser.wait()
 
 
-report = listen()
-print(report)
-assert "error" not in report
+with ThreadPoolExecutor() as pool:
+    reports = list(pool.map(listen, SOUND_CARDS))
 
-# The first drop is seen to land 0.45 s after the press, and the audio clock moves 0.024 s at a time.
-assert abs(report["firstSound"] - 0.45) < 0.024, "the sound doesn't come with the picture"
+for card, report in zip(SOUND_CARDS, reports):
+    times = report.pop("startTimes", [])
+    print(card, report)
+    assert "error" not in report
 
-# These are in steps of a 16-bit sample. The faintest sound in the storm is over a hundred.
-assert report["loudest"] > 10_000, "the recording is nearly silent"
-assert report["difference"] <= 2, "the recording isn't what the speakers played"
-assert report["unrecorded"] <= 2, "the speakers played something before or after the recording"
+    # The first drop is seen to land 0.45 s after the press.
+    block = card["blockFrames"] / card["rate"]
+    assert abs(report["firstSound"] - 0.45) < block, "the sound doesn't come with the picture"
+
+    for earlier, later in zip(times, times[1:]):
+        steps = max(round((later - earlier) * TEMPO / 15), 1)
+        assert abs((later - earlier) / steps - 15 / TEMPO) < 0.0005, f"off the beat at {later} s"
+
+    # On such a card the page moves each step by up to 0.2 ms, so the samples can't be lined up.
+    if block > 0.03:
+        continue
+
+    # These are in steps of a 16-bit sample. The faintest sound in the storm is over a hundred.
+    assert report["loudest"] > 10_000, "the recording is nearly silent"
+    assert report["difference"] <= 2, "the recording isn't what the speakers played"
+    assert report["unrecorded"] <= 2, "the speakers played something before or after the recording"
