@@ -1,3 +1,5 @@
+import ../rules/piece { Tempo }
+
 test "an hour on a sound card that runs fast or slow has no lurch, and keeps up with the picture" {
   // The card is out by `error` of a second each second, and its clock moves by `jump` at a time.
   (error, jump) = (each(-3e-4, -5e-5, 0.0, 5e-5, 3e-4), each(0.003, 0.0232, 0.0427))
@@ -17,4 +19,24 @@ test "a sound card that starts late is caught up with at once" {
   var link = ClockLink()
   times = [(10.45, -10.2), (10.6, -10.28), (10.75, -10.29)].map(((at, gap)) => link.place(at, gap))
   expect times.map(at => at.to_fixed(3)) == ["0.250", "0.320", "0.470"]
+}
+
+// Chromium's largest buffer is 8192 frames.
+type BlockFrames = Int where 128 <= it <= 8192
+
+test "a sound card that never stalls never breaks the pulse, however its clock jumps" (
+  frames: BlockFrames,
+  tempo: Tempo,
+  parts_per_million: i8,
+) {
+  (jump, length) = (F64(frames) / 44100.0, 15.0 / F64(tempo))
+  var link = ClockLink(), previous: F64? = none
+  for step in 0..4000 {
+    now = F64(step) * length + F64(step % 7) * 0.004 + 0.2
+    audio_now = (now * (1.0 + F64(parts_per_million) / 1e6) / jump).floor() * jump
+    at = link.place(500.45 + F64(step) * length, audio_now - (500.0 + now))
+    if previous is some(last) { expect (at - last).is_near(length, 0.0005) }
+    expect at > audio_now
+    previous = at
+  }
 }
