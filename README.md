@@ -49,7 +49,7 @@ These are proved, for every market, and even if it's changed between any two ste
 **The beat**
 
 - **Each step is cued a sixteenth after the one before,** at least 50 ms ahead, and a jump keeps that pulse. No step is skipped or played twice, unless you jump or **Stay here** is on. That goes back by whole bars, and the order of its steps is only tested. After a pause, or if the page stalls for about a fifth of a second, the pulse starts afresh. That rounding doesn't build up is only tested, over an hour.
-- **The audio clock is given the same pulse.** Each sound is scheduled within about 60 ms of its picture. Jitter of up to 30 ms moves nothing, and drift of up to 60 ms moves a step by no more than half a millisecond. If the audio clock slips by more than that, the sound jumps back into step with the picture, and the pulse breaks once. That slow drift never gets so far, and the reading of the two clocks, are only tested.
+- **The audio clock is given the same pulse.** Each sound is scheduled within about 60 ms of its picture. Jitter of up to 30 ms moves nothing, and drift of up to 60 ms moves a step by no more than half a millisecond. If the audio clock slips by more than that, the sound jumps back into step with the picture, and the pulse breaks once. On a device whose buffer is longer than 30 ms, each 60 ms grows by the difference. That slow drift never gets so far, and the reading of the two clocks, are only tested.
 
 **The piece**
 

@@ -8,7 +8,7 @@ test "an hour on a sound card that runs fast or slow has no lurch, and keeps up 
     now = F64(step) * 0.15 + F64(step % 7) * 0.004
     audio_now = (now * (1.0 + error) / jump).floor() * jump
     due = F64(step) * 0.15 + 0.25
-    at = link.place(500.0 + due, audio_now - (500.0 + now))
+    at = link.place(500.0 + due, audio_now - (500.0 + now), jump)
     if previous is some(last) { expect (at - last).is_near(0.15, 0.0005) }
     expect (at - audio_now).is_near(due - now, 0.045)
     previous = at
@@ -17,7 +17,8 @@ test "an hour on a sound card that runs fast or slow has no lurch, and keeps up 
 
 test "a sound card that starts late is caught up with at once" {
   var link = ClockLink()
-  times = [(10.45, -10.2), (10.6, -10.28), (10.75, -10.29)].map(((at, gap)) => link.place(at, gap))
+  times =
+    [(10.45, -10.2), (10.6, -10.28), (10.75, -10.29)].map(((at, gap)) => link.place(at, gap, 0.01))
   expect times.map(at => at.to_fixed(3)) == ["0.250", "0.320", "0.470"]
 }
 
@@ -34,7 +35,7 @@ test "a sound card that never stalls never breaks the pulse, however its clock j
   for step in 0..4000 {
     now = F64(step) * length + F64(step % 7) * 0.004 + 0.2
     audio_now = (now * (1.0 + F64(parts_per_million) / 1e6) / jump).floor() * jump
-    at = link.place(500.45 + F64(step) * length, audio_now - (500.0 + now))
+    at = link.place(500.45 + F64(step) * length, audio_now - (500.0 + now), jump)
     if previous is some(last) { expect (at - last).is_near(length, 0.0005) }
     expect at > audio_now
     previous = at

@@ -11,6 +11,9 @@ pub port Speakers {
   // How many seconds the audio clock is ahead of the page's, or none while it's stopped.
   clock_gap() -> F64?
 
+  // How many seconds the audio clock moves at a time, which is the length of the device's buffer.
+  clock_jump() -> F64
+
   // `at` is a time on the audio clock.
   play(sounds: [Sound], at: F64)
 }
@@ -24,6 +27,7 @@ pub data BrowserSpeakers {}
 pub BrowserSpeakers is Speakers {
   fn switch_on(self) -> Bool { open_output() }
   fn clock_gap(self) -> F64? { measure_gap() }
+  fn clock_jump(self) -> F64 { buffer_seconds() }
   fn play(self, sounds: [Sound], at: F64) { schedule(sounds, at) }
 }
 
@@ -46,6 +50,8 @@ fn measure_gap() -> F64? {
   if context.state is not :running { return none }
   context.current_time - read_clock()
 }
+
+fn buffer_seconds() -> F64 { @output?.context.base_latency else 0.0 }
 
 fn schedule(sounds: [Sound], at: F64) {
   Output { kit, street, .. } = @output else return

@@ -58,7 +58,8 @@ fn sound(cue: Cue) {
 
   // Sounds that were queued on a stopped clock would all come at once when it starts.
   gap = Speakers.clock_gap() else return
-  Speakers.play(mix(notes(cue.beat, editor.piece.tuning)), @clock_link.place(cue.at, gap))
+  at = @clock_link.place(cue.at, gap, Speakers.clock_jump())
+  Speakers.play(mix(notes(cue.beat, editor.piece.tuning)), at)
 }
 
 // After a pause, the drops that are already falling are seen to land.
