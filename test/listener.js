@@ -4,6 +4,7 @@
 (() => {
   // live_and_recorded.py puts soundCard ahead of this file.
   const { rate, blockFrames } = soundCard;
+  const recordingRate = 44100;
   const listenSeconds = 68;
 
   // Ten milliseconds are a whole number of samples.
@@ -140,7 +141,11 @@
     const offset = Math.round(firstSound * rate);
     for (const channel of [0, 1]) {
       live.getChannelData(channel).forEach((sample, frame) => {
-        const kept = recorded[2 * (frame - offset) + channel];
+        // At another rate, only some of the samples fall at the same moments.
+        const recordedFrame = ((frame - offset) * recordingRate) / rate;
+        if (!Number.isInteger(recordedFrame)) return;
+
+        const kept = recorded[2 * recordedFrame + channel];
         const difference = Math.abs(Math.round(sample * 32767) - (kept ?? 0));
         found.loudest = Math.max(found.loudest, kept ?? 0);
         if (kept === undefined) {
