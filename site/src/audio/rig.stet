@@ -3,7 +3,7 @@ import browser
 
 import ../rules/score { Voice }
 import ./mix { Sound }
-import ./synth { sample_rate }
+import ./synth { resampled, sample_rate }
 import ./voices { recipe_for, street, voices }
 
 // Every voice, synthesized once and ready to play.
@@ -54,7 +54,8 @@ fn voice_buffer(voice: Voice) -> AudioBuffer {
 
 // Each ear gets its own noise. A convolver takes only a buffer that's at its context's rate.
 fn echo_buffer(context: BaseAudioContext) -> AudioBuffer {
-  (left, right) = (street.render(seed: 11), street.render(seed: 12))
+  left = resampled(street.render(seed: 11), context.sample_rate)
+  right = resampled(street.render(seed: 12), context.sample_rate)
   buffer = context.create_buffer(2, left.size, context.sample_rate)
   buffer.copy_to_channel(left, 0)
   buffer.copy_to_channel(right, 1)

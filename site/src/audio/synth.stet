@@ -31,6 +31,17 @@ pub fn Recipe.render(self, seed: Int = 1) -> List<F32> {
   wave.map(sample => F32(sample / peak))
 }
 
+// The same sound, for a device that plays `rate` samples a second.
+pub fn resampled(wave: [F32], rate: F64) -> List<F32> {
+  stride = F64(sample_rate) / rate
+  List.filled_by((F64(wave.size) / stride).floor().to_int_clamped(), index => {
+    place = F64(index) * stride
+    at = place.floor().to_int_clamped()
+    next = if at + 1 < wave.size { wave[at + 1] } else { 0.0 }
+    wave[at] + F32(place - F64(at)) * (next - wave[at])
+  })
+}
+
 fn seconds_at(index: Int) -> F64 { F64(index) / F64(sample_rate) }
 fn samples_for(decay: F64) -> Int { (decay * audible_decays * F64(sample_rate)).to_int_clamped() }
 

@@ -1,5 +1,7 @@
 import math { tau }
 
+import ./synth { resampled }
+
 // How much of one frequency there is in a sound.
 fn strength(wave: [F32], frequency: F64) -> F64 {
   var real = 0.0, imaginary = 0.0
@@ -62,5 +64,15 @@ test "each voice can be told from the others by how long it rings and how bright
   for voice in voices {
     wave = recipe_for(voice).render()
     expect sounds_like(ring(wave), brightness(wave)) == voice
+  }
+}
+
+test "a tone keeps its pitch and its length at any device's rate" {
+  rate = each(8000, 16_000, 44_100, 48_000, 192_000)
+  tone = List.filled_by(4410, index => F32((tau * 440.0 * F64(index) / 44100.0).sin()))
+  wave = resampled(tone, F64(rate))
+  expect rate / 10 - wave.size is 0 | 1
+  for index, sample in wave {
+    expect F64(sample).is_near((tau * 440.0 * F64(index) / F64(rate)).sin(), 0.001)
   }
 }
