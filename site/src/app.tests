@@ -84,6 +84,25 @@ test "the keys alone can set out a stall, cover it and turn the tarp" {
     == ["Terrace 1, step 2: Jerrycan, under a tarp 2 wide that pours to the left"]
 }
 
+test "Escape gives up a drag by the keys, though Shift is still held" {
+  tab = open_tab("/")
+  tab.focus(css(".board"))
+  tab.key_down("shift")
+  for key in ["right", "escape"] { tab.press(key) }
+  tab.key_up("shift")
+  expect gauges(tab).size == 4 and tab.is_disabled("Undo")
+}
+
+test "a stall that the keys push against the edge of the hill stays as it was" {
+  tab = open_tab("/")
+  tab.focus(css(".board"))
+  for key in ["1", "down"] { tab.press(key) }
+  tab.key_down("shift")
+  tab.press("left")
+  tab.key_up("shift")
+  expect has_stall(tab, "bottles", 1, 0) and tab.is_disabled("Undo")
+}
+
 test "a slide of the wind is one step to undo" {
   tab = open_tab("/")
   tab.type("Tuning", "Sunday hymn (wide)")
