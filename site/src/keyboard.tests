@@ -1,0 +1,52 @@
+import json
+import random
+import test_tabs { BrowserTab, css, open_tab }
+
+import ./rules/code { decode }
+import ./rules/gesture { Gesture, Tool }
+import ./rules/grid { Spot }
+import ./rules/market { Market }
+import ./rules/presets { big_market }
+
+with test_tabs
+
+const arrows: List<(Text, Int, Int)> = [
+  ("left", 0, -1), ("right", 0, 1), ("up", -1, 0), ("down", 1, 0),
+]
+
+const tools: List<(Text, Tool)> = [("1", :stall(:basin)), ("t", :tarp), ("b", :broom)]
+
+fn saved_market(tab: BrowserTab) -> Market {
+  stored = tab.stored(:local, "piece") else return big_market.market
+  decode(json.decode<Text>(stored))?.market else panic("the page saves a whole code")
+}
+
+test "the keys drag along the tiles that the cursor crosses, and otherwise change nothing" {
+  set_time_limit(120s)
+  var rng = random.new(each(0..4)), market = big_market.market
+  var cursor = Spot { terrace: 0, column: 0 }
+  tab = open_tab("/")
+  tab.focus(css(".board"))
+  for _ in 0..25 {
+    (tool_key, tool) = tools[rng.below(tools.size)]
+    tab.press(tool_key)
+    tab.key_down("shift")
+    var gesture = Gesture(tool, cursor), has_moved = false
+    for _ in 0..rng.below(4) {
+      (arrow, down, across) = arrows[rng.below(arrows.size)]
+      tab.press(arrow)
+      cursor = Spot.at(cursor.terrace + down, cursor.column + across) else continue
+      gesture.move_to(cursor.terrace, cursor.column)
+      has_moved = true
+    }
+
+    if rng.below(4) == 0 {
+      tab.press("escape")
+    } else if has_moved {
+      market = gesture.applied_to(market)
+    }
+
+    tab.key_up("shift")
+    expect saved_market(tab) == market
+  }
+}
