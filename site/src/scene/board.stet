@@ -117,6 +117,8 @@ fn press_key(event: KeyEvent) {
       if not editor.is_dragging { editor.press(@cursor) }
       editor.release()
     }
+    // The page's shortcut doesn't match while Shift is held.
+    "Escape" if editor.is_dragging => editor.cancel_drag()
     else => return
   }
 
@@ -125,7 +127,8 @@ fn press_key(event: KeyEvent) {
 }
 
 fn move_cursor(down: Int, across: Int, drags: Bool) {
+  next = Spot.at(@cursor.terrace + down, @cursor.column + across) else return
   if drags and not editor.is_dragging { editor.press(@cursor) }
-  @cursor = @cursor.moved(down, across)
+  @cursor = next
   editor.drag_to(@cursor.terrace, @cursor.column)
 }
