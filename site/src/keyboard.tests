@@ -2,13 +2,15 @@ import json
 import random
 import test_tabs { BrowserTab, css, open_tab }
 
+import ./audio/speakers { Speakers }
+import ./helpers { FakeSpeakers }
 import ./rules/code { decode }
 import ./rules/gesture { Gesture, Tool }
 import ./rules/grid { Spot }
 import ./rules/market { Market }
 import ./rules/presets { big_market }
 
-with test_tabs
+with test_tabs, Speakers = FakeSpeakers {}
 
 const arrows: List<(Text, Int, Int)> = [
   ("left", 0, -1), ("right", 0, 1), ("up", -1, 0), ("down", 1, 0),
@@ -49,4 +51,12 @@ test "the keys drag along the tiles that the cursor crosses, and otherwise chang
     tab.key_up("shift")
     expect saved_market(tab) == market
   }
+}
+
+test "holding P down starts the rain, and doesn't stop it again" {
+  tab = open_tab("/")
+  tab.key_down("p")
+  tab.key_repeat("p")
+  tab.key_up("p")
+  expect tab.is_visible("Pause")
 }
