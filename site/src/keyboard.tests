@@ -60,3 +60,17 @@ test "holding P down starts the rain, and doesn't stop it again" {
   tab.key_up("p")
   expect tab.is_visible("Pause")
 }
+
+test "a key that's held does no more than one press, apart from the arrows, Undo and Redo" {
+  set_time_limit(120s)
+  tab = open_tab("/")
+  tab.focus(css(".board"))
+  characters = "1234567890abcdefghijklmnopqrstuvwxyz".bytes.map(byte => "{Char(byte)}")
+  for key in characters + ["enter", "space", "escape"] {
+    tab.key_down(key)
+    pressed = tab.screen()
+    tab.key_repeat(key)
+    tab.key_up(key)
+    expect tab.screen() == pressed
+  }
+}
