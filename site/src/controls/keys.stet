@@ -31,8 +31,8 @@ pub fn press(event: KeyEvent) {
 
   match @listener.press(event, commands) else return {
     :choose(tool) => editor.choose(tool)
-    :play => player.toggle()
-    :stay => player.toggle_loop()
+    :play => if not event.repeat { player.toggle() }
+    :stay => if not event.repeat { player.toggle_loop() }
     :undo => editor.undo_change()
     :redo => editor.redo_change()
     :cancel_drag => editor.cancel_drag()
