@@ -1,8 +1,9 @@
 // Gives each step of a performance its moment on the clock. Times are in seconds.
 import ./hill { Hill }
+import ./hit { hits }
 import ./performance { Beat, Performance }
 import ./piece { Piece }
-import ./storm { Step }
+import ./storm { Step, weather_at }
 
 // A step is worked out this long before it lands, so that its drops can be seen falling.
 pub const lookahead = 0.25
@@ -39,6 +40,12 @@ spec fn keep_the_pulse(cues: [Cue], start: F64, piece: Piece) -> Bool {
   }
 }
 
+// Whether a beat has this piece's rain, striking this piece's market.
+spec fn is_from(beat: Beat, piece: Piece) -> Bool {
+  beat.weather == weather_at(beat.step, piece.easing)
+    and beat.hits == hits(beat.hill_before, piece.market, beat.weather)
+}
+
 // Works out the steps that are about to land, and returns them.
 pub fn Playback.cue_ahead(edit self, now: F64, piece: Piece, is_looping: Bool) -> List<Cue> {
   // The pulse carries on from the last call, unless there's no longer time to cue its next step.
@@ -57,6 +64,8 @@ pub fn Playback.cue_ahead(edit self, now: F64, piece: Piece, is_looping: Bool) -
     @performance.step == old @performance.step + result.size
       and every index, cue in result { cue.beat.step == old @performance.step + index }
   }
+
+  claim every cue in result { is_from(cue.beat, piece) }
 
   // The picture is given every cue that the speakers are.
   claim @cues.size >= result.size and identical(@cues[@cues.size - result.size..], result[..])

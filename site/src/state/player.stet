@@ -56,6 +56,12 @@ fn sound(cue: Cue) {
   claim before mix(heard) { last notes returned made and identical(heard, made[..]) }
   claim before Speakers.play(sounds, _) { last mix returned mixed and identical(sounds, mixed[..]) }
 
+  // It's played at the cue's own moment, as the link places that on the audio clock.
+  claim before ClockLink.place(_, due, _, _) { identical(due, cue.at) }
+  claim before Speakers.play(_, start) {
+    last ClockLink.place returned placed and identical(start, placed)
+  }
+
   // Sounds that were queued on a stopped clock would all come at once when it starts.
   gap = Speakers.clock_gap() else return
   at = @clock_link.place(cue.at, gap, Speakers.clock_jump())
