@@ -9,7 +9,7 @@ A hillside Freetown market is a drum machine played by rain. It's a web page tha
 
 ## Playing it
 
-- **Let it rain** starts a storm of 32 bars. The timeline jumps to a part of it, and **Stay here** repeats that part while you work.
+- **Let it rain** starts a storm of 32 bars, after waiting up to two seconds for the speakers. The timeline jumps to a part of it, and **Stay here** repeats that part while you work.
 - Pick one of the six **wares** and click tiles. Each column is a sixteenth of a bar, and higher terraces sound higher.
 - Pick the **tarpaulin** and drag along a terrace, for up to eight tiles. A tarp three wide holds three bars of early rain, and then pours three gushes from the end that you pulled. They fall a terrace each step, and play each stall on the way to the next tarp or the gutter. Click a tarp to turn it, or drag it elsewhere. It replaces any that are in its way.
 - Water that's left with no tarp, however the tarp went and even in the middle of a drag, hangs as a swollen drop on the tile that it will fall from, and counts as falling. While the storm is stopped it waits in silence, and a tarp that's put over it holds it again.

@@ -94,6 +94,8 @@ test "rain that eases back out to sea is heard backward" {
 // When each step was played, in milliseconds after the first, if the audio clock seems to be ahead
 // of the page's by these many seconds in turn.
 fn pulse_with(gaps: [F64?]) -> List<Int> {
+  // The page first looks to see that the speakers have started.
+  Speakers.clock_gap.answer_next(0.0)
   for gap in gaps { Speakers.clock_gap.answer_next(gap) }
   play_to(open_tab("/"), gaps.size - 2)
   times = Speakers.play.calls.map(call => call.args.at)

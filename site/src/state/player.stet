@@ -9,6 +9,9 @@ import ../rules/score { notes }
 import ../rules/storm { Step }
 import ./editor
 
+// How many seconds the storm waits for the speakers, before it goes on in silence.
+const longest_wait = 2.0
+
 pub var playback = Playback()
 pub var is_playing = false
 pub var is_looping = false
@@ -41,6 +44,10 @@ pub fn jump_to(target: Step) { @playback.jump_to(target, editor.piece) }
 // This uses a timer, since a hidden tab gets no frames and should still keep time.
 task keep_time {
   run while @is_playing
+
+  // Steps that are cued before the speakers have started would be lost.
+  started = read_clock()
+  while Speakers.clock_gap() is none and read_clock() - started < longest_wait { await sleep(25ms) }
 
   while not @playback.is_over() {
     for cue in @playback.cue_ahead(read_clock(), editor.piece, @is_looping) { sound(cue) }
