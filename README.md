@@ -7,6 +7,14 @@ A hillside Freetown market is a drum machine played by rain. It's a web page tha
     stet prove
     stet release          # writes the site to site/dist
 
+## Questions for the owner
+
+1. **Should drops that strike one tarp on the same step count each other's water?** They don't, so at the cloudburst a wide, empty tarp drums high though that step fills it, and a tarp can sound two pitches at once. Counting them would lower about one tarp note in twenty, in pieces that have been shared too.
+2. **May a hanging drop hop?** If a tarp is turned or slid in the rain, and is gone within a quarter of a second, its water hangs at the old lip and then hops up to seven tiles to the new one, which it falls from. The alternative is to have the picture look ahead, and show it at the new lip at once.
+3. **Should the picture wait for slow speakers?** It doesn't, so on wireless headphones a splash can come a step or two before its sound. Holding it back by the delay that the browser reports would make each change show that much later.
+4. **Should a stroke go on working off the hill?** It acts on the nearest tile, which forgives a wobble, but a broom that strays into the sky sweeps the top terrace.
+5. **Should a new tarp finish an old one's pour?** It does if its lip is on the same tile, even though it isn't full. The alternative is that it holds the water.
+
 ## Playing it
 
 - **Let it rain** starts a storm of 32 bars, after waiting up to two seconds for the speakers. The timeline jumps to a part of it, and **Stay here** repeats that part while you work.
@@ -22,7 +30,6 @@ The market that you last changed, in any tab, comes back after a reload. Listeni
 
 - It asks for thunder, and also that each sound comes from a drop or a spill. Thunder is the one exception. It falls on the first beat of a bar, with its lightning. There's no other background sound, and no preview when you set out a stall.
 - "On the beat" is taken to mean on a sixteenth.
-- Drops that strike one tarp on the same step don't count each other's water. So at the cloudburst a wide, empty tarp drums high, though that very step fills it.
 - You can change the market in the rain, and the water that's been caught stays on the hill. So what you hear after a change or a repeat is a live performance. A link, a recording or a jump on the timeline gives the piece as the present market would play it from the start.
 
 ## The rules that it keeps
@@ -31,7 +38,7 @@ These are proved, for every market, and even if it's changed between any two ste
 
 **The water**
 
-- **Caught water is never lost.** Every cup that a tarp has caught is in a tarp, falling, or in the gutter.
+- **Caught water is never lost.** Every cup that a tarp has caught is in a tarp, falling, or in the gutter. That's within one performance, and a jump or opening a market starts another.
 - **The count adds up, and "in tarps" is the sum of the gauges,** whichever tarps are up now. A gauge gains what lands on its tarp, and loses what pours. That the page prints those figures is only tested.
 - **Water always goes on downhill.** It falls straight down, a terrace each step, and changes column only by running to a tarp's lip. Water with no tarp falls from the tile where it hung. When the storm ends, every cup has reached the gutter.
 - **A tarp tips on the step that fills it,** which takes its width times its width in cups. It pours for as many steps as it's wide, an even share each time, with no dry gush, and ends empty. In the last bar it pours everything at once. A pour belongs to the lip's tile: it stops if the lip is moved, and a new tarp with its lip there finishes it.
@@ -59,15 +66,16 @@ The same piece plays the same notes because they're worked out by pure functions
 
 These are only tested:
 
-- **A recording is what the speakers play.** test/live_and_recorded.py plays one whole storm on the built site, with every ware and a cascade of tarps, and compares every sample. Its audio clock is simulated and moves in jumps, and the page is held up now and then. No test uses a real sound card.
+- **A recording is what the speakers play.** test/live_and_recorded.py plays one whole storm on the built site, with every ware and a cascade of tarps, and compares every sample. Its audio clock is simulated and moves in jumps, and the page is held up now and then. It's tried at 44,100 and 48,000 samples a second, and for the pulse alone, with a long buffer. No test uses a real sound card.
 - **Each drop or spill is seen** to arrive and splash as its note sounds. That's tried through the whole storm of each ready-made market, and frame by frame under random tarps, while tarps, stalls, tempo and easing change and the storm is paused, repeated and jumped. Those tests read the positions that the page is given, and a few others read the page.
 - **Every caught cup that hasn't gone to sea is in the picture:** on a gauge, in a hanging drop or in a gush. That's tried frame by frame while the tarps are changed at random, in the rain and out of it.
 - Whole storms on random markets give the same notes as a slow, plain model. How much it rains on each step rests on examples.
 - Each ware has its own picture, on its button, in the preview and on the hill, and stands on its tile. A picture is known by one colored part. How it looks, and the scenery, were checked only by eye.
 - Each voice's pitch, range, ring and brightness, and that each ware has its own in a real recording. They've been measured, but nobody has yet listened to them.
-- The gestures, undo, saving, and the figures and positions that the page draws.
+- **No market that you've made is lost** to a link, another market, a reload or a second tab. That's tried on random sessions in two tabs. A browser that's killed can still lose its last minute of saves.
+- The gestures, the keys, undo, saving, and the figures and positions that the page draws.
 
-The page doesn't allow for the delay of wireless headphones. A change to the market is heard a quarter of a second later, since drops that are already falling still land. For that long, the water of a tarp that has just gone hangs in sight, and may still gain those drops or run to where the tarp's lip was.
+A change to the market is heard a quarter of a second later, since drops that are already falling still land. For that long, the water of a tarp that has just gone hangs in sight, and may still gain those drops. Likewise, **Stay here** holds the next part if it's pressed in the last quarter second of one. If a browser slows a hidden tab's timers to one a second, the storm waits until they're back to speed.
 
 ## The code
 
