@@ -1,5 +1,5 @@
 // This listens to real samples, from Chromium's own Web Audio.
-import test_tabs { becomes_true, open_tab }
+import test_tabs { open_tab, wait }
 
 import ./audio/voices { recipe_for }
 import ./rules/code { encode }
@@ -14,7 +14,10 @@ fn recording_of(piece: Piece) -> List<u8> {
   tab = open_tab("/#{encode(piece)}")
   tab.click("Share")
   tab.click("Download the sound")
-  expect becomes_true(60s, () => tab.downloads().size == 1)
+
+  // Rendering takes real time, which the page's clock doesn't count. The test's own limit does.
+  while tab.downloads().is_empty() { wait(100ms) }
+  expect tab.downloads().size == 1
   tab.downloads()[0].body
 }
 
