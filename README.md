@@ -7,14 +7,6 @@ A hillside Freetown market is a drum machine played by rain. It's a web page tha
     stet prove
     stet release          # writes the site to site/dist
 
-## Questions for the owner
-
-1. **Should drops that strike one tarp on the same step count each other's water?** They don't, so at the cloudburst a wide, empty tarp drums high though that step fills it, and a tarp can sound two pitches at once. Counting them would lower about one tarp note in twenty, in pieces that have been shared too.
-2. **May a hanging drop hop?** If a tarp is turned or slid in the rain, and is gone within a quarter of a second, its water hangs at the old lip and then hops up to seven tiles to the new one, which it falls from. The alternative is to have the picture look ahead, and show it at the new lip at once.
-3. **Should the picture wait for slow speakers?** It doesn't, so on wireless headphones a splash can come a step or two before its sound. Holding it back by the delay that the browser reports would make each change show that much later.
-4. **Should a stroke go on working off the hill?** It acts on the nearest tile, which forgives a wobble, but a broom that strays into the sky sweeps the top terrace.
-5. **Should a new tarp finish an old one's pour?** It does if its lip is on the same tile, even though it isn't full. The alternative is that it holds the water.
-
 ## Playing it
 
 - **Let it rain** starts a storm of 32 bars, after waiting up to two seconds for the speakers. The timeline jumps to a part of it, and **Stay here** repeats that part while you work.
@@ -41,7 +33,7 @@ These are proved, for every market, and even if it's changed between any two ste
 - **Caught water is never lost.** Every cup that a tarp has caught is in a tarp, falling, or in the gutter. That's within one performance, and a jump or opening a market starts another.
 - **The count adds up, and "in tarps" is the sum of the gauges,** whichever tarps are up now. A gauge gains what lands on its tarp, and loses what pours. That the page prints those figures is only tested.
 - **Water always goes on downhill.** It falls straight down, a terrace each step, and changes column only by running to a tarp's lip. Water with no tarp falls from the tile where it hung. When the storm ends, every cup has reached the gutter.
-- **A tarp tips on the step that fills it,** which takes its width times its width in cups. It pours for as many steps as it's wide, an even share each time, with no dry gush, and ends empty. In the last bar it pours everything at once. A pour belongs to the lip's tile: it stops if the lip is moved, and a new tarp with its lip there finishes it.
+- **A tarp tips on the step that fills it,** which takes its width times its width in cups. It pours for as many steps as it's wide, an even share each time, with no dry gush, and ends empty. In the last bar it pours everything at once. A pour belongs to the lip's tile: it stops if the lip is moved, and a new tarp with its lip there finishes it, even though it isn't full.
 - **When the downpour breaks, every tarp overflows.** A thunderclap's count is the number of bars until then. That there are five claps, and the countdown that's shown, are only tested.
 - **Tarps never overlap.**
 
@@ -49,7 +41,7 @@ These are proved, for every market, and even if it's changed between any two ste
 
 - **Every note but the thunder comes from water** landing on a stall, a tarp or the gutter, and each such landing makes just one note. A covered stall makes none. How hard a note is struck is only tested.
 - **A stall's note has its terrace's pitch,** and a higher terrace's is higher. Each tuning's own intervals are only tested.
-- **A tarp goes down a note for each fifth that it fills,** so a fuller one is never higher. A drop's note goes by what the gauge read before the step, plus the water that lands on its own tile.
+- **A tarp goes down a note for each fifth that it fills,** so a fuller one is never higher. A drop's note goes by what the gauge read before the step, plus the water that lands on its own tile. So drops that strike one tarp on the same step don't count each other's water.
 - **The mix neither adds nor drops a sound,** except that notes in unison are played once, by the hardest struck. Turning a pitch into a playback speed is only tested, and so is all loudness: that no sound is turned down to nothing, that more water never makes a step quieter, and that the cloudburst tops the claps before it.
 - **The speakers are given nothing but the mix of a step's notes.** That rests on Stet's experimental model of a page, and doesn't cover code that goes to Web Audio without the Speakers port. That every step is sent to them is only tested.
 
@@ -75,7 +67,7 @@ These are only tested:
 - **No market that you've made is lost** to a link, another market, a reload or a second tab. That's tried on random sessions in two tabs. A browser that's killed can still lose its last minute of saves.
 - The gestures, the keys, undo, saving, and the figures and positions that the page draws.
 
-A change to the market is heard a quarter of a second later, since drops that are already falling still land. For that long, the water of a tarp that has just gone hangs in sight, and may still gain those drops. Likewise, **Stay here** holds the next part if it's pressed in the last quarter second of one. If a browser slows a hidden tab's timers to one a second, the storm waits until they're back to speed.
+A change to the market is heard a quarter of a second later, since drops that are already falling still land. For that long, the water of a tarp that has just gone hangs in sight, and may gain those drops, or hop to the tile that it will fall from. Likewise, **Stay here** holds the next part if it's pressed in the last quarter second of one. If a browser slows a hidden tab's timers to one a second, the storm waits until they're back to speed.
 
 ## The code
 
