@@ -43,6 +43,7 @@ pub FakeSpeakers is Speakers {
   fn switch_on(self) -> Bool { true }
   fn clock_gap(self) -> F64? { 0.0 }
   fn clock_jump(self) -> F64 { 0.01 }
+  fn delay(self) -> F64? { 0.0 }
   fn play(self, _sounds: [Sound], _at: F64) {}
 }
 

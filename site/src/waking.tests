@@ -18,6 +18,7 @@ SlowSpeakers is Speakers {
   }
 
   fn clock_jump(self) -> F64 { 0.01 }
+  fn delay(self) -> F64? { 0.0 }
   fn play(self, _sounds: [Sound], _at: F64) {}
 }
 

@@ -14,6 +14,9 @@ pub port Speakers {
   // How many seconds the audio clock moves at a time, which is the length of the device's buffer.
   clock_jump() -> F64
 
+  // How many seconds the browser says that a sound takes from that buffer to the ear, if it says.
+  delay() -> F64?
+
   // `at` is a time on the audio clock.
   play(sounds: [Sound], at: F64)
 }
@@ -28,6 +31,7 @@ pub BrowserSpeakers is Speakers {
   fn switch_on(self) -> Bool { open_output() }
   fn clock_gap(self) -> F64? { measure_gap() }
   fn clock_jump(self) -> F64 { buffer_seconds() }
+  fn delay(self) -> F64? { reported_delay() }
   fn play(self, sounds: [Sound], at: F64) { schedule(sounds, at) }
 }
 
@@ -52,6 +56,11 @@ fn measure_gap() -> F64? {
 }
 
 fn buffer_seconds() -> F64 { @output?.context.base_latency else 0.0 }
+
+fn reported_delay() -> F64? {
+  context = try @output?.context
+  if context.supports("outputLatency") { context.output_latency } else { none }
+}
 
 fn schedule(sounds: [Sound], at: F64) {
   Output { kit, street, .. } = @output else return
