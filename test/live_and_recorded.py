@@ -1,21 +1,10 @@
 #!/usr/bin/env python3
 """Plays a storm on the built site in Chromium, and compares the samples that reach the speakers
 with those of the downloaded recording. listener.js does the listening, inside the page."""
-import base64
-import http.server
-import json
-import os
-import queue
-import shutil
-import signal
-import subprocess
-import sys
-import tempfile
-import threading
-from concurrent.futures import ThreadPoolExecutor
 from pathlib import Path
 
-SITE = Path(os.environ["SITE"])
+from support.chromium import link, run_on_each
+
 LISTENER = Path(__file__).with_name("listener.js")
 
 # Every ware, under a cascade of tarps. The tuning, the easing and the tempo aren't the defaults.
@@ -41,71 +30,7 @@ SOUND_CARDS = [
     {"rate": 48000, "blockFrames": 1024},
 ]
 
-
-def link():
-    stalls = [".bizrcj".index(letter) for letter in "".join(STALLS)]
-    tarps = [byte for tarp in TARPS for byte in tarp]
-    code = bytes([1, HARMATTAN, SQUALLS, TEMPO, *stalls, *tarps, 255])
-    return "/#" + base64.urlsafe_b64encode(code).decode().rstrip("=")
-
-
-class Handler(http.server.SimpleHTTPRequestHandler):
-    def __init__(self, *args):
-        super().__init__(*args, directory=SITE)
-
-    def do_GET(self):
-        if self.path == "/":
-            page = (SITE / "index.html").read_bytes()
-            tag = b'<script src="/listener.js"></script>'
-            self.reply("text/html", page.replace(b"<script", tag + b"<script", 1))
-        elif self.path == "/listener.js":
-            card = f"const soundCard = {json.dumps(self.server.card)};\n"
-            self.reply("text/javascript", card.encode() + LISTENER.read_bytes())
-        else:
-            super().do_GET()
-
-    def do_POST(self):
-        report = json.loads(self.rfile.read(int(self.headers["Content-Length"])))
-        self.reply("text/plain", b"")
-        self.server.reports.put(report)
-
-    def reply(self, kind, body):
-        self.send_response(200)
-        self.send_header("Content-Type", kind)
-        self.end_headers()
-        self.wfile.write(body)
-
-    def log_message(self, *_):
-        pass
-
-
-def listen(card):
-    names = [os.environ.get("CHROME"), os.environ.get("CHROME_PATH"), "chromium", "google-chrome"]
-    chromium = next((name for name in names if name and shutil.which(name)), None)
-    if chromium is None:
-        sys.exit("This needs Chromium, on PATH or in CHROME_PATH.")
-
-    server = http.server.ThreadingHTTPServer(("127.0.0.1", 0), Handler)
-    server.card, server.reports = card, queue.Queue()
-    threading.Thread(target=server.serve_forever, daemon=True).start()
-    with tempfile.TemporaryDirectory(ignore_cleanup_errors=True) as profile:
-        flags = ["--headless", "--no-sandbox", "--disable-gpu", "--disable-dev-shm-usage"]
-        flags += ["--disable-background-networking", f"--user-data-dir={profile}"]
-        browser = subprocess.Popen(
-            [chromium, *flags, f"http://127.0.0.1:{server.server_port}{link()}"],
-            stdout=subprocess.DEVNULL,
-            stderr=subprocess.DEVNULL,
-            start_new_session=True,
-        )
-        try:
-            return server.reports.get(timeout=240)
-        finally:
-            os.killpg(browser.pid, signal.SIGKILL)
-            browser.wait()
-
-
-with ThreadPoolExecutor() as pool:
-    reports = list(pool.map(listen, SOUND_CARDS))
+reports = run_on_each(LISTENER, link(STALLS, TARPS, HARMATTAN, SQUALLS, TEMPO), SOUND_CARDS)
 
 for card, report in zip(SOUND_CARDS, reports):
     times = report.pop("startTimes", [])
