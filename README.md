@@ -3,13 +3,14 @@
 A hillside Freetown market is a drum machine played by rain. It's a web page that synthesizes its own sound, written in Stet. Stet's pages are experimental, and this one has been tried only in Chromium.
 
     stet run --watch      # serves it on port 8080
-    stet test --scripts   # needs Chromium, and Python for the script
+    stet test --scripts   # needs Chromium, and Python for the scripts
     stet prove
     stet release          # writes the site to site/dist
 
 ## Playing it
 
 - **Let it rain** starts a storm of 32 bars, after waiting up to two seconds for the speakers. The timeline jumps to a part of it, and **Stay here** repeats that part while you work.
+- On slow speakers **the picture waits** for the sound. The whole storm is held back by the delay that the browser reports, up to 0.6 s, and by none if it reports none, or nonsense such as a negative or infinite one. The time that a sound spends in the sound card's buffer is allowed for too, which is usually about 10 ms. What your hands do shows at once, and the water answers that much later.
 - Pick one of the six **wares** and click tiles. Each column is a sixteenth of a bar, and higher terraces sound higher.
 - Pick the **tarpaulin** and drag along a terrace, for up to eight tiles. A tarp three wide holds three bars of early rain, and then pours three gushes from the end that you pulled. They fall a terrace each step, and play each stall on the way to the next tarp or the gutter. Click a tarp to turn it, or drag it elsewhere. It replaces any that are in its way.
 - Water that's left with no tarp, however the tarp went and even in the middle of a drag, hangs as a swollen drop on the tile that it will fall from, and counts as falling. While the storm is stopped it waits in silence, and a tarp that's put over it holds it again.
@@ -48,7 +49,8 @@ These are proved, for every market, and even if it's changed between any two ste
 **The beat**
 
 - **Each step is cued a sixteenth after the one before,** at least 50 ms ahead, and a jump keeps that pulse. No step is skipped or played twice, unless you jump or **Stay here** is on. That goes back by whole bars, and the order of its steps is only tested. After a pause, or if the page stalls for about a fifth of a second, the pulse starts afresh. That rounding doesn't build up is only tested, over an hour.
-- **The audio clock is given the same pulse.** Each sound is scheduled within about 60 ms of its picture. Jitter of up to 30 ms moves nothing, and drift of up to 60 ms moves a step by no more than half a millisecond. If the audio clock slips by more than that, the sound jumps back into step with the picture, and the pulse breaks once. On a device whose buffer is longer than 30 ms, each 60 ms grows by the difference. That slow drift never gets so far, and the reading of the two clocks, are only tested.
+- **The audio clock is given the same pulse.** Each sound is scheduled within about 60 ms of its cue, as that clock reads. Jitter of up to 30 ms moves nothing, and drift of up to 60 ms moves a step by no more than half a millisecond. If the audio clock slips by more than that, the sound jumps back into step, and the pulse breaks once. On a device whose buffer is longer than 30 ms, a reading is that much rougher, so both of those limits grow by the difference. The picture makes up for it, as is tested below. That slow drift never gets so far, and the reading of the two clocks, are only tested.
+- **The picture's clock never runs backwards,** and it's never asked to wait for more than 0.6 s and one buffer. Working out that wait moves no sound, and cueing more steps drops none that the picture hasn't finished with. That the page draws by that clock, and that it keeps up, are only tested.
 
 **The piece**
 
@@ -59,15 +61,16 @@ The same piece plays the same notes because they're worked out by pure functions
 These are only tested:
 
 - **A recording is what the speakers play.** test/live_and_recorded.py plays one whole storm on the built site, with every ware and a cascade of tarps, and compares every sample. Its audio clock is simulated and moves in jumps, and the page is held up now and then. It's tried at 44,100 and 48,000 samples a second, and for the pulse alone, with a long buffer. No test uses a real sound card.
+- **Each splash is within 60 ms of when it's heard,** with a delay of up to 0.6 s. On a long buffer that's from the second bar on. test/seen_and_heard.py watches whole storms on the built site, with simulated buffers of up to 186 ms, and finds no step off the beat. If the delay changes, the picture stands still or runs at double speed, and is back in step within a second.
 - **Each drop or spill is seen** to arrive and splash as its note sounds. That's tried through the whole storm of each ready-made market, and frame by frame under random tarps, while tarps, stalls, tempo and easing change and the storm is paused, repeated and jumped. Those tests read the positions that the page is given, and a few others read the page.
-- **Every caught cup that hasn't gone to sea is in the picture:** on a gauge, in a hanging drop or in a gush. That's tried frame by frame while the tarps are changed at random, in the rain and out of it.
+- **Every caught cup that hasn't gone to sea is in the picture:** on a gauge, in a hanging drop or in a gush. That's tried frame by frame while the tarps are changed at random, in the rain and out of it, and whatever the delay.
 - Whole storms on random markets give the same notes as a slow, plain model. How much it rains on each step rests on examples.
 - Each ware has its own picture, on its button, in the preview and on the hill, and stands on its tile. A picture is known by one colored part. How it looks, and the scenery, were checked only by eye.
 - Each voice's pitch, range, ring and brightness, and that each ware has its own in a real recording. They've been measured, but nobody has yet listened to them.
 - **No market that you've made is lost** to a link, another market, a reload or a second tab. That's tried on random sessions in two tabs. A browser that's killed can still lose its last minute of saves.
 - The gestures, the keys, undo, saving, and the figures and positions that the page draws.
 
-A change to the market is heard a quarter of a second later, since drops that are already falling still land. For that long, the water of a tarp that has just gone hangs in sight, and may gain those drops, or hop to the tile that it will fall from. Likewise, **Stay here** holds the next part if it's pressed in the last quarter second of one. If a browser slows a hidden tab's timers to one a second, the storm waits until they're back to speed.
+A change to the market is heard a quarter of a second later, since drops that are already falling still land. For that long, the water of a tarp that has just gone hangs in sight, and may gain those drops, or hop to the tile that it will fall from. Likewise, **Stay here** holds the next part if it's pressed in the last quarter second of one. On slow speakers, add their delay to each of those quarter seconds, since that much more sound is already on its way. If a browser slows a hidden tab's timers to one a second, the storm waits until they're back to speed.
 
 ## The code
 

@@ -3,7 +3,8 @@
 import test_tabs { BrowserTab, css, open_tab, wait }
 
 import ./audio/mix { Sound }
-import ./audio/speakers { Speakers, read_clock }
+import ./audio/speakers { Speakers, Timing, read_clock }
+import ./helpers { click_tile, drag, gauges, has_stall }
 import ./rules/code { encode }
 import ./rules/piece { Piece }
 import ./rules/sketch { sketch }
@@ -13,11 +14,9 @@ data LateSpeakers { late_by: F64?, from: F64 = 0.0, to: F64 = 1e9 }
 
 LateSpeakers is Speakers {
   fn switch_on(self) -> Bool { true }
-  fn clock_gap(self) -> F64? { 7.0 }
-  fn clock_jump(self) -> F64 { 0.01 }
 
-  fn delay(self) -> F64? {
-    if @from <= read_clock() < @to { @late_by } else { 0.0 }
+  fn timing(self) -> Timing? {
+    Timing { gap: 7.0, jump: 0.01, delay: if @from <= read_clock() < @to { @late_by } else { 0.0 } }
   }
 
   fn play(self, _sounds: [Sound], _at: F64) {}
@@ -55,8 +54,82 @@ fn expect_a_steady_pulse(bars: Int) {
 test "a basin splashes as it's heard, on quick speakers and slow ones"
     with test_tabs, Speakers = LateSpeakers { late_by: each(0.0, 0.3, 0.56) } {
   set_time_limit(120s)
-  delay = Speakers.delay() else panic("it's reported")
+  delay = Speakers.timing()?.delay else panic("it's reported")
   tab = rain_on_a_basin()
   for bar in 1..=4 { expect_splash_at(tab, start_of(bar) + delay) }
   expect_a_steady_pulse(4)
+}
+
+test "the picture waits only 0.6 s for speakers that are slower still"
+    with test_tabs, Speakers = LateSpeakers { late_by: 2.0 } {
+  expect_splash_at(rain_on_a_basin(), start_of(1) + 0.6)
+}
+
+test "the picture doesn't wait if the browser reports no delay, or nonsense"
+    with test_tabs,
+      Speakers = LateSpeakers {
+        late_by: each(none, some(-0.3), some(F64.nan()), some(F64.infinity())),
+      } {
+  expect_splash_at(rain_on_a_basin(), start_of(1))
+}
+
+test "the picture follows a delay that comes and goes in the rain, and the pulse is kept"
+    with test_tabs,
+      Speakers = LateSpeakers { late_by: 0.3, from: start_of(2) + 1.2, to: start_of(5) + 1.2 } {
+  set_time_limit(120s)
+  tab = rain_on_a_basin()
+  for bar in 1..=8 {
+    expect_splash_at(tab, start_of(bar) + (if 3 <= bar <= 5 { 0.3 } else { 0.0 }))
+  }
+
+  expect_a_steady_pulse(8)
+}
+
+test "a stall shows at once, and a pause still shows each sound that's on its way"
+    with test_tabs, Speakers = LateSpeakers { late_by: 0.56 } {
+  tab = rain_on_a_basin()
+  wait_until(0.3)
+  tab.click("Rice sack")
+  click_tile(tab, 5, 9)
+  expect has_stall(tab, "rice", 5, 9)
+  tab.click("Pause")
+  expect tab.is_visible("Let it rain")
+  expect_splash_at(tab, start_of(1) + 0.56)
+}
+
+test "the lightning, the countdown and the timeline wait too, and nothing is cut short"
+    with test_tabs, Speakers = LateSpeakers { late_by: 0.56 } {
+  tab = rain_on_a_basin()
+  tab.click("Thunder")
+  clap = start_of(2) + 0.56
+  for (after, bar, count, bolts) in [(-0.06, 13, 4, 0), (0.06, 14, 3, 1), (0.7, 14, 3, 1)] {
+    wait_until(clap + after)
+    expect tab.is_visible("Bar {bar} of 32") and tab.count(css(".bolt")) == bolts
+    expect tab.texts(css(".countdown")) == ["Downpour in {count}"]
+  }
+
+  // That's 20 of this part's 64 steps.
+  expect tab.attribute(css(".phase-thunder .played"), "style") == "width: 31%;"
+}
+
+test "a tarp that's swept away goes at once, and its water is in sight all the way down"
+    with test_tabs, Speakers = LateSpeakers { late_by: 0.56 } {
+  set_time_limit(120s)
+  tab = open_tab("/#{encode(Piece {})}")
+  drag(tab, (0, 0), (0, 7))
+  for button in ["Sky darkens", "Broom", "Let it rain"] { tab.click(button) }
+  wait(450ms + 560ms + 150ms * 8 + 40ms)
+  expect gauges(tab) == ["48/64"]
+  click_tile(tab, 0, 3)
+  expect tab.count(css(".tarp")) == 0
+
+  // It hangs through the five steps that are already on their way, and then falls six terraces.
+  count = css(".ledger > span")
+  falling = "48 cups caught = 0 in tarps + 48 falling + 0 gone to sea"
+  always(
+    () => tab.texts(count) == [falling] and tab.count(css(".stranded, .gush")) > 0,
+    () => wait(1700ms),
+  )
+  wait(100ms)
+  expect tab.texts(count) == ["48 cups caught = 0 in tarps + 0 falling + 48 gone to sea"]
 }

@@ -1,7 +1,7 @@
 import test_tabs { css, open_tab, wait }
 
-import ./audio/speakers { Speakers }
-import ./helpers { FakeSpeakers, click_tile, drag, play_to, times_of }
+import ./audio/speakers { Speakers, Timing }
+import ./helpers { FakeSpeakers, click_tile, drag, play_to, prompt, times_of }
 
 with test_tabs, Speakers = FakeSpeakers {}
 
@@ -95,9 +95,17 @@ test "rain that eases back out to sea is heard backward" {
 // of the page's by these many seconds in turn.
 fn pulse_with(gaps: [F64?]) -> List<Int> {
   // The page first looks to see that the speakers have started.
-  Speakers.clock_gap.answer_next(0.0)
-  for gap in gaps { Speakers.clock_gap.answer_next(gap) }
-  play_to(open_tab("/"), gaps.size - 2)
+  Speakers.timing.answer_next(prompt)
+  for gap in gaps {
+    Speakers.timing.answer_next(gap.map(it => Timing { ..prompt, gap: it }))
+  }
+
+  tab = open_tab("/")
+  tab.click("Let it rain")
+
+  // Each frame would take a reading too, and a hidden tab has none.
+  tab.hide()
+  wait(450ms + 150ms * (gaps.size - 2) + 30ms)
   times = Speakers.play.calls.map(call => call.args.at)
   times.map(at => ((at - times[0]) * 1000.0).round().to_int_clamped())
 }

@@ -1,7 +1,7 @@
 import test_tabs { BrowserTab, css, wait }
 
 import ./audio/mix { Sound }
-import ./audio/speakers { Speakers }
+import ./audio/speakers { Speakers, Timing }
 import ./rules/score { Voice }
 
 // These measure the picture by hand, and not with the page's own layout.
@@ -37,13 +37,13 @@ pub fn play_to(tab: BrowserTab, step: Int) {
   wait(450ms + 150ms * step + 30ms)
 }
 
+pub const prompt = Timing { gap: 0.0, jump: 0.01, delay: 0.0 }
+
 pub data FakeSpeakers {}
 
 pub FakeSpeakers is Speakers {
   fn switch_on(self) -> Bool { true }
-  fn clock_gap(self) -> F64? { 0.0 }
-  fn clock_jump(self) -> F64 { 0.01 }
-  fn delay(self) -> F64? { 0.0 }
+  fn timing(self) -> Timing? { prompt }
   fn play(self, _sounds: [Sound], _at: F64) {}
 }
 

@@ -1,9 +1,10 @@
 // At 100 beats a minute a step is 150 ms, and the first lands 450 ms after the press.
 import test_tabs { BrowserTab, css, open_tab, wait }
 
-import ./helpers { click_tile, gauges, play_to }
+import ./audio/speakers { Speakers }
+import ./helpers { FakeSpeakers, click_tile, gauges, play_to }
 
-with test_tabs
+with test_tabs, Speakers = FakeSpeakers {}
 
 fn ledger(tab: BrowserTab) -> List<Text> { tab.texts(css(".ledger > *")) }
 fn phase(tab: BrowserTab) -> List<Text> { tab.texts(css(".timeline [aria-current=step]")) }

@@ -1,8 +1,9 @@
 import test_tabs { BrowserTab, css, open_tab, wait }
 
-import ./helpers { gauges, has_stall }
+import ./audio/speakers { Speakers }
+import ./helpers { FakeSpeakers, gauges, has_stall }
 
-with test_tabs
+with test_tabs, Speakers = FakeSpeakers {}
 
 fn open_market(tab: BrowserTab, name: Str) {
   tab.click("Markets")

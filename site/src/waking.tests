@@ -2,8 +2,8 @@
 import test_tabs { open_tab, wait }
 
 import ./audio/mix { Sound, mix }
-import ./audio/speakers { Speakers }
-import ./helpers { times_of }
+import ./audio/speakers { Speakers, Timing }
+import ./helpers { prompt, times_of }
 import ./rules/performance { perform }
 import ./rules/presets { big_market }
 import ./rules/score { notes }
@@ -13,12 +13,10 @@ data SlowSpeakers { wake_at: Moment }
 SlowSpeakers is Speakers {
   fn switch_on(self) -> Bool { true }
 
-  fn clock_gap(self) -> F64? {
-    if Clock.now() >= @wake_at { 0.0 } else { none }
+  fn timing(self) -> Timing? {
+    if Clock.now() >= @wake_at { prompt } else { none }
   }
 
-  fn clock_jump(self) -> F64 { 0.01 }
-  fn delay(self) -> F64? { 0.0 }
   fn play(self, _sounds: [Sound], _at: F64) {}
 }
 

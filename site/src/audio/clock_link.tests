@@ -41,3 +41,32 @@ test "a sound card that never stalls never breaks the pulse, however its clock j
     previous = at
   }
 }
+
+type DelayMs = Int where 0 <= it <= 600
+
+test "from the second bar on, the picture waits for just as long as a sound takes to be heard" (
+  frames: BlockFrames,
+  delay_ms: DelayMs,
+  phase: u8,
+  parts_per_million: i8,
+) {
+  (jump, delay) = (F64(frames) / 44100.0, F64(delay_ms) / 1000.0)
+  speed = 1.0 + F64(parts_per_million) / 1e6
+  var link = ClockLink()
+  for frame in 0..5000 {
+    now = F64(phase) / 1000.0 + F64(frame) / 60.0
+    measured = ((now * speed / jump).floor() + 1.0) * jump - (500.0 + now)
+    wait = link.picture_wait(measured, jump, delay)
+    if frame % 9 != 0 { continue }
+    heard = link.place(500.25 + now, measured, jump) / speed + delay
+
+    // That leaves a frame in which to draw it.
+    if frame >= 16 * 9 { expect (now + 0.25 + wait).is_near(heard, 0.04) }
+  }
+}
+
+test "the picture doesn't wait for an audio clock that has stuck" {
+  var link = ClockLink()
+  _ = link.place(10.25, -10.0, 0.01)
+  expect link.picture_wait(-15.0, 0.01, 0.0) <= 0.06
+}

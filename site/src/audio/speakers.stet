@@ -4,18 +4,22 @@ import browser
 import ./mix { Sound }
 import ./rig { Kit, open_street }
 
+// These are all in seconds.
+pub data Timing {
+  // How far the audio clock is ahead of the page's.
+  gap: F64,
+  // How far it moves at a time, which is the length of the device's buffer.
+  jump: F64,
+  // How long a sound takes from that buffer to the ear, if the browser says.
+  delay: F64?,
+}
+
 pub port Speakers {
   // Returns false if there's no sound to be had. A browser allows it only after a press.
   switch_on() -> Bool
 
-  // How many seconds the audio clock is ahead of the page's, or none while it's stopped.
-  clock_gap() -> F64?
-
-  // How many seconds the audio clock moves at a time, which is the length of the device's buffer.
-  clock_jump() -> F64
-
-  // How many seconds the browser says that a sound takes from that buffer to the ear, if it says.
-  delay() -> F64?
+  // Returns none while the audio clock is stopped.
+  timing() -> Timing?
 
   // `at` is a time on the audio clock.
   play(sounds: [Sound], at: F64)
@@ -29,9 +33,7 @@ pub data BrowserSpeakers {}
 
 pub BrowserSpeakers is Speakers {
   fn switch_on(self) -> Bool { open_output() }
-  fn clock_gap(self) -> F64? { measure_gap() }
-  fn clock_jump(self) -> F64 { buffer_seconds() }
-  fn delay(self) -> F64? { reported_delay() }
+  fn timing(self) -> Timing? { measure_timing() }
   fn play(self, sounds: [Sound], at: F64) { schedule(sounds, at) }
 }
 
@@ -49,17 +51,14 @@ fn open_output() -> Bool {
 }
 
 // The two clocks are read together, since any delay between them would be taken for drift.
-fn measure_gap() -> F64? {
+fn measure_timing() -> Timing? {
   context = try @output?.context
   if context.state is not :running { return none }
-  context.current_time - read_clock()
-}
-
-fn buffer_seconds() -> F64 { @output?.context.base_latency else 0.0 }
-
-fn reported_delay() -> F64? {
-  context = try @output?.context
-  if context.supports("outputLatency") { context.output_latency } else { none }
+  Timing {
+    gap: context.current_time - read_clock(),
+    jump: context.base_latency,
+    delay: if context.supports("outputLatency") { context.output_latency } else { none },
+  }
 }
 
 fn schedule(sounds: [Sound], at: F64) {

@@ -46,8 +46,14 @@ spec fn is_from(beat: Beat, piece: Piece) -> Bool {
     and beat.hits == hits(beat.hill_before, piece.market, beat.weather)
 }
 
-// Works out the steps that are about to land, and returns them.
-pub fn Playback.cue_ahead(edit self, now: F64, piece: Piece, is_looping: Bool) -> List<Cue> {
+// Works out the steps that are about to land, and returns them. The picture is `lag` behind `now`.
+pub fn Playback.cue_ahead(
+  edit self,
+  now: F64,
+  piece: Piece,
+  is_looping: Bool,
+  lag: F64 = 0.0,
+) -> List<Cue> {
   // The pulse carries on from the last call, unless there's no longer time to cue its next step.
   spec start = if old @next_at < now + 0.06 { now + 0.45 } else { old @next_at }
   claim keep_the_pulse(result, start, piece) and identical(@next_at, due_after(result, start))
@@ -70,6 +76,11 @@ pub fn Playback.cue_ahead(edit self, now: F64, piece: Piece, is_looping: Bool) -
   // The picture is given every cue that the speakers are.
   claim @cues.size >= result.size and identical(@cues[@cues.size - result.size..], result[..])
 
+  // It keeps each one until it has been seen to land and fade, however far behind it is.
+  claim every cue in old @cues {
+    if now - lag - cue.at < 0.8 { @cues.any(kept => identical(kept, cue)) }
+  }
+
   // After a pause or a stall the pulse starts afresh, since catching up would bunch the notes.
   if @next_at < now + least_notice { @next_at = now + lead_in }
 
@@ -86,7 +97,7 @@ pub fn Playback.cue_ahead(edit self, now: F64, piece: Piece, is_looping: Bool) -
     @next_at += piece.step_seconds()
   }
 
-  @forget_faded(now)
+  @forget_faded(now - lag)
   @cues.extend(fresh)
   fresh
 }

@@ -45,6 +45,7 @@ type Change = stretch(Tarp) | take_down(which: u8) | turn(which: u8)
 // The market is changed, and then a few frames go by.
 data Move { change: Change, is_raining: Bool, frames: Frames }
 type Frames = Int where 1 <= it <= 20
+type LagFrames = Int where 0 <= it <= 16
 type Moves = List<Move> where it.size <= 12
 
 fn Change.apply(self, edit market: Market) {
@@ -59,14 +60,16 @@ fn Change.apply(self, edit market: Market) {
 test "every cup is in the picture and falls in its own column, however the tarps change" (
   phase: Phase,
   moves: Moves,
+  lag_frames: LagFrames,
 ) {
   set_time_limit(120s)
   var piece = copy presets[0].piece, playback = Playback(), now = 0.0
+  lag = 0.05 * F64(lag_frames)
   playback.jump_to(phase.first_step(), piece)
   for move in moves {
     move.change.apply(edit piece.market)
     for _ in 0..move.frames {
-      if move.is_raining { _ = playback.cue_ahead(now, piece, false) }
+      if move.is_raining { _ = playback.cue_ahead(now + lag, piece, false, lag: lag) }
       hill = playback.hill(now)
 
       // A gush whose head has landed is only the trace of water that's now further down.

@@ -4,6 +4,7 @@ import widgets/toasts
 import ../audio/clock_link { ClockLink }
 import ../audio/mix { mix }
 import ../audio/speakers { Speakers, read_clock }
+import ../rules/picture_clock { PictureClock }
 import ../rules/playback { Cue, Playback }
 import ../rules/score { notes }
 import ../rules/storm { Step }
@@ -16,10 +17,11 @@ pub var playback = Playback()
 pub var is_playing = false
 pub var is_looping = false
 
-// The moment that the picture shows.
-pub var now = 0.0
-
 var clock_link = ClockLink()
+var picture_clock = PictureClock()
+
+// The moment that the picture shows, which is the one that's being heard.
+pub live now = @picture_clock.now
 
 pub live step = @playback.step(@now)
 pub live hill = @playback.hill(@now)
@@ -47,10 +49,11 @@ task keep_time {
 
   // Steps that are cued before the speakers have started would be lost.
   started = read_clock()
-  while Speakers.clock_gap() is none and read_clock() - started < longest_wait { await sleep(25ms) }
+  while Speakers.timing() is none and read_clock() - started < longest_wait { await sleep(25ms) }
 
   while not @playback.is_over() {
-    for cue in @playback.cue_ahead(read_clock(), editor.piece, @is_looping) { sound(cue) }
+    cues = @playback.cue_ahead(read_clock(), editor.piece, @is_looping, lag: @picture_clock.lag())
+    for cue in cues { sound(cue) }
     await sleep(25ms)
   }
 
@@ -70,8 +73,8 @@ fn sound(cue: Cue) {
   }
 
   // Sounds that were queued on a stopped clock would all come at once when it starts.
-  gap = Speakers.clock_gap() else return
-  at = @clock_link.place(cue.at, gap, Speakers.clock_jump())
+  timing = Speakers.timing() else return
+  at = @clock_link.place(cue.at, timing.gap, timing.jump)
   Speakers.play(mix(notes(cue.beat, editor.piece.tuning)), at)
 }
 
@@ -81,7 +84,14 @@ task animate {
 
   loop {
     _ = await Window.next_frame()
-    @now = read_clock()
+    wait = picture_wait()
+    @picture_clock.follow(read_clock(), wait)
     if not @is_playing { @playback.forget_faded(@now) }
   }
+}
+
+fn picture_wait() -> F64 {
+  // A silent storm has nothing to wait for.
+  timing = Speakers.timing() else return 0.0
+  @clock_link.picture_wait(timing.gap, timing.jump, timing.delay)
 }
