@@ -1,8 +1,11 @@
 // A point here is how many tiles down and across the pointer is from the hill's top left corner.
+import json
+import random
 import test_tabs { BrowserTab, css, open_tab }
 
 import ./helpers { gauges, has_stall }
-import ./rules/code { encode }
+import ./rules/code { decode, encode }
+import ./rules/grid { Spot, spots }
 import ./rules/piece { Piece }
 import ./rules/sketch { sketch }
 
@@ -58,4 +61,52 @@ test "a tarp is still stretched from the sky" {
   tab = open_with("Tarpaulin", [])
   stroke(tab, [(0.5, 0.5), (-1.5, 5.5)])
   expect gauges(tab) == ["0/36"]
+}
+
+// Whether `at` is in that one of `count` tiles, or up to `slack` outside it. Those at the ends
+// reach half a tile further.
+fn is_in(at: F64, tile: Int, count: Int, slack: F64) -> Bool {
+  low = if tile == 0 { -0.5 } else { F64(tile) }
+  high = F64(tile) + (if tile == count - 1 { 1.5 } else { 1.0 })
+  low - slack <= at <= high + slack
+}
+
+fn passes(points: [(F64, F64)], spot: Spot, slack: F64) -> Bool {
+  for leg in 1..points.size {
+    (from, to) = (points[leg - 1], points[leg])
+    for part in 0..=1000 {
+      share = F64(part) / 1000.0
+      (down, across) = (from.0 + (to.0 - from.0) * share, from.1 + (to.1 - from.1) * share)
+      if is_in(down, spot.terrace, 6, slack) and is_in(across, spot.column, 16, slack) {
+        return true
+      }
+    }
+  }
+
+  false
+}
+
+test "any stroke acts on the tiles that it passed over or close by, and on no others" {
+  set_time_limit(120s)
+  var rng = random.new(1)
+  (tool, line) = each(("Basin", ""), ("Broom", basins))
+  tab = open_with(tool, [line; 6])
+  for _ in 0..30 {
+    var points: List<(F64, F64)> = [(0.1 + 5.8 * rng.float(), 0.1 + 15.8 * rng.float())]
+    for _ in 0..=rng.below(4) {
+      points.push((9.0 * rng.float() - 2.0, 18.5 * rng.float() - 1.8))
+    }
+
+    stroke(tab, points)
+    code = tab.stored(:local, "piece") else panic("a stroke is saved")
+    piece = decode(json.decode<Text>(code)) else panic("the page saves a whole code")
+
+    // The slack is for the pointer's rounding to a pixel.
+    for spot in spots {
+      is_changed = (piece.market.ware_at(spot) is none) == (tool == "Broom")
+      expect passes(points, spot, if is_changed { 0.05 } else { -0.05 }) == is_changed
+    }
+
+    tab.click("Undo")
+  }
 }
