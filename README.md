@@ -12,6 +12,7 @@ A hillside Freetown market is a drum machine played by rain. It's a web page tha
 - **Let it rain** starts a storm of 32 bars, after waiting up to two seconds for the speakers. The timeline jumps to a part of it, and **Stay here** repeats that part while you work.
 - On slow speakers **the picture waits** for the sound. The whole storm is held back by the delay that the browser reports, up to 0.6 s, and by none if it reports none, or nonsense such as a negative or infinite one. The time that a sound spends in the sound card's buffer is allowed for too, which is usually about 10 ms. What your hands do shows at once, and the water answers that much later.
 - Pick one of the six **wares** and click tiles. Each column is a sixteenth of a bar, and higher terraces sound higher.
+- Drag a ware from a bare tile to set out a row, or the **broom** to clear one. Within half a tile of the hill's edge, such a stroke acts on the nearest tile. Further out it does nothing, and it takes up again where it comes back.
 - Pick the **tarpaulin** and drag along a terrace, for up to eight tiles. A tarp three wide holds three bars of early rain, and then pours three gushes from the end that you pulled. They fall a terrace each step, and play each stall on the way to the next tarp or the gutter. Click a tarp to turn it, or drag it elsewhere. It replaces any that are in its way.
 - Water that's left with no tarp, however the tarp went and even in the middle of a drag, hangs as a swollen drop on the tile that it will fall from, and counts as falling. While the storm is stopped it waits in silence, and a tarp that's put over it holds it again.
 - Choose the tuning, the wind's tempo and how the rain eases. In the last bar the traders tip out their tarps.
@@ -54,6 +55,7 @@ These are proved, for every market, and even if it's changed between any two ste
 
 **The piece**
 
+- **A stroke of the broom or of a ware changes only tiles that it passed within half a tile of,** and takes down only tarps over those. Between two readings of the pointer it's taken to go straight. Finding the pointer and that line, and that a stroke does act on each tile that it passes, are only tested.
 - **A piece's code gives back the same piece:** its stalls, tarps, tuning, easing and tempo. Putting that code in links and storage is only tested.
 
 The same piece plays the same notes because they're worked out by pure functions of it, which use no clock and nothing random. The proofs cover calls that return, and don't rule out a panic. That no step is played after the storm's end is checked at run time.

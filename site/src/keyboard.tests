@@ -8,6 +8,7 @@ import ./rules/code { decode }
 import ./rules/gesture { Gesture, Tool }
 import ./rules/grid { Spot }
 import ./rules/market { Market }
+import ./rules/place { Place }
 import ./rules/presets { big_market }
 
 with test_tabs, Speakers = FakeSpeakers {}
@@ -33,12 +34,12 @@ test "the keys drag along the tiles that the cursor crosses, and otherwise chang
     (tool_key, tool) = tools[rng.below(tools.size)]
     tab.press(tool_key)
     tab.key_down("shift")
-    var gesture = Gesture(tool, cursor), has_moved = false
+    var gesture = Gesture(tool, Place.middle_of(cursor)), has_moved = false
     for _ in 0..rng.below(4) {
       (arrow, down, across) = arrows[rng.below(arrows.size)]
       tab.press(arrow)
       cursor = Spot.at(cursor.terrace + down, cursor.column + across) else continue
-      gesture.move_to(cursor.terrace, cursor.column)
+      gesture.move_to(Place.middle_of(cursor))
       has_moved = true
     }
 

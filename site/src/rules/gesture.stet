@@ -1,34 +1,52 @@
 // What a press, a drag and a release do to a market. A gesture changes nothing by itself, so one
 // that's interrupted can simply be dropped.
-import ./grid { Spot, column_count, terrace_count }
+import ./grid { Spot, column_count }
 import ./market { Market, Ware }
+import ./place { Place }
 import ./tarp { Tarp, max_width }
 
 pub type Tool = stall(Ware) | tarp | broom
 
-// `end` is the nearest spot to the pointer, and `trail` has every spot that it has crossed.
-pub type Gesture { tool: Tool, start: Spot, end: Spot, trail: Set<Spot>, is_off_hill: Bool = false }
-
-pub fn Gesture.new(tool: Tool, start: Spot) -> Gesture {
-  Gesture { tool, start, end: start, trail: Set.of([start]) }
+// `trail` has every spot that the pointer has passed over or close by. `has_moved` is whether it
+// has ever been nearer to another spot than to `start`.
+pub type Gesture {
+  tool: Tool,
+  start: Spot,
+  pointer: Place,
+  trail: Set<Spot>,
+  has_moved: Bool = false,
 }
 
-pub fn Gesture.move_to(edit self, terrace: Int, column: Int) {
-  @is_off_hill = Spot.at(terrace, column) is none
-  target = Spot.nearest(terrace, column)
+pub fn Gesture.new(tool: Tool, pointer: Place) -> Gesture {
+  start = pointer.nearest_spot()
+  Gesture { tool, start, pointer, trail: Set.of([start]) }
+}
 
-  // A quick pointer jumps over tiles, so walk through those between.
-  while @end != target {
-    @end = @end.moved(
-      (target.terrace - @end.terrace).clamp(-1, 1),
-      (target.column - @end.column).clamp(-1, 1),
-    )
-    @trail.add(@end)
+pub fn Gesture.move_to(edit self, place: Place) {
+  claim @pointer == place
+  claim every spot in @trail {
+    (old @trail).has(spot) or (old @pointer).passes_close_by(spot, place)
   }
+
+  for spot in @pointer.spots_on_the_way(place) { @trail.add(spot) }
+  @pointer = place
+  if @end() != @start { @has_moved = true }
 }
 
 // The market as it would be if the gesture ended now.
 pub fn Gesture.applied_to(self, before: Market) -> Market {
+  // A stroke of the broom or of a ware changes nothing away from its trail.
+  spec is_stroke = @tool is :broom or (@tool is :stall(_) and before.ware_at(@start) is none)
+  claim every spot: Spot {
+    if is_stroke and not @trail.has(spot) { result.ware_at(spot) == before.ware_at(spot) }
+  }
+
+  claim every tarp in before.tarps {
+    if is_stroke {
+      result.tarps.has(tarp) or any spot in @trail { tarp.covers(spot) }
+    }
+  }
+
   var market = before
   match @tool {
     :stall(ware) => @arrange(edit market, ware)
@@ -39,7 +57,9 @@ pub fn Gesture.applied_to(self, before: Market) -> Market {
   market
 }
 
-fn Gesture.is_tap(self) -> Bool { @trail.size == 1 and not @is_off_hill }
+fn Gesture.end(self) -> Spot { @pointer.nearest_spot() }
+fn Gesture.is_off_hill(self) -> Bool { @pointer.spot() is none }
+fn Gesture.is_tap(self) -> Bool { not @has_moved and not @is_off_hill() }
 
 fn Gesture.arrange(self, edit market: Market, ware: Ware) {
   match market.ware_at(@start) {
@@ -48,9 +68,9 @@ fn Gesture.arrange(self, edit market: Market, ware: Ware) {
     }
     some(standing) if @is_tap() =>
       market.set_stall(@start, if standing == ware { none } else { ware })
-    some(carried) if not @is_off_hill => {
-      market.set_stall(@start, market.ware_at(@end))
-      market.set_stall(@end, carried)
+    some(carried) if not @is_off_hill() => {
+      market.set_stall(@start, market.ware_at(@end()))
+      market.set_stall(@end(), carried)
     }
     some(_) => market.set_stall(@start, none)
   }
@@ -60,10 +80,10 @@ fn Gesture.rig(self, edit market: Market) {
   match market.tarp_over(@start) {
     none => market.stretch(@new_tarp())
     some(tarp) if @is_tap() => market.stretch(tarp.turned())
-    some(tarp) if @is_off_hill => market.take_down(tarp)
+    some(tarp) if @is_off_hill() => market.take_down(tarp)
     some(tarp) => {
-      left = (tarp.left + @end.column - @start.column).clamp(0, column_count - tarp.width)
-      moved = Tarp { ..tarp, terrace: @end.terrace, left }
+      left = (tarp.left + @end().column - @start.column).clamp(0, column_count - tarp.width)
+      moved = Tarp { ..tarp, terrace: @end().terrace, left }
       if moved != tarp { market.take_down(tarp) }
       market.stretch(moved)
     }
@@ -72,8 +92,8 @@ fn Gesture.rig(self, edit market: Market) {
 
 // The end that's pulled becomes the lip.
 fn Gesture.new_tarp(self) -> Tarp {
-  width = min((@end.column - @start.column).abs() + 1, max_width)
-  if @end.column >= @start.column {
+  width = min((@end().column - @start.column).abs() + 1, max_width)
+  if @end().column >= @start.column {
     Tarp { terrace: @start.terrace, left: @start.column, width, lip: :right }
   } else {
     Tarp { terrace: @start.terrace, left: @start.column - width + 1, width, lip: :left }

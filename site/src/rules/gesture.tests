@@ -2,8 +2,13 @@ import ./sketch { sketch, span }
 
 // Presses at the first point, which is a terrace and a column, and drags through the others.
 fn after(market: Market, tool: Tool, points: [(Int, Int)]) -> Market {
-  var gesture = Gesture(tool, Spot { terrace: points[0].0, column: points[0].1 })
-  for point in points { gesture.move_to(point.0, point.1) }
+  places = points.map(point => Place { down: 100 * point.0 + 50, across: 100 * point.1 + 50 })
+  after_moving(market, tool, places)
+}
+
+fn after_moving(market: Market, tool: Tool, places: [Place]) -> Market {
+  var gesture = Gesture(tool, places[0])
+  for place in places { gesture.move_to(place) }
   gesture.applied_to(market)
 }
 
@@ -15,6 +20,26 @@ test "a tap sets out a ware, changes another, or takes the same one away" {
 
 test "a quick drag from a bare tile fills each bare tile on the way" {
   expect after(sketch(["..z"]), :stall(:rice), [(0, 0), (0, 4)]) == sketch(["rrzrr"])
+}
+
+test "a quick drag on a slant keeps to its line" {
+  expect after(Market(), :stall(:rice), [(0, 0), (2, 12)])
+    == sketch(["rrrr", "...rrrrrrr", ".........rrrr"])
+}
+
+test "a stroke reaches half a tile off each side of the hill, and no further" {
+  (off, stalls) = each((50, 40), (51, 1))
+  (top, left, foot, right) = (-off, -off, 600 + off, 1600 + off)
+  lap = [(50, 50), (top, 50), (top, right), (foot, right), (foot, left), (top, left)]
+  market =
+    after_moving(Market(), :stall(:rice), lap.map(((down, across)) => Place { down, across }))
+  expect market.stalls.count(stall => stall is not none) == stalls
+}
+
+test "a stall or a tarp that's carried through the sky and back isn't taken to be tapped" {
+  market = sketch(["b"], [span(0, 0, 1, :right)])
+  tool = each(Tool.stall(:basin), Tool.tarp)
+  expect after(market, tool, [(0, 0), (-3, 0), (-3, 9), (-3, 0), (0, 0)]) == market
 }
 
 test "a stall that's carried swaps places, or is thrown off the hill" {

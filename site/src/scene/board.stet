@@ -1,10 +1,11 @@
 // The top layer of the picture, which takes the pointer and the keys.
 import ../rules/grid { Spot }
 import ../rules/market { Market }
+import ../rules/place { Place }
 import ../state/editor
 import ../state/player
 import ./layout {
-  cell_under, ledge_y, left_of, onto_hill, scene_width, tile_width, top_of, view_box,
+  ledge_y, left_of, onto_hill, place_under, scene_width, tile_width, top_of, view_box,
 }
 import ./wares { WarePicture }
 
@@ -71,25 +72,25 @@ fn describe(spot: Spot, market: Market) -> Text {
   "Terrace {spot.terrace + 1}, step {spot.column + 1}: {ware}{cover}"
 }
 
-fn cell_of(event: PointerEvent) -> (Int, Int) {
+fn place_of(event: PointerEvent) -> Place {
   scale = scene_width / event.width
-  cell_under(event.x * scale, event.y * scale)
+  place_under(event.x * scale, event.y * scale)
 }
 
 fn press(event: PointerEvent) {
   if event.button != 0 or editor.is_dragging { return }
-  (terrace, column) = cell_of(event)
-  @cursor = Spot.at(terrace, column) else return
+  place = place_of(event)
+  @cursor = place.spot() else return
   @pointer = event.id
-  editor.press(@cursor)
+  editor.press(place)
 }
 
 fn move(event: PointerEvent) {
   if editor.is_dragging and @pointer != event.id { return }
-  (terrace, column) = cell_of(event)
-  editor.drag_to(terrace, column)
-  @cursor = Spot.nearest(terrace, column)
-  @is_cursor_shown = Spot.at(terrace, column) is not none
+  place = place_of(event)
+  editor.drag_to(place)
+  @cursor = place.nearest_spot()
+  @is_cursor_shown = place.spot() is not none
 }
 
 // Returns whether this was the pointer that was dragging.
@@ -114,7 +115,7 @@ fn press_key(event: KeyEvent) {
     "ArrowDown" => move_cursor(1, 0, event.shift)
     " " => if not event.repeat { player.toggle() }
     "Enter" if not event.repeat => {
-      if not editor.is_dragging { editor.press(@cursor) }
+      if not editor.is_dragging { editor.press(Place.middle_of(@cursor)) }
       editor.release()
     }
     // The page's shortcut doesn't match while Shift is held.
@@ -128,7 +129,7 @@ fn press_key(event: KeyEvent) {
 
 fn move_cursor(down: Int, across: Int, drags: Bool) {
   next = Spot.at(@cursor.terrace + down, @cursor.column + across) else return
-  if drags and not editor.is_dragging { editor.press(@cursor) }
+  if drags and not editor.is_dragging { editor.press(Place.middle_of(@cursor)) }
   @cursor = next
-  editor.drag_to(@cursor.terrace, @cursor.column)
+  editor.drag_to(Place.middle_of(@cursor))
 }

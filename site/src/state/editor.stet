@@ -4,8 +4,8 @@ import storage
 import extra/undo
 import ../rules/code { decode, encode }
 import ../rules/gesture { Gesture, Tool }
-import ../rules/grid { Spot }
 import ../rules/piece { Piece, Tempo }
+import ../rules/place { Place }
 import ../rules/presets { big_market }
 import ./library
 
@@ -38,10 +38,10 @@ pub live can_redo = @history.can_redo()
 
 pub fn choose(chosen: Tool) { @tool = chosen }
 
-pub fn press(spot: Spot) { @gesture = Gesture(@tool, spot) }
+pub fn press(place: Place) { @gesture = Gesture(@tool, place) }
 
-pub fn drag_to(terrace: Int, column: Int) {
-  if edit @gesture is some(held) { held.move_to(terrace, column) }
+pub fn drag_to(place: Place) {
+  if edit @gesture is some(held) { held.move_to(place) }
 }
 
 pub fn release() { change_to(@piece) }
