@@ -1,0 +1,53 @@
+import test_tabs { BoundingBox, BrowserTab, css, open_blank_tab, wait }
+
+import ./audio/speakers { Speakers }
+import ./helpers { FakeSpeakers, has_stall, x_of, y_of }
+import ./rules/code { encode }
+import ./rules/piece { Piece }
+
+with test_tabs, Speakers = FakeSpeakers {}
+
+const turn_it = "Turn your phone sideways for larger tiles."
+
+fn open_at(width: Int, height: Int) -> BrowserTab {
+  tab = open_blank_tab()
+  tab.add_touch_screen()
+  tab.resize(width, height)
+  tab.visit("/#{encode(Piece {})}")
+  tab
+}
+
+// The picture, the play button, the timeline's five parts and the eight tools.
+fn instrument(tab: BrowserTab) -> List<BoundingBox> {
+  boxes = tab.bounding_boxes(css(".scene, .play, .timeline button, .tool"))
+  expect boxes.size == 15
+  boxes
+}
+
+fn expect_in_sight(tab: BrowserTab, width: Int, height: Int) {
+  for box in instrument(tab) {
+    expect 0.0 <= box.x and box.x + box.width <= F64(width)
+    expect 0.0 <= box.y and box.y + box.height <= F64(height)
+  }
+}
+
+test "a phone that's on its side is played without scrolling" {
+  tab = open_at(844, 390)
+  expect_in_sight(tab, 844, 390)
+  picture = tab.bounding_box(css(".scene"))
+  expect picture.width * 62.0 / 1120.0 >= 28.0
+
+  tab.tap("Rice sack")
+  tab.finger_down(css(".board"), x_of(0), y_of(5, 0))
+  tab.finger_up()
+  tab.tap("Downpour")
+  tab.tap("Let it rain")
+  wait(500ms)
+  expect has_stall(tab, "rice", 5, 0) and tab.count(css(".struck.rice")) == 1
+  expect tab.is_visible("Bar 17 of 32") and tab.bounding_box(css(".scene")) == picture
+}
+
+test "only an upright phone is told to turn" {
+  (width, height) = each((390, 800), (844, 390), (1366, 768))
+  expect open_at(width, height).is_visible(turn_it) == (width == 390)
+}
