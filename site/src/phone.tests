@@ -47,6 +47,23 @@ test "a phone that's on its side is played without scrolling" {
   expect tab.is_visible("Bar 17 of 32") and tab.bounding_box(css(".scene")) == picture
 }
 
+test "on any phone that's on its side, the whole instrument is in sight and nothing overlaps" {
+  set_time_limit(120s)
+  tab = open_at(844, 390)
+
+  // The lower heights are what a browser's own bars leave.
+  for width in [568, 667, 740, 844, 932, 1000] {
+    for height in [280, 320, 360, 390, 430, 500] {
+      tab.resize(width, height)
+      expect_in_sight(tab, width, height)
+      expect not tab.overflows_horizontally(css("html, .timeline, .tool"))
+      boxes =
+        instrument(tab) + tab.bounding_boxes(css(".loop, .ledger, .hint, .masthead, .settings"))
+      for index, box in boxes { expect not boxes[..index].any(other => other.overlaps(box)) }
+    }
+  }
+}
+
 test "only an upright phone is told to turn" {
   (width, height) = each((390, 800), (844, 390), (1366, 768))
   expect open_at(width, height).is_visible(turn_it) == (width == 390)
