@@ -17,6 +17,7 @@ A hillside Freetown market is a drum machine played by rain. It's a web page tha
 - Water that's left with no tarp, however the tarp went and even in the middle of a drag, hangs as a swollen drop on the tile that it will fall from, and counts as falling. While the storm is stopped it waits in silence, and a tarp that's put over it holds it again.
 - Choose the tuning, the wind's tempo and how the rain eases. In the last bar the traders tip out their tarps.
 - **Markets** has five to start from, and keeps yours by name. **Share** gives a link or a WAV file. **?** lists the keys.
+- On a phone that's on its side, the hill, the tools, the play button and the timeline are all in sight, and the rest is below them. Upright, the page suggests turning it.
 
 The market that you last changed, in any tab, comes back after a reload. Listening to a link leaves it alone. If another market takes its place, whether from **Markets**, a link that you change or another tab, it's kept in **Markets** as an "Unsaved market". One that you delete or replace by name can be put back for ten seconds.
 
@@ -70,6 +71,7 @@ These are only tested:
 - Each ware has its own picture, on its button, in the preview and on the hill, and stands on its tile. A picture is known by one colored part. How it looks, and the scenery, were checked only by eye.
 - Each voice's pitch, range, ring and brightness, and that each ware has its own in a real recording. They've been measured, but nobody has yet listened to them.
 - **No market that you've made is lost** to a link, another market, a reload or a second tab. That's tried on random sessions in two tabs. A browser that's killed can still lose its last minute of saves.
+- The layout on a phone, in Chromium's windows from 568 by 280 to 1000 by 500. It hasn't been tried on a real one.
 - The gestures, the keys, undo, saving, and the figures and positions that the page draws.
 
 A change to the market is heard a quarter of a second later, since drops that are already falling still land. For that long, the water of a tarp that has just gone hangs in sight, and may gain those drops, or hop to the tile that it will fall from. Likewise, **Stay here** holds the next part if it's pressed in the last quarter second of one. On slow speakers, add their delay to each of those quarter seconds, since that much more sound is already on its way. If a browser slows a hidden tab's timers to one a second, the storm waits until they're back to speed.

@@ -76,6 +76,16 @@
 
 .hint { margin: 0; font-size: 0.875rem; color: #4a5376; text-align: center; }
 
+.turn-phone {
+  display: none;
+  margin: 0 0 4px;
+  padding: 6px 10px;
+  border-radius: var(--radius);
+  background: var(--lemon);
+  font-size: 0.875rem;
+  text-align: center;
+}
+
 h2 { margin: 0; font: italic 700 1.15rem / 1.2 var(--font-heading); color: var(--ink); }
 
 .tools {
@@ -273,4 +283,42 @@ dl.shortcuts { display: block; columns: 11rem; column-gap: 24px; > * { break-ins
   .scene { margin-inline: -8px; border-radius: 0; }
   .tools { grid-template-columns: repeat(4, minmax(0, 1fr)); }
   .settings { grid-template-columns: 1fr; }
+}
+
+@media (max-width: 520px) and (orientation: portrait) {
+  .turn-phone { display: block; }
+}
+
+/* On a phone that's on its side, the tools, the hill and the transport fill the first screen. */
+@media (max-height: 500px) and (min-width: 521px) {
+  .page {
+    grid-template:
+      "tools scene"
+      "transport transport"
+      "ledger ledger"
+      "hint hint"
+      "masthead masthead"
+      "settings settings" 1fr
+      / minmax(140px, 1fr) minmax(0, calc((100svh - 60px) * 1.6));
+    gap: 7px 10px;
+    padding: 6px 10px 10px;
+  }
+
+  .stage, .picture { display: contents; }
+  .scene { grid-area: scene; }
+  .ledger { grid-area: ledger; position: static; margin: 0; color: inherit; font-size: 0.8rem; text-align: center; }
+  .hint { grid-area: hint; min-height: 0; }
+  .tools { grid-template: repeat(4, 1fr) / repeat(2, minmax(0, 1fr)); h2 { display: none; } }
+
+  .tool {
+    grid-column: auto;
+    align-content: center;
+    padding: 1px;
+
+    svg { height: 9svh; }
+    b { font-size: 0.75rem; }
+  }
+
+  .transport { grid-area: transport; flex-wrap: nowrap; margin: 0; > button { flex: none; height: 42px; } }
+  .timeline { order: 0; flex-basis: 0; min-height: 42px; }
 }

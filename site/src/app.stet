@@ -19,6 +19,7 @@ view Page() {
     <Masthead/>
     <Toolbox/>
     <main class="stage">
+      <p class="turn-phone">"Turn your phone sideways for larger tiles."</p>
       <div class="picture"><Scene/><Ledger/></div>
       <Transport/>
       <Hint/>
