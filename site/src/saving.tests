@@ -2,6 +2,8 @@ import test_tabs { BrowserTab, css, open_tab, wait }
 
 import ./audio/speakers { Speakers }
 import ./helpers { FakeSpeakers, gauges, has_stall }
+import ./rules/code { encode }
+import ./rules/presets { presets }
 
 with test_tabs, Speakers = FakeSpeakers {}
 
@@ -63,6 +65,26 @@ test "listening to a link leaves one's own market alone" {
   expect open_tab("/").value("Wind") == "71"
   tab.click("Undo")
   expect tab.value("Wind") == "71"
+}
+
+test "Back from a link shows one's own market, Forward shows the link's, and neither saves" {
+  tab = open_tab("/")
+  open_market(tab, "Bare hillside")
+  tab.click("Basin")
+  tab.press_in(css(".board"), "enter")
+  tab.visit("/#{encode(presets[2].piece)}")
+  expect tab.count(css(".stall")) == 18
+  tab.click("Thunder")
+  tab.back()
+  expect tab.count(css(".stall")) == 1 and tab.is_visible("Bar 1 of 32")
+  tab.forward()
+  expect tab.count(css(".stall")) == 18
+
+  // It's still one's own market, so a change to it doesn't put its last version on the shelf.
+  tab.back()
+  tab.type("Wind", "71")
+  tab.click("Markets")
+  expect tab.count(css(".saved li")) == 0
 }
 
 test "one's own market is put on the shelf when another takes its place" {
