@@ -8,7 +8,7 @@ import ./rules/sketch { sketch }
 
 with test_tabs
 
-type Act = set_wind(Tempo) | undo | redo | open_ready_made | open_link | reload
+type Act = set_wind(Tempo) | undo | redo | open_ready_made | open_link | reload | back | forward
 
 data Turn { act: Act, is_in_second_tab: Bool }
 
@@ -39,7 +39,42 @@ fn Act.do_in(self, tab: BrowserTab) {
     }
     :open_link => tab.visit("/#{encode(linked)}")
     :reload => tab.reload()
+    :back => expect_as_a_reload(tab, () => tab.back())
+    :forward => expect_as_a_reload(tab, () => tab.forward())
   }
+}
+
+// Going to another address saves nothing, and shows what a new tab there does.
+fn expect_as_a_reload(tab: BrowserTab, go: fn()) {
+  (address, stored) = (tab.address(), storage_of(tab))
+  tab.click("Thunder")
+  go()
+  expect storage_of(tab) == stored
+  if tab.address() == address { return }
+  fresh = open_tab(tab.address())
+  expect shown_in(tab) == shown_in(fresh) and tab.is_visible("Bar 1 of 32")
+  fresh.close()
+}
+
+fn storage_of(tab: BrowserTab) -> List<Text?> {
+  tab.stored_keys(:local).map(key => tab.stored(:local, key))
+}
+
+// How many addresses a tab has behind it and ahead of it.
+data Trail { behind: Int = 0, ahead: Int = 0 }
+
+// Returns false if the act has nowhere to go.
+fn Trail.follow(edit self, act: Act, address: Str) -> Bool {
+  next = match act {
+    :open_link if address == "/" => Trail { behind: @behind + 1 }
+    :back => Trail { behind: @behind - 1, ahead: @ahead + 1 }
+    :forward => Trail { behind: @behind + 1, ahead: @ahead - 1 }
+    else => return true
+  }
+
+  if next.behind < 0 or next.ahead < 0 { return false }
+  self = next
+  true
 }
 
 // The market that a new tab opens on, and then those on its shelf.
@@ -58,13 +93,17 @@ fn findable() -> List<Version> {
 
 fn expect_nothing_lost(turns: [Turn]) {
   tabs = [open_tab("/"), open_tab("/")]
-  var made = List<Version>()
+  var made = List<Version>(), trails = [Trail {}, Trail {}]
   for turn in turns {
-    tab = tabs[if turn.is_in_second_tab { 1 } else { 0 }]
+    which = if turn.is_in_second_tab { 1 } else { 0 }
+    tab = tabs[which]
+    if not trails[which].follow(turn.act, tab.address()) { continue }
     before = shown_in(tab)
     turn.act.do_in(tab)
     after = shown_in(tab)
-    if after == before or turn.act is :open_ready_made | :open_link | :reload { continue }
+    if after == before or turn.act is :open_ready_made | :open_link | :reload | :back | :forward {
+      continue
+    }
 
     // The only version that may go is one that its maker has just changed into another.
     if after.stalls == before.stalls { made.retain(version => version != before) }
@@ -82,6 +121,30 @@ test "no market that's been made is lost, whatever is done in two tabs" {
   for _ in 0..40 {
     change = Act.set_wind(70 + rng.below(71))
     acts = [change, change, change, :undo, :undo, :redo, :open_ready_made, :open_link, :reload]
+    turns.push(Turn { act: acts[rng.below(acts.size)], is_in_second_tab: rng.below(4) == 0 })
+  }
+
+  expect_nothing_lost(turns)
+}
+
+test "Back and Forward show what a reload would and lose nothing, whatever is done in two tabs" {
+  set_time_limit(120s)
+  var rng = random.new(each(0..4)), turns = List<Turn>()
+  for _ in 0..40 {
+    change = Act.set_wind(70 + rng.below(71))
+    acts = [
+      change,
+      change,
+      :undo,
+      :redo,
+      :open_link,
+      :open_link,
+      :reload,
+      :back,
+      :back,
+      :back,
+      :forward,
+    ]
     turns.push(Turn { act: acts[rng.below(acts.size)], is_in_second_tab: rng.below(4) == 0 })
   }
 
