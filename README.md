@@ -19,7 +19,7 @@ A hillside Freetown market is a drum machine played by rain. It's a web page tha
 - **Markets** has five to start from, and keeps yours by name. **Share** gives a link or a WAV file. **?** lists the keys.
 - On a phone that's on its side, the hill, the tools, the play button and the timeline are all in sight, and the rest is below them. Upright, the page suggests turning it.
 
-The market that you last changed, in any tab, comes back after a reload. Listening to a link leaves it alone. If another market takes its place, whether from **Markets**, a link that you change or another tab, it's kept in **Markets** as an "Unsaved market". One that you delete or replace by name can be put back for ten seconds.
+The market that you last changed, in any tab, comes back after a reload. Listening to a link leaves it alone. Back from the link shows it again, from bar 1, and Forward shows the link's. Neither saves anything. If another market takes its place, whether from **Markets**, a link that you change or another tab, it's kept in **Markets** as an "Unsaved market". One that you delete or replace by name can be put back for ten seconds.
 
 ## Where the brief was open
 
@@ -70,7 +70,7 @@ These are only tested:
 - Whole storms on random markets give the same notes as a slow, plain model. How much it rains on each step rests on examples.
 - Each ware has its own picture, on its button, in the preview and on the hill, and stands on its tile. A picture is known by one colored part. How it looks, and the scenery, were checked only by eye.
 - Each voice's pitch, range, ring and brightness, and that each ware has its own in a real recording. They've been measured, but nobody has yet listened to them.
-- **No market that you've made is lost** to a link, another market, a reload or a second tab. That's tried on random sessions in two tabs. A browser that's killed can still lose its last minute of saves.
+- **No market that you've made is lost** to a link, another market, a reload, Back, Forward or a second tab. That's tried on random sessions in two tabs. A browser that's killed can still lose its last minute of saves.
 - The layout on a phone, in Chromium's windows from 568 by 280 to 1000 by 500. It hasn't been tried on a real one.
 - The gestures, the keys, undo, saving, and the figures and positions that the page draws.
 

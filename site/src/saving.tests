@@ -129,6 +129,16 @@ test "a change to a shared market outlasts a reload" {
   expect tab.value("Wind") == "90" and has_stall(tab, "jerrycan", 0, 0)
 }
 
+test "a change to a shared market doesn't start its storm again" {
+  tab = open_tab("/")
+  tab.visit(shared_address())
+  tab.back()
+  tab.forward()
+  tab.click("Thunder")
+  tab.type("Wind", "90")
+  expect tab.address() == "/" and tab.is_visible("Bar 13 of 32")
+}
+
 test "a damaged link is explained, and damaged storage is passed over" {
   tab = open_tab("/")
   tab.store(:local, "piece", `"nonsense"`)

@@ -13,7 +13,8 @@ import ./library
 data Draft { piece: Piece, number: Int = 0 }
 
 live autosave = storage.slot<Text>("piece", "")
-var draft = Draft { piece: decode(@autosave.value) else big_market }
+live autosaved = decode(@autosave.value) else big_market
+var draft = Draft { piece: @autosaved }
 
 // The draft's number and the code, as this tab last read or wrote the autosave.
 var last_saved = (0, copy @autosave.value)
@@ -58,6 +59,12 @@ pub fn open(other: Piece) {
 // Opens a piece without saving it.
 pub fn visit(other: Piece) -> ignorable Bool {
   show(Draft { piece: other, number: @draft.number + 1 })
+}
+
+// Opens the piece that a reload would. A change to it then goes on from the version that's saved.
+pub fn reopen_autosave() {
+  visit(@autosaved)
+  @last_saved = (@draft.number, @autosave.value)
 }
 
 // Returns whether it's a different piece.

@@ -67,8 +67,12 @@ pub fn open(piece: Piece) {
 task follow_link {
   restart on router.fragment()
 
-  if router.fragment().is_empty() { return }
-  if decode(router.fragment()) is some(piece) {
+  if router.fragment().is_empty() {
+    // A change to a linked market takes the link out of the address too, and plays on.
+    if router.arrival is not :back_forward { return }
+    editor.reopen_autosave()
+    player.jump_to(0)
+  } else if decode(router.fragment()) is some(piece) {
     editor.visit(piece)
     player.jump_to(0)
   } else {
