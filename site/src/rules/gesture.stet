@@ -18,6 +18,11 @@ pub type Gesture {
 }
 
 pub fn Gesture.new(tool: Tool, pointer: Place) -> Gesture {
+  claim result.pointer == pointer
+  claim if pointer.spot() is some(pressed) {
+    result.start == pressed and every spot in result.trail { spot == pressed }
+  }
+
   start = pointer.nearest_spot()
   Gesture { tool, start, pointer, trail: Set.of([start]) }
 }
