@@ -10,7 +10,7 @@ A hillside Freetown market is a drum machine played by rain. It's a web page tha
 ## Playing it
 
 - **Let it rain** starts a storm of 32 bars, after waiting up to two seconds for the speakers. The timeline jumps to a part of it, and **Stay here** repeats that part while you work.
-- On slow speakers **the picture waits** for the sound. The whole storm is held back by the delay that the browser reports, up to 0.6 s, and by none if it reports none, or nonsense such as a negative or infinite one. The time that a sound spends in the sound card's buffer is allowed for too, which is usually about 10 ms. What your hands do shows at once, and the water answers that much later.
+- On slow speakers **the picture waits** for the sound. The whole storm is held back by the delay that the browser reports, up to 0.6 s. A delay that's missing, negative, infinite or not a number counts as none. On top of that, the picture allows for the time that a sound spends in the sound card's buffer, which is usually 10 ms or less. What your hands do shows at once, and the water answers that much later.
 - Pick one of the six **wares** and click tiles. Each column is a sixteenth of a bar, and higher terraces sound higher.
 - Drag a ware from a bare tile to set out a row, or the **broom** to clear one. Within half a tile of the hill's edge, such a stroke acts on the nearest tile. Further out it does nothing, and it takes up again where it comes back.
 - Pick the **tarpaulin** and drag along a terrace, for up to eight tiles. A tarp three wide holds three bars of early rain, and then pours three gushes from the end that you pulled. They fall a terrace each step, and play each stall on the way to the next tarp or the gutter. Click a tarp to turn it, or drag it elsewhere. It replaces any that are in its way.

@@ -32,7 +32,7 @@ pub fn ClockLink.place(edit self, at: F64, measured: F64, jump: F64) -> F64 {
     and 0.0 <= jump <= 1.0
   spec limit = if jump > 0.03 { jump + 0.03 } else { 0.06 }
 
-  // The sound stays with the picture.
+  // The sound stays near its cue, and `picture_wait` makes up the difference.
   claim if is_real { (result - (at + measured)).abs() <= limit + 0.0001 }
 
   // Every moment is shifted alike, so the pulse is kept, and drift never makes it lurch.
