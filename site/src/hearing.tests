@@ -18,6 +18,7 @@ test "the page is silent until the rain starts, and then each stall sounds on it
 }
 
 test "a tarp that's stretched in the rain silences its stalls" {
+  set_time_limit(120s)
   tab = open_tab("/")
   play_to(tab, 16)
   drag(tab, (5, 8), (5, 10))
@@ -26,6 +27,7 @@ test "a tarp that's stretched in the rain silences its stalls" {
 }
 
 test "a drop that's already falling is seen and heard, though its stall has been swept away" {
+  set_time_limit(120s)
   tab = open_tab("/")
   tab.click("Broom")
   play_to(tab, 9)

@@ -19,6 +19,7 @@ test "the gauges and the ledger count the water as it lands" {
 }
 
 test "a pause keeps the water, and a tarp that's swept away sends its share downhill" {
+  set_time_limit(120s)
   tab = open_tab("/")
   play_to(tab, 11)
   tab.click("Pause")

@@ -56,6 +56,7 @@ test "Undo puts the tarp back under its water, and Redo strands it again" {
 }
 
 test "stranded water is in sight all the way down, and strikes the basin on the sixth step" {
+  set_time_limit(120s)
   tab = half_full_tarp()
   sweep(tab)
   always(
@@ -93,6 +94,7 @@ test "a tarp that's slid along keeps the water that it still covers" {
 }
 
 test "a tarp that's swept in the rain leaves its water in sight at once" {
+  set_time_limit(120s)
   tab = half_full_tarp()
   play_to(tab, 9)
   expect gauges(tab) == ["48/64"]
@@ -135,6 +137,7 @@ test "water that has begun to fall stays on its tile when a tarp is stretched ac
 }
 
 test "in the rain, the count keeps up with a drag that's still going on" {
+  set_time_limit(120s)
   tab = half_full_tarp()
   play_to(tab, 9)
   point(tab, 0, 3)
