@@ -21,6 +21,19 @@ A hillside Freetown market is a drum machine played by rain. It's a web page tha
 
 The market that you last changed, in any tab, comes back after a reload. Listening to a link leaves it alone. Back from the link shows it again, from bar 1, and Forward shows the link's. Neither saves anything. If another market takes its place, whether from **Markets**, a link that you change or another tab, it's kept in **Markets** as an "Unsaved market". One that you delete or replace by name can be put back for ten seconds.
 
+## Tarps that come and go
+
+- Each tarp has a **first and a last bar**, from 1 to 32, and is up from the start of one to the end of the other. Otherwise it catches and silences nothing, and doesn't overflow at the downpour. Tarps may share tiles if they share no bar. Stalls stand throughout.
+- Going up and coming down are silent. A tarp that comes down leaves its water as a swept one does, even in mid-pour: it all falls from the lip's tile on the next step, unless a tarp is then up over that tile. Under **Stay here**, tarps follow the bar numbers.
+- The **present bar** is the one that's shown, or 32 after the storm. The tools act only on tarps that are up in it, and a drag belongs to the bar in which it was pressed.
+- **From this bar** starts off, and isn't part of the piece.
+  - Off, a new tarp is for bars 1 to 32, one that's turned or moved keeps its bars, and one that's swept or thrown away goes altogether.
+  - On, a new tarp runs from the present bar to 32. One that's swept or thrown away ends with the bar before, or goes if this is its first. One that's turned or moved ends likewise, and a second tarp, with the change, takes its remaining bars.
+  - Either way, tarps that are up and in the way go as if swept. The new or moved tarp then stops short of any others on its tiles, and keeps the unbroken run of free bars around the present one.
+- **Set bars** picks a tarp that's up, and shows its two bars to read and set. It stays picked if that takes it down. Bars that are out of range, run backwards or clash with another tarp are refused, with the reason. Each gesture or setting is one step for Undo.
+- The timeline jumps to any bar, and marks where tarps go up and come down. They do so in the picture as their bar line is heard. For the four bars before one goes up it's seen waiting, with its first bar and no gauge. Dotted lines go by the tarps that are up.
+- Links, saves, jumps and recordings keep the bars. Those from before tarps had bars open with every tarp up throughout.
+
 ## Where the brief was open
 
 - It asks for thunder, and also that each sound comes from a drop or a spill. Thunder is the one exception. It falls on the first beat of a bar, with its lightning. There's no other background sound, and no preview when you set out a stall.
