@@ -1,7 +1,6 @@
 import icons { Icon }
 
 import ../rules/storm { Phase, bar_count, phase_at, step_count, steps_per_bar }
-import ../state/editor
 import ../state/player
 
 pub view Transport() {
@@ -49,19 +48,19 @@ view PhaseButton(phase: Phase) {
 // Where the storm has got to, and where every cup of its water is.
 pub view Ledger() {
   hill = player.hill
-  market = editor.piece.market
+  setup = player.setup
 
   <p class="ledger">
     <b>
       if player.step == step_count {
         "The storm has passed"
       } else {
-        "Bar {player.step / steps_per_bar + 1} of {bar_count}"
+        "Bar {player.bar} of {bar_count}"
       }
     </b>
     <span>
-      "{hill.caught.with_noun("cup", "cups")} caught = {hill.held(market).with_commas()} in tarps"
-      " + {hill.falling(market).with_commas()} falling + {hill.drained.with_commas()} gone to sea"
+      "{hill.caught.with_noun("cup", "cups")} caught = {hill.held(setup).with_commas()} in tarps"
+      " + {hill.falling(setup).with_commas()} falling + {hill.drained.with_commas()} gone to sea"
     </span>
   </p>
 }

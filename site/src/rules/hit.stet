@@ -1,7 +1,8 @@
 // What the water strikes on one step. The sound and the splashes are both made from these.
 import ./grid { Spot, spots }
 import ./hill { Hill }
-import ./market { Market, Ware }
+import ./market { Ware }
+import ./setup { Setup }
 import ./storm { Cups, Weather }
 import ./tarp { Tarp }
 
@@ -18,17 +19,17 @@ pub type Hit {
   claim @rain + @spill > 0
 
 // Whether water is landing on something at this spot.
-spec fn is_struck(spot: Spot, hill: Hill, market: Market, weather: Weather) -> Bool {
-  is_bare = market.ware_at(spot) is none and not market.tarps.any(tarp => tarp.covers(spot))
+spec fn is_struck(spot: Spot, hill: Hill, setup: Setup, weather: Weather) -> Bool {
+  is_bare = setup.ware_at(spot) is none and not setup.tarps.any(tarp => tarp.covers(spot))
   (weather.rain[spot.column] > 0 or hill.spill_at(spot) > 0) and not is_bare
 }
 
 // A stall is hit only if there's no tarp over it.
-spec fn Hit.is_on_top(self, market: Market) -> Bool {
+spec fn Hit.is_on_top(self, setup: Setup) -> Bool {
   match @surface {
     :stall(ware) =>
-      market.ware_at(@spot) == ware and not market.tarps.any(tarp => tarp.covers(@spot))
-    :tarp(tarp, _) => market.tarps.has(tarp) and tarp.covers(@spot)
+      setup.ware_at(@spot) == ware and not setup.tarps.any(tarp => tarp.covers(@spot))
+    :tarp(tarp, _) => setup.tarps.has(tarp) and tarp.covers(@spot)
   }
 }
 
@@ -39,14 +40,14 @@ spec fn Hit.has_its_water(self, hill: Hill, weather: Weather) -> Bool {
   }
 }
 
-pub fn hits(hill: Hill, market: Market, weather: Weather) -> List<Hit> {
+pub fn hits(hill: Hill, setup: Setup, weather: Weather) -> List<Hit> {
   claim every hit in result {
-    is_struck(hit.spot, hill, market, weather) and hit.is_on_top(market)
+    is_struck(hit.spot, hill, setup, weather) and hit.is_on_top(setup)
   }
 
   claim every hit in result { hit.has_its_water(hill, weather) }
   claim every spot: Spot {
-    if is_struck(spot, hill, market, weather) { result.any(hit => hit.spot == spot) }
+    if is_struck(spot, hill, setup, weather) { result.any(hit => hit.spot == spot) }
   }
 
   // No spot is hit twice.
@@ -57,21 +58,21 @@ pub fn hits(hill: Hill, market: Market, weather: Weather) -> List<Hit> {
   prove every spot: Spot { spots[spot.index()] == spot }
   prove every index, spot in spots { spot.index() == index }
 
-  spots.filter_map(spot => hit_at(spot, hill, market, weather))
+  spots.filter_map(spot => hit_at(spot, hill, setup, weather))
 }
 
-fn hit_at(spot: Spot, hill: Hill, market: Market, weather: Weather) -> Hit? {
-  claim (result is not none) == is_struck(spot, hill, market, weather)
-  claim if result is some(hit) { hit.spot == spot and hit.is_on_top(market) }
+fn hit_at(spot: Spot, hill: Hill, setup: Setup, weather: Weather) -> Hit? {
+  claim (result is not none) == is_struck(spot, hill, setup, weather)
+  claim if result is some(hit) { hit.spot == spot and hit.is_on_top(setup) }
   claim if result is some(hit) { hit.has_its_water(hill, weather) }
 
   rain = weather.rain[spot.column]
   spill = hill.spills_onto(spot.terrace)[spot.column]
   if rain + spill == 0 { return none }
 
-  surface: Surface = match market.tarp_over(spot) {
+  surface: Surface = match setup.tarp_over(spot) {
     some(tarp) => :tarp(tarp, hill.held_by(tarp) + rain + spill)
-    none => :stall(try market.ware_at(spot))
+    none => :stall(try setup.ware_at(spot))
   }
 
   Hit { spot, surface, rain, spill }

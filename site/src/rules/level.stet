@@ -1,6 +1,6 @@
 // The water on one terrace, and what one step does to it.
 import ./grid { Column, Spot, Terrace, column_count }
-import ./market { Market }
+import ./setup { Setup }
 import ./storm { Cups, Row, Weather, dry_row }
 import ./tarp { Tarp }
 
@@ -49,13 +49,13 @@ spec fn Level.has_gathered(
   before: Level,
   done: Int,
   spot: Spot,
-  market: Market,
+  setup: Setup,
   rain: Row,
   spills: Row,
 ) -> Bool {
   column = spot.column
   (pool, falling) = (@pools[column], @falling[column])
-  match market.tarp_over(spot) {
+  match setup.tarp_over(spot) {
     none if column < done =>
       pool == Pool {} and falling == before.pools[column].cups + rain[column] + spills[column]
     some(tarp) if column == tarp.lip_column() => {
@@ -69,34 +69,34 @@ spec fn Level.has_gathered(
   }
 }
 
-spec fn Level.holds_only_in_tarps(self, market: Market, terrace: Terrace) -> Bool {
+spec fn Level.holds_only_in_tarps(self, setup: Setup, terrace: Terrace) -> Bool {
   every column in 0..column_count {
-    @pools[column].cups == 0 or market.tarp_over(Spot { terrace, column }) is not none
+    @pools[column].cups == 0 or setup.tarp_over(Spot { terrace, column }) is not none
   }
 }
 
 pub proof fn a_tarp_catches_all_the_rain_over_it(
   level: Level,
-  market: Market,
+  setup: Setup,
   tarp: Tarp,
   weather: Weather,
   spills: Row,
 ) {
-  require market.tarps.has(tarp)
-  claim level.load(tarp, rain_caught(market, tarp.terrace, weather), spills)
+  require setup.tarps.has(tarp)
+  claim level.load(tarp, rain_caught(setup, tarp.terrace, weather), spills)
     == level.load(tarp, weather.rain, spills)
 }
 
 // How much of this step's rain lands on a tarp, in each column of a terrace.
-pub fn rain_caught(market: Market, terrace: Terrace, weather: Weather) -> Row {
+pub fn rain_caught(setup: Setup, terrace: Terrace, weather: Weather) -> Row {
   claim every column in 0..column_count {
-    is_covered = market.tarps.any(tarp => tarp.covers(Spot { terrace, column }))
+    is_covered = setup.tarps.any(tarp => tarp.covers(Spot { terrace, column }))
     result[column] == if is_covered { weather.rain[column] } else { 0 }
   }
 
   var caught = dry_row
   for column, cups in weather.rain {
-    if market.tarp_over(Spot { terrace, column }) is not none { caught[column] = cups }
+    if setup.tarp_over(Spot { terrace, column }) is not none { caught[column] = cups }
   }
 
   caught
@@ -104,17 +104,17 @@ pub fn rain_caught(market: Market, terrace: Terrace, weather: Weather) -> Row {
 
 // Water runs to the lip of the tarp that it's on. Where there's no tarp, it goes on downhill.
 // `rain` is what the tarps have caught, and `spills` is what lands from the terrace above.
-pub fn Level.gather(self, market: Market, terrace: Terrace, rain: Row, spills: Row) -> Level {
+pub fn Level.gather(self, setup: Setup, terrace: Terrace, rain: Row, spills: Row) -> Level {
   claim result.water() == @held() + spills.sum() + rain.sum()
-  claim result.holds_only_in_tarps(market, terrace)
-  claim every tarp in market.tarps {
+  claim result.holds_only_in_tarps(setup, terrace)
+  claim every tarp in setup.tarps {
     if tarp.terrace == terrace and Weather { rain }.fills(tarp) {
       result.pools[tarp.lip_column()].cups >= tarp.capacity()
     }
   }
 
   claim every column in 0..column_count {
-    result.has_gathered(self, column_count, Spot { terrace, column }, market, rain, spills)
+    result.has_gathered(self, column_count, Spot { terrace, column }, setup, rain, spills)
   }
 
   var level = Level {}
@@ -123,11 +123,11 @@ pub fn Level.gather(self, market: Market, terrace: Terrace, rain: Row, spills: R
       == @pools[..column].sum(it => it.cups) + spills[..column].sum() + rain[..column].sum()
 
     invariant every other in 0..column_count {
-      level.has_gathered(self, column, Spot { terrace, column: other }, market, rain, spills)
+      level.has_gathered(self, column, Spot { terrace, column: other }, setup, rain, spills)
     }
 
     cups = pool.cups + spills[column] + rain[column]
-    if market.tarp_over(Spot { terrace, column }) is some(tarp) {
+    if setup.tarp_over(Spot { terrace, column }) is some(tarp) {
       level.pools[tarp.lip_column()].cups += cups
       if column == tarp.lip_column() { level.pools[column].gushes_left = pool.gushes_left }
     } else {
@@ -139,8 +139,8 @@ pub fn Level.gather(self, market: Market, terrace: Terrace, rain: Row, spills: R
 }
 
 // Lets each tarp pour what it's due to.
-pub fn Level.tip(edit self, market: Market, terrace: Terrace, is_clearing: Bool) {
-  proved require @holds_only_in_tarps(market, terrace)
+pub fn Level.tip(edit self, setup: Setup, terrace: Terrace, is_clearing: Bool) {
+  proved require @holds_only_in_tarps(setup, terrace)
   claim @water() == old @water()
   claim every column in 0..column_count {
     @pools[column].cups + @falling[column] == (old @pools)[column].cups + (old @falling)[column]
@@ -149,7 +149,7 @@ pub fn Level.tip(edit self, market: Market, terrace: Terrace, is_clearing: Bool)
 
   claim every column in 0..column_count {
     before = (old @pools)[column]
-    match market.tarp_over(Spot { terrace, column }) {
+    match setup.tarp_over(Spot { terrace, column }) {
       some(tarp) => @pools[column].has_poured(tarp, before.cups, before.gushes_left, is_clearing)
       none => @pools[column] == before
     }
@@ -159,7 +159,7 @@ pub fn Level.tip(edit self, market: Market, terrace: Terrace, is_clearing: Bool)
     every pool in @pools { pool.cups == 0 }
   }
 
-  claim every tarp in market.tarps {
+  claim every tarp in setup.tarps {
     lip = tarp.lip_column()
     if tarp.terrace == terrace and (old @pools)[lip].cups >= tarp.capacity() { @falling[lip] > 0 }
   }
@@ -167,7 +167,7 @@ pub fn Level.tip(edit self, market: Market, terrace: Terrace, is_clearing: Bool)
   for column in 0..column_count {
     invariant every later in column..column_count { @pools[later] == (old @pools)[later] }
 
-    if market.tarp_over(Spot { terrace, column }) is some(tarp) {
+    if setup.tarp_over(Spot { terrace, column }) is some(tarp) {
       gush = @pools[column].pour(tarp, is_clearing)
       @falling[column] += gush
     }

@@ -1,4 +1,6 @@
 import ./grid { Spot, spot_count }
+import ./setup { Setup }
+import ./storm { Bar }
 import ./tarp { Tarp }
 
 pub table Ware | label: Str  | verb: Str {
@@ -30,6 +32,8 @@ pub fn Market.of(take stalls: List<Ware?>, take tarps: List<Tarp>) -> Market? {
 }
 
 pub fn Market.ware_at(self, spot: Spot) -> Ware? { @stalls[spot.index()] }
+
+pub fn Market.in_bar(self, _bar: Bar) -> Setup { Setup(@stalls, @tarps) }
 
 pub fn Market.tarp_over(self, spot: Spot) -> Tarp? {
   claim if result is some(tarp) { @tarps.has(tarp) and tarp.covers(spot) }

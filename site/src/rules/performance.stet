@@ -4,7 +4,8 @@ import ./hill { Hill }
 import ./hit { Hit, hits }
 import ./market { Market }
 import ./storm {
-  Easing, Row, Step, Weather, clearing_step, cloudburst_step, phase_at, step_count, weather_at,
+  Easing, Row, Step, Weather, bar_at, clearing_step, cloudburst_step, phase_at, step_count,
+  weather_at,
 }
 
 // All that happens on one step. `gutter` is what lands at the foot of the hill.
@@ -38,23 +39,25 @@ pub fn Performance.advance(edit self, market: Market, easing: Easing) -> Beat {
   require @step < step_count
   claim result.step == old @step and @step == old @step + 1
 
+  spec standing = market.in_bar(bar_at(old @step))
   claim result.weather == weather_at(result.step, easing) and result.hill_before == old @hill
-  claim @hill == (old @hill).next(market, result.weather)
-  claim result.hits == hits(old @hill, market, result.weather)
+  claim @hill == (old @hill).next(standing, result.weather)
+  claim result.hits == hits(old @hill, standing, result.weather)
   claim result.gutter == (old @hill).levels[terrace_count - 1].falling
 
   // When the downpour breaks, every tarp overflows.
   claim if old @step == cloudburst_step {
-    every tarp in market.tarps { @hill.levels[tarp.terrace].falling[tarp.lip_column()] > 0 }
+    every tarp in standing.tarps { @hill.levels[tarp.terrace].falling[tarp.lip_column()] > 0 }
   }
 
   step: Step = @step
+  setup = market.in_bar(bar_at(step))
   weather = weather_at(step, easing)
   hill_before = @hill
-  @hill = hill_before.next(market, weather)
+  @hill = hill_before.next(setup, weather)
   @step += 1
   gutter = hill_before.spills_into_gutter()
-  Beat { step, weather, hits: hits(hill_before, market, weather), gutter, hill_before }
+  Beat { step, weather, hits: hits(hill_before, setup, weather), gutter, hill_before }
 }
 
 // If a phase has just ended, goes back to its beginning. The water stays where it is.

@@ -48,7 +48,7 @@ test "a phase repeats only from its end, and keeps its water" {
   performance.repeat_phase()
   expect performance.advance(market, :slowly).step == 63
   performance.repeat_phase()
-  expect (performance.step, performance.hill.held(market)) == (0, 32)
+  expect (performance.step, performance.hill.held(market.in_bar(1))) == (0, 32)
 }
 
 test "the order in which tarps went up makes no difference" {

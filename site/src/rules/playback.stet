@@ -3,7 +3,7 @@ import ./hill { Hill }
 import ./hit { hits }
 import ./performance { Beat, Performance }
 import ./piece { Piece }
-import ./storm { Step, weather_at }
+import ./storm { Bar, Step, bar_at, bar_count, weather_at }
 
 // A step is worked out this long before it lands, so that its drops can be seen falling.
 pub const lookahead = 0.25
@@ -43,7 +43,7 @@ spec fn keep_the_pulse(cues: [Cue], start: F64, piece: Piece) -> Bool {
 // Whether a beat has this piece's rain, striking this piece's market.
 spec fn is_from(beat: Beat, piece: Piece) -> Bool {
   beat.weather == weather_at(beat.step, piece.easing)
-    and beat.hits == hits(beat.hill_before, piece.market, beat.weather)
+    and beat.hits == hits(beat.hill_before, piece.market.in_bar(bar_at(beat.step)), beat.weather)
 }
 
 // Works out the steps that are about to land, and returns them. The picture is `lag` behind `now`.
@@ -129,3 +129,6 @@ pub fn Playback.step(self, now: F64) -> Int {
   coming = @coming(now) else return @performance.step
   @landed(now)?.beat.step else coming.beat.step
 }
+
+// After the storm, this stays at its last bar.
+pub fn Playback.bar(self, now: F64) -> Bar { bar_at(Step.of(@step(now)) else return bar_count) }

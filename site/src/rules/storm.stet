@@ -8,6 +8,9 @@ pub const bar_count = 32
 pub const step_count = bar_count * steps_per_bar
 
 pub type Step = Int where 0 <= it < step_count
+
+// Bars count from 1, as they're shown.
+pub type Bar = Int where 1 <= it <= bar_count
 pub type Cups = Int where it >= 0
 
 // Some water for each column.
@@ -48,6 +51,12 @@ pub spec fn Weather.fills(self, tarp: Tarp) -> Bool {
 
 pub fn Phase.first_step(self) -> Step { @first_bar * steps_per_bar }
 pub fn Phase.last_step(self) -> Step { (@first_bar + @bars) * steps_per_bar - 1 }
+
+pub fn bar_at(step: Step) -> Bar {
+  claim 16 * (result - 1) <= step < 16 * result
+
+  step / steps_per_bar + 1
+}
 
 pub fn phase_at(step: Step) -> Phase {
   Phase.all.first_where(phase => step <= phase.last_step()) else panic("the phases fill the storm")

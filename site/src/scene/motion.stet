@@ -2,8 +2,8 @@
 import ../rules/grid { Column, Spot, spots, terrace_count }
 import ../rules/hill { Hill }
 import ../rules/hit { Hit }
-import ../rules/market { Market }
 import ../rules/playback { Cue, Playback }
+import ../rules/setup { Setup }
 import ../rules/tarp { Tarp }
 import ./layout { left_of, market_height, middle_of, top_of }
 import ./sheet { Point, Sheet }
@@ -32,9 +32,9 @@ pub fn drops(cues: [Cue], now: F64) -> List<Drop> {
 }
 
 // Water with no tarp hangs in one drop, at the point where its gush will start.
-pub fn stranded(hill: Hill, market: Market) -> List<Drop> {
+pub fn stranded(hill: Hill, setup: Setup) -> List<Drop> {
   spots.filter_map(spot => {
-    cups = hill.stranded_at(spot, market)
+    cups = hill.stranded_at(spot, setup)
     if cups > 0 { Drop { at: on_stall(spot), cups } } else { none }
   })
 }
@@ -71,45 +71,43 @@ pub fn squashes(cues: [Cue], now: F64) -> Map<Int, F64> {
 }
 
 // A gush reaches down to its target in the step before it lands, and drains away in the one after.
-pub fn streams(playback: Playback, now: F64, market: Market) -> List<Stream> {
+pub fn streams(playback: Playback, now: F64, setup: Setup) -> List<Stream> {
   reach = playback.coming(now).map(cue => 1.0 - (cue.at - now) / cue.length) else 0.0
-  var found = falling_from(playback.hill(now), market, 0.0, max(reach, 0.2))
+  var found = falling_from(playback.hill(now), setup, 0.0, max(reach, 0.2))
   if playback.landed(now) is some(cue) and now - cue.at < cue.length {
-    found.append(falling_from(cue.beat.hill_before, market, (now - cue.at) / cue.length, 1.0))
+    found.append(falling_from(cue.beat.hill_before, setup, (now - cue.at) / cue.length, 1.0))
   }
 
   found
 }
 
-fn falling_from(hill: Hill, market: Market, tail: F64, head: F64) -> List<Stream> {
+fn falling_from(hill: Hill, setup: Setup, tail: F64, head: F64) -> List<Stream> {
   spots.filter_map(spot => {
     cups = hill.levels[spot.terrace].falling[spot.column]
     if cups == 0 { return none }
 
     // A tarp may have been put here since the water left, with its lip somewhere else.
-    from = match market.tarp_over(spot) {
+    from = match setup.tarp_over(spot) {
       some(tarp) if tarp.lip_column() == spot.column =>
         on_hill(tarp, Sheet(tarp, 0.0, tilt: 1.0).lip)
       else => on_stall(spot)
     }
 
-    Stream { from, to: landing_below(spot, hill, market), cups, tail, head }
+    Stream { from, to: landing_below(spot, hill, setup), cups, tail, head }
   })
 }
 
-fn landing_below(spot: Spot, hill: Hill, market: Market) -> Point {
+fn landing_below(spot: Spot, hill: Hill, setup: Setup) -> Point {
   below = Spot.at(spot.terrace + 1, spot.column) else return in_gutter(spot.column)
-  tarp = market.tarp_over(below) else return on_stall(below)
+  tarp = setup.tarp_over(below) else return on_stall(below)
   on_tarp(tarp, hill.held_by(tarp), below.column)
 }
 
 // Where a tarp's spill will stop, which is the next tarp down or else the gutter.
-pub fn end_of_spill(tarp: Tarp, market: Market) -> Point {
+pub fn end_of_spill(tarp: Tarp, setup: Setup) -> Point {
   column = tarp.lip_column()
   for terrace in tarp.terrace + 1..terrace_count {
-    if market.tarp_over(Spot { terrace, column }) is some(lower) {
-      return on_tarp(lower, 0, column)
-    }
+    if setup.tarp_over(Spot { terrace, column }) is some(lower) { return on_tarp(lower, 0, column) }
   }
 
   in_gutter(column)

@@ -1,4 +1,4 @@
-import ../rules/market { Ware }
+import ../rules/market { Market, Ware }
 import ../rules/piece { Piece, Tempo }
 import ../rules/presets { presets }
 import ../rules/score { Note, notes }
@@ -18,7 +18,7 @@ test "in a whole storm, water is seen to arrive at each note and to splash as it
 
       before = cue.at - 0.001
       arriving = drops(playback.cues, before).map(drop => drop.at)
-        + streams(playback, before, piece.market)
+        + streams(playback, before, piece.market.in_bar(playback.bar(before)))
           .filter(it => it.tail == 0.0 and it.head > 0.9)
           .map(it => it.to)
       for splash in seen {
@@ -35,9 +35,9 @@ test "in a whole storm, water is seen to arrive at each note and to splash as it
 }
 
 test "the dotted line ends at the next tarp under the lip, or else in the gutter" {
-  market = sketch([], [span(0, 2, 4, :right), span(1, 1, 3, :left), span(3, 4, 4, :left)])
-  expect end_of_spill(market.tarps[0], market) == Point { x: 279.0, y: 222.5 }
-  expect end_of_spill(market.tarps[1], market) == Point { x: 93.0, y: 448.0 }
+  setup = sketch([], [span(0, 2, 4, :right), span(1, 1, 3, :left), span(3, 4, 4, :left)]).in_bar(1)
+  expect end_of_spill(setup.tarps[0], setup) == Point { x: 279.0, y: 222.5 }
+  expect end_of_spill(setup.tarps[1], setup) == Point { x: 93.0, y: 448.0 }
 }
 
 type Change = stretch(Tarp) | take_down(which: u8) | turn(which: u8)
@@ -70,12 +70,12 @@ test "every cup is in the picture and falls in its own column, however the tarps
     move.change.apply(edit piece.market)
     for _ in 0..move.frames {
       if move.is_raining { _ = playback.cue_ahead(now + lag, piece, false, lag: lag) }
-      hill = playback.hill(now)
+      (hill, setup) = (playback.hill(now), piece.market.in_bar(playback.bar(now)))
 
       // A gush whose head has landed is only the trace of water that's now further down.
-      gushes = streams(playback, now, piece.market).filter(gush => gush.head < 1.0)
-      in_gauges = piece.market.tarps.sum(tarp => hill.held_by(tarp))
-      in_drops = stranded(hill, piece.market).sum(drop => drop.cups)
+      gushes = streams(playback, now, setup).filter(gush => gush.head < 1.0)
+      in_gauges = setup.tarps.sum(tarp => hill.held_by(tarp))
+      in_drops = stranded(hill, setup).sum(drop => drop.cups)
       expect in_gauges + in_drops + gushes.sum(gush => gush.cups) == hill.caught - hill.drained
       for gush in gushes {
         expect (gush.from.x / 62.0).floor() == (gush.to.x / 62.0).floor()
@@ -160,7 +160,7 @@ fn watch(take piece: Piece, phase: Phase, session: [(Act, Frames)]) -> Int {
 
       after = Picture {
         drops: drops(playback.cues, now),
-        gushes: streams(playback, now, piece.market),
+        gushes: streams(playback, now, piece.market.in_bar(playback.bar(now))),
         splashes: splashes(playback.cues, now),
       }
 

@@ -1,5 +1,4 @@
 import ../rules/grid { Column, column_count }
-import ../state/editor
 import ../state/player
 import ./layout { left_of, market_height, onto_hill, tile_width }
 import ./motion { Drop, Splash, Stream, drops, splashes, stranded, streams, wetness }
@@ -13,10 +12,10 @@ pub view Rain() {
       strength = wetness(column, player.playback.cues, player.now)
       if strength > 0.0 { <Band column={column} strength={strength}/> }
     }
-    for index, stream in streams(player.playback, player.now, editor.piece.market) key index {
+    for index, stream in streams(player.playback, player.now, player.setup) key index {
       <Gush stream={stream}/>
     }
-    for index, drop in stranded(player.hill, editor.piece.market) key index {
+    for index, drop in stranded(player.hill, player.setup) key index {
       <StrandedWater drop={drop}/>
     }
     for index, drop in drops(player.playback.cues, player.now) key index { <Raindrop drop={drop}/> }

@@ -51,12 +51,10 @@ view Stall(spot: Spot, ware: Ware) {
 }
 
 view Tarps() {
-  market = editor.piece.market
-
   <g transform={onto_hill}>
-    for index, tarp in market.tarps key index {
+    for index, tarp in player.setup.tarps key index {
       sheet = sheet_of(tarp, player.playback, player.now)
-      <SpillPath tarp={tarp} end={end_of_spill(tarp, market)} fullness={sheet.fullness}/>
+      <SpillPath tarp={tarp} end={end_of_spill(tarp, player.setup)} fullness={sheet.fullness}/>
       <TarpPicture tarp={tarp} cups={player.hill.held_by(tarp)} sheet={sheet}/>
     }
   </g>

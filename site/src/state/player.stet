@@ -24,7 +24,9 @@ var picture_clock = PictureClock()
 pub live now = @picture_clock.now
 
 pub live step = @playback.step(@now)
+pub live bar = @playback.bar(@now)
 pub live hill = @playback.hill(@now)
+pub live setup = editor.piece.market.in_bar(@bar)
 
 pub fn play() {
   if not Speakers.switch_on() {
