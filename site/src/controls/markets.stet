@@ -96,7 +96,8 @@ view MarketButton(name: Str, about: Str, market: Market, ...button) {
           <circle cx={spot.column} cy={1.55 * F64(spot.terrace)} r="0.48" fill={dot_color(ware)}/>
         }
       }
-      for index, tarp in market.tarps key index {
+      for index, timed in market.tarps key index {
+        tarp = timed.tarp
         <path
           d="M{tarp.left} {1.55 * F64(tarp.terrace)}m-0.5 -0.7h{tarp.width}"
           stroke="#1d2b53"

@@ -4,6 +4,7 @@ import ./grid { Spot, column_count }
 import ./market { Market, Ware }
 import ./place { Place }
 import ./tarp { Tarp, max_width }
+import ./timed_tarp { TimedTarp }
 
 pub type Tool = stall(Ware) | tarp | broom
 
@@ -48,7 +49,7 @@ pub fn Gesture.applied_to(self, before: Market) -> Market {
 
   claim every tarp in before.tarps {
     if is_stroke {
-      result.tarps.has(tarp) or any spot in @trail { tarp.covers(spot) }
+      result.tarps.has(tarp) or any spot in @trail { tarp.tarp.covers(spot) }
     }
   }
 
@@ -82,15 +83,16 @@ fn Gesture.arrange(self, edit market: Market, ware: Ware) {
 }
 
 fn Gesture.rig(self, edit market: Market) {
-  match market.tarp_over(@start) {
-    none => market.stretch(@new_tarp())
-    some(tarp) if @is_tap() => market.stretch(tarp.turned())
-    some(tarp) if @is_off_hill() => market.take_down(tarp)
-    some(tarp) => {
+  match market.tarp_over(@start, 1) {
+    none => market.stretch(TimedTarp { tarp: @new_tarp() })
+    some(held) if @is_tap() => market.stretch(TimedTarp { ..held, tarp: held.tarp.turned() })
+    some(held) if @is_off_hill() => market.take_down(held)
+    some(held) => {
+      tarp = held.tarp
       left = (tarp.left + @end().column - @start.column).clamp(0, column_count - tarp.width)
       moved = Tarp { ..tarp, terrace: @end().terrace, left }
-      if moved != tarp { market.take_down(tarp) }
-      market.stretch(moved)
+      if moved != tarp { market.take_down(held) }
+      market.stretch(TimedTarp { ..held, tarp: moved })
     }
   }
 }
@@ -108,10 +110,10 @@ fn Gesture.new_tarp(self) -> Tarp {
 // A tarp shelters its stalls from the stroke that takes it down.
 fn Gesture.sweep(self, edit market: Market) {
   for spot in @trail {
-    if market.tarp_over(spot) is none { market.set_stall(spot, none) }
+    if market.tarp_over(spot, 1) is none { market.set_stall(spot, none) }
   }
 
   for spot in @trail {
-    if market.tarp_over(spot) is some(tarp) { market.take_down(tarp) }
+    if market.tarp_over(spot, 1) is some(tarp) { market.take_down(tarp) }
   }
 }

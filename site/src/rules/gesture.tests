@@ -50,16 +50,16 @@ test "a stall that's carried swaps places, or is thrown off the hill" {
 }
 
 test "a tarp pours from the end that was pulled, and stops at its widest or at the edge" {
-  expect after(Market(), :tarp, [(2, 3), (4, 5)]).tarps == [span(2, 3, 5, :right)]
-  expect after(Market(), :tarp, [(2, 12), (2, 0)]).tarps == [span(2, 5, 12, :left)]
-  expect after(Market(), :tarp, [(2, 13), (2, 40)]).tarps == [span(2, 13, 15, :right)]
+  expect after(Market(), :tarp, [(2, 3), (4, 5)]).in_bar(1).tarps == [span(2, 3, 5, :right)]
+  expect after(Market(), :tarp, [(2, 12), (2, 0)]).in_bar(1).tarps == [span(2, 5, 12, :left)]
+  expect after(Market(), :tarp, [(2, 13), (2, 40)]).in_bar(1).tarps == [span(2, 13, 15, :right)]
 }
 
 test "a tarp is turned by a tap, moved by a drag, and thrown off the hill" {
   market = sketch([], [span(1, 4, 6, :right)])
-  expect after(market, :tarp, [(1, 5)]).tarps == [span(1, 4, 6, :left)]
-  expect after(market, :tarp, [(1, 5), (3, 9)]).tarps == [span(3, 8, 10, :right)]
-  expect after(market, :tarp, [(1, 6), (1, 0)]).tarps == [span(1, 0, 2, :right)]
+  expect after(market, :tarp, [(1, 5)]).in_bar(1).tarps == [span(1, 4, 6, :left)]
+  expect after(market, :tarp, [(1, 5), (3, 9)]).in_bar(1).tarps == [span(3, 8, 10, :right)]
+  expect after(market, :tarp, [(1, 6), (1, 0)]).in_bar(1).tarps == [span(1, 0, 2, :right)]
   expect after(market, :tarp, [(1, 5), (6, 5)]).tarps.is_empty()
 }
 

@@ -27,8 +27,7 @@ spec fn is_struck(spot: Spot, hill: Hill, setup: Setup, weather: Weather) -> Boo
 // A stall is hit only if there's no tarp over it.
 spec fn Hit.is_on_top(self, setup: Setup) -> Bool {
   match @surface {
-    :stall(ware) =>
-      setup.ware_at(@spot) == ware and not setup.tarps.any(tarp => tarp.covers(@spot))
+    :stall(ware) => setup.ware_at(@spot) == ware and not setup.tarps.any(tarp => tarp.covers(@spot))
     :tarp(tarp, _) => setup.tarps.has(tarp) and tarp.covers(@spot)
   }
 }

@@ -1,5 +1,7 @@
 // A slow, plain storm, written from README.md. It shares only the weather and the tunings' table
 // with the real one, so it also checks the helpers that the claims share with the code.
+import random
+
 import ./grid { Spot }
 import ./market { Market, Ware }
 import ./performance { perform }
@@ -8,14 +10,38 @@ import ./score { Note, notes }
 import ./sketch { sketch, span }
 import ./storm { Easing, weather_at }
 import ./tarp { Tarp }
+import ./timed_tarp { TimedTarp }
 import ./tuning { Tuning }
 
 data Bucket { tarp: Tarp, cups: Int = 0, gushes: Int = 0 }
+
+fn Bucket.lip(self) -> Int {
+  if @tarp.lip is :left { @tarp.left } else { @tarp.left + @tarp.width - 1 }
+}
 
 // `terrace` is the one that it's about to land on, and the gutter is 6.
 data Spill { terrace: Int, column: Int, cups: Int }
 
 data Model { stalls: List<Ware?>, buckets: List<Bucket>, spills: List<Spill> = [] }
+
+// Puts up this bar's tarps. Each bucket's water goes to the one that's now over its lip's tile,
+// which finishes the pour if its own lip is there. Returns the water that's left with none.
+fn Model.change_tarps(edit self, tarps: [TimedTarp], bar: Int) -> List<Spill> {
+  up = tarps.filter(it => it.first <= bar and bar <= it.last).map(it => Bucket { tarp: it.tarp })
+  var left_over = List<Spill>()
+  for earlier in replace(edit @buckets, up) {
+    (terrace, column) = (earlier.tarp.terrace, earlier.lip())
+    if @bucket_over(terrace, column) is some(index) {
+      edit bucket = @buckets[index]
+      bucket.cups += earlier.cups
+      if bucket.lip() == column { bucket.gushes = earlier.gushes }
+    } else {
+      left_over.push(Spill { terrace: terrace + 1, column, cups: earlier.cups })
+    }
+  }
+
+  left_over
+}
 
 // Lets one step's rain and spills land, and returns what's heard.
 fn Model.land(edit self, rain: [Int], tuning: Tuning) -> List<Note> {
@@ -64,26 +90,27 @@ fn Model.bucket_over(self, terrace: Int, column: Int) -> Int? {
 
 fn Model.pour(edit self, is_last_bar: Bool) {
   for edit bucket in @buckets {
-    Tarp { terrace, left, width, lip } = bucket.tarp
+    Tarp { terrace, width, .. } = bucket.tarp
     if bucket.gushes == 0 and bucket.cups >= width * width { bucket.gushes = width }
     if is_last_bar { bucket.gushes = 1 }
     if bucket.gushes == 0 { continue }
 
     cups = (bucket.cups + bucket.gushes - 1) / bucket.gushes
-    column = if lip is :left { left } else { left + width - 1 }
-    @spills.push(Spill { terrace: terrace + 1, column, cups })
+    @spills.push(Spill { terrace: terrace + 1, column: bucket.lip(), cups })
     bucket.cups -= cups
     bucket.gushes -= 1
   }
 }
 
 fn compare(market: Market, easing: Easing, tuning: Tuning) {
-  var model = Model { stalls: market.stalls, buckets: market.tarps.map(tarp => Bucket { tarp }) }
+  var model = Model { stalls: market.stalls, buckets: [] }
   beats = perform(market, easing)
   expect beats.size == 512
   for step, beat in beats {
+    left_over = if step % 16 == 0 { model.change_tarps(market.tarps, step / 16 + 1) } else { [] }
     expected = model.land(weather_at(step, easing).rain.map(cups => Int(cups)), tuning)
     model.pour(step >= 496)
+    model.spills.extend(left_over)
     expect notes(beat, tuning).filter(note => note.voice != :thunder) == expected
   }
 }
@@ -91,11 +118,12 @@ fn compare(market: Market, easing: Easing, tuning: Tuning) {
 test "any market plays the model's notes" (
   stalls: List<(Spot, Ware)>,
   tarps: List<Tarp>,
+  timed: List<TimedTarp>,
   easing: Easing,
   tuning: Tuning,
 ) {
   set_time_limit(120s)
-  var market = sketch([], tarps)
+  var market = sketch([], tarps, timed: timed)
   for (spot, ware) in stalls { market.set_stall(spot, ware) }
   compare(market, easing, tuning)
 }
@@ -113,4 +141,16 @@ test "a hill that's wholly under tarps plays the model's notes" {
   })
 
   compare(sketch(["bizrcj"], tarps), :squalls, :hymn)
+}
+
+test "tarps that keep taking each other's places play the model's notes" {
+  var rng = random.new(each(0..6))
+  timed = List.filled_by(200, _ => {
+    (left, first) = (rng.below(9), 1 + rng.below(32))
+    tarp =
+      span(rng.below(3), left, left + rng.below(8), if rng.below(2) == 0 { :left } else { :right })
+    TimedTarp { tarp, first, last: min(first + rng.below(3), 32) }
+  })
+
+  compare(sketch(["bizrcjbizrcjbizr"; 4], timed: timed), :slowly, :palm_wine)
 }

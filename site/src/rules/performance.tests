@@ -1,4 +1,5 @@
 import ./sketch { sketch, span }
+import ./timed_tarp { TimedTarp }
 
 // Each hit in the first `steps` steps, as in "4: basin 1+0", which is the rain and then the spill.
 fn hits_in(market: Market, steps: Int) -> List<Text> {
@@ -55,4 +56,33 @@ test "the order in which tarps went up makes no difference" {
   tarps = [span(0, 0, 3, :right), span(1, 2, 3, :left), span(1, 4, 4, :left), span(3, 0, 2, :left)]
   expect perform(sketch(["bizr"], tarps), :drips)
     == perform(sketch(["bizr"], tarps.reversed()), :drips)
+}
+
+// The bar, the step and the cups of each spill that strikes a stall.
+fn spills_on_stalls(market: Market) -> List<(Int, Int, Int)> {
+  perform(market, :slowly).flat_map(beat => {
+    struck = beat.hits.filter(hit => hit.surface is :stall(_) and hit.spill > 0)
+    struck.map(hit => (beat.step / 16 + 1, beat.step % 16 + 1, Int(hit.spill)))
+  })
+}
+
+test "a tarp that comes down in mid-pour drops the rest at once" {
+  (last, spills) = each((3, [(4, 1, 3), (4, 2, 6)][..]), (4, [(4, 1, 3), (4, 2, 3), (4, 3, 3)][..]))
+  market =
+    sketch(["", "...............b"], timed: [TimedTarp { tarp: span(0, 13, 15, :right), last }])
+  expect spills_on_stalls(market).filter(it => it.0 == 4) == spills
+}
+
+test "only a tarp that's up overflows at the downpour" {
+  market = sketch([], timed: [TimedTarp { tarp: span(0, 0, 1, :right), first: 17, last: 17 }])
+  wet = perform(market, :slowly).filter(beat => beat.gutter.sum() > 0)
+  expect wet.map(beat => (beat.step / 16 + 1, beat.step % 16 + 1, beat.gutter.sum()))
+    == [(17, 7, 8), (17, 8, 16), (18, 7, 2)]
+}
+
+test "a tarp catches only the rain of its own bars, and all of that reaches the sea" {
+  (bar, cups) = each((17, 26), (18, 18), (32, 0))
+  market = sketch([], timed: [TimedTarp { tarp: span(0, 0, 1, :right), first: bar, last: bar }])
+  hill = Performance.at(511, market, :slowly).hill
+  expect (hill.caught, hill.drained) == (cups, cups)
 }

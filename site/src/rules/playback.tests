@@ -3,6 +3,7 @@ import ./piece { Tempo }
 import ./sketch { sketch }
 import ./storm { Easing }
 import ./tarp { Tarp }
+import ./timed_tarp { TimedTarp }
 
 test "every step lands on the pulse, however unevenly the clock is read" (
   tempo: Tempo,
@@ -76,12 +77,13 @@ test "rounding doesn't pull an hour of repeats off the beat, even in a tab that'
 
 test "a storm that's paused on the way is still the one that a recording plays" (
   tarps: List<Tarp>,
+  timed: List<TimedTarp>,
   easing: Easing,
   tempo: Tempo,
   pauses: List<u8>,
 ) {
   piece = Piece {
-    market: sketch(["bizr", "", "", "", "", "cjcjcjcjcjcjcjcj"], tarps),
+    market: sketch(["bizr", "", "", "", "", "cjcjcjcjcjcjcjcj"], tarps, timed: timed),
     easing,
     tempo,
   }

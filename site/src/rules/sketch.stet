@@ -2,6 +2,7 @@
 import ./grid { Column, Spot, Terrace }
 import ./market { Market, Ware }
 import ./tarp { Side, Tarp }
+import ./timed_tarp { TimedTarp }
 
 table ware_for(letter: u8) -> Ware? {
   'b'  => :basin
@@ -13,7 +14,8 @@ table ware_for(letter: u8) -> Ware? {
   else => none
 }
 
-pub fn sketch(lines: [Str], tarps: [Tarp] = []) -> Market {
+// `tarps` are up throughout, and `timed` ones come and go.
+pub fn sketch(lines: [Str], tarps: [Tarp] = [], timed: [TimedTarp] = []) -> Market {
   var market = Market()
   for terrace, line in lines {
     for column, letter in line.bytes {
@@ -21,7 +23,8 @@ pub fn sketch(lines: [Str], tarps: [Tarp] = []) -> Market {
     }
   }
 
-  for tarp in tarps { market.stretch(tarp) }
+  for tarp in tarps { market.stretch(TimedTarp { tarp }) }
+  for tarp in timed { market.stretch(tarp) }
   market
 }
 

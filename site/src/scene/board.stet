@@ -2,6 +2,7 @@
 import ../rules/grid { Spot }
 import ../rules/market { Market }
 import ../rules/place { Place }
+import ../rules/storm { Bar }
 import ../state/editor
 import ../state/player
 import ./layout {
@@ -40,7 +41,7 @@ pub view Board() {
     "The arrow keys move, Enter uses the tool, and Shift with an arrow drags."
   </p>
   <p id="cursor-news" class="sr-only" aria-live="polite">
-    {describe(@cursor, editor.piece.market)}
+    {describe(@cursor, editor.piece.market, player.bar)}
   </p>
 }
 
@@ -62,9 +63,9 @@ view Cursor() {
   </g>
 }
 
-fn describe(spot: Spot, market: Market) -> Text {
+fn describe(spot: Spot, market: Market, bar: Bar) -> Text {
   ware = market.ware_at(spot)?.label else "Nothing"
-  cover = match market.tarp_over(spot) {
+  cover = match market.tarp_over(spot, bar)?.tarp {
     some(tarp) => ", under a tarp {tarp.width} wide that pours to the {tarp.lip.name}"
     none => ""
   }

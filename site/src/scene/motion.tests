@@ -4,6 +4,7 @@ import ../rules/presets { presets }
 import ../rules/score { Note, notes }
 import ../rules/sketch { sketch, span }
 import ../rules/storm { Easing, Phase }
+import ../rules/timed_tarp { TimedTarp }
 import ../rules/tuning { Tuning }
 
 test "in a whole storm, water is seen to arrive at each note and to splash as it sounds" {
@@ -40,7 +41,7 @@ test "the dotted line ends at the next tarp under the lip, or else in the gutter
   expect end_of_spill(setup.tarps[1], setup) == Point { x: 93.0, y: 448.0 }
 }
 
-type Change = stretch(Tarp) | take_down(which: u8) | turn(which: u8)
+type Change = stretch(TimedTarp) | take_down(which: u8) | turn(which: u8)
 
 // The market is changed, and then a few frames go by.
 data Move { change: Change, is_raining: Bool, frames: Frames }
@@ -53,7 +54,10 @@ fn Change.apply(self, edit market: Market) {
     :stretch(tarp) => market.stretch(tarp)
     _ if market.tarps.is_empty() => {}
     :take_down(which) => market.take_down(market.tarps[Int(which) % market.tarps.size])
-    :turn(which) => market.stretch(market.tarps[Int(which) % market.tarps.size].turned())
+    :turn(which) => {
+      held = market.tarps[Int(which) % market.tarps.size]
+      market.stretch(TimedTarp { ..held, tarp: held.tarp.turned() })
+    }
   }
 }
 
@@ -195,7 +199,9 @@ test "each note's water is seen while a wide tarp is dragged about in the downpo
   var session = List<(Act, Frames)>()
   for index in 0..200 {
     left = index * 4 % 9
-    session.push((:rig(:stretch(span(index % 6, left, left + 7, :left))), frames))
+    session.push(
+      (:rig(:stretch(TimedTarp { tarp: span(index % 6, left, left + 7, :left) })), frames)
+    )
     session.push((:rig(if index % 3 == 0 { :turn(0) } else { :take_down(0) }), frames))
   }
 

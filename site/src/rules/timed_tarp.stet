@@ -1,0 +1,14 @@
+import ./storm { Bar, bar_count }
+import ./tarp { Tarp }
+
+// A tarp that's up from the start of its first bar to the end of its last.
+pub data TimedTarp { tarp: Tarp, first: Bar = 1, last: Bar = bar_count } where first <= last
+
+pub fn TimedTarp.is_up(self, bar: Bar) -> Bool { @first <= bar <= @last }
+pub fn TimedTarp.is_up_throughout(self) -> Bool { @first == 1 and @last == bar_count }
+
+pub fn TimedTarp.clashes(self, other: TimedTarp) -> Bool {
+  claim result == (@tarp.overlaps(other.tarp) and any bar: Bar { @is_up(bar) and other.is_up(bar) })
+
+  @tarp.overlaps(other.tarp) and @first <= other.last and other.first <= @last
+}
