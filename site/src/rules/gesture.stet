@@ -3,6 +3,7 @@
 import ./grid { Spot, column_count }
 import ./market { Market, Ware }
 import ./place { Place }
+import ./scope { Scope }
 import ./tarp { Tarp, max_width }
 import ./timed_tarp { TimedTarp }
 
@@ -12,24 +13,26 @@ pub type Tool = stall(Ware) | tarp | broom
 // has ever been nearer to another spot than to `start`.
 pub type Gesture {
   tool: Tool,
+  scope: Scope,
   start: Spot,
   pointer: Place,
   trail: Set<Spot>,
   has_moved: Bool = false,
 }
 
-pub fn Gesture.new(tool: Tool, pointer: Place) -> Gesture {
-  claim result.pointer == pointer
+pub fn Gesture.new(tool: Tool, pointer: Place, scope: Scope = Scope {}) -> Gesture {
+  claim result.pointer == pointer and result.scope == scope
   claim if pointer.spot() is some(pressed) {
     result.start == pressed and every spot in result.trail { spot == pressed }
   }
 
   start = pointer.nearest_spot()
-  Gesture { tool, start, pointer, trail: Set.of([start]) }
+  Gesture { tool, scope, start, pointer, trail: Set.of([start]) }
 }
 
 pub fn Gesture.move_to(edit self, place: Place) {
-  claim @pointer == place
+  // A drag belongs to the bar in which it was pressed.
+  claim @pointer == place and @scope == old @scope
   claim every spot in @trail {
     (old @trail).has(spot) or (old @pointer).passes_close_by(spot, place)
   }
@@ -47,11 +50,15 @@ pub fn Gesture.applied_to(self, before: Market) -> Market {
     if is_stroke and not @trail.has(spot) { result.ware_at(spot) == before.ware_at(spot) }
   }
 
-  claim every tarp in before.tarps {
+  claim every timed in before.tarps {
     if is_stroke {
-      result.tarps.has(tarp) or any spot in @trail { tarp.tarp.covers(spot) }
+      result.tarps.has(timed) or any spot in @trail { timed.tarp.covers(spot) }
     }
   }
+
+  // No tool touches a tarp that isn't up.
+  claim every timed in before.tarps { timed.is_up(@scope.bar) or result.tarps.has(timed) }
+  claim if @scope.is_from_bar { result.agrees_before(@scope.bar, before) }
 
   var market = before
   match @tool {
@@ -83,16 +90,18 @@ fn Gesture.arrange(self, edit market: Market, ware: Ware) {
 }
 
 fn Gesture.rig(self, edit market: Market) {
-  match market.tarp_over(@start, 1) {
-    none => market.stretch(TimedTarp { tarp: @new_tarp() })
-    some(held) if @is_tap() => market.stretch(TimedTarp { ..held, tarp: held.tarp.turned() })
-    some(held) if @is_off_hill() => market.take_down(held)
+  match market.tarp_over(@start, @scope.bar) {
+    none => market.stretch(TimedTarp { tarp: @new_tarp() }, @scope)
+    some(held) if @is_tap() =>
+      market.stretch(TimedTarp { ..held, tarp: held.tarp.turned() }, @scope)
+    some(held) if @is_off_hill() => market.take_down(held.tarp, @scope)
     some(held) => {
       tarp = held.tarp
       left = (tarp.left + @end().column - @start.column).clamp(0, column_count - tarp.width)
       moved = Tarp { ..tarp, terrace: @end().terrace, left }
-      if moved != tarp { market.take_down(held) }
-      market.stretch(TimedTarp { ..held, tarp: moved })
+      if moved == tarp { return }
+      market.take_down(tarp, @scope)
+      market.stretch(TimedTarp { ..held, tarp: moved }, @scope)
     }
   }
 }
@@ -110,10 +119,10 @@ fn Gesture.new_tarp(self) -> Tarp {
 // A tarp shelters its stalls from the stroke that takes it down.
 fn Gesture.sweep(self, edit market: Market) {
   for spot in @trail {
-    if market.tarp_over(spot, 1) is none { market.set_stall(spot, none) }
+    if market.tarp_over(spot, @scope.bar) is none { market.set_stall(spot, none) }
   }
 
   for spot in @trail {
-    if market.tarp_over(spot, 1) is some(tarp) { market.take_down(tarp) }
+    if market.tarp_over(spot, @scope.bar) is some(held) { market.take_down(held.tarp, @scope) }
   }
 }

@@ -1,13 +1,18 @@
+import random
+
+import ./performance { perform }
+import ./score { notes }
 import ./sketch { sketch, span }
+import ./tarp { Side }
 
 // Presses at the first point, which is a terrace and a column, and drags through the others.
-fn after(market: Market, tool: Tool, points: [(Int, Int)]) -> Market {
+fn after(market: Market, tool: Tool, points: [(Int, Int)], scope: Scope = Scope {}) -> Market {
   places = points.map(point => Place { down: 100 * point.0 + 50, across: 100 * point.1 + 50 })
-  after_moving(market, tool, places)
+  after_moving(market, tool, places, scope: scope)
 }
 
-fn after_moving(market: Market, tool: Tool, places: [Place]) -> Market {
-  var gesture = Gesture(tool, places[0])
+fn after_moving(market: Market, tool: Tool, places: [Place], scope: Scope = Scope {}) -> Market {
+  var gesture = Gesture(tool, places[0], scope: scope)
   for place in places { gesture.move_to(place) }
   gesture.applied_to(market)
 }
@@ -83,4 +88,141 @@ test "wares never disturb tarps, nor tarps wares" (
   for point in path { points.push((point.0, point.1)) }
   expect after(market, :tarp, points).stalls == market.stalls
   expect after(market, :stall(:basin), points).tarps == market.tarps
+}
+
+const wide = span(0, 0, 7, :right)
+const in_3_to_9 = sketch(["b"], timed: [TimedTarp { tarp: wide, first: 3, last: 9 }])
+
+fn bars_of(market: Market) -> List<(Tarp, Int, Int)> {
+  market.tarps.map(it => (it.tarp, Int(it.first), Int(it.last)))
+}
+
+test "with the switch off, a tarp keeps its bars or goes altogether" {
+  scope = Scope { bar: 5 }
+  expect bars_of(after(Market(), :tarp, [(0, 0), (0, 7)], scope: scope)) == [(wide, 1, 32)]
+  expect bars_of(after(in_3_to_9, :tarp, [(0, 0)], scope: scope)) == [(wide.turned(), 3, 9)]
+  expect bars_of(after(in_3_to_9, :tarp, [(0, 0), (1, 1)], scope: scope))
+    == [(span(1, 1, 8, :right), 3, 9)]
+  expect after(in_3_to_9, :tarp, [(0, 0), (-1, 0)], scope: scope) == sketch(["b"])
+  expect after(in_3_to_9, :broom, [(0, 0)], scope: scope) == sketch(["b"])
+}
+
+test "with the switch on, a tarp ends with the bar before, and a changed one takes over" {
+  scope = Scope { bar: 5, is_from_bar: true }
+  expect bars_of(after(Market(), :tarp, [(0, 0), (0, 7)], scope: scope)) == [(wide, 5, 32)]
+  expect bars_of(after(in_3_to_9, :tarp, [(0, 0)], scope: scope))
+    == [(wide, 3, 4), (wide.turned(), 5, 9)]
+  expect bars_of(after(in_3_to_9, :tarp, [(0, 0), (1, 1)], scope: scope))
+    == [(wide, 3, 4), (span(1, 1, 8, :right), 5, 9)]
+  expect bars_of(after(in_3_to_9, :tarp, [(0, 0), (-1, 0)], scope: scope)) == [(wide, 3, 4)]
+  expect bars_of(after(in_3_to_9, :broom, [(0, 0)], scope: scope)) == [(wide, 3, 4)]
+  expect after(in_3_to_9, :broom, [(0, 0)], scope: Scope { ..scope, bar: 3 }) == sketch(["b"])
+}
+
+test "a tarp that's carried away and back isn't split" {
+  scope = Scope { bar: 5, is_from_bar: true }
+  expect after(in_3_to_9, :tarp, [(0, 0), (2, 2), (0, 0)], scope: scope) == in_3_to_9
+}
+
+test "a tarp that's moved onto its twin ends that one too" {
+  twin = span(1, 0, 7, :right)
+  scope = Scope { bar: 5, is_from_bar: true }
+  expect bars_of(after(sketch([], [wide, twin]), :tarp, [(0, 0), (1, 0)], scope: scope))
+    == [(wide, 1, 4), (twin, 1, 4), (twin, 5, 32)]
+}
+
+test "a tarp that isn't up is left alone, and shelters nothing from the broom" {
+  scope = Scope { bar: 10, is_from_bar: each(false, true) }
+  expect after(in_3_to_9, :broom, [(0, 0)], scope: scope) == sketch([], timed: in_3_to_9.tarps)
+  expect bars_of(after(in_3_to_9, :tarp, [(0, 0)], scope: scope))
+    == [(wide, 3, 9), (span(0, 0, 0, :right), 10, 32)]
+}
+
+// A slow, plain model of the tools, written from README.md. Each tarp lists all of its bars.
+data Model { tarps: List<(Tarp, List<Int>)> = [], bar: Int = 1, is_on: Bool = false }
+
+fn tiles_of(tarp: Tarp) -> List<(Int, Int)> {
+  List.filled_by(tarp.width, index => (Int(tarp.terrace), tarp.left + index))
+}
+
+fn Model.sweep(edit self, tile: (Int, Int)) {
+  (bar, is_on) = (@bar, @is_on)
+  for edit it in @tarps {
+    if tiles_of(it.0).has(tile) and it.1.has(bar) { it.1.retain(kept => is_on and kept < bar) }
+  }
+
+  @tarps.retain(it => not it.1.is_empty())
+}
+
+fn Model.put_up(edit self, tarp: Tarp, bars: [Int]) {
+  for tile in tiles_of(tarp) { @sweep(tile) }
+  taken =
+    @tarps.filter(it => tiles_of(it.0).any(tile => tiles_of(tarp).has(tile))).flat_map(it => it.1)
+  kept = bars.filter(bar => {
+    is_cut_off = taken.any(it => min(bar, @bar) <= it <= max(bar, @bar))
+    not is_cut_off and (bar >= @bar or not @is_on)
+  })
+
+  @tarps.push((tarp, kept))
+}
+
+fn Model.drag(edit self, from: (Int, Int), to: (Int, Int)) {
+  (tarp, bars) = copy @tarps.first_where(it => tiles_of(it.0).has(from) and it.1.has(@bar)) else {
+    side = if to.1 < from.1 { Side.left } else { Side.right }
+    stretched = span(from.0, min(from.1, to.1), max(from.1, to.1), side)
+    return @put_up(stretched, List.filled_by(32, index => index + 1))
+  }
+
+  if to == from { return @put_up(tarp.turned(), bars) }
+  if to.0 < 0 { return @sweep(from) }
+  moved = Tarp {
+    ..tarp,
+    terrace: to.0,
+    left: (tarp.left + to.1 - from.1).clamp(0, 16 - tarp.width),
+  }
+
+  if moved == tarp { return }
+  @sweep(from)
+  @put_up(moved, bars)
+}
+
+// A press and a release in one corner of the hill, so that tarps are often in each other's way.
+fn random_drag(edit rng: random.Rng) -> List<(Int, Int)> {
+  from = (rng.below(2), rng.below(8))
+  [from, if rng.below(4) == 0 { from } else { (rng.below(3) - 1, rng.below(8)) }]
+}
+
+test "the tools leave the model's tarps, in any bar and with the switch either way" (seed: u16) {
+  var rng = random.new(seed), market = Market(), model = Model {}
+  for _ in 0..60 {
+    scope = Scope { bar: 1 + rng.below(32), is_from_bar: rng.below(3) > 0 }
+    model = Model { ..model, bar: scope.bar, is_on: scope.is_from_bar }
+    points = random_drag(edit rng)
+    if rng.below(5) == 0 {
+      market = after(market, :broom, points[..1], scope: scope)
+      model.sweep(points[0])
+    } else {
+      market = after(market, :tarp, points, scope: scope)
+      model.drag(points[0], points[1])
+    }
+
+    expect market.tarps.map(
+      it => (it.tarp, List.filled_by(it.last - it.first + 1, n => it.first + n))
+    ) == model.tarps
+  }
+}
+
+test "with the switch on, no note before the present bar is changed" {
+  set_time_limit(120s)
+  var rng = random.new(each(0..3)), market = sketch(["bizrcjbi", "", "cjcjcjcj"])
+  for _ in 0..20 {
+    scope = Scope { bar: 1 + rng.below(32), is_from_bar: true }
+    changed = after(market, :tarp, random_drag(edit rng), scope: scope)
+    heard = [market, changed].map(it => {
+      perform(it, :slowly)[..16 * (scope.bar - 1)].map(beat => notes(beat, :hymn))
+    })
+
+    expect heard[0] == heard[1]
+    market = changed
+  }
 }

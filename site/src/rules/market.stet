@@ -1,4 +1,5 @@
 import ./grid { Spot, spot_count }
+import ./scope { Scope }
 import ./setup { Setup }
 import ./storm { Bar }
 import ./tarp { Tarp }
@@ -64,19 +65,40 @@ pub fn Market.set_stall(edit self, spot: Spot, ware: Ware?) {
   @stalls[spot.index()] = ware
 }
 
-// Puts up a tarp, in place of any that are in its way.
-pub fn Market.stretch(edit self, tarp: TimedTarp) {
-  claim @tarps.has(tarp) and @stalls == old @stalls
-  claim every other in old @tarps { other.clashes(tarp) or @tarps.has(other) }
+// Puts up a tarp, in place of any that are up and in its way. It stops short of any others.
+pub fn Market.stretch(edit self, wanted: TimedTarp, scope: Scope) {
+  require wanted.is_up(scope.bar)
+  claim @stalls == old @stalls and @agrees_before(scope.first(), old self)
+  claim @tarps.any(it => it.tarp == wanted.tarp and it.is_up(scope.bar))
+  claim every other in old @tarps { other.is_in_way(wanted.tarp, scope.bar) or @tarps.has(other) }
 
-  if @tarps.has(tarp) { return }
-  @tarps.retain(other => not other.clashes(tarp))
-  @tarps.push(tarp)
+  @take_down(wanted.tarp, scope)
+
+  var first = max(wanted.first, scope.first()), last = wanted.last
+  for other in @tarps {
+    if not other.tarp.overlaps(wanted.tarp) { continue }
+    if other.last < scope.bar {
+      first = max(first, other.last + 1)
+    } else {
+      last = min(last, other.first - 1)
+    }
+  }
+
+  @tarps.push(TimedTarp { ..wanted, first, last })
 }
 
-pub fn Market.take_down(edit self, tarp: TimedTarp) {
-  claim not @tarps.has(tarp) and @stalls == old @stalls
-  claim every other in old @tarps { other == tarp or @tarps.has(other) }
+// Takes down whatever is up on this tarp's tiles.
+pub fn Market.take_down(edit self, tarp: Tarp, scope: Scope) {
+  claim @stalls == old @stalls and @agrees_before(scope.first(), old self)
+  claim every other in @tarps { not other.is_in_way(tarp, scope.bar) }
+  claim every other in old @tarps { other.is_in_way(tarp, scope.bar) or @tarps.has(other) }
 
-  @tarps.retain(other => other != tarp)
+  @tarps = @tarps.filter_map(other => {
+    if other.is_in_way(tarp, scope.bar) { other.before(scope.first()) } else { other }
+  })
+}
+
+// Whether the same tarps are up in both markets, in each bar before `end`.
+pub spec fn Market.agrees_before(self, end: Bar, other: Market) -> Bool {
+  every bar in 1..end { @in_bar(bar).tarps == other.in_bar(bar).tarps }
 }

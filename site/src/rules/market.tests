@@ -15,7 +15,7 @@ test "a tarp covers its own columns, on its own terrace" {
 
 test "a new tarp replaces those in its way, and leaves its neighbors" {
   var market = sketch([], [span(0, 0, 1, :left), span(0, 2, 4, :left), span(1, 2, 4, :left)])
-  market.stretch(TimedTarp { tarp: span(0, 2, 2, :right) })
+  market.stretch(TimedTarp { tarp: span(0, 2, 2, :right) }, Scope {})
   expect market.in_bar(1).tarps
     == [span(0, 0, 1, :left), span(1, 2, 4, :left), span(0, 2, 2, :right)]
 }

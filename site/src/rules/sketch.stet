@@ -1,6 +1,7 @@
 // Markets that are written in the source are drawn as text, with a line for each terrace.
 import ./grid { Column, Spot, Terrace }
 import ./market { Market, Ware }
+import ./scope { Scope }
 import ./tarp { Side, Tarp }
 import ./timed_tarp { TimedTarp }
 
@@ -23,8 +24,8 @@ pub fn sketch(lines: [Str], tarps: [Tarp] = [], timed: [TimedTarp] = []) -> Mark
     }
   }
 
-  for tarp in tarps { market.stretch(TimedTarp { tarp }) }
-  for tarp in timed { market.stretch(tarp) }
+  for tarp in tarps { market.stretch(TimedTarp { tarp }, Scope {}) }
+  for tarp in timed { market.stretch(tarp, Scope { bar: tarp.first }) }
   market
 }
 

@@ -7,8 +7,15 @@ pub data TimedTarp { tarp: Tarp, first: Bar = 1, last: Bar = bar_count } where f
 pub fn TimedTarp.is_up(self, bar: Bar) -> Bool { @first <= bar <= @last }
 pub fn TimedTarp.is_up_throughout(self) -> Bool { @first == 1 and @last == bar_count }
 
+pub fn TimedTarp.is_in_way(self, tarp: Tarp, bar: Bar) -> Bool { @is_up(bar) and @tarp.overlaps(tarp) }
+
 pub fn TimedTarp.clashes(self, other: TimedTarp) -> Bool {
   claim result == (@tarp.overlaps(other.tarp) and any bar: Bar { @is_up(bar) and other.is_up(bar) })
 
   @tarp.overlaps(other.tarp) and @first <= other.last and other.first <= @last
+}
+
+// What's left of it if it ends with the bar before this one.
+pub fn TimedTarp.before(self, bar: Bar) -> TimedTarp? {
+  if @first < bar { TimedTarp { ..self, last: min(@last, bar - 1) } } else { none }
 }

@@ -1,6 +1,7 @@
 import ../rules/market { Market, Ware }
 import ../rules/piece { Piece, Tempo }
 import ../rules/presets { presets }
+import ../rules/scope { Scope }
 import ../rules/score { Note, notes }
 import ../rules/sketch { sketch, span }
 import ../rules/storm { Easing, Phase }
@@ -51,12 +52,15 @@ type Moves = List<Move> where it.size <= 12
 
 fn Change.apply(self, edit market: Market) {
   match self {
-    :stretch(tarp) => market.stretch(tarp)
+    :stretch(tarp) => market.stretch(tarp, Scope { bar: tarp.first })
     _ if market.tarps.is_empty() => {}
-    :take_down(which) => market.take_down(market.tarps[Int(which) % market.tarps.size])
+    :take_down(which) => {
+      held = market.tarps[Int(which) % market.tarps.size]
+      market.take_down(held.tarp, Scope { bar: held.first })
+    }
     :turn(which) => {
       held = market.tarps[Int(which) % market.tarps.size]
-      market.stretch(TimedTarp { ..held, tarp: held.tarp.turned() })
+      market.stretch(TimedTarp { ..held, tarp: held.tarp.turned() }, Scope { bar: held.first })
     }
   }
 }
