@@ -20,7 +20,7 @@
     "masthead masthead" auto
     "tools stage" auto
     "settings stage" 1fr
-    / 232px minmax(0, max(680px, (100dvh - 178px) * 1.6));
+    / 232px minmax(0, max(680px, (100dvh - 190px) * 1.6));
   justify-content: center;
   gap: 10px 18px;
   min-height: 100dvh;
@@ -132,7 +132,7 @@ h2 { margin: 0; font: italic 700 1.15rem / 1.2 var(--font-heading); color: var(-
   gap: 10px;
   margin-top: 4px;
 
-  > button { height: 46px; border: var(--rim); }
+  > button { height: 58px; border: var(--rim); }
   .play { width: 142px; font-size: 1.05rem; font-weight: 700; }
   .loop[aria-pressed="true"] { background: #ffd21f; color: var(--ink); }
 }
@@ -140,26 +140,53 @@ h2 { margin: 0; font: italic 700 1.15rem / 1.2 var(--font-heading); color: var(-
 .timeline {
   flex: 1;
   display: flex;
-  min-height: 46px;
+  min-height: 58px;
   overflow: hidden;
   border: var(--rim);
   border-radius: var(--radius);
+  container-type: inline-size;
+
+  .phase {
+    flex: var(--bars) 0 0;
+    display: grid;
+    grid-template: 1fr 26px / repeat(var(--bars), 1fr);
+  }
 
   button {
     position: relative;
-    flex-basis: 0;
+    min-height: 0;
     border-radius: 0;
-    min-width: min-content;
-    padding: 0 4px;
-    font-size: 0.85rem;
     line-height: 1.1;
     text-align: center;
-    outline-offset: -4px;
+    outline-offset: -3px;
   }
 
-  button:hover { filter: brightness(1.08); }
+  button:hover { background: #fff4; }
+  .part { grid-column: 1 / -1; padding: 0 2px 3px; font-size: 0.85rem; }
   [aria-current="step"] { font-weight: 700; }
-  .played { position: absolute; inset: auto auto 0 0; height: 7px; background: #f0562f; }
+  .played { position: absolute; inset: auto auto 0 0; height: 4px; background: #f0562f; }
+
+  .bar {
+    min-width: 0;
+    padding: 0 0 8px;
+    box-shadow: inset 1px 1px 0 #8089a888;
+    font-size: clamp(0.6rem, 1.7cqw, 0.75rem);
+
+    &[aria-current="time"] { background: #ffd21f; color: var(--ink); font-weight: 700; }
+
+    /* Each mark is against the bar line at which its tarp goes up or comes down. */
+    &.goes-up::before, &.comes-down::after {
+      content: "";
+      position: absolute;
+      bottom: 1px;
+      width: min(10px, 50%);
+      height: 8px;
+      background: currentColor;
+    }
+
+    &.goes-up::before { left: 0; clip-path: polygon(50% 0, 100% 100%, 0 100%); }
+    &.comes-down::after { right: 0; clip-path: polygon(0 0, 100% 0, 50% 100%); }
+  }
 
   .phase-early { background: var(--lemon); color: var(--ink); }
   .phase-darkening { background: linear-gradient(90deg, var(--peach), #aaa9c9); color: var(--ink); }
@@ -273,8 +300,8 @@ dl.shortcuts { display: block; columns: 11rem; column-gap: 24px; > * { break-ins
   .tools { grid-template-columns: repeat(8, minmax(0, 1fr)); }
   .tool { grid-column: auto; b { font-size: 0.75rem; } }
   .settings { grid-template-columns: repeat(auto-fit, minmax(10rem, 1fr)); h2 { grid-column: 1 / -1; } }
-  .transport { flex-wrap: wrap; > button { flex: 1; } }
-  .timeline { order: 1; flex-basis: 100%; button { font-size: 0.68rem; } }
+  .transport { flex-wrap: wrap; > button { flex: 1; height: 46px; } }
+  .timeline { order: 1; flex-basis: 100%; .part { font-size: 0.68rem; } }
 }
 
 @media (max-width: 520px) {
@@ -283,6 +310,9 @@ dl.shortcuts { display: block; columns: 11rem; column-gap: 24px; > * { break-ins
   .scene { margin-inline: -8px; border-radius: 0; }
   .tools { grid-template-columns: repeat(4, minmax(0, 1fr)); }
   .settings { grid-template-columns: 1fr; }
+
+  /* Sixteen bars to a row leaves each one wide enough for a finger. */
+  .timeline { flex-wrap: wrap; .phase { flex-basis: calc(var(--bars) * 6%); height: 56px; } }
 }
 
 @media (max-width: 520px) and (orientation: portrait) {
@@ -299,7 +329,7 @@ dl.shortcuts { display: block; columns: 11rem; column-gap: 24px; > * { break-ins
       "hint hint"
       "masthead masthead"
       "settings settings" 1fr
-      / minmax(140px, 1fr) minmax(0, calc((100svh - 60px) * 1.6));
+      / minmax(140px, 1fr) minmax(0, calc((100svh - 70px) * 1.6));
     gap: 7px 10px;
     padding: 6px 10px 10px;
   }
@@ -319,6 +349,16 @@ dl.shortcuts { display: block; columns: 11rem; column-gap: 24px; > * { break-ins
     b { font-size: 0.75rem; }
   }
 
-  .transport { grid-area: transport; flex-wrap: nowrap; margin: 0; > button { flex: none; height: 42px; } }
-  .timeline { order: 0; flex-basis: 0; min-height: 42px; }
+  /* The two buttons are narrow, to leave the width to the bars. */
+  .transport {
+    grid-area: transport;
+    flex-wrap: nowrap;
+    gap: 6px;
+    margin: 0;
+
+    > button { flex: none; flex-direction: column; gap: 2px; height: 54px; padding: 0 4px; font-size: 0.75rem; }
+    .play { width: 76px; font-size: 0.85rem; }
+  }
+
+  .timeline { order: 0; flex-basis: 0; min-height: 54px; }
 }

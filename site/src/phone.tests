@@ -17,10 +17,10 @@ fn open_at(width: Int, height: Int) -> BrowserTab {
   tab
 }
 
-// The picture, the play button, the timeline's five parts and the eight tools.
+// The picture, the play button, the timeline's five parts and 32 bars, and the eight tools.
 fn instrument(tab: BrowserTab) -> List<BoundingBox> {
   boxes = tab.bounding_boxes(css(".scene, .play, .timeline button, .tool"))
-  expect boxes.size == 15
+  expect boxes.size == 47
   boxes
 }
 

@@ -1,7 +1,8 @@
 import icons { Icon }
 
-import ../rules/storm { Phase, bar_count, phase_at, step_count, steps_per_bar }
+import ../rules/storm { bar_count, step_count }
 import ../state/player
+import ./timeline { Timeline }
 
 pub view Transport() {
   <div class="transport">
@@ -14,9 +15,7 @@ pub view Transport() {
         "Let it rain"
       }
     </button>
-    <div class="timeline" role="group" aria-label="Go to a part of the storm">
-      for phase in Phase.all { <PhaseButton phase={phase}/> }
-    </div>
+    <Timeline/>
     <button
       class="loop"
       aria-pressed={player.is_looping}
@@ -27,22 +26,6 @@ pub view Transport() {
       "Stay here"
     </button>
   </div>
-}
-
-view PhaseButton(phase: Phase) {
-  steps = phase.bars * steps_per_bar
-  played = (player.step - phase.first_step()).clamp(0, steps)
-  is_current = player.step < step_count and phase_at(player.step) == phase
-
-  <button
-    class="plain phase-{phase.name}"
-    style.flex-grow={phase.bars}
-    aria-current={if is_current { "step" } else { "false" }}
-    on.click={player.jump_to(phase.first_step())}
-  >
-    {phase.label}
-    <span class="played" style.width="{played * 100 / steps}%"></span>
-  </button>
 }
 
 // Where the storm has got to, and where every cup of its water is.

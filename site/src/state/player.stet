@@ -7,7 +7,7 @@ import ../audio/speakers { Speakers, read_clock }
 import ../rules/picture_clock { PictureClock }
 import ../rules/playback { Cue, Playback }
 import ../rules/score { notes }
-import ../rules/storm { Step }
+import ../rules/storm { Bar, Step, steps_per_bar }
 import ./editor
 
 // How many seconds the storm waits for the speakers, before it goes on in silence.
@@ -44,6 +44,7 @@ pub fn toggle() {
 pub fn toggle_loop() { @is_looping = not @is_looping }
 
 pub fn jump_to(target: Step) { @playback.jump_to(target, editor.piece) }
+pub fn jump_to_bar(target: Bar) { jump_to((target - 1) * steps_per_bar) }
 
 // This uses a timer, since a hidden tab gets no frames and should still keep time.
 task keep_time {
