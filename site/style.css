@@ -127,6 +127,28 @@ h2 { margin: 0; font: italic 700 1.15rem / 1.2 var(--font-heading); color: var(-
   }
 }
 
+.from-bar {
+  grid-column: 1 / -1;
+  display: flex;
+  flex-wrap: wrap;
+  align-items: center;
+  place-content: center;
+  gap: 2px 8px;
+  padding: 5px 2px;
+  border: var(--rim);
+  border-radius: var(--radius);
+  background: var(--cream);
+  color: var(--ink);
+  font-size: 0.85rem;
+  font-weight: 700;
+  line-height: 1.15;
+  text-align: center;
+  cursor: pointer;
+
+  input { margin: 0; }
+  &:has(:checked) { background: #ffd21f; }
+}
+
 .transport {
   display: flex;
   gap: 10px;
@@ -162,7 +184,7 @@ h2 { margin: 0; font: italic 700 1.15rem / 1.2 var(--font-heading); color: var(-
   }
 
   button:hover { background: #fff4; }
-  .part { grid-column: 1 / -1; padding: 0 2px 3px; font-size: 0.85rem; }
+  .part { grid-column: 1 / -1; padding: 0 2px 3px; font-size: 0.85rem; white-space: nowrap; }
   [aria-current="step"] { font-weight: 700; }
   .played { position: absolute; inset: auto auto 0 0; height: 4px; background: #f0562f; }
 
@@ -297,7 +319,8 @@ dl.shortcuts { display: block; columns: 11rem; column-gap: 24px; > * { break-ins
   .masthead > p, .tools h2, .tool small { display: none; }
   .ledger { position: static; margin-top: 8px; color: inherit; font-size: 0.72rem; text-align: center; }
   .hint { min-height: 3lh; }
-  .tools { grid-template-columns: repeat(8, minmax(0, 1fr)); }
+  .tools { grid-template-columns: repeat(auto-fit, minmax(62px, 1fr)); }
+  .from-bar { grid-column: auto; font-size: 0.75rem; }
   .tool { grid-column: auto; b { font-size: 0.75rem; } }
   .settings { grid-template-columns: repeat(auto-fit, minmax(10rem, 1fr)); h2 { grid-column: 1 / -1; } }
   .transport { flex-wrap: wrap; > button { flex: 1; height: 46px; } }
@@ -308,7 +331,6 @@ dl.shortcuts { display: block; columns: 11rem; column-gap: 24px; > * { break-ins
   .masthead { justify-content: center; }
   .actions { margin-left: 0; }
   .scene { margin-inline: -8px; border-radius: 0; }
-  .tools { grid-template-columns: repeat(4, minmax(0, 1fr)); }
   .settings { grid-template-columns: 1fr; }
 
   /* Sixteen bars to a row leaves each one wide enough for a finger. */
@@ -338,16 +360,19 @@ dl.shortcuts { display: block; columns: 11rem; column-gap: 24px; > * { break-ins
   .scene { grid-area: scene; }
   .ledger { grid-area: ledger; position: static; margin: 0; color: inherit; font-size: 0.8rem; text-align: center; }
   .hint { grid-area: hint; min-height: 0; }
-  .tools { grid-template: repeat(4, 1fr) / repeat(2, minmax(0, 1fr)); h2 { display: none; } }
+  .tools { grid-template: repeat(4, 1fr) minmax(min-content, 1fr) / repeat(2, minmax(0, 1fr)); gap: 4px; h2 { display: none; } }
 
   .tool {
     grid-column: auto;
     align-content: center;
+    min-height: 0;
     padding: 1px;
 
-    svg { height: 9svh; }
+    svg { height: 6.2svh; }
     b { font-size: 0.75rem; }
   }
+
+  .from-bar { gap: 0 6px; min-height: 0; padding: 0; }
 
   /* The two buttons are narrow, to leave the width to the bars. */
   .transport {

@@ -4,7 +4,7 @@ import test_tabs { BrowserTab, css, open_tab, wait }
 
 import ./audio/mix { Sound }
 import ./audio/speakers { Speakers, Timing, read_clock }
-import ./helpers { click_tile, drag, gauges, has_stall }
+import ./helpers { click_tile, drag, gauges, has_stall, point, saved_bars }
 import ./rules/code { encode }
 import ./rules/piece { Piece }
 import ./rules/sketch { sketch }
@@ -132,4 +132,32 @@ test "a tarp that's swept away goes at once, and its water is in sight all the w
   )
   wait(100ms)
   expect tab.texts(count) == ["48 cups caught = 0 in tarps + 0 falling + 48 gone to sea"]
+}
+
+test "a drag belongs to the bar that was shown, and its tarp goes up as that bar is heard"
+    with test_tabs, Speakers = LateSpeakers { late_by: 0.56 } {
+  set_time_limit(120s)
+  tab = open_tab("/#{encode(Piece {})}")
+  for button in ["From this bar", "Bar 5", "Let it rain"] { tab.click(button) }
+
+  // By now the speakers have been given the start of bar 6.
+  wait_until(start_of(2) + 0.4)
+  expect tab.is_visible("Bar 5 of 32")
+  point(tab, 0, 0)
+  tab.pointer_down()
+  expect gauges(tab) == ["0/1"]
+  wait(200ms)
+  expect tab.is_visible("Bar 6 of 32")
+  point(tab, 0, 7)
+  tab.pointer_up()
+  expect gauges(tab) == ["0/64"] and saved_bars(tab) == [(5, 32)]
+
+  tab.click("Pause")
+  wait(2s)
+  for button in ["Bar 1", "Let it rain"] { tab.click(button) }
+  heard = read_clock() + start_of(5) + 0.56
+  wait_until(heard - 0.06)
+  expect tab.count(css(".tarp")) == 0
+  wait_until(heard + 0.06)
+  expect gauges(tab) == ["2/64"]
 }

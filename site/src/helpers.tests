@@ -1,7 +1,10 @@
+import json
 import test_tabs { BrowserTab, css, wait }
 
 import ./audio/mix { Sound }
 import ./audio/speakers { Speakers, Timing }
+import ./rules/code { decode }
+import ./rules/piece { Piece }
 import ./rules/score { Voice }
 
 // These measure the picture by hand, and not with the page's own layout.
@@ -25,6 +28,16 @@ pub fn click_tile(tab: BrowserTab, terrace: Int, column: Int) {
 }
 
 pub fn gauges(tab: BrowserTab) -> List<Text> { tab.texts(css(".gauge")) }
+
+pub fn saved_piece(tab: BrowserTab) -> Piece {
+  code = tab.stored(:local, "piece") else panic("a change is saved")
+  decode(json.decode<Text>(code)) else panic("the page saves a whole code")
+}
+
+// Each tarp's first and last bars.
+pub fn saved_bars(tab: BrowserTab) -> List<(Int, Int)> {
+  saved_piece(tab).market.tarps.map(it => (Int(it.first), Int(it.last)))
+}
 
 pub fn has_stall(tab: BrowserTab, ware: Str, terrace: Int, column: Int) -> Bool {
   place = "translate({31 + 62 * column} {64 + 72 * terrace})"

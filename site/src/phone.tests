@@ -1,7 +1,7 @@
 import test_tabs { BoundingBox, BrowserTab, css, open_blank_tab, wait }
 
 import ./audio/speakers { Speakers }
-import ./helpers { FakeSpeakers, has_stall, x_of, y_of }
+import ./helpers { FakeSpeakers, has_stall, saved_bars, x_of, y_of }
 import ./rules/code { encode }
 import ./rules/piece { Piece }
 
@@ -17,10 +17,11 @@ fn open_at(width: Int, height: Int) -> BrowserTab {
   tab
 }
 
-// The picture, the play button, the timeline's five parts and 32 bars, and the eight tools.
+// The picture, the play button, the timeline's five parts and 32 bars, the eight tools and the
+// switch.
 fn instrument(tab: BrowserTab) -> List<BoundingBox> {
-  boxes = tab.bounding_boxes(css(".scene, .play, .timeline button, .tool"))
-  expect boxes.size == 47
+  boxes = tab.bounding_boxes(css(".scene, .play, .timeline button, .tool, .from-bar"))
+  expect boxes.size == 48
   boxes
 }
 
@@ -56,7 +57,7 @@ test "on any phone that's on its side, the whole instrument is in sight and noth
     for height in [280, 320, 360, 390, 430, 500] {
       tab.resize(width, height)
       expect_in_sight(tab, width, height)
-      expect not tab.overflows_horizontally(css("html, .timeline, .tool"))
+      expect not tab.overflows_horizontally(css("html, .timeline, .tool, .from-bar"))
       boxes =
         instrument(tab) + tab.bounding_boxes(css(".loop, .ledger, .hint, .masthead, .settings"))
       for index, box in boxes { expect not boxes[..index].any(other => other.overlaps(box)) }
@@ -67,4 +68,15 @@ test "on any phone that's on its side, the whole instrument is in sight and noth
 test "only an upright phone is told to turn" {
   (width, height) = each((390, 800), (844, 390), (1366, 768))
   expect open_at(width, height).is_visible(turn_it) == (width == 390)
+}
+
+test "a phone that's on its side works the switch and jumps to a bar without scrolling" {
+  tab = open_at(844, 390)
+  picture = tab.bounding_box(css(".scene"))
+  tab.tap("From this bar")
+  tab.tap("Bar 7")
+  tab.finger_down(css(".board"), x_of(0), y_of(0, 0))
+  tab.finger_move(css(".board"), x_of(7), y_of(0, 7))
+  tab.finger_up()
+  expect saved_bars(tab) == [(7, 32)] and tab.bounding_box(css(".scene")) == picture
 }

@@ -4,7 +4,7 @@ import ../rules/market { Ware }
 import ../state/editor
 import ../state/player
 
-type Action = play | stay | choose(Tool) | undo | redo | cancel_drag
+type Action = play | stay | choose(Tool) | from_bar | undo | redo | cancel_drag
 
 const ware_commands = Ware.all.map(ware => {
   Command { id: Action.choose(:stall(ware)), label: ware.label, keys: "{Int(ware) + 1}" }
@@ -13,6 +13,7 @@ const ware_commands = Ware.all.map(ware => {
 const commands = ware_commands + [
   Command { id: Action.choose(:tarp), label: "Tarpaulin", keys: "t" },
   Command { id: Action.choose(:broom), label: "Broom", keys: "b" },
+  Command { id: Action.from_bar, label: "From this bar", keys: "f" },
   Command { id: Action.play, label: "Play or pause", keys: "p" },
   Command { id: Action.stay, label: "Stay in this part", keys: "s" },
   Command { id: Action.undo, label: "Undo", keys: "mod+z" },
@@ -31,6 +32,7 @@ pub fn press(event: KeyEvent) {
 
   match @listener.press(event, commands) else return {
     :choose(tool) => editor.choose(tool)
+    :from_bar => if not event.repeat { editor.toggle_from_bar() }
     :play => if not event.repeat { player.toggle() }
     :stay => if not event.repeat { player.toggle_loop() }
     :undo => editor.undo_change()

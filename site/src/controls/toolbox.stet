@@ -20,6 +20,10 @@ pub view Toolbox() {
     <h2>"Cover them up"</h2>
     <ToolButton tool={:tarp} label="Tarpaulin" detail="fills and tips"><TarpIcon/></ToolButton>
     <ToolButton tool={:broom} label="Broom" detail="clears"><BroomIcon/></ToolButton>
+    <label class="from-bar" data-tip="Change tarps from the bar that's shown, and leave earlier bars alone">
+      <input type="checkbox" role="switch" checked={editor.is_from_bar} on.change={editor.toggle_from_bar()}/>
+      "From this bar"
+    </label>
   </section>
 }
 

@@ -19,3 +19,7 @@ pub fn TimedTarp.clashes(self, other: TimedTarp) -> Bool {
 pub fn TimedTarp.before(self, bar: Bar) -> TimedTarp? {
   if @first < bar { TimedTarp { ..self, last: min(@last, bar - 1) } } else { none }
 }
+
+pub fn TimedTarp.bars_text(self) -> Text {
+  if @first == @last { "bar {@first}" } else { "bars {@first} to {@last}" }
+}

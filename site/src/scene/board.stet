@@ -65,12 +65,10 @@ view Cursor() {
 
 fn describe(spot: Spot, market: Market, bar: Bar) -> Text {
   ware = market.ware_at(spot)?.label else "Nothing"
-  cover = match market.tarp_over(spot, bar)?.tarp {
-    some(tarp) => ", under a tarp {tarp.width} wide that pours to the {tarp.lip.name}"
-    none => ""
-  }
-
-  "Terrace {spot.terrace + 1}, step {spot.column + 1}: {ware}{cover}"
+  tile = "Terrace {spot.terrace + 1}, step {spot.column + 1}: {ware}"
+  over = market.tarp_over(spot, bar) else return tile
+  bars = if over.is_up_throughout() { "" } else { ", in {over.bars_text()}" }
+  "{tile}, under a tarp {over.tarp.width} wide that pours to the {over.tarp.lip.name}{bars}"
 }
 
 fn place_of(event: PointerEvent) -> Place {
@@ -83,7 +81,7 @@ fn press(event: PointerEvent) {
   place = place_of(event)
   @cursor = place.spot() else return
   @pointer = event.id
-  editor.press(place)
+  editor.press(place, player.bar)
 }
 
 fn move(event: PointerEvent) {
@@ -116,7 +114,7 @@ fn press_key(event: KeyEvent) {
     "ArrowDown" => move_cursor(1, 0, event.shift)
     " " => if not event.repeat { player.toggle() }
     "Enter" if not event.repeat => {
-      if not editor.is_dragging { editor.press(Place.middle_of(@cursor)) }
+      if not editor.is_dragging { editor.press(Place.middle_of(@cursor), player.bar) }
       editor.release()
     }
     // The page's shortcut doesn't match while Shift is held.
@@ -130,7 +128,7 @@ fn press_key(event: KeyEvent) {
 
 fn move_cursor(down: Int, across: Int, drags: Bool) {
   next = Spot.at(@cursor.terrace + down, @cursor.column + across) else return
-  if drags and not editor.is_dragging { editor.press(Place.middle_of(@cursor)) }
+  if drags and not editor.is_dragging { editor.press(Place.middle_of(@cursor), player.bar) }
   @cursor = next
   editor.drag_to(Place.middle_of(@cursor))
 }

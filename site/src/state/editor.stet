@@ -7,6 +7,8 @@ import ../rules/gesture { Gesture, Tool }
 import ../rules/piece { Piece, Tempo }
 import ../rules/place { Place }
 import ../rules/presets { big_market }
+import ../rules/scope { Scope }
+import ../rules/storm { Bar }
 import ./library
 
 // A draft keeps its number when it's changed, and one that's opened in its place gets the next.
@@ -22,6 +24,7 @@ var last_saved = (0, copy @autosave.value)
 // The piece as it was after the last finished change.
 pub live settled = @draft.piece
 pub var tool = Tool.tarp
+pub var is_from_bar = false
 
 var gesture: Gesture? = none
 var is_sliding = false
@@ -38,8 +41,11 @@ pub live can_undo = @history.can_undo()
 pub live can_redo = @history.can_redo()
 
 pub fn choose(chosen: Tool) { @tool = chosen }
+pub fn toggle_from_bar() { @is_from_bar = not @is_from_bar }
 
-pub fn press(place: Place) { @gesture = Gesture(@tool, place) }
+pub fn press(place: Place, bar: Bar) {
+  @gesture = Gesture(@tool, place, scope: Scope { bar, is_from_bar: @is_from_bar })
+}
 
 pub fn drag_to(place: Place) {
   if edit @gesture is some(held) { held.move_to(place) }
