@@ -127,7 +127,10 @@ pub fn Playback.hill(self, now: F64) -> Hill {
 
 pub fn Playback.step(self, now: F64) -> Int {
   coming = @coming(now) else return @performance.step
-  @landed(now)?.beat.step else coming.beat.step
+  landed = @landed(now) else return coming.beat.step
+
+  // A step from before a pause may still be fading, but the storm has moved on from it.
+  if coming.at > landed.at + landed.length { coming.beat.step } else { landed.beat.step }
 }
 
 // After the storm, this stays at its last bar.

@@ -96,3 +96,12 @@ test "a storm that's paused on the way is still the one that a recording plays" 
 
   expect beats == perform(piece.market, easing)
 }
+
+test "playing on soon after a pause and a jump doesn't show the old bar again" {
+  var playback = Playback()
+  for now in [0.0, 0.3] { _ = playback.cue_ahead(now, Piece {}, false) }
+  playback.jump_to(96, Piece {})
+  expect playback.bar(0.5) == 7
+  for now in [0.7, 0.95] { _ = playback.cue_ahead(now, Piece {}, false) }
+  expect playback.coming(1.0)?.beat.step == 96 and playback.bar(1.0) == 7
+}
