@@ -1,10 +1,14 @@
 import ./storm { Bar, bar_count }
 import ./tarp { Tarp }
 
+// A tarp is seen waiting for this many bars before it goes up.
+const waiting_bars = 4
+
 // A tarp that's up from the start of its first bar to the end of its last.
 pub data TimedTarp { tarp: Tarp, first: Bar = 1, last: Bar = bar_count } where first <= last
 
 pub fn TimedTarp.is_up(self, bar: Bar) -> Bool { @first <= bar <= @last }
+pub fn TimedTarp.is_waiting(self, bar: Bar) -> Bool { @first - waiting_bars <= bar < @first }
 pub fn TimedTarp.is_up_throughout(self) -> Bool { @first == 1 and @last == bar_count }
 
 pub fn TimedTarp.is_in_way(self, tarp: Tarp, bar: Bar) -> Bool { @is_up(bar) and @tarp.overlaps(tarp) }

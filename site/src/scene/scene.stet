@@ -9,10 +9,11 @@ import ./layout { ledge_y, middle_of, onto_hill, top_of, view_box }
 import ./motion { end_of_spill, sheet_of, squashes }
 import ./rain { Rain }
 import ./sky { Clouds, Countdown, FairWeather, Invitation, Lightning }
-import ./tarps { SpillPath, TarpPicture }
+import ./tarps { SpillPath, TarpPicture, WaitingOutline, WaitingTag }
 import ./wares { WarePicture }
 
 live squashed = squashes(player.playback.cues, player.now)
+live waiting = editor.piece.market.tarps.filter(it => it.is_waiting(player.bar))
 
 pub view Scene() {
   <div class="scene">
@@ -20,7 +21,7 @@ pub view Scene() {
     <div class="sky gloom" style.opacity={0.8 * sky.gloom}></div>
     <Layer><Hillside/></Layer>
     <div class="gloom" style.opacity={0.36 * sky.gloom}></div>
-    <Layer><Stalls/><Tarps/></Layer>
+    <Layer><WaitingOutlines/><Stalls/><Tarps/><WaitingTags/></Layer>
     <Layer><Rain/><Lightning/><Clouds/><Countdown/><Invitation/></Layer>
     <Board/>
   </div>
@@ -57,5 +58,17 @@ view Tarps() {
       <SpillPath tarp={tarp} end={end_of_spill(tarp, player.setup)} fullness={sheet.fullness}/>
       <TarpPicture tarp={tarp} cups={player.hill.held_by(tarp)} sheet={sheet}/>
     }
+  </g>
+}
+
+view WaitingOutlines() {
+  <g transform={onto_hill}>
+    for index, timed in @waiting key index { <WaitingOutline tarp={timed.tarp}/> }
+  </g>
+}
+
+view WaitingTags() {
+  <g transform={onto_hill}>
+    for index, timed in @waiting key index { <WaitingTag timed={timed} waiting={@waiting}/> }
   </g>
 }

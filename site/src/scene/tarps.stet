@@ -1,4 +1,5 @@
 import ../rules/tarp { Tarp, Width }
+import ../rules/timed_tarp { TimedTarp }
 import ./layout { ledge_y, left_of, tile_width, top_of }
 import ./sheet { Point, Sheet }
 
@@ -109,5 +110,44 @@ pub view SpillPath(tarp: Tarp, end: Point, fullness: F64) {
     stroke-opacity={0.55 + 0.4 * fullness}
     stroke-linecap="round"
     stroke-dasharray="0.1 9"
+  />
+}
+
+// A tarp that's about to go up is only a dashed outline, and a tag with its first bar.
+pub view WaitingOutline(tarp: Tarp) {
+  <Outline tarp={tarp} class="waiting" stroke={cloth_color(tarp.width)} stroke-width="3" stroke-dasharray="9 7"/>
+}
+
+// The tag is above the stalls' heads. Those on the same tile share its width.
+pub view WaitingTag(timed: TimedTarp, waiting: [TimedTarp]) {
+  tarp = timed.tarp
+  sharing = waiting.filter(it => it.tarp.terrace == tarp.terrace and it.tarp.left == tarp.left)
+  width = min((tile_width - 2.0) / F64(sharing.size), 50.0)
+  x = left_of(tarp.left) + 1.0 + width * F64(sharing.count(it => it.first < timed.first))
+
+  <g class="tag" transform="translate({x} {top_of(tarp.terrace)})">
+    <rect y="2" width={width} height="16" rx="2" fill="#1d2b53" stroke="#fffdf6"/>
+    <text
+      x={width / 2.0}
+      y="15"
+      text-anchor="middle"
+      font-size={if sharing.size <= 3 { 14 } else { 12 }}
+      font-weight="700"
+      fill="#fffdf6"
+    >
+      if sharing.size == 1 { "bar {timed.first}" } else { "{timed.first}" }
+    </text>
+  </g>
+}
+
+view Outline(tarp: Tarp, ...rect) {
+  <rect
+    x={left_of(tarp.left) + 2.0}
+    y={top_of(tarp.terrace) + 2.0}
+    width={F64(tarp.width) * tile_width - 4.0}
+    height={ledge_y - 3.0}
+    rx="5"
+    fill="none"
+    ...
   />
 }
