@@ -112,6 +112,7 @@ h2 { margin: 0; font: italic 700 1.15rem / 1.2 var(--font-heading); color: var(-
   color: var(--ink);
   line-height: 1.15;
 
+  &:nth-of-type(n + 7) { grid-column: span 2; padding-inline: 0; small { font-size: 0.7rem; } }
   &:nth-of-type(3n + 2) { background: var(--peach); }
   &:nth-of-type(3n) { background: var(--lemon); }
   &:hover svg { rotate: -6deg; }
@@ -231,6 +232,28 @@ h2 { margin: 0; font: italic 700 1.15rem / 1.2 var(--font-heading); color: var(-
   pointer-events: none;
 }
 
+/* The picked tarp's bars lie in the sky, where they hide none of the market. */
+.picked-bars {
+  position: absolute;
+  top: 8px;
+  left: 8px;
+  display: flex;
+  flex-flow: row wrap;
+  align-items: center;
+  gap: 2px 8px;
+  width: 23rem;
+  max-width: 100%;
+  padding: 4px 4px 4px 10px;
+  border: var(--rim);
+  border-radius: var(--radius);
+  background: var(--cream);
+  box-shadow: 0 0 0 3px #ffd21f;
+
+  label { flex: 1; display: flex; align-items: center; justify-content: end; gap: 5px; font-size: 0.8rem; line-height: 1.1; }
+  input { flex: none; width: 2.8rem; min-width: 0; padding-inline: 0; text-align: center; }
+  p { flex-basis: 100%; margin: 0; color: #a3251d; font-size: 0.8rem; line-height: 1.2; }
+}
+
 .gloom { position: absolute; inset: 0; background: #0e2468; will-change: opacity; }
 
 .countdown { font: italic 700 36px var(--font-heading); fill: var(--lemon); }
@@ -318,10 +341,11 @@ dl.shortcuts { display: block; columns: 11rem; column-gap: 24px; > * { break-ins
 
   .masthead > p, .tools h2, .tool small { display: none; }
   .ledger { position: static; margin-top: 8px; color: inherit; font-size: 0.72rem; text-align: center; }
+  .picked-bars { position: static; margin: 10px auto 0; }
   .hint { min-height: 3lh; }
   .tools { grid-template-columns: repeat(auto-fit, minmax(62px, 1fr)); }
   .from-bar { grid-column: auto; font-size: 0.75rem; }
-  .tool { grid-column: auto; b { font-size: 0.75rem; } }
+  .tool:nth-of-type(n) { grid-column: auto; b { font-size: 0.75rem; } }
   .settings { grid-template-columns: repeat(auto-fit, minmax(10rem, 1fr)); h2 { grid-column: 1 / -1; } }
   .transport { flex-wrap: wrap; > button { flex: 1; height: 46px; } }
   .timeline { order: 1; flex-basis: 100%; .part { font-size: 0.68rem; } }
@@ -358,21 +382,22 @@ dl.shortcuts { display: block; columns: 11rem; column-gap: 24px; > * { break-ins
 
   .stage, .picture { display: contents; }
   .scene { grid-area: scene; }
+  .picked-bars { grid-area: scene; place-self: start; position: relative; inset: 0; margin: 0; }
   .ledger { grid-area: ledger; position: static; margin: 0; color: inherit; font-size: 0.8rem; text-align: center; }
   .hint { grid-area: hint; min-height: 0; }
   .tools { grid-template: repeat(4, 1fr) minmax(min-content, 1fr) / repeat(2, minmax(0, 1fr)); gap: 4px; h2 { display: none; } }
 
-  .tool {
+  .tool:nth-of-type(n) {
     grid-column: auto;
     align-content: center;
     min-height: 0;
     padding: 1px;
 
-    svg { height: 6.2svh; }
+    svg { height: min(9svh, 20svh - 39px); }
     b { font-size: 0.75rem; }
   }
 
-  .from-bar { gap: 0 6px; min-height: 0; padding: 0; }
+  .from-bar { grid-column: auto; gap: 0 6px; min-height: 0; padding: 0; font-size: 0.75rem; }
 
   /* The two buttons are narrow, to leave the width to the bars. */
   .transport {
@@ -386,4 +411,9 @@ dl.shortcuts { display: block; columns: 11rem; column-gap: 24px; > * { break-ins
   }
 
   .timeline { order: 0; flex-basis: 0; min-height: 54px; }
+
+  /* The smallest have room to number only every other bar. */
+  @container (max-width: 480px) {
+    .bar:nth-of-type(odd):not([aria-current="time"]) span { opacity: 0; }
+  }
 }

@@ -1,6 +1,7 @@
 import widgets/toasts { ToastList }
 import widgets/tooltips { Tooltips }
 import ./audio/speakers { BrowserSpeakers, Speakers }
+import ./controls/bars { PickedBars }
 import ./controls/keys
 import ./controls/masthead { Masthead }
 import ./controls/settings { Settings }
@@ -20,7 +21,7 @@ view Page() {
     <Toolbox/>
     <main class="stage">
       <p class="turn-phone">"Turn your phone sideways for larger tiles."</p>
-      <div class="picture"><Scene/><Ledger/></div>
+      <div class="picture"><Scene/><PickedBars/><Ledger/></div>
       <Transport/>
       <Hint/>
     </main>

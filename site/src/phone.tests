@@ -17,11 +17,11 @@ fn open_at(width: Int, height: Int) -> BrowserTab {
   tab
 }
 
-// The picture, the play button, the timeline's five parts and 32 bars, the eight tools and the
+// The picture, the play button, the timeline's five parts and 32 bars, the nine tools and the
 // switch.
 fn instrument(tab: BrowserTab) -> List<BoundingBox> {
   boxes = tab.bounding_boxes(css(".scene, .play, .timeline button, .tool, .from-bar"))
-  expect boxes.size == 48
+  expect boxes.size == 49
   boxes
 }
 
@@ -79,4 +79,21 @@ test "a phone that's on its side works the switch and jumps to a bar without scr
   tab.finger_move(css(".board"), x_of(7), y_of(0, 7))
   tab.finger_up()
   expect saved_bars(tab) == [(7, 32)] and tab.bounding_box(css(".scene")) == picture
+}
+
+test "a touch picks a tarp, and its bars are in sight and clear of the hill" {
+  (width, height) = each((844, 390), (360, 740), (1280, 800))
+  tab = open_at(width, height)
+  for tool in ["Tarpaulin", "Set bars"] {
+    tab.tap(tool)
+    tab.finger_down(css(".board"), x_of(9), y_of(0, 9))
+    tab.finger_up()
+  }
+
+  tab.type("Last bar", "6")
+  tab.tap("Set")
+  expect saved_bars(tab) == [(1, 6)] and not tab.overflows_horizontally(css("html"))
+  form = tab.bounding_box(css(".picked-bars"))
+  expect 0.0 <= form.y and form.y + form.height <= F64(height)
+  expect not form.overlaps(tab.bounding_box(css(".tarp")))
 }

@@ -13,6 +13,7 @@ const ware_commands = Ware.all.map(ware => {
 const commands = ware_commands + [
   Command { id: Action.choose(:tarp), label: "Tarpaulin", keys: "t" },
   Command { id: Action.choose(:broom), label: "Broom", keys: "b" },
+  Command { id: Action.choose(:pick), label: "Set bars", keys: "e" },
   Command { id: Action.from_bar, label: "From this bar", keys: "f" },
   Command { id: Action.play, label: "Play or pause", keys: "p" },
   Command { id: Action.stay, label: "Stay in this part", keys: "s" },

@@ -7,6 +7,7 @@ table hint(tool: Tool) -> Str {
   :stall(_) => "Click a tile to set it out, and again to take it away. Drag a stall to move it. Higher terraces sound higher."
   :tarp     => "Drag along a terrace to stretch a tarp. It pours from the end that you pull. Click one to turn it, or drag it to move it."
   :broom    => "Click or drag to clear tiles. A tarp comes down first, and leaves its stalls standing."
+  :pick => "Click a tarp that's up, to read and set its first and last bars."
 }
 
 pub view Toolbox() {
@@ -20,6 +21,7 @@ pub view Toolbox() {
     <h2>"Cover them up"</h2>
     <ToolButton tool={:tarp} label="Tarpaulin" detail="fills and tips"><TarpIcon/></ToolButton>
     <ToolButton tool={:broom} label="Broom" detail="clears"><BroomIcon/></ToolButton>
+    <ToolButton tool={:pick} label="Set bars" detail="up and down"><BarsIcon/></ToolButton>
     <label class="from-bar" data-tip="Change tarps from the bar that's shown, and leave earlier bars alone">
       <input type="checkbox" role="switch" checked={editor.is_from_bar} on.change={editor.toggle_from_bar()}/>
       "From this bar"
@@ -57,5 +59,13 @@ view BroomIcon() {
     <path d="M-3 -43h6l1 19l9 22q-13 3 -26 0l9 -22z" fill="#e6bd6a"/>
     <path d="M-2 -22l-4 20M2 -22l4 20" stroke-width="1"/>
     <path d="M-4.5 -31h9v7h-9z" fill="#d8403a"/>
+  </g>
+}
+
+view BarsIcon() {
+  <g stroke="#1d2b53" stroke-width="1.8" stroke-linejoin="round">
+    <rect x="-25" y="-36" width="50" height="32" rx="4" fill="#fffdf6"/>
+    <path d="M-20 -12h17l-8.5 -16z" fill="#27a06b"/>
+    <path d="M3 -28h17l-8.5 16z" fill="#dc3b33"/>
   </g>
 }

@@ -7,7 +7,7 @@ import ./scope { Scope }
 import ./tarp { Tarp, max_width }
 import ./timed_tarp { TimedTarp }
 
-pub type Tool = stall(Ware) | tarp | broom
+pub type Tool = stall(Ware) | tarp | broom | pick
 
 // `trail` has every spot that the pointer has passed over or close by. `has_moved` is whether it
 // has ever been nearer to another spot than to `start`.
@@ -65,6 +65,7 @@ pub fn Gesture.applied_to(self, before: Market) -> Market {
     :stall(ware) => @arrange(edit market, ware)
     :tarp => @rig(edit market)
     :broom => @sweep(edit market)
+    :pick => {}
   }
 
   market

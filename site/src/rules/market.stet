@@ -98,6 +98,33 @@ pub fn Market.take_down(edit self, tarp: Tarp, scope: Scope) {
   })
 }
 
+pub type Refusal = out_of_range | backwards | clash(TimedTarp)
+
+// Gives a tarp other bars, and returns it as it now is.
+pub fn Market.set_bars(edit self, timed: TimedTarp, first: Int, last: Int) -> TimedTarp {
+  require @tarps.has(timed)
+  spec is_free = every other in old @tarps {
+    other == timed or not other.tarp.overlaps(timed.tarp) or other.last < first or last < other.first
+  }
+
+  claim succeeds == (1 <= first <= last <= 32 and is_free)
+  claim if fails { identical(self, old self) }
+  claim if succeeds { result.tarp == timed.tarp and result.first == first and result.last == last }
+  claim if succeeds {
+    @stalls == old @stalls and @tarps == (old @tarps).map(it => if it == timed { result } else { it })
+  }
+
+  (some(from), some(to)) = (Bar.of(first), Bar.of(last)) else fail Refusal.out_of_range
+  if from > to { fail Refusal.backwards }
+  changed = TimedTarp { ..timed, first: from, last: to }
+  if @tarps.first_where(it => it != timed and it.clashes(changed)) is some(other) {
+    fail Refusal.clash(other)
+  }
+
+  @tarps = @tarps.map(it => if it == timed { changed } else { it })
+  changed
+}
+
 // Whether the same tarps are up in both markets, in each bar before `end`.
 pub spec fn Market.agrees_before(self, end: Bar, other: Market) -> Bool {
   every bar in 1..end { @in_bar(bar).tarps == other.in_bar(bar).tarps }

@@ -9,7 +9,7 @@ import ./layout { ledge_y, middle_of, onto_hill, top_of, view_box }
 import ./motion { end_of_spill, sheet_of, squashes }
 import ./rain { Rain }
 import ./sky { Clouds, Countdown, FairWeather, Invitation, Lightning }
-import ./tarps { SpillPath, TarpPicture, WaitingOutline, WaitingTag }
+import ./tarps { PickedOutline, SpillPath, TarpPicture, WaitingOutline, WaitingTag }
 import ./wares { WarePicture }
 
 live squashed = squashes(player.playback.cues, player.now)
@@ -21,7 +21,7 @@ pub view Scene() {
     <div class="sky gloom" style.opacity={0.8 * sky.gloom}></div>
     <Layer><Hillside/></Layer>
     <div class="gloom" style.opacity={0.36 * sky.gloom}></div>
-    <Layer><WaitingOutlines/><Stalls/><Tarps/><WaitingTags/></Layer>
+    <Layer><Outlines/><Stalls/><Tarps/><WaitingTags/></Layer>
     <Layer><Rain/><Lightning/><Clouds/><Countdown/><Invitation/></Layer>
     <Board/>
   </div>
@@ -61,8 +61,9 @@ view Tarps() {
   </g>
 }
 
-view WaitingOutlines() {
+view Outlines() {
   <g transform={onto_hill}>
+    if editor.picked is some(picked) { <PickedOutline tarp={picked.tarp}/> }
     for index, timed in @waiting key index { <WaitingOutline tarp={timed.tarp}/> }
   </g>
 }

@@ -140,6 +140,12 @@ pub view WaitingTag(timed: TimedTarp, waiting: [TimedTarp]) {
   </g>
 }
 
+// This shows where the picked tarp belongs, even while it's down.
+pub view PickedOutline(tarp: Tarp) {
+  <Outline tarp={tarp} stroke="#1d2b53" stroke-width="9"/>
+  <Outline tarp={tarp} class="picked" stroke="#ffd21f" stroke-width="5"/>
+}
+
 view Outline(tarp: Tarp, ...rect) {
   <rect
     x={left_of(tarp.left) + 2.0}

@@ -9,10 +9,12 @@ import ../rules/place { Place }
 import ../rules/presets { big_market }
 import ../rules/scope { Scope }
 import ../rules/storm { Bar }
+import ../rules/timed_tarp { TimedTarp }
 import ./library
 
 // A draft keeps its number when it's changed, and one that's opened in its place gets the next.
-data Draft { piece: Piece, number: Int = 0 }
+// It has the picked tarp, so that undoing a change to that tarp's bars leaves it picked.
+data Draft { piece: Piece, number: Int = 0, picked: TimedTarp? = none }
 
 live autosave = storage.slot<Text>("piece", "")
 live autosaved = decode(@autosave.value) else big_market
@@ -36,15 +38,22 @@ pub live piece = match @gesture {
   none => @settled
 }
 
+pub live picked = @settled.market.tarps.first_where(it => it == @draft.picked)
 pub live is_dragging = @gesture is not none
 pub live can_undo = @history.can_undo()
 pub live can_redo = @history.can_redo()
 
-pub fn choose(chosen: Tool) { @tool = chosen }
+pub fn choose(chosen: Tool) {
+  @tool = chosen
+  if chosen is not :pick { drop_pick() }
+}
+
+pub fn drop_pick() { @draft.picked = none }
 pub fn toggle_from_bar() { @is_from_bar = not @is_from_bar }
 
 pub fn press(place: Place, bar: Bar) {
   @gesture = Gesture(@tool, place, scope: Scope { bar, is_from_bar: @is_from_bar })
+  if @tool is :pick { @draft.picked = @settled.market.tarp_over(place.nearest_spot(), bar) }
 }
 
 pub fn drag_to(place: Place) {
@@ -56,6 +65,13 @@ pub fn cancel_drag() { @gesture = none }
 
 pub fn change_to(next: Piece) {
   if show(Draft { ..@draft, piece: next }) { finish_change() }
+}
+
+pub fn set_bars(first: Int, last: Int) {
+  timed = @picked else return
+  var next = copy @draft
+  next.picked = next.piece.market.set_bars(timed, first, last)
+  if show(next) { finish_change() }
 }
 
 pub fn open(other: Piece) {
