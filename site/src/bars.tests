@@ -8,6 +8,7 @@ import ./helpers {
 import ./rules/code { encode }
 import ./rules/performance { perform }
 import ./rules/piece { Piece }
+import ./rules/presets { big_market }
 import ./rules/score { Voice, notes }
 import ./rules/sketch { sketch, span }
 
@@ -109,4 +110,33 @@ test "the keys alone stretch a tarp from a bar" {
     == ["Terrace 1, step 2: Nothing, under a tarp 2 wide that pours to the right, in bars 2 to 32"]
   tab.press_in("From this bar", "space")
   expect not tab.is_checked("From this bar")
+}
+
+test "a link from before tarps had bars opens with each one up throughout" {
+  set_time_limit(120s)
+  code = "AQAAZAAAAAIAAAIAAAIAAgAAAgACAAAFAAAAAAUAAAEAAAAAAAABAAUABgAAAAACAAABAAAAAAUAAAAFAAAFAAUAAgAAAAAAAwAAAAAAAAADAAAABAAABgAAAAAEAAQAAAAGAAAIBAECCwIBAQIDAQMOAQH_"
+  tab = open_tab("/")
+  tab.click("Markets")
+  tab.click("Open Congo Market")
+  expect gauges(tab).is_empty() and tab.texts(css(".tag")) == ["bar 5"]
+
+  tab.visit("/#{code}")
+  tab.click("Set bars")
+  for (terrace, column) in [(0, 8), (2, 11), (1, 2), (3, 14)] {
+    click_tile(tab, terrace, column)
+    expect (tab.value("First bar"), tab.value("Last bar")) == ("1", "32")
+  }
+
+  expect gauges(tab).size == 4 and encode(big_market) == code
+  tab.click("Bar 32")
+  play_to(tab, 16)
+  expect count(tab) == "1,304 cups caught = 0 in tarps + 0 falling + 1,304 gone to sea"
+}
+
+test "the help teaches the switch and the bars" {
+  tab = open_tab("/")
+  tab.click("How it plays")
+  for part in [".lessons", "dl.shortcuts"] {
+    expect tab.has_text(css(part), "From this bar") and tab.has_text(css(part), "Set bars")
+  }
 }

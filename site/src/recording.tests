@@ -52,7 +52,7 @@ fn samples_of(file: [u8], piece: Piece, first_step: Int, steps: Int) -> List<Int
 
 test "the cloudburst is louder than each clap that led up to it, and the downpour isn't clipped" {
   set_time_limit(120s)
-  piece = presets[each(0, 1)].piece
+  piece = presets[each(0, 1, 5)].piece
   file = recording_of(piece)
   cloudburst = samples_of(file, piece, 256, 1).sum(it => it * it)
   for clap in [192, 208, 224, 240] {

@@ -19,12 +19,20 @@ pub view HelpDialog(on.close) {
         "Put a small tarp on a wide one's dotted line, and the first will tip the second."
       </li>
       <li>
+        <b>"Bring tarps in as it plays. "</b>
+        "Turn on From this bar, and what you do to tarps starts at the bar that's shown, and leaves earlier bars as they were. With it off, a new tarp is up for the whole storm, and the broom takes one away for good."
+      </li>
+      <li>
+        <b>"Time them. "</b>
+        "Click a number on the timeline to go to that bar. ▲ marks where a tarp goes up, and ▼ where one comes down and drops its water. A dashed outline is a tarp that's waiting for its bar. To change a tarp's first and last bars, click it with Set bars. Congo Market, in Markets, shows all of this."
+      </li>
+      <li>
         <b>"Count the thunder. "</b>
-        "After four claps the downpour breaks, and every tarp overflows. If you need longer to get ready, press Stay here."
+        "After four claps the downpour breaks, and every tarp that's up overflows. If you need longer to get ready, press Stay here."
       </li>
     </ol>
     <h2>"Keys"</h2>
-    <p>"In the market, the arrows move, Enter uses the tool, and Shift with an arrow drags."</p>
+    <p>"In the market, the arrows move, Enter uses the tool, and Shift with an arrow drags. After picking a tarp, Tab goes to its bars. On the timeline, the arrows go from bar to bar."</p>
     <KeySheet/>
     <footer><button on.click={on.close()}>"Close"</button></footer>
   </Dialog>

@@ -1,6 +1,7 @@
 // Markets to start from, named after some of Freetown's own.
 import ./piece { Piece }
 import ./sketch { sketch, span }
+import ./timed_tarp { TimedTarp }
 
 pub data Preset { key name: Text, about: Text, piece: Piece }
 
@@ -79,6 +80,33 @@ const king_jimmy = Piece {
   tempo: 124,
 }
 
+const congo_market = Piece {
+  market: sketch(
+    [
+      "..i...i...i...i.",
+      "b..b....b.b..b..",
+      "....c..c....c..c",
+      ".c.c...j..c....j",
+      "....z..z....z..z",
+      "r.....rjr..r...j",
+    ],
+    timed: [
+      // This one fills and pours just before it comes down, and the next comes down with its water.
+      TimedTarp { tarp: span(0, 0, 7, :right), first: 5, last: 8 },
+      TimedTarp { tarp: span(0, 9, 15, :right), first: 9, last: 11 },
+      TimedTarp { tarp: span(1, 8, 10, :right), first: 7, last: 16 },
+      // The bass drops out for two bars, and comes back with the cloudburst.
+      TimedTarp { tarp: span(5, 0, 7, :left), first: 15, last: 16 },
+      TimedTarp { tarp: span(5, 8, 15, :right), first: 15, last: 16 },
+      // One is turned half way through the downpour.
+      TimedTarp { tarp: span(1, 0, 3, :right), first: 13, last: 20 },
+      TimedTarp { tarp: span(1, 0, 3, :left), first: 21, last: 24 },
+      TimedTarp { tarp: span(2, 12, 15, :left), first: 17, last: 28 },
+    ],
+  ),
+  tempo: 108,
+}
+
 pub const presets: List<Preset> = [
   Preset {
     name: "Big Market",
@@ -97,4 +125,9 @@ pub const presets: List<Preset> = [
     piece: king_jimmy,
   },
   Preset { name: "Bare hillside", about: "Nothing yet, so it's all yours", piece: Piece {} },
+  Preset {
+    name: "Congo Market",
+    about: "Tarps that go up and come down as it rains",
+    piece: congo_market,
+  },
 ]

@@ -10,7 +10,7 @@ import ../rules/tuning { Tuning }
 
 test "in a whole storm, water is seen to arrive at each note and to splash as it sounds" {
   set_time_limit(120s)
-  piece = presets[each(0..4)].piece
+  piece = presets[each(0, 1, 2, 3, 5)].piece
   var playback = Playback(), clock = 0.0, checked = 0
   while not playback.is_over() {
     for cue in playback.cue_ahead(clock, piece, false) {
