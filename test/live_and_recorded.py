@@ -17,7 +17,11 @@ STALLS = [
     "r......b.r..j...",
 ]
 LEFT, RIGHT = 0, 1
-TARPS = [(0, 2, 4, RIGHT), (1, 5, 3, RIGHT), (2, 8, 8, LEFT), (3, 7, 1, LEFT), (4, 8, 2, RIGHT)]
+CASCADE = [(0, 2, 4, RIGHT), (1, 5, 3, RIGHT), (2, 8, 8, LEFT), (3, 7, 1, LEFT), (4, 8, 2, RIGHT)]
+
+# One more tarp comes down with its water, and another is turned in the downpour.
+TIMED = [(0, 8, 8, RIGHT, 5, 6), (5, 0, 4, RIGHT, 11, 18), (5, 0, 4, LEFT, 19, 27)]
+TARPS = [(*tarp, 1, 32) for tarp in CASCADE] + TIMED
 HARMATTAN, SQUALLS = 1, 1
 
 # At this tempo a step is a whole number of samples, so that the two can be laid side by side.

@@ -6,7 +6,8 @@ import ./rules/code { encode }
 import ./rules/market { Ware }
 import ./rules/piece { Piece }
 import ./rules/presets { presets }
-import ./rules/sketch { sketch }
+import ./rules/sketch { sketch, span }
+import ./rules/timed_tarp { TimedTarp }
 
 with test_tabs
 
@@ -104,4 +105,23 @@ test "each ware is heard in its own voice, at its terrace's pitch, on its side o
     expect likeness > 0.9
     expect (dot(left, left) > dot(right, right)) == (index < 3)
   }
+}
+
+test "a recording has a stall covered in just its tarp's bars, and then the tarp's water" {
+  set_time_limit(120s)
+  timed = [TimedTarp { tarp: span(0, 0, 7, :right), first: 5, last: 6 }]
+  piece = Piece { market: sketch([".b", "", ".......r"], timed: timed) }
+  file = recording_of(piece)
+
+  for bar in 1..=8 {
+    lands = (16 * (bar - 1) + 1) * 6615
+    heard = excerpt(file, lands, 0)
+    basin = sped_up(recipe_for(:stall(:basin)).render(), 2.0)
+    likeness = dot(heard, basin) / (dot(heard, heard) * dot(basin, basin)).sqrt()
+    expect if bar is 5 | 6 { likeness < 0.3 } else { likeness > 0.9 }
+  }
+
+  // The sack is struck on the third step of bar 7, and harder than by the rain.
+  expect peak(file, 2400ms * 6 + 300ms) > peak(file, 2400ms * 7 + 1050ms)
+  expect peak(file, 2400ms * 6 + 300ms) > 2 * peak(file, 2400ms * 7 + 300ms)
 }

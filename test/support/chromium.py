@@ -17,9 +17,11 @@ SITE = Path(os.environ["SITE"])
 
 
 def link(stalls, tarps=(), tuning=0, easing=0, tempo=100):
+    """Each tarp is its terrace, left, width and lip. Either all have two bars too, or none has."""
     stall_bytes = [".bizrcj".index(letter) for letter in "".join(stalls).ljust(96, ".")]
+    version = 2 if any(len(tarp) == 6 for tarp in tarps) else 1
     tarp_bytes = [byte for tarp in tarps for byte in tarp]
-    code = bytes([1, tuning, easing, tempo, *stall_bytes, *tarp_bytes, 255])
+    code = bytes([version, tuning, easing, tempo, *stall_bytes, *tarp_bytes, 255])
     return "/#" + base64.urlsafe_b64encode(code).decode().rstrip("=")
 
 

@@ -4,7 +4,7 @@ import ../rules/presets { presets }
 import ../rules/scope { Scope }
 import ../rules/score { Note, notes }
 import ../rules/sketch { sketch, span }
-import ../rules/storm { Easing, Phase }
+import ../rules/storm { Bar, Easing, Phase }
 import ../rules/timed_tarp { TimedTarp }
 import ../rules/tuning { Tuning }
 
@@ -42,27 +42,49 @@ test "the dotted line ends at the next tarp under the lip, or else in the gutter
   expect end_of_spill(setup.tarps[1], setup) == Point { x: 93.0, y: 448.0 }
 }
 
-type Change = stretch(TimedTarp) | take_down(which: u8) | turn(which: u8)
+type Change =
+  | stretch(Tarp)
+  | stretch_for_a_bar(Tarp, is_next: Bool)
+  | take_down(which: u8)
+  | turn(which: u8)
 
 // The market is changed, and then a few frames go by.
-data Move { change: Change, is_raining: Bool, frames: Frames }
+data Move { change: Change, is_from_bar: Bool, is_raining: Bool, frames: Frames }
 type Frames = Int where 1 <= it <= 20
 type LagFrames = Int where 0 <= it <= 16
 type Moves = List<Move> where it.size <= 12
 
-fn Change.apply(self, edit market: Market) {
+fn Change.apply(self, edit market: Market, scope: Scope) {
+  up = market.tarps.filter(it => it.is_up(scope.bar))
   match self {
-    :stretch(tarp) => market.stretch(tarp, Scope { bar: tarp.first })
-    _ if market.tarps.is_empty() => {}
-    :take_down(which) => {
-      held = market.tarps[Int(which) % market.tarps.size]
-      market.take_down(held.tarp, Scope { bar: held.first })
+    :stretch(tarp) => market.stretch(TimedTarp { tarp }, scope)
+    :stretch_for_a_bar(tarp, is_next) => {
+      bar = if is_next { min(scope.bar + 1, 32) } else { scope.bar }
+      market.stretch(TimedTarp { tarp, first: bar, last: bar }, Scope { ..scope, bar })
     }
+    _ if up.is_empty() => {}
+    :take_down(which) => market.take_down(up[Int(which) % up.size].tarp, scope)
     :turn(which) => {
-      held = market.tarps[Int(which) % market.tarps.size]
-      market.stretch(TimedTarp { ..held, tarp: held.tarp.turned() }, Scope { bar: held.first })
+      held = up[Int(which) % up.size]
+      market.stretch(TimedTarp { ..held, tarp: held.tarp.turned() }, scope)
     }
   }
+}
+
+// Returns how many cups are hanging with no tarp.
+fn expect_every_cup_seen(playback: Playback, now: F64, market: Market) -> ignorable Int {
+  (hill, setup) = (playback.hill(now), market.in_bar(playback.bar(now)))
+
+  // A gush whose head has landed is only the trace of water that's now further down.
+  gushes = streams(playback, now, setup).filter(gush => gush.head < 1.0)
+  in_gauges = setup.tarps.sum(tarp => hill.held_by(tarp))
+  in_drops = stranded(hill, setup).sum(drop => drop.cups)
+  expect in_gauges + in_drops + gushes.sum(gush => gush.cups) == hill.caught - hill.drained
+  for gush in gushes {
+    expect (gush.from.x / 62.0).floor() == (gush.to.x / 62.0).floor()
+  }
+
+  in_drops
 }
 
 test "every cup is in the picture and falls in its own column, however the tarps change" (
@@ -75,22 +97,32 @@ test "every cup is in the picture and falls in its own column, however the tarps
   lag = 0.05 * F64(lag_frames)
   playback.jump_to(phase.first_step(), piece)
   for move in moves {
-    move.change.apply(edit piece.market)
+    move.change.apply(edit piece.market, Scope {
+      bar: playback.bar(now),
+      is_from_bar: move.is_from_bar,
+    })
+
     for _ in 0..move.frames {
       if move.is_raining { _ = playback.cue_ahead(now + lag, piece, false, lag: lag) }
-      (hill, setup) = (playback.hill(now), piece.market.in_bar(playback.bar(now)))
-
-      // A gush whose head has landed is only the trace of water that's now further down.
-      gushes = streams(playback, now, setup).filter(gush => gush.head < 1.0)
-      in_gauges = setup.tarps.sum(tarp => hill.held_by(tarp))
-      in_drops = stranded(hill, setup).sum(drop => drop.cups)
-      expect in_gauges + in_drops + gushes.sum(gush => gush.cups) == hill.caught - hill.drained
-      for gush in gushes {
-        expect (gush.from.x / 62.0).floor() == (gush.to.x / 62.0).floor()
-      }
-
+      expect_every_cup_seen(playback, now, piece.market)
       now += 0.05
     }
+  }
+}
+
+test "every cup is in the picture as tarps come and go by themselves, and none is left hanging" {
+  set_time_limit(120s)
+  (piece, lag) = (presets[5].piece, each(0.0, 0.56))
+  (phase, is_looping) = each((Phase.early, false), (Phase.darkening, true), (Phase.thunder, true))
+  var playback = Playback()
+  playback.jump_to(phase.first_step(), piece)
+  for frame in 0..1500 {
+    now = 0.05 * F64(frame)
+    _ = playback.cue_ahead(now + lag, piece, is_looping, lag: lag)
+    hanging = expect_every_cup_seen(playback, now, piece.market)
+
+    // The water falls on the very step on which its tarp is seen to go.
+    expect hanging == 0 or playback.landed(now) is none
   }
 }
 
@@ -100,7 +132,8 @@ type Act =
   | set_stall(Spot, Ware?)
   | set_tempo(Tempo)
   | set_easing(Easing)
-  | jump(Phase)
+  | jump(Bar)
+  | toggle_from_bar
   | toggle_pause
   | toggle_loop
 
@@ -143,16 +176,17 @@ fn expect_seen(heard: [Note], tuning: Tuning, before: Picture, wait: F64, after:
 
 // Plays a session frame by frame, and returns how many notes were heard.
 fn watch(take piece: Piece, phase: Phase, session: [(Act, Frames)]) -> Int {
-  var playback = Playback(), is_playing = true, is_looping = false, now = 0.0
+  var playback = Playback(), is_playing = true, is_looping = false, is_from_bar = false, now = 0.0
   var queued = List<(F64, List<Note>)>(), before = Picture {}, count = 0
   playback.jump_to(phase.first_step(), piece)
   for (act, frames) in session {
     match act {
-      :rig(change) => change.apply(edit piece.market)
+      :rig(change) => change.apply(edit piece.market, Scope { bar: playback.bar(now), is_from_bar })
       :set_stall(spot, ware) => piece.market.set_stall(spot, ware)
       :set_tempo(tempo) => piece.tempo = tempo
       :set_easing(easing) => piece.easing = easing
-      :jump(target) => playback.jump_to(target.first_step(), piece)
+      :jump(target) => playback.jump_to(16 * (target - 1), piece)
+      :toggle_from_bar => is_from_bar = not is_from_bar
       :toggle_pause => is_playing = not is_playing
       :toggle_loop => is_looping = not is_looping
     }
@@ -203,9 +237,7 @@ test "each note's water is seen while a wide tarp is dragged about in the downpo
   var session = List<(Act, Frames)>()
   for index in 0..200 {
     left = index * 4 % 9
-    session.push(
-      (:rig(:stretch(TimedTarp { tarp: span(index % 6, left, left + 7, :left) })), frames)
-    )
+    session.push((:rig(:stretch(span(index % 6, left, left + 7, :left))), frames))
     session.push((:rig(if index % 3 == 0 { :turn(0) } else { :take_down(0) }), frames))
   }
 
