@@ -38,7 +38,12 @@ view BarsForm(picked: TimedTarp) {
     <label>"First bar" <input inputmode="numeric" autocomplete="off" value={edit @first}/></label>
     <label>"Last bar" <input inputmode="numeric" autocomplete="off" value={edit @last}/></label>
     <button class="primary">"Set"</button>
-    <button type="button" class="ghost icon" aria-label="Let go of this tarp" on.click={editor.drop_pick()}>
+    <button
+      type="button"
+      class="ghost icon"
+      aria-label="Let go of this tarp"
+      on.click={editor.drop_pick()}
+    >
       <Icon name={icons.x}/>
     </button>
     if @refusal is some(why) { <p role="alert">"Not set. {sentence(why)}"</p> }

@@ -32,7 +32,9 @@ pub view HelpDialog(on.close) {
       </li>
     </ol>
     <h2>"Keys"</h2>
-    <p>"In the market, the arrows move, Enter uses the tool, and Shift with an arrow drags. After picking a tarp, Tab goes to its bars. On the timeline, the arrows go from bar to bar."</p>
+    <p>
+      "In the market, the arrows move, Enter uses the tool, and Shift with an arrow drags. After picking a tarp, Tab goes to its bars. On the timeline, the arrows go from bar to bar."
+    </p>
     <KeySheet/>
     <footer><button on.click={on.close()}>"Close"</button></footer>
   </Dialog>

@@ -6,9 +6,9 @@ import ../state/player
 
 table bar_tip(has_rise: Bool, has_fall: Bool) -> Str? {
   false | false => none
-  true | false => "A tarp goes up as this bar starts"
-  false | true => "A tarp comes down as this bar ends"
-  true | true => "A tarp goes up as this bar starts, and one comes down as it ends"
+  true  | false => "A tarp goes up as this bar starts"
+  false | true  => "A tarp comes down as this bar ends"
+  true  | true  => "A tarp goes up as this bar starts, and one comes down as it ends"
 }
 
 pub view Timeline() {

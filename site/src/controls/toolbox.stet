@@ -7,7 +7,7 @@ table hint(tool: Tool) -> Str {
   :stall(_) => "Click a tile to set it out, and again to take it away. Drag a stall to move it. Higher terraces sound higher."
   :tarp     => "Drag along a terrace to stretch a tarp. It pours from the end that you pull. Click one to turn it, or drag it to move it."
   :broom    => "Click or drag to clear tiles. A tarp comes down first, and leaves its stalls standing."
-  :pick => "Click a tarp that's up, to read and set its first and last bars."
+  :pick     => "Click a tarp that's up, to read and set its first and last bars."
 }
 
 pub view Toolbox() {
@@ -22,8 +22,16 @@ pub view Toolbox() {
     <ToolButton tool={:tarp} label="Tarpaulin" detail="fills and tips"><TarpIcon/></ToolButton>
     <ToolButton tool={:broom} label="Broom" detail="clears"><BroomIcon/></ToolButton>
     <ToolButton tool={:pick} label="Set bars" detail="up and down"><BarsIcon/></ToolButton>
-    <label class="from-bar" data-tip="Change tarps from the bar that's shown, and leave earlier bars alone">
-      <input type="checkbox" role="switch" checked={editor.is_from_bar} on.change={editor.toggle_from_bar()}/>
+    <label
+      class="from-bar"
+      data-tip="Change tarps from the bar that's shown, and leave earlier bars alone"
+    >
+      <input
+        type="checkbox"
+        role="switch"
+        checked={editor.is_from_bar}
+        on.change={editor.toggle_from_bar()}
+      />
       "From this bar"
     </label>
   </section>

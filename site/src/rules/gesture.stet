@@ -2,8 +2,11 @@
 // that's interrupted can simply be dropped.
 import ./grid { Spot, column_count }
 import ./market { Market, Ware }
+import ./performance { markets_play_alike_until_they_differ, perform }
+import ./piece { Piece }
 import ./place { Place }
 import ./scope { Scope }
+import ./storm { Step }
 import ./tarp { Tarp, max_width }
 import ./timed_tarp { TimedTarp }
 
@@ -56,6 +59,9 @@ pub fn Gesture.applied_to(self, before: Market) -> Market {
     }
   }
 
+  claim if @tool is :tarp { result.stalls == before.stalls }
+  claim if @tool is :pick { result == before }
+
   // No tool touches a tarp that isn't up.
   claim every timed in before.tarps { timed.is_up(@scope.bar) or result.tarps.has(timed) }
   claim if @scope.is_from_bar { result.agrees_before(@scope.bar, before) }
@@ -69,6 +75,22 @@ pub fn Gesture.applied_to(self, before: Market) -> Market {
   }
 
   market
+}
+
+// A step's notes are made from its beat and the tuning alone. `changed` has the gesture's tarps,
+// and the stalls as they were, since those stand throughout.
+pub proof fn from_this_bar_changes_no_earlier_note(
+  gesture: Gesture,
+  piece: Piece,
+  changed: Market,
+  step: Step,
+) {
+  require gesture.scope.is_from_bar and step < 16 * (gesture.scope.bar - 1)
+  require changed.tarps == gesture.applied_to(piece.market).tarps
+  require changed.stalls == piece.market.stalls
+  claim perform(changed, piece.easing)[step] == perform(piece.market, piece.easing)[step]
+
+  markets_play_alike_until_they_differ(changed, piece.market, gesture.scope.bar, piece.easing, step)
 }
 
 fn Gesture.end(self) -> Spot { @pointer.nearest_spot() }

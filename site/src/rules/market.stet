@@ -41,7 +41,11 @@ pub fn Market.in_bar(self, bar: Bar) -> Setup {
     result.tarps.has(tarp) == @tarps.any(it => it.tarp == tarp and it.first <= bar <= it.last)
   }
 
-  Setup(@stalls, @tarps.filter(it => it.is_up(bar)).map(it => it.tarp))
+  Setup(@stalls, up_in(@tarps, bar))
+}
+
+fn up_in(tarps: [TimedTarp], bar: Bar) -> List<Tarp> {
+  tarps.filter(it => it.is_up(bar)).map(it => it.tarp)
 }
 
 pub fn Market.tarp_over(self, spot: Spot, bar: Bar) -> TimedTarp? {
@@ -93,9 +97,26 @@ pub fn Market.take_down(edit self, tarp: Tarp, scope: Scope) {
   claim every other in @tarps { not other.is_in_way(tarp, scope.bar) }
   claim every other in old @tarps { other.is_in_way(tarp, scope.bar) or @tarps.has(other) }
 
-  @tarps = @tarps.filter_map(other => {
-    if other.is_in_way(tarp, scope.bar) { other.before(scope.first()) } else { other }
-  })
+  prove every bar in 1..scope.first() {
+    up_in(out_of_way(@tarps, tarp, scope), bar) == up_in(@tarps, bar)
+  } by {
+    earlier_bars_keep_their_tarps(@tarps, tarp, scope, bar)
+  }
+
+  @tarps = out_of_way(@tarps, tarp, scope)
+}
+
+fn out_of_way(tarps: [TimedTarp], tarp: Tarp, scope: Scope) -> List<TimedTarp> {
+  tarps.filter_map(it => if it.is_in_way(tarp, scope.bar) { it.before(scope.first()) } else { it })
+}
+
+proof fn earlier_bars_keep_their_tarps(tarps: [TimedTarp], tarp: Tarp, scope: Scope, bar: Bar) {
+  require bar < scope.first()
+  claim up_in(out_of_way(tarps, tarp, scope), bar) == up_in(tarps, bar)
+
+  if tarps.size > 0 {
+    earlier_bars_keep_their_tarps(tarps[..tarps.size - 1], tarp, scope, bar)
+  }
 }
 
 pub type Refusal = out_of_range | backwards | clash(TimedTarp)
@@ -104,14 +125,21 @@ pub type Refusal = out_of_range | backwards | clash(TimedTarp)
 pub fn Market.set_bars(edit self, timed: TimedTarp, first: Int, last: Int) -> TimedTarp {
   require @tarps.has(timed)
   spec is_free = every other in old @tarps {
-    other == timed or not other.tarp.overlaps(timed.tarp) or other.last < first or last < other.first
+    other == timed
+      or not other.tarp.overlaps(timed.tarp)
+      or other.last < first
+      or last < other.first
   }
 
   claim succeeds == (1 <= first <= last <= 32 and is_free)
   claim if fails { identical(self, old self) }
-  claim if succeeds { result.tarp == timed.tarp and result.first == first and result.last == last }
   claim if succeeds {
-    @stalls == old @stalls and @tarps == (old @tarps).map(it => if it == timed { result } else { it })
+    result.tarp == timed.tarp and result.first == first and result.last == last
+  }
+
+  claim if succeeds {
+    @stalls == old @stalls
+      and @tarps == (old @tarps).map(it => if it == timed { result } else { it })
   }
 
   (some(from), some(to)) = (Bar.of(first), Bar.of(last)) else fail Refusal.out_of_range

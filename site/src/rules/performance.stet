@@ -4,7 +4,7 @@ import ./hill { Hill }
 import ./hit { Hit, hits }
 import ./market { Market }
 import ./storm {
-  Easing, Row, Step, Weather, bar_at, clearing_step, cloudburst_step, phase_at, step_count,
+  Bar, Easing, Row, Step, Weather, bar_at, clearing_step, cloudburst_step, phase_at, step_count,
   weather_at,
 }
 
@@ -21,10 +21,15 @@ pub fn Performance.new() -> Performance { Performance { step: 0, hill: Hill() } 
 
 // The performance as it would be at `step`, had it been played from the beginning.
 pub fn Performance.at(step: Step, market: Market, easing: Easing) -> Performance {
-  claim result.step == step
+  claim result.step == step and result.hill == hill_after(step, market, easing)
 
   var performance = Performance()
-  while performance.step < step { _ = performance.advance(market, easing) }
+  while performance.step < step {
+    invariant performance.hill == hill_after(performance.step, market, easing)
+
+    _ = performance.advance(market, easing)
+  }
+
   performance
 }
 
@@ -73,7 +78,51 @@ pub fn Performance.repeat_phase(edit self) {
 
 // The whole storm, from the first drop to the last.
 pub fn perform(market: Market, easing: Easing) -> List<Beat> {
+  claim result.size == step_count
+  claim every step in 0..step_count { result[step] == beat_at(step, market, easing) }
+
   var performance = Performance(), beats = List<Beat>()
-  while not performance.is_over() { beats.push(performance.advance(market, easing)) }
+  while not performance.is_over() {
+    invariant beats.size == performance.step
+    invariant performance.hill == hill_after(performance.step, market, easing)
+    invariant every step in 0..beats.size { beats[step] == beat_at(step, market, easing) }
+
+    beats.push(performance.advance(market, easing))
+  }
+
   beats
+}
+
+// The hill once that many steps have been played from the beginning.
+spec fn hill_after(steps: Int, market: Market, easing: Easing) -> Hill {
+  if not (0 < steps <= step_count) { return Hill() }
+  setup = market.in_bar(bar_at(steps - 1))
+  hill_after(steps - 1, market, easing).next(setup, weather_at(steps - 1, easing))
+}
+
+spec fn beat_at(step: Step, market: Market, easing: Easing) -> Beat {
+  (hill_before, weather) = (hill_after(step, market, easing), weather_at(step, easing))
+  struck = hits(hill_before, market.in_bar(bar_at(step)), weather)
+  Beat { step, weather, hits: struck, gutter: hill_before.spills_into_gutter(), hill_before }
+}
+
+// No tarp makes any difference before its first bar.
+pub proof fn markets_play_alike_until_they_differ(
+  one: Market,
+  other: Market,
+  end: Bar,
+  easing: Easing,
+  step: Step,
+) {
+  require one.stalls == other.stalls and one.agrees_before(end, other) and bar_at(step) < end
+  claim perform(one, easing)[step] == perform(other, easing)[step]
+
+  hills_are_alike(one, other, end, easing, step)
+}
+
+proof fn hills_are_alike(one: Market, other: Market, end: Bar, easing: Easing, step: Step) {
+  require one.stalls == other.stalls and one.agrees_before(end, other) and bar_at(step) < end
+  claim hill_after(step, one, easing) == hill_after(step, other, easing)
+
+  if step > 0 { hills_are_alike(one, other, end, easing, step - 1) }
 }

@@ -11,7 +11,9 @@ pub fn TimedTarp.is_up(self, bar: Bar) -> Bool { @first <= bar <= @last }
 pub fn TimedTarp.is_waiting(self, bar: Bar) -> Bool { @first - waiting_bars <= bar < @first }
 pub fn TimedTarp.is_up_throughout(self) -> Bool { @first == 1 and @last == bar_count }
 
-pub fn TimedTarp.is_in_way(self, tarp: Tarp, bar: Bar) -> Bool { @is_up(bar) and @tarp.overlaps(tarp) }
+pub fn TimedTarp.is_in_way(self, tarp: Tarp, bar: Bar) -> Bool {
+  @is_up(bar) and @tarp.overlaps(tarp)
+}
 
 pub fn TimedTarp.clashes(self, other: TimedTarp) -> Bool {
   claim result == (@tarp.overlaps(other.tarp) and any bar: Bar { @is_up(bar) and other.is_up(bar) })

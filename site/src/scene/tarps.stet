@@ -115,7 +115,13 @@ pub view SpillPath(tarp: Tarp, end: Point, fullness: F64) {
 
 // A tarp that's about to go up is only a dashed outline, and a tag with its first bar.
 pub view WaitingOutline(tarp: Tarp) {
-  <Outline tarp={tarp} class="waiting" stroke={cloth_color(tarp.width)} stroke-width="3" stroke-dasharray="9 7"/>
+  <Outline
+    tarp={tarp}
+    class="waiting"
+    stroke={cloth_color(tarp.width)}
+    stroke-width="3"
+    stroke-dasharray="9 7"
+  />
 }
 
 // The tag is above the stalls' heads. Those on the same tile share its width.

@@ -53,7 +53,9 @@ pub fn toggle_from_bar() { @is_from_bar = not @is_from_bar }
 
 pub fn press(place: Place, bar: Bar) {
   @gesture = Gesture(@tool, place, scope: Scope { bar, is_from_bar: @is_from_bar })
-  if @tool is :pick { @draft.picked = @settled.market.tarp_over(place.nearest_spot(), bar) }
+  if @tool is :pick {
+    @draft.picked = @settled.market.tarp_over(place.nearest_spot(), bar)
+  }
 }
 
 pub fn drag_to(place: Place) {
