@@ -116,13 +116,4 @@ pub proof fn markets_play_alike_until_they_differ(
 ) {
   require one.stalls == other.stalls and one.agrees_before(end, other) and bar_at(step) < end
   claim perform(one, easing)[step] == perform(other, easing)[step]
-
-  hills_are_alike(one, other, end, easing, step)
-}
-
-proof fn hills_are_alike(one: Market, other: Market, end: Bar, easing: Easing, step: Step) {
-  require one.stalls == other.stalls and one.agrees_before(end, other) and bar_at(step) < end
-  claim hill_after(step, one, easing) == hill_after(step, other, easing)
-
-  if step > 0 { hills_are_alike(one, other, end, easing, step - 1) }
 }
