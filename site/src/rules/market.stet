@@ -76,6 +76,17 @@ pub fn Market.stretch(edit self, wanted: TimedTarp, scope: Scope) {
   claim @tarps.any(it => it.tarp == wanted.tarp and it.is_up(scope.bar))
   claim every other in old @tarps { other.is_in_way(wanted.tarp, scope.bar) or @tarps.has(other) }
 
+  // It has each bar that it wanted and may have, unless another tarp cuts that off from this one.
+  claim every bar: Bar {
+    (low, high) = (min(bar, scope.bar), max(bar, scope.bar))
+    is_cut_off = any other in @tarps[..@tarps.size - 1] {
+      other.tarp.overlaps(wanted.tarp) and other.first <= high and low <= other.last
+    }
+
+    @tarps[@tarps.size - 1].is_up(bar)
+      == (wanted.is_up(bar) and bar >= scope.first() and not is_cut_off)
+  }
+
   @take_down(wanted.tarp, scope)
 
   var first = max(wanted.first, scope.first()), last = wanted.last
