@@ -9,15 +9,15 @@ A hillside Freetown market is a drum machine played by rain. It's a web page tha
 
 ## Playing it
 
-- **Let it rain** starts a storm of 32 bars, after waiting up to two seconds for the speakers. The timeline jumps to a part of it, and **Stay here** repeats that part while you work.
+- **Let it rain** starts a storm of 32 bars, after waiting up to two seconds for the speakers. The timeline jumps to a part of it or to a bar, and **Stay here** repeats a part while you work.
 - On slow speakers **the picture waits** for the sound. The whole storm is held back by the delay that the browser reports, up to 0.6 s. A delay that's missing, negative, infinite or not a number counts as none. On top of that, the picture allows for the time that a sound spends in the sound card's buffer, which is usually 10 ms or less. What your hands do shows at once, and the water answers that much later.
 - Pick one of the six **wares** and click tiles. Each column is a sixteenth of a bar, and higher terraces sound higher.
 - Drag a ware from a bare tile to set out a row, or the **broom** to clear one. Within half a tile of the hill's edge, such a stroke acts on the nearest tile. Further out it does nothing, and it takes up again where it comes back.
-- Pick the **tarpaulin** and drag along a terrace, for up to eight tiles. A tarp three wide holds three bars of early rain, and then pours three gushes from the end that you pulled. They fall a terrace each step, and play each stall on the way to the next tarp or the gutter. Click a tarp to turn it, or drag it elsewhere. It replaces any that are in its way.
+- Pick the **tarpaulin** and drag along a terrace, for up to eight tiles. A tarp three wide holds three bars of early rain, and then pours three gushes from the end that you pulled. They fall a terrace each step, and play each stall on the way to the next tarp or the gutter. Click a tarp to turn it, or drag it elsewhere. It replaces any that are up and in its way.
 - Water that's left with no tarp, however the tarp went and even in the middle of a drag, hangs as a swollen drop on the tile that it will fall from, and counts as falling. While the storm is stopped it waits in silence, and a tarp that's put over it holds it again.
 - Choose the tuning, the wind's tempo and how the rain eases. In the last bar the traders tip out their tarps.
-- **Markets** has five to start from, and keeps yours by name. **Share** gives a link or a WAV file. **?** lists the keys.
-- On a phone that's on its side, the hill, the tools, the play button and the timeline are all in sight, and the rest is below them. Upright, the page suggests turning it.
+- **Markets** has six to start from, of which Congo Market has tarps that come and go, and keeps yours by name. **Share** gives a link or a WAV file. **?** lists the keys.
+- On a phone that's on its side, the hill, the tools, the **From this bar** switch, the play button and the timeline are all in sight, and the rest is below them. Upright, the page suggests turning it.
 
 The market that you last changed, in any tab, comes back after a reload. Listening to a link leaves it alone. Back from the link shows it again, from bar 1, and Forward shows the link's. Neither saves anything. If another market takes its place, whether from **Markets**, a link that you change or another tab, it's kept in **Markets** as an "Unsaved market". One that you delete or replace by name can be put back for ten seconds.
 
@@ -31,8 +31,10 @@ The market that you last changed, in any tab, comes back after a reload. Listeni
   - On, a new tarp runs from the present bar to 32. One that's swept or thrown away ends with the bar before, or goes if this is its first. One that's turned or moved ends likewise, and a second tarp, with the change, takes its remaining bars.
   - Either way, tarps that are up and in the way go as if swept. The new or moved tarp then stops short of any others on its tiles, and keeps the unbroken run of free bars around the present one.
 - **Set bars** picks a tarp that's up, and shows its two bars to read and set. It stays picked if that takes it down. Bars that are out of range, run backwards or clash with another tarp are refused, with the reason. Each gesture or setting is one step for Undo.
-- The timeline jumps to any bar, and marks where tarps go up and come down. They do so in the picture as their bar line is heard. For the four bars before one goes up it's seen waiting, with its first bar and no gauge. Dotted lines go by the tarps that are up.
-- Links, saves, jumps and recordings keep the bars. Those from before tarps had bars open with every tarp up throughout.
+  - **Set** takes both bars at once, and gives just those, whichever way the switch is. After a refusal the fields show the tarp's own bars again. Another tool or market, or a click on a tile with no tarp up, lets go of the tarp.
+- The timeline jumps to any bar, and marks where tarps go up (▲) and come down (▼), other than at the storm's own start and end. They do so in the picture as their bar line is heard. For the four bars before one goes up it's seen waiting, with its first bar and no gauge. Dotted lines go by the tarps that are up.
+- Links, saves, jumps and recordings keep the bars. Those from before tarps had bars open with every tarp up throughout, and a market whose tarps all are still gets the same link.
+- A pause shows the next step to be played, so one that falls on a bar line shows the new bar and its tarps. After a jump in the rain, the new bar's water is shown a step before its tarps, and may hang for that long.
 
 ## Where the brief was open
 
@@ -50,8 +52,9 @@ These are proved, for every market, and even if it's changed between any two ste
 - **The count adds up, and "in tarps" is the sum of the gauges,** whichever tarps are up now. A gauge gains what lands on its tarp, and loses what pours. That the page prints those figures is only tested.
 - **Water always goes on downhill.** It falls straight down, a terrace each step, and changes column only by running to a tarp's lip. Water with no tarp falls from the tile where it hung. When the storm ends, every cup has reached the gutter.
 - **A tarp tips on the step that fills it,** which takes its width times its width in cups. It pours for as many steps as it's wide, an even share each time, with no dry gush, and ends empty. In the last bar it pours everything at once. A pour belongs to the lip's tile: it stops if the lip is moved, and a new tarp with its lip there finishes it, even though it isn't full.
-- **When the downpour breaks, every tarp overflows.** A thunderclap's count is the number of bars until then. That there are five claps, and the countdown that's shown, are only tested.
-- **Tarps never overlap.**
+- **When the downpour breaks, every tarp that's up overflows.** A thunderclap's count is the number of bars until then. That there are five claps, and the countdown that's shown, are only tested.
+- **No tile has two tarps in one bar.**
+- **Each step goes by just the tarps whose bars include its own,** in all of the rules here for the water and the sound.
 
 **The sound**
 
@@ -70,27 +73,33 @@ These are proved, for every market, and even if it's changed between any two ste
 **The piece**
 
 - **A stroke of the broom or of a ware changes only tiles that it passed within half a tile of,** and takes down only tarps over those. Between two readings of the pointer it's taken to go straight. Finding the pointer and that line, and that a stroke does act on each tile that it passes, are only tested.
-- **A piece's code gives back the same piece:** its stalls, tarps, tuning, easing and tempo. Putting that code in links and storage is only tested.
+- **With From this bar on, nothing that a gesture does to tarps changes a step before its bar:** the same water strikes the same things, which is all that a tuning makes notes from. Stalls stand throughout, so sweeping one does change earlier bars. With the switch on or off, a gesture leaves alone every tarp that isn't up in its bar. That the page gives a gesture the switch and the bar that's shown is only tested.
+- **A tarp that's put up gets the unbroken run of free bars** around the present one, out of those that it's asked for. Which bars each gesture asks for, and that a swept tarp has none left from the present one on, are only tested, against a slow, plain model.
+- **A tarp's bars are set exactly when they're in range, in order and free.** Nothing else changes, and a refusal changes nothing. Reading the fields, and which reason is given, are only tested.
+- **A jump finds the water that the whole piece has at that step,** which is what a recording is made from.
+- **A piece's code gives back the same piece:** its stalls, its tarps and their bars, its tuning, easing and tempo. Putting that code in links and storage, and reading older codes, are only tested.
 
 The same piece plays the same notes because they're worked out by pure functions of it, which use no clock and nothing random. The proofs cover calls that return, and don't rule out a panic. That no step is played after the storm's end is checked at run time.
 
 These are only tested:
 
-- **A recording is what the speakers play.** test/live_and_recorded.py plays one whole storm on the built site, with every ware and a cascade of tarps, and compares every sample. Its audio clock is simulated and moves in jumps, and the page is held up now and then. It's tried at 44,100 and 48,000 samples a second, and for the pulse alone, with a long buffer. No test uses a real sound card.
+- **A recording is what the speakers play.** test/live_and_recorded.py plays one whole storm on the built site, with every ware, a cascade of tarps and others that come and go, and compares every sample. Its audio clock is simulated and moves in jumps, and the page is held up now and then. It's tried at 44,100 and 48,000 samples a second, and for the pulse alone, with a long buffer. No test uses a real sound card.
 - **Each splash is within 60 ms of when it's heard,** with a delay of up to 0.6 s. On a long buffer that's from the second bar on. test/seen_and_heard.py watches whole storms on the built site, with simulated buffers of up to 186 ms, and finds no step off the beat. If the delay changes, the picture stands still or runs at double speed, and is back in step within a second.
 - **Each drop or spill is seen** to arrive and splash as its note sounds. That's tried through the whole storm of each ready-made market, and frame by frame under random tarps, while tarps, stalls, tempo and easing change and the storm is paused, repeated and jumped. Those tests read the positions that the page is given, and a few others read the page.
-- **Every caught cup that hasn't gone to sea is in the picture:** on a gauge, in a hanging drop or in a gush. That's tried frame by frame while the tarps are changed at random, in the rain and out of it, and whatever the delay.
-- Whole storms on random markets give the same notes as a slow, plain model. How much it rains on each step rests on examples.
+- **Every caught cup that hasn't gone to sea is in the picture:** on a gauge, in a hanging drop or in a gush. That's tried frame by frame while the tarps come and go or are changed at random, in the rain and out of it, and whatever the delay.
+- A tarp is seen to go up within 60 ms of its bar line, with a delay of 560 ms. A waiting tarp's tag hides no stall or gauge, with up to four on a tile.
+- The largest market, with 3,072 tarps, opens, jumps and plays its last bar in test/largest_market.py.
+- Whole storms on random markets, with tarps that come and go, give the same notes as a slow, plain model. How much it rains on each step rests on examples.
 - Each ware has its own picture, on its button, in the preview and on the hill, and stands on its tile. A picture is known by one colored part. How it looks, and the scenery, were checked only by eye.
 - Each voice's pitch, range, ring and brightness, and that each ware has its own in a real recording. They've been measured, but nobody has yet listened to them.
 - **No market that you've made is lost** to a link, another market, a reload, Back, Forward or a second tab. That's tried on random sessions in two tabs. A browser that's killed can still lose its last minute of saves.
 - The layout on a phone, in Chromium's windows from 568 by 280 to 1000 by 500. It hasn't been tried on a real one.
-- The gestures, the keys, undo, saving, and the figures and positions that the page draws.
+- The gestures, the timeline and its marks, the keys, undo, saving, and the figures and positions that the page draws.
 
 A change to the market is heard a quarter of a second later, since drops that are already falling still land. For that long, the water of a tarp that has just gone hangs in sight, and may gain those drops, or hop to the tile that it will fall from. Likewise, **Stay here** holds the next part if it's pressed in the last quarter second of one. On slow speakers, add their delay to each of those quarter seconds, since that much more sound is already on its way. If a browser slows a hidden tab's timers to one a second, the storm waits until they're back to speed.
 
 ## The code
 
-In site/src, rules/ has the market, the storm, the water and the score, with no vars or views. audio/ makes the sound, state/ has the shared vars, scene/ draws the hill, and controls/ has the rest of the page.
+In site/src, rules/ has the market, the storm, the water and the score, with no vars or views. A `Market` has every tarp with its bars, and the water sees only one bar's `Setup`. audio/ makes the sound, state/ has the shared vars, scene/ draws the hill, and controls/ has the rest of the page.
 
-It uses Stet's look, icons, dialog, toasts, tooltips, shortcuts and extra/undo. It leaves extra/sortable, which reorders lists, and extra/gestures, which pans and zooms, since here things are painted and stretched on fixed tiles. The timeline isn't widgets/tabs, because it has no panels and moves by itself. Space is handled outside widgets/shortcuts, which would take it from a button that has the focus.
+It uses Stet's look, icons, dialog, toasts, tooltips, shortcuts, list_keys and extra/undo. It leaves extra/sortable, which reorders lists, and extra/gestures, which pans and zooms, since here things are painted and stretched on fixed tiles. The timeline isn't widgets/tabs, because it has no panels and moves by itself. A tarp's bars are typed, and not set by widgets/range_slider, since a slide would pass through other tarps' bars, and a setting is taken or refused whole. Space is handled outside widgets/shortcuts, which would take it from a button that has the focus.
