@@ -21,6 +21,18 @@ A hillside Freetown market is a drum machine played by rain. It's a web page tha
 
 The market that you last changed, in any tab, comes back after a reload. Listening to a link leaves it alone. Back from the link shows it again, from bar 1, and Forward shows the link's. Neither saves anything. If another market takes its place, whether from **Markets**, a link that you change or another tab, it's kept in **Markets** as an "Unsaved market". One that you delete or replace by name can be put back for ten seconds.
 
+## Hearing a stall as it's set out
+
+- When you let go, **one drop of early rain** falls on the stall that you set out. It plays its ware, at its terrace's pitch in the present tuning and at bar 1's strength, within 0.6 s, not counting the speakers' own start and delay.
+- A gesture gives one note at most: the new stall for a click, the first for a row, and the carried one on its new tile. Stalls in quick succession each get theirs, though two alike at one moment may sound as one.
+- Nothing is played for removing a stall, a drag that's given up or changes nothing, the other tools, Undo, Redo, opening a market or changing the tuning. Swapping two stalls of one ware changes nothing.
+- It never starts or pauses the storm, and changes nothing in the piece, its link, its recording or the count of cups. A browser that can't make sound gets no drop and no message.
+- The ticket doesn't lift the brief's rules for sound, so they hold for this note too:
+  - **Its drop is seen** to fall and splash.
+  - **A covered stall stays quiet,** and gets no drop. That goes by the tarps that are up as the drop would land. A row whose first stall is covered plays nothing.
+  - **In the rain it lands on the beat,** with the next step to be cued, and is mixed with that step's notes. So a crowded step turns it down with the rest, and a harder note in unison stands for both.
+- It waits up to two seconds for the speakers, as the storm does. After that it's dropped, and isn't saved up for later.
+
 ## Tarps that come and go
 
 - Each tarp has a **first and a last bar**, from 1 to 32, and is up from the start of one to the end of the other. Otherwise it catches and silences nothing, and doesn't overflow at the downpour. Tarps may share tiles if they share no bar. Stalls stand throughout.
@@ -38,7 +50,7 @@ The market that you last changed, in any tab, comes back after a reload. Listeni
 
 ## Where the brief was open
 
-- It asks for thunder, and also that each sound comes from a drop or a spill. Thunder is the one exception. It falls on the first beat of a bar, with its lightning. There's no other background sound, and no preview when you set out a stall.
+- It asks for thunder, and also that each sound comes from a drop or a spill. Thunder is the one exception. It falls on the first beat of a bar, with its lightning. There's no other background sound.
 - "On the beat" is taken to mean on a sixteenth.
 - You can change the market in the rain, and the water that's been caught stays on the hill. So what you hear after a change or a repeat is a live performance. A link, a recording or a jump on the timeline gives the piece as the present market would play it from the start.
 
