@@ -1,7 +1,7 @@
 // What a press, a drag and a release do to a market. A gesture changes nothing by itself, so one
 // that's interrupted can simply be dropped.
 import ./grid { Spot, column_count }
-import ./market { Market, Ware }
+import ./market { Market, Stall, Ware }
 import ./performance { markets_play_alike_until_they_differ, perform }
 import ./piece { Piece }
 import ./place { Place }
@@ -75,6 +75,14 @@ pub fn Gesture.applied_to(self, before: Market) -> Market {
   }
 
   market
+}
+
+// The stall that would be heard if the gesture ended now: the first that it set out, or the one
+// that it carried.
+pub fn Gesture.stall_set_out(self, before: Market) -> Stall? {
+  spot = if before.ware_at(@start) is none { @start } else { @end() }
+  ware = try @applied_to(before).ware_at(spot)
+  if before.ware_at(spot) == ware { none } else { Stall { spot, ware } }
 }
 
 // A step's notes are made from its beat and the tuning alone. `changed` has the gesture's tarps,

@@ -90,6 +90,36 @@ test "wares never disturb tarps, nor tarps wares" (
   expect after(market, :stall(:basin), points).tarps == market.tarps
 }
 
+// The ware, terrace and column of the stall that's heard after a drag through these points.
+fn stall_heard(market: Market, tool: Tool, points: [(Int, Int)]) -> (Ware, Int, Int)? {
+  places = points.map(point => Place { down: 100 * point.0 + 50, across: 100 * point.1 + 50 })
+  var gesture = Gesture(tool, places[0])
+  for place in places { gesture.move_to(place) }
+  stall = try gesture.stall_set_out(market)
+  (stall.ware, Int(stall.spot.terrace), Int(stall.spot.column))
+}
+
+test "the stall that's heard is the new one, the first of a row, or the one that's carried" {
+  market = sketch(["b", ".z"])
+  expect stall_heard(market, :stall(:rice), [(2, 3)]) == (Ware.rice, 2, 3)
+  expect stall_heard(market, :stall(:rice), [(1, 1)]) == (Ware.rice, 1, 1)
+  expect stall_heard(market, :stall(:rice), [(3, 9), (0, 0), (-3, 0)]) == (Ware.rice, 3, 9)
+  expect stall_heard(market, :stall(:rice), [(0, 0), (4, 4)]) == (Ware.basin, 4, 4)
+  expect stall_heard(market, :stall(:rice), [(0, 0), (1, 1)]) == (Ware.basin, 1, 1)
+}
+
+test "no stall is heard for one that's removed, a drag that changes nothing, or another tool" {
+  market = sketch(["b.bz"])
+  expect stall_heard(market, :stall(:basin), [(0, 0)]) is none
+  expect stall_heard(market, :stall(:rice), [(0, 0), (-1, each(0, 1, 3))]) is none
+  expect stall_heard(market, :stall(:rice), [(0, 0), (0, 3), (0, 0)]) is none
+  expect stall_heard(market, :stall(:rice), [(0, 0), (0, 2)]) is none
+  for tool in [Tool.tarp, Tool.broom, Tool.pick] {
+    expect stall_heard(market, tool, [(0, 0), (0, 3)]) is none
+      and stall_heard(market, tool, [(0, 1)]) is none
+  }
+}
+
 const wide = span(0, 0, 7, :right)
 const in_3_to_9 = sketch(["b"], timed: [TimedTarp { tarp: wide, first: 3, last: 9 }])
 

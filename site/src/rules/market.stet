@@ -14,6 +14,8 @@ pub table Ware | label: Str  | verb: Str {
   jerrycan     | "Jerrycan"  | "booms"
 }
 
+pub data Stall { spot: Spot, ware: Ware }
+
 // What stands on the hill, and what's stretched over it.
 pub type Market { pub readonly stalls: List<Ware?>, pub readonly tarps: List<TimedTarp> }
   claim @stalls.size == spot_count
