@@ -1,9 +1,9 @@
 // What the water strikes on one step. The sound and the splashes are both made from these.
 import ./grid { Spot, spots }
 import ./hill { Hill }
-import ./market { Ware }
+import ./market { Stall, Ware }
 import ./setup { Setup }
-import ./storm { Cups, Weather }
+import ./storm { Cups, Weather, early_cups }
 import ./tarp { Tarp }
 
 // `load` is what the tarp held before this step, with the water that has just struck this spot.
@@ -17,6 +17,10 @@ pub type Hit {
   pub readonly spill: Cups,
 }
   claim @rain + @spill > 0
+
+pub fn early_drop_on(stall: Stall) -> Hit {
+  Hit { spot: stall.spot, surface: :stall(stall.ware), rain: early_cups, spill: 0 }
+}
 
 // Whether water is landing on something at this spot.
 spec fn is_struck(spot: Spot, hill: Hill, setup: Setup, weather: Weather) -> Bool {

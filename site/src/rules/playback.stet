@@ -1,7 +1,7 @@
 // Gives each step of a performance its moment on the clock. Times are in seconds.
 import ./hill { Hill }
 import ./hit { hits }
-import ./performance { Beat, Performance }
+import ./performance { Beat, Performance, dry_beat }
 import ./piece { Piece }
 import ./storm { Bar, Step, bar_at, bar_count, weather_at }
 
@@ -18,6 +18,8 @@ const afterglow = 0.8
 const lead_in = 0.45
 
 pub data Cue { at: F64, length: F64, beat: Beat }
+
+pub fn Cue.is_in_sight(self, now: F64) -> Bool { now - @at < afterglow }
 
 pub type Playback {
   performance: Performance = Performance(),
@@ -102,10 +104,17 @@ pub fn Playback.cue_ahead(
   fresh
 }
 
+// A silent cue, for a drop that falls while the storm is stopped. Just after a pause the pulse may
+// yet carry on, so it takes the next step's moment.
+pub fn Playback.rest(self, now: F64, piece: Piece) -> Cue {
+  at = if @next_at < now + least_notice { now + lookahead } else { @next_at }
+  Cue { at, length: piece.step_seconds(), beat: dry_beat }
+}
+
 pub fn Playback.forget_faded(edit self, now: F64) {
   claim identical(@next_at, old @next_at) and identical(@performance, old @performance)
 
-  @cues.retain(cue => now - cue.at < afterglow)
+  @cues.retain(cue => cue.is_in_sight(now))
 }
 
 pub fn Playback.jump_to(edit self, step: Step, piece: Piece) {

@@ -38,6 +38,8 @@ pub const cloudburst_step = Phase.downpour.first_bar * steps_per_bar
 // The last bar is dry, and the traders tip out their tarps.
 pub const clearing_step = step_count - steps_per_bar
 
+pub const early_cups = 1
+
 // This is enough to fill even the widest tarp in one pass.
 const downpour_cups = max_width
 
@@ -77,7 +79,7 @@ pub fn weather_at(step: Step, easing: Easing) -> Weather {
 
   column = step % steps_per_bar
   match phase_at(step) {
-    :early => band(column, 1)
+    :early => band(column, early_cups)
     :darkening => band(column, 2)
     // The rain holds its breath for the last beat before the cloudburst.
     :thunder => band(column, if step < cloudburst_step - steps_per_beat { 3 } else { 0 })
