@@ -94,7 +94,12 @@ test "a stall shows at once, and a pause still shows each sound that's on its wa
   expect has_stall(tab, "rice", 5, 9)
   tab.click("Pause")
   expect tab.is_visible("Let it rain")
-  expect_splash_at(tab, start_of(1) + 0.56)
+
+  // The basin splashes on the first step, and the new sack on the second.
+  for (after, drops, splashes) in [(-0.06, 1, 0), (0.06, 1, 1), (0.09, 1, 1), (0.21, 0, 2)] {
+    wait_until(start_of(1) + 0.56 + after)
+    expect (tab.count(css(".drop")), tab.count(css(".splash"))) == (drops, splashes)
+  }
 }
 
 test "the lightning, the countdown and the timeline wait too, and nothing is cut short"

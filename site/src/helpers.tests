@@ -1,11 +1,14 @@
 import json
-import test_tabs { BrowserTab, css, wait }
+import test_tabs { BrowserTab, css, open_tab, wait }
 
 import ./audio/mix { Sound }
 import ./audio/speakers { Speakers, Timing }
-import ./rules/code { decode }
+import ./rules/code { decode, encode }
+import ./rules/market { Market }
 import ./rules/piece { Piece }
 import ./rules/score { Voice }
+
+pub fn open_market(market: Market) -> BrowserTab { open_tab("/#{encode(Piece { market })}") }
 
 // These measure the picture by hand, and not with the page's own layout.
 pub fn x_of(column: Int) -> F64 { 135.0 + 62.0 * F64(column) }
@@ -60,7 +63,7 @@ pub FakeSpeakers is Speakers {
   fn play(self, _sounds: [Sound], _at: F64) {}
 }
 
-// When a voice was heard, in milliseconds after the first step.
+// When a voice was heard, in milliseconds after the first step or note.
 pub fn times_of(voice: Voice) -> List<Int> {
   start = Speakers.play.calls[0].args.at
   Speakers.play.calls

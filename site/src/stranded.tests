@@ -42,7 +42,9 @@ test "a swept tarp's water waits in sight and in silence, and counts as falling"
   expect count(tab) == all_falling and is_stranded_at(tab, 0, 7)
   wait(5s)
   expect count(tab) == all_falling and is_stranded_at(tab, 0, 7)
-  expect Speakers.play.calls.is_empty()
+
+  // All that's been heard is the basin, as it was set out.
+  expect Speakers.play.calls.size == 1 and times_of(:stall(:basin)) == [0]
 }
 
 test "Undo puts the tarp back under its water, and Redo strands it again" {
@@ -63,7 +65,9 @@ test "stranded water is in sight all the way down, and strikes the basin on the 
     () => count(tab) == all_falling and tab.count(css(".stranded, .gush")) > 0,
     () => { play_to(tab, 5) },
   )
-  expect times_of(:stall(:basin)) == [750] and tab.count(css(".struck.basin")) == 1
+
+  // The basin was first heard as it was set out, 200 ms before the storm's first step.
+  expect times_of(:stall(:basin)) == [0, 200 + 750] and tab.count(css(".struck.basin")) == 1
   wait(150ms)
   expect count(tab) == "32 cups caught = 0 in tarps + 0 falling + 32 gone to sea"
   expect tab.count(css(".stranded")) == 0

@@ -4,15 +4,21 @@ import ./hill { Hill }
 import ./hit { Hit, hits }
 import ./market { Market }
 import ./storm {
-  Bar, Easing, Row, Step, Weather, bar_at, clearing_step, cloudburst_step, dry_row, phase_at, step_count,
-  weather_at,
+  Bar, Easing, Row, Step, Weather, bar_at, clearing_step, cloudburst_step, dry_row, phase_at,
+  step_count, weather_at,
 }
 
 // All that happens on one step. `gutter` is what lands at the foot of the hill.
 pub data Beat { step: Step, weather: Weather, hits: List<Hit>, gutter: Row, hill_before: Hill }
 
 // Nothing happens on this one, and it's too early in the storm for thunder.
-pub const dry_beat = Beat { step: 0, weather: Weather {}, hits: [], gutter: dry_row, hill_before: Hill() }
+pub const dry_beat = Beat {
+  step: 0,
+  weather: Weather {},
+  hits: [],
+  gutter: dry_row,
+  hill_before: Hill(),
+}
 
 // `step` is the next one to play.
 pub type Performance { pub readonly step: Int, pub readonly hill: Hill }

@@ -27,11 +27,11 @@ pub view Board() {
     aria-describedby="board-keys"
     on.pointerdown={press(event)}
     on.pointermove={move(event)}
-    on.pointerup={if lift(event) { editor.release() }}
+    on.pointerup={if lift(event) { let_go() }}
     on.pointercancel={if lift(event) { editor.cancel_drag() }}
     on.pointerleave={@is_cursor_shown = false}
     on.keydown={press_key(event)}
-    on.keyup={if event.key == "Shift" and @pointer is none { editor.release() }}
+    on.keyup={if event.key == "Shift" and @pointer is none { let_go() }}
     on.focus={if @pointer is none { @is_cursor_shown = true }}
     on.blur={leave()}
   >
@@ -99,6 +99,10 @@ fn lift(event: PointerEvent) -> Bool {
   true
 }
 
+fn let_go() {
+  if editor.release() is some(stall) { player.audition(stall) }
+}
+
 fn leave() {
   editor.cancel_drag()
   @pointer = none
@@ -115,7 +119,7 @@ fn press_key(event: KeyEvent) {
     " " => if not event.repeat { player.toggle() }
     "Enter" if not event.repeat => {
       if not editor.is_dragging { editor.press(Place.middle_of(@cursor), player.bar) }
-      editor.release()
+      let_go()
     }
     // The page's shortcut doesn't match while Shift is held.
     "Escape" if editor.is_dragging => editor.cancel_drag()

@@ -18,8 +18,8 @@ pub view Rain() {
     for index, drop in stranded(player.hill, player.setup) key index {
       <StrandedWater drop={drop}/>
     }
-    for index, drop in drops(player.playback.cues, player.now) key index { <Raindrop drop={drop}/> }
-    for index, splash in splashes(player.playback.cues, player.now) key index {
+    for index, drop in drops(player.cues, player.now) key index { <Raindrop drop={drop}/> }
+    for index, splash in splashes(player.cues, player.now) key index {
       <Spray splash={splash}/>
     }
   </g>

@@ -12,7 +12,7 @@ import ./sky { Clouds, Countdown, FairWeather, Invitation, Lightning }
 import ./tarps { PickedOutline, SpillPath, TarpPicture, WaitingOutline, WaitingTag }
 import ./wares { WarePicture }
 
-live squashed = squashes(player.playback.cues, player.now)
+live squashed = squashes(player.cues, player.now)
 live waiting = editor.piece.market.tarps.filter(it => it.is_waiting(player.bar))
 
 pub view Scene() {

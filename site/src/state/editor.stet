@@ -4,6 +4,7 @@ import storage
 import extra/undo
 import ../rules/code { decode, encode }
 import ../rules/gesture { Gesture, Tool }
+import ../rules/market { Stall }
 import ../rules/piece { Piece, Tempo }
 import ../rules/place { Place }
 import ../rules/presets { big_market }
@@ -62,7 +63,13 @@ pub fn drag_to(place: Place) {
   if edit @gesture is some(held) { held.move_to(place) }
 }
 
-pub fn release() { change_to(@piece) }
+// Returns the stall to be heard, if the gesture set one out.
+pub fn release() -> Stall? {
+  stall = @gesture?.stall_set_out(@settled.market)
+  change_to(@piece)
+  stall
+}
+
 pub fn cancel_drag() { @gesture = none }
 
 pub fn change_to(next: Piece) {

@@ -4,24 +4,30 @@ import widgets/toasts
 import ../audio/clock_link { ClockLink }
 import ../audio/mix { mix }
 import ../audio/speakers { Speakers, read_clock }
+import ../rules/audition { Auditions }
+import ../rules/market { Stall }
 import ../rules/picture_clock { PictureClock }
 import ../rules/playback { Cue, Playback }
 import ../rules/score { notes }
-import ../rules/storm { Bar, Step, steps_per_bar }
+import ../rules/storm { Bar, Step, bar_at, steps_per_bar }
 import ./editor
 
-// How many seconds the storm waits for the speakers, before it goes on in silence.
+// How many seconds the speakers are given to start, before the page goes on without them.
 const longest_wait = 2.0
 
 pub var playback = Playback()
 pub var is_playing = false
 pub var is_looping = false
 
+var auditions = Auditions()
 var clock_link = ClockLink()
 var picture_clock = PictureClock()
 
 // The moment that the picture shows, which is the one that's being heard.
 pub live now = @picture_clock.now
+
+// All that's seen to fall and splash.
+pub live cues = @playback.cues + @auditions.cues
 
 pub live step = @playback.step(@now)
 pub live bar = @playback.bar(@now)
@@ -46,21 +52,48 @@ pub fn toggle_loop() { @is_looping = not @is_looping }
 pub fn jump_to(target: Step) { @playback.jump_to(target, editor.piece) }
 pub fn jump_to_bar(target: Bar) { jump_to((target - 1) * steps_per_bar) }
 
+// Lets a stall that's been set out be heard. This has to be called from the gesture itself, which
+// is when a browser lets the speakers start.
+pub fn audition(stall: Stall) {
+  if Speakers.switch_on() { @auditions.add(stall) }
+}
+
 // This uses a timer, since a hidden tab gets no frames and should still keep time.
 task keep_time {
   run while @is_playing
 
-  // Steps that are cued before the speakers have started would be lost.
-  started = read_clock()
-  while Speakers.timing() is none and read_clock() - started < longest_wait { await sleep(25ms) }
-
+  await wait_for_speakers()
   while not @playback.is_over() {
-    cues = @playback.cue_ahead(read_clock(), editor.piece, @is_looping, lag: @picture_clock.lag())
-    for cue in cues { sound(cue) }
+    due = @playback.cue_ahead(read_clock(), editor.piece, @is_looping, lag: @picture_clock.lag())
+    for cue in due {
+      sound(@auditions.join(cue, editor.piece.market, bar_at(cue.beat.step)))
+    }
+
     await sleep(25ms)
   }
 
   @is_playing = false
+}
+
+// With no step to join, a stall's drop falls by itself.
+task drip {
+  run while not @is_playing and not @auditions.waiting.is_empty()
+  restart on @auditions.waiting.size
+
+  if not await wait_for_speakers() { return @auditions.give_up() }
+  rest = @playback.rest(read_clock(), editor.piece)
+  sound(@auditions.join(rest, editor.piece.market, @playback.bar(rest.at)))
+}
+
+// Whatever is cued before the speakers have started is lost. Returns whether they have.
+fn wait_for_speakers() -> ignorable Bool {
+  started = read_clock()
+  while Speakers.timing() is none {
+    if read_clock() - started >= longest_wait { return false }
+    await sleep(25ms)
+  }
+
+  true
 }
 
 fn sound(cue: Cue) {
@@ -83,12 +116,13 @@ fn sound(cue: Cue) {
 
 // After a pause, the drops that are already falling are seen to land.
 task animate {
-  run while not @playback.cues.is_empty()
+  run while not @cues.is_empty()
 
   loop {
     _ = await Window.next_frame()
     wait = picture_wait()
     @picture_clock.follow(read_clock(), wait)
+    @auditions.forget_faded(@now)
     if not @is_playing { @playback.forget_faded(@now) }
   }
 }

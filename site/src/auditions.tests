@@ -1,0 +1,191 @@
+// A stall is heard as it's set out. Terraces and columns count from 0 here.
+import test_tabs { BrowserTab, css, open_tab, wait }
+
+import ./audio/mix { Sound }
+import ./audio/speakers { Speakers, read_clock }
+import ./helpers { FakeSpeakers, click_tile, drag, has_stall, open_market, point, x_of, y_of }
+import ./rules/market { Market, Ware }
+import ./rules/sketch { sketch, span }
+
+with test_tabs, Speakers = FakeSpeakers {}
+
+fn sounds() -> List<Sound> { Speakers.play.calls.flat_map(call => call.args.sounds) }
+
+// Each stall that's been played, with its terrace's pitch in cents above the lowest.
+fn heard() -> List<(Ware, Int)> {
+  sounds().map(sound => {
+    :stall(ware) = sound.voice else panic("only stalls are played")
+    octave = if ware is :rice | :zinc { 2400.0 } else { 1200.0 }
+    (ware, (octave * sound.rate.log2()).round().to_int_clamped())
+  })
+}
+
+// Call this on letting go. By 0.6 s later just these have been heard, since the page was opened.
+fn expect_heard(stalls: List<(Ware, Int)>) {
+  let_go = read_clock()
+  wait(600ms)
+  expect heard() == stalls
+  expect Speakers.play.calls.all(call => call.args.at <= let_go + 0.6)
+}
+
+test "the first stalls on a fresh page are heard, and the storm then plays the same notes" {
+  tab = open_market(Market())
+  tab.click("Basin")
+  click_tile(tab, 5, 0)
+  expect_heard([(:basin, 0)])
+  click_tile(tab, 0, 0)
+  expect_heard([(:basin, 0), (:basin, 1200)])
+  expect tab.is_visible("Bar 1 of 32") and tab.is_visible("Let it rain")
+
+  tab.click("Let it rain")
+  wait(300ms)
+  expect Speakers.play.calls[2].args.sounds == [sounds()[1], sounds()[0]]
+}
+
+test "a tuning is chosen in silence, and two quick stalls are both heard in it" {
+  tab = open_market(Market())
+  tab.type("Tuning", "Sunday hymn (wide)")
+  expect_heard([])
+  tab.click("Bottles")
+  click_tile(tab, 5, 1)
+  wait(100ms)
+  click_tile(tab, 0, 8)
+  expect_heard([(:bottles, 0), (:bottles, 1900)])
+}
+
+test "a changed ware is heard, and removing it, Undo and Redo are silent" {
+  tab = open_market(sketch(["", "", "....b"]))
+  tab.click("Rice sack")
+  click_tile(tab, 2, 4)
+  expect_heard([(:rice, 700)])
+  click_tile(tab, 2, 4)
+  expect tab.count(css(".stall")) == 0
+  tab.click("Undo")
+  expect has_stall(tab, "rice", 2, 4)
+  expect_heard([(:rice, 700)])
+  tab.click("Redo")
+  expect tab.count(css(".stall")) == 0
+  expect_heard([(:rice, 700)])
+}
+
+test "a row plays its first stall on letting go, and one that's given up plays nothing" {
+  tab = open_market(Market())
+  tab.click("Calabash")
+  point(tab, 3, 0)
+  tab.pointer_down()
+  point(tab, 1, 7)
+  expect_heard([])
+  tab.pointer_up()
+  expect_heard([(:calabash, 400)])
+
+  stalls = tab.count(css(".stall"))
+  point(tab, 5, 0)
+  tab.pointer_down()
+  point(tab, 5, 4)
+  tab.press("escape")
+  tab.pointer_up()
+  expect_heard([(:calabash, 400)])
+  expect tab.count(css(".stall")) == stalls
+}
+
+test "a carried stall is heard on its new tile, but not if it's brought back or thrown away" {
+  tab = open_market(sketch(["", "..j", "", "", "", "b"]))
+  tab.click("Zinc roof")
+  drag(tab, (5, 0), (1, 2))
+  expect has_stall(tab, "basin", 1, 2) and has_stall(tab, "jerrycan", 5, 0)
+  expect_heard([(:basin, 900)])
+
+  tab.pointer_down()
+  for column in [4, 2] { point(tab, 1, column) }
+  tab.pointer_up()
+  expect has_stall(tab, "basin", 1, 2)
+  drag(tab, (1, 2), (-2, 2))
+  expect tab.count(css(".stall.basin")) == 0
+  expect_heard([(:basin, 900)])
+}
+
+test "by keys, Enter plays its stall and a row plays one" {
+  tab = open_market(Market())
+  tab.focus(css(".board"))
+  for key in ["3", "enter"] { tab.press(key) }
+  expect_heard([(:zinc, 1200)])
+  tab.press("down")
+  tab.key_down("shift")
+  for _ in 0..3 { tab.press("right") }
+  expect_heard([(:zinc, 1200)])
+  tab.key_up("shift")
+  expect_heard([(:zinc, 1200), (:zinc, 900)])
+  expect tab.count(css(".stall.zinc")) == 5
+}
+
+test "a finger plays a stall as it lifts, and not if it's interrupted" {
+  tab = open_market(Market())
+  tab.click("Jerrycan")
+  tab.finger_down(css(".board"), x_of(5), y_of(4, 5))
+  tab.cancel_touch()
+  tab.finger_down(css(".board"), x_of(5), y_of(3, 5))
+  expect_heard([])
+  tab.finger_up()
+  expect_heard([(:jerrycan, 400)])
+}
+
+test "in a later bar a stall has bar 1's strength, and the storm stays where it was" {
+  tab = open_market(Market())
+  tab.click("Markets")
+  tab.click("Open Big Market")
+  tab.click("Bar 5")
+  tab.click("Zinc roof")
+  expect_heard([])
+  click_tile(tab, 4, 0)
+  expect_heard([(:zinc, 200)])
+  expect tab.texts(css(".ledger > *"))
+    == ["Bar 5 of 32", "40 cups caught = 3 in tarps + 21 falling + 16 gone to sea"]
+
+  for bar in ["Bar 5", "Bar 1"] {
+    for button in [bar, "Let it rain"] { tab.click(button) }
+    wait(260ms)
+    tab.click("Pause")
+    wait(1s)
+  }
+
+  roofs = sounds().filter(sound => sound.voice == :stall(:zinc))
+  expect roofs.size == 3 and roofs[1].gain > roofs[0].gain and roofs[2] == roofs[0]
+}
+
+test "a browser that can't make sound sets out stalls with no drop and no message" {
+  for _ in 0..3 { Speakers.switch_on.answer_next(false) }
+  tab = open_market(Market())
+  tab.click("Basin")
+  for column in 0..3 { click_tile(tab, 5, column) }
+  always(() => tab.count(css(".drop, .splash")) == 0, () => expect_heard([]))
+  expect tab.count(css(".stall")) == 3 and not tab.has_text(css("body"), "can't make sound")
+}
+
+test "the other tools are silent, and so is a stall that's set out under a tarp" {
+  tab = open_market(sketch(["bb"], [span(2, 0, 3, :right)]))
+  for tool in ["Broom", "Tarpaulin", "Set bars"] {
+    tab.click(tool)
+    click_tile(tab, 0, 0)
+  }
+
+  tab.click("Basin")
+  click_tile(tab, 2, 1)
+  expect has_stall(tab, "basin", 2, 1)
+  always(() => tab.count(css(".drop, .splash")) == 0, () => expect_heard([]))
+}
+
+test "a drop is seen to fall and splash as the note sounds, with no rain or thunder around it" {
+  tab = open_market(Market())
+  for button in ["Thunder", "Rice sack"] { tab.click(button) }
+  click_tile(tab, 5, 10)
+  wait(220ms)
+  expect tab.count(css(".drop[transform^='translate(651.0 3']")) == 1
+  expect tab.count(css(".splash, .struck, .band")) == 0
+  wait(60ms)
+  expect heard() == [(Ware.rice, 0)]
+  expect Speakers.play.calls[0].args.at.is_near(read_clock() - 0.03, 0.005)
+  expect tab.count(css(".splash[transform^='translate(651.0 390.0)']")) == 1
+  expect tab.count(css(".struck.rice")) == 1 and tab.count(css(".drop, .band, .bolt")) == 0
+  wait(500ms)
+  expect tab.count(css(".splash, .struck")) == 0
+}
