@@ -3,9 +3,12 @@ import test_tabs { BrowserTab, css, open_tab, wait }
 
 import ./audio/mix { Sound }
 import ./audio/speakers { Speakers, read_clock }
-import ./helpers { FakeSpeakers, click_tile, drag, has_stall, open_market, point, x_of, y_of }
+import ./helpers {
+  FakeSpeakers, click_tile, drag, has_stall, open_market, play_to, point, times_of, x_of, y_of,
+}
 import ./rules/market { Market, Ware }
 import ./rules/sketch { sketch, span }
+import ./rules/timed_tarp { TimedTarp }
 
 with test_tabs, Speakers = FakeSpeakers {}
 
@@ -25,7 +28,9 @@ fn expect_heard(stalls: List<(Ware, Int)>) {
   let_go = read_clock()
   wait(600ms)
   expect heard() == stalls
-  expect Speakers.play.calls.all(call => call.args.at <= let_go + 0.6)
+  expect Speakers.play.calls.all(
+    call => call.args.sounds.is_empty() or call.args.at <= let_go + 0.6
+  )
 }
 
 test "the first stalls on a fresh page are heard, and the storm then plays the same notes" {
@@ -188,4 +193,63 @@ test "a drop is seen to fall and splash as the note sounds, with no rain or thun
   expect tab.count(css(".struck.rice")) == 1 and tab.count(css(".drop, .band, .bolt")) == 0
   wait(500ms)
   expect tab.count(css(".splash, .struck")) == 0
+}
+
+test "in the rain each stall is heard on a step, within 0.6 s at the slowest tempo" {
+  set_time_limit(120s)
+  tab = open_market(Market())
+  tab.type("Wind", "70")
+  tab.focus(css(".board"))
+  for _ in 0..15 { tab.press("right") }
+  for key in ["1", "p"] { tab.press(key) }
+
+  // These are all in the last column, which the rain doesn't reach in time.
+  var let_go = List<F64>()
+  for gap in [0ms, 240ms, 30ms, 130ms, 410ms, 190ms] {
+    wait(gap)
+    let_go.push(read_clock())
+    for key in ["enter", "down"] { tab.press(key) }
+  }
+
+  wait(600ms)
+  expect heard() == [1200, 900, 700, 400, 200, 0].map(cents => (Ware.basin, Int(cents)))
+  times = Speakers.play.calls.flat_map(call => call.args.sounds.map(_ => call.args.at))
+  for index, at in times { expect let_go[index] < at <= let_go[index] + 0.6 }
+  for step, call in Speakers.play.calls {
+    expect call.args.at.is_near(Speakers.play.calls[0].args.at + F64(step) * 15.0 / 70.0, 0.0005)
+  }
+
+  expect tab.is_visible("Pause")
+}
+
+test "a drop that lands with the rain on its own stall makes one note" {
+  tab = open_market(Market())
+  tab.click("Basin")
+  play_to(tab, 0)
+  click_tile(tab, 0, 2)
+  expect_heard([(:basin, 1200)])
+  expect times_of(:stall(:basin)) == [300]
+}
+
+test "a stall is still heard once if the storm is paused before its drop is cued" {
+  tab = open_market(Market())
+  tab.click("Basin")
+  play_to(tab, 0)
+  click_tile(tab, 0, 15)
+  tab.click("Pause")
+  expect_heard([(:basin, 1200)])
+  expect times_of(:stall(:basin)) == [300]
+}
+
+test "a drop goes by the tarps of the bar in which it lands" {
+  set_time_limit(120s)
+  leaving = TimedTarp { tarp: span(0, 9, 9, :left), first: 1, last: 1 }
+  coming = TimedTarp { tarp: span(1, 9, 9, :left), first: 2, last: 2 }
+  tab = open_market(sketch([], timed: [leaving, coming]))
+  tab.click("Basin")
+  play_to(tab, 14)
+  expect tab.is_visible("Bar 1 of 32")
+  for terrace in [0, 1] { click_tile(tab, terrace, 9) }
+  wait(600ms)
+  expect sounds().filter(it => it.voice == :stall(:basin)).map(it => it.rate) == [2.0]
 }

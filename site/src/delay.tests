@@ -102,6 +102,19 @@ test "a stall shows at once, and a pause still shows each sound that's on its wa
   }
 }
 
+test "a stall that's set out splashes as it's heard, while the storm is stopped"
+    with test_tabs, Speakers = LateSpeakers { late_by: each(0.0, 0.56) } {
+  delay = Speakers.timing()?.delay else panic("it's reported")
+  tab = open_tab("/#{encode(Piece {})}")
+  tab.focus(css(".board"))
+  for start in [0.0, 3.0] {
+    wait_until(start)
+    for key in ["1", "enter", "right"] { tab.press(key) }
+    expect_splash_at(tab, start + 0.25 + delay)
+    expect (Speakers.play.calls.last()?.args.at else 0.0).is_near(7.25 + start, 0.0005)
+  }
+}
+
 test "the lightning, the countdown and the timeline wait too, and nothing is cut short"
     with test_tabs, Speakers = LateSpeakers { late_by: 0.56 } {
   tab = rain_on_a_basin()

@@ -1,9 +1,10 @@
 // Some speakers, such as wireless ones, take a while to start after the first press.
-import test_tabs { open_tab, wait }
+import test_tabs { css, open_tab, wait }
 
 import ./audio/mix { Sound, mix }
-import ./audio/speakers { Speakers, Timing }
-import ./helpers { prompt, times_of }
+import ./audio/speakers { Speakers, Timing, read_clock }
+import ./helpers { open_market, prompt, times_of }
+import ./rules/market { Market }
 import ./rules/performance { perform }
 import ./rules/presets { big_market }
 import ./rules/score { notes }
@@ -50,4 +51,32 @@ test "the storm goes on in silence if the speakers don't start"
   tab.click("Let it rain")
   let_pass(5s)
   expect tab.is_visible("Bar 2 of 32") and Speakers.play.calls.is_empty()
+}
+
+// On the top terrace, a tenth of a second apart.
+fn set_out_by_keys(wares: [Str]) {
+  tab = open_market(Market())
+  tab.focus(css(".board"))
+  for ware in wares {
+    for key in [ware, "enter", "right"] { tab.press(key) }
+    let_pass(100ms)
+  }
+}
+
+test "stalls that are set out while the speakers start are heard once they have"
+    with test_tabs, Speakers = SlowSpeakers { wake_at: Clock.now() + each(500ms, 1950ms) } {
+  set_out_by_keys(["1", "2", "1"])
+  while Speakers.timing() is none { wait(25ms) }
+  woke = read_clock()
+  let_pass(3s)
+  expect Speakers.play.calls.size == 1 and woke < Speakers.play.calls[0].args.at <= woke + 0.6
+  expect Speakers.play.calls[0].args.sounds.map(it => it.voice)
+    == [:stall(:basin), :stall(:bottles)]
+}
+
+test "a stall's note isn't saved up for speakers that start long after"
+    with test_tabs, Speakers = SlowSpeakers { wake_at: Clock.now() + 3s } {
+  set_out_by_keys(["1"])
+  let_pass(5s)
+  expect Speakers.play.calls.is_empty()
 }
