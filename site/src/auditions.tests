@@ -253,3 +253,9 @@ test "a drop goes by the tarps of the bar in which it lands" {
   wait(600ms)
   expect sounds().filter(it => it.voice == :stall(:basin)).map(it => it.rate) == [2.0]
 }
+
+test "the help says that a stall is heard as it's set out" {
+  tab = open_market(Market())
+  tab.click("How it plays")
+  expect tab.has_text(css(".lessons"), "As you set out a stall, one drop falls on it")
+}

@@ -9,6 +9,7 @@ pub view HelpDialog(on.close) {
       <li>
         <b>"Arrange a groove. "</b>
         "The rain crosses the market once a bar, and sounds every open stall. The tiles change color on each beat."
+        " As you set out a stall, one drop falls on it so that you can hear it, unless it's under a tarp."
       </li>
       <li>
         <b>"Stretch a tarp. "</b>
