@@ -1,25 +1,30 @@
 // This listens to real samples, from Chromium's own Web Audio.
-import test_tabs { open_tab, wait }
+import test_tabs { BrowserTab, open_tab, wait }
 
 import ./audio/voices { recipe_for }
+import ./helpers { click_tile, saved_piece }
 import ./rules/code { encode }
+import ./rules/grid { Spot }
 import ./rules/market { Ware }
 import ./rules/piece { Piece }
-import ./rules/presets { presets }
+import ./rules/presets { big_market, presets }
 import ./rules/sketch { sketch, span }
 import ./rules/timed_tarp { TimedTarp }
 
 with test_tabs
 
-fn recording_of(piece: Piece) -> List<u8> {
-  tab = open_tab("/#{encode(piece)}")
+fn recording_of(piece: Piece) -> List<u8> { record_in(open_tab("/#{encode(piece)}")) }
+
+fn record_in(tab: BrowserTab) -> List<u8> {
+  // Tabs share their downloads.
+  earlier = tab.downloads().size
   tab.click("Share")
   tab.click("Download the sound")
 
   // Rendering takes real time, which the page's clock doesn't count. The test's own limit does.
-  while tab.downloads().is_empty() { wait(100ms) }
-  expect tab.downloads().size == 1
-  tab.downloads()[0].body
+  while tab.downloads().size == earlier { wait(100ms) }
+  expect tab.downloads().size == earlier + 1
+  tab.downloads()[earlier].body
 }
 
 // The left channel's peak in the ten milliseconds from `start`.
@@ -124,4 +129,27 @@ test "a recording has a stall covered in just its tarp's bars, and then the tarp
   // The sack is struck on the third step of bar 7, and harder than by the rain.
   expect peak(file, 2400ms * 6 + 300ms) > peak(file, 2400ms * 7 + 1050ms)
   expect peak(file, 2400ms * 6 + 300ms) > 2 * peak(file, 2400ms * 7 + 300ms)
+}
+
+test "hearing a stall leaves nothing in the piece, or in a recording that's made straight away" {
+  set_time_limit(120s)
+  var piece = copy big_market
+  piece.market.set_stall(Spot { terrace: 4, column: 0 }, :zinc)
+  tab = open_tab("/")
+  for button in ["Bar 5", "Zinc roof"] { tab.click(button) }
+  click_tile(tab, 4, 0)
+  (made, linked) = (record_in(tab), recording_of(piece))
+  expect saved_piece(tab) == piece
+  expect tab.value("Link").ends_with("#{encode(piece)}")
+  expect made.size == linked.size
+  differences = List.filled_by((made.size - 44) / 2, index => {
+    (sample_at(made, index) - sample_at(linked, index)).abs()
+  })
+
+  // Chromium's rounding differs this much even between two recordings of one link.
+  expect differences.all(it => it <= 1)
+}
+
+fn sample_at(file: [u8], index: Int) -> Int {
+  Int(i16.wrap(file.le16(44 + 2 * index) else panic("it's too short")))
 }
