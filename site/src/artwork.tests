@@ -49,8 +49,8 @@ test "a ware's button, its preview, its stall and its voice all go together" {
   expect pictures_in(tab, ".stall") == [ware] and pictures_in(tab, ".board").is_empty()
   play_to(tab, 1)
 
-  // It's heard as it's set out, 200 ms before the storm's first step, and then on the second.
-  expect times_of(:stall(ware)) == [0, 200 + 150]
+  // It's heard as it's set out, 350 ms before the storm's first step, and then on the second.
+  expect times_of(:stall(ware)) == [0, 350 + 150]
 }
 
 test "each ware stands on its ledge, and fills its tile without spilling over" {

@@ -47,6 +47,16 @@ test "the first stalls on a fresh page are heard, and the storm then plays the s
   expect Speakers.play.calls[2].args.sounds == [sounds()[1], sounds()[0]]
 }
 
+test "picking a ware gets the speakers ready, in silence" {
+  tab = open_market(Market())
+  tab.click("Broom")
+  expect_heard([])
+  expect Speakers.switch_on.calls.is_empty()
+  tab.click("Basin")
+  expect_heard([])
+  expect Speakers.switch_on.calls.size == 1
+}
+
 test "a tuning is chosen in silence, and two quick stalls are both heard in it" {
   tab = open_market(Market())
   tab.type("Tuning", "Sunday hymn (wide)")
@@ -158,7 +168,8 @@ test "in a later bar a stall has bar 1's strength, and the storm stays where it 
 }
 
 test "a browser that can't make sound sets out stalls with no drop and no message" {
-  for _ in 0..3 { Speakers.switch_on.answer_next(false) }
+  // They're tried for the ware that's picked, and for each stall.
+  for _ in 0..4 { Speakers.switch_on.answer_next(false) }
   tab = open_market(Market())
   tab.click("Basin")
   for column in 0..3 { click_tile(tab, 5, column) }
@@ -183,7 +194,7 @@ test "a drop is seen to fall and splash as the note sounds, with no rain or thun
   tab = open_market(Market())
   for button in ["Thunder", "Rice sack"] { tab.click(button) }
   click_tile(tab, 5, 10)
-  wait(220ms)
+  wait(70ms)
   expect tab.count(css(".drop[transform^='translate(651.0 3']")) == 1
   expect tab.count(css(".splash, .struck, .band")) == 0
   wait(60ms)

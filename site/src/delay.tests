@@ -110,8 +110,8 @@ test "a stall that's set out splashes as it's heard, while the storm is stopped"
   for start in [0.0, 3.0] {
     wait_until(start)
     for key in ["1", "enter", "right"] { tab.press(key) }
-    expect_splash_at(tab, start + 0.25 + delay)
-    expect (Speakers.play.calls.last()?.args.at else 0.0).is_near(7.25 + start, 0.0005)
+    expect_splash_at(tab, start + 0.1 + delay)
+    expect (Speakers.play.calls.last()?.args.at else 0.0).is_near(7.1 + start, 0.0005)
   }
 }
 

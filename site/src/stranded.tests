@@ -66,8 +66,8 @@ test "stranded water is in sight all the way down, and strikes the basin on the 
     () => { play_to(tab, 5) },
   )
 
-  // The basin was first heard as it was set out, 200 ms before the storm's first step.
-  expect times_of(:stall(:basin)) == [0, 200 + 750] and tab.count(css(".struck.basin")) == 1
+  // The basin was first heard as it was set out, 350 ms before the storm's first step.
+  expect times_of(:stall(:basin)) == [0, 350 + 750] and tab.count(css(".struck.basin")) == 1
   wait(150ms)
   expect count(tab) == "32 cups caught = 0 in tarps + 0 falling + 32 gone to sea"
   expect tab.count(css(".stranded")) == 0

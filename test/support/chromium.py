@@ -67,6 +67,9 @@ def run(script, address, card):
     with tempfile.TemporaryDirectory(ignore_cleanup_errors=True) as profile:
         flags = ["--headless", "--no-sandbox", "--disable-gpu", "--disable-dev-shm-usage"]
         flags += ["--disable-background-networking", f"--user-data-dir={profile}"]
+
+        # A script's presses aren't a person's, which a browser would wait for.
+        flags += ["--autoplay-policy=no-user-gesture-required"]
         browser = subprocess.Popen(
             [chromium, *flags, f"http://127.0.0.1:{server.server_port}{address}"],
             stdout=subprocess.DEVNULL,

@@ -42,7 +42,7 @@ pub fn read_clock() -> F64 { F64(Clock.monotonic_micros()) / 1e6 }
 
 fn open_output() -> Bool {
   if @output is none and window.supports("AudioContext") {
-    fresh = AudioContext()
+    fresh = AudioContext() catch _ { return false }
     @output = Output { context: fresh, kit: Kit(), street: open_street(fresh) }
   }
 
@@ -69,5 +69,6 @@ fn schedule(sounds: [Sound], at: F64) {
 action resume(context: AudioContext) {
   overlap if running
 
-  await context.resume()
+  // If the device refuses, its clock stays stopped, and `timing` says so.
+  await context.resume() catch _ {}
 }

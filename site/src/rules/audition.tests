@@ -67,5 +67,5 @@ test "a drop that falls in a pause is on the pulse if that goes on, and before i
 
   resumed = set_out + F64(until_play) / 500.0
   cues = [0.0, 0.15, 0.3].flat_map(later => playback.cue_ahead(resumed + later, piece, false))
-  expect cues[0].at == lands or cues[0].at > lands + 0.19
+  expect cues[0].at == lands or cues[0].at > lands + 0.34
 }

@@ -11,6 +11,9 @@ pub const lookahead = 0.25
 // With less notice than this, a drop would land unseen and its sound could be late.
 const least_notice = 0.06
 
+// A drop that falls by itself answers the hand, so it's given little more than that.
+const lone_notice = 0.1
+
 // A step is kept this long after it lands, while its splashes and its lightning fade.
 const afterglow = 0.8
 
@@ -107,7 +110,7 @@ pub fn Playback.cue_ahead(
 // A silent cue, for a drop that falls while the storm is stopped. Just after a pause the pulse may
 // yet carry on, so it takes the next step's moment.
 pub fn Playback.rest(self, now: F64, piece: Piece) -> Cue {
-  at = if @next_at < now + least_notice { now + lookahead } else { @next_at }
+  at = if @next_at < now + least_notice { now + lone_notice } else { @next_at }
   Cue { at, length: piece.step_seconds(), beat: dry_beat }
 }
 

@@ -58,6 +58,15 @@ pub fn audition(stall: Stall) {
   if Speakers.switch_on() { @auditions.add(stall) }
 }
 
+// Making the voices could take up all the time that the first stall's note is allowed. So that's
+// done when a ware is picked, once its button has been drawn.
+task warm_up {
+  run while editor.tool is :stall(_)
+
+  await sleep(50ms)
+  _ = Speakers.switch_on()
+}
+
 // This uses a timer, since a hidden tab gets no frames and should still keep time.
 task keep_time {
   run while @is_playing
