@@ -23,7 +23,7 @@ The market that you last changed, in any tab, comes back after a reload. Listeni
 
 ## Hearing a stall as it's set out
 
-- When you let go, **one drop of early rain** falls on the stall that you set out. It plays its ware, at its terrace's pitch in the present tuning and at bar 1's strength, within 0.6 s, not counting the speakers' own start and delay.
+- When you let go, **one drop of early rain** falls on the stall that you set out. It plays its ware, at its terrace's pitch in the present tuning and at bar 1's strength, within 0.6 s, not counting the speakers' own start and delay. While the storm is stopped it usually takes 0.1 s.
 - A gesture gives one note at most: the new stall for a click, the first for a row, and the carried one on its new tile. Stalls in quick succession each get theirs, though two alike at one moment may sound as one.
 - Nothing is played for removing a stall, a drag that's given up or changes nothing, the other tools, Undo, Redo, opening a market or changing the tuning. Swapping two stalls of one ware changes nothing.
 - It never starts or pauses the storm, and changes nothing in the piece, its link, its recording or the count of cups. A browser that can't make sound gets no drop and no message.
@@ -31,7 +31,7 @@ The market that you last changed, in any tab, comes back after a reload. Listeni
   - **Its drop is seen** to fall and splash.
   - **A covered stall stays quiet,** and gets no drop. That goes by the tarps that are up as the drop would land. A row whose first stall is covered plays nothing.
   - **In the rain it lands on the beat,** with the next step to be cued, and is mixed with that step's notes. So a crowded step turns it down with the rest, and a harder note in unison stands for both.
-- It waits up to two seconds for the speakers, as the storm does. After that it's dropped, and isn't saved up for later.
+- Picking a ware gets the speakers ready, in silence. If they're still starting, notes wait up to two seconds from the latest stall, as the storm does, and then sound together. After that they're dropped, and aren't saved up for later.
 
 ## Tarps that come and go
 
@@ -74,7 +74,9 @@ These are proved, for every market, and even if it's changed between any two ste
 - **A stall's note has its terrace's pitch,** and a higher terrace's is higher. Each tuning's own intervals are only tested.
 - **A tarp goes down a note for each fifth that it fills,** so a fuller one is never higher. A drop's note goes by what the gauge read before the step, plus the water that lands on its own tile. So drops that strike one tarp on the same step don't count each other's water.
 - **The mix neither adds nor drops a sound,** except that notes in unison are played once, by the hardest struck. Turning a pitch into a playback speed is only tested, and so is all loudness: that no sound is turned down to nothing, that more water never makes a step quieter, and that the cloudburst tops the claps before it.
-- **The speakers are given nothing but the mix of a step's notes.** That rests on Stet's experimental model of a page, and doesn't cover code that goes to Web Audio without the Speakers port. That every step is sent to them is only tested.
+- **The speakers are given nothing but the mix of a step's notes.** That rests on Stet's experimental model of a page, and doesn't cover code that goes to Web Audio without the Speakers port. That every step is sent to them is only tested. A stall that's set out adds its drop to a step, or has a silent one to itself while the storm is stopped.
+- **A gesture has one stall to be heard exactly when it leaves a tile with a new one.** That's the pressed tile's, or the carried one on its new tile. That the page asks on letting go, and at no other time, is only tested.
+- **That stall gets one drop, the same as the early rain's in bar 1,** unless it's covered. The step that it joins keeps its moment and all of its own water, and the picture is given the same drop. While the storm is stopped it brings no other sound, and is on the pulse if that could still carry on. That the page gives it the right bar and tuning, and that it leaves the piece, the link and the recording alone, are only tested.
 
 **The beat**
 
@@ -99,6 +101,7 @@ These are only tested:
 - **Each splash is within 60 ms of when it's heard,** with a delay of up to 0.6 s. On a long buffer that's from the second bar on. test/seen_and_heard.py watches whole storms on the built site, with simulated buffers of up to 186 ms, and finds no step off the beat. If the delay changes, the picture stands still or runs at double speed, and is back in step within a second.
 - **Each drop or spill is seen** to arrive and splash as its note sounds. That's tried through the whole storm of each ready-made market, and frame by frame under random tarps, while tarps, stalls, tempo and easing change and the storm is paused, repeated and jumped. Those tests read the positions that the page is given, and a few others read the page.
 - **Every caught cup that hasn't gone to sea is in the picture:** on a gauge, in a hanging drop or in a gush. That's tried frame by frame while the tarps come and go or are changed at random, in the rain and out of it, and whatever the delay.
+- **A stall is heard within 0.6 s of letting go,** by pointer, touch and keys, in the rain at the slowest tempo, and on speakers that are slow to start. test/first_note.py times it on a freshly loaded page with Chromium's own clocks, in the largest market too, and tries browsers whose sound is missing or broken. Making the voices holds the page up once, for about 0.2 s on a desktop, when a ware is first picked. A stall that's set out in that time waits for it, so on a much slower device that one could be late.
 - A tarp is seen to go up within 60 ms of its bar line, with a delay of 560 ms. A waiting tarp's tag hides no stall or gauge, with up to four on a tile.
 - The largest market, with 3,072 tarps, opens, jumps and plays its last bar in test/largest_market.py.
 - Whole storms on random markets, with tarps that come and go, give the same notes as a slow, plain model. How much it rains on each step rests on examples.

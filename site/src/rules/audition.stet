@@ -17,6 +17,26 @@ pub fn Auditions.give_up(edit self) { @waiting.clear() }
 
 // Returns the cue with a drop added for each waiting stall that has no tarp over it in `bar`.
 pub fn Auditions.join(edit self, take cue: Cue, market: Market, bar: Bar) -> Cue {
+  spec open = (old @waiting).filter(stall => market.tarp_over(stall.spot, bar) is none)
+  spec added = open.map(early_drop_on)
+
+  // Each gets one drop, once, and the step keeps its moment and all that it had.
+  claim result.beat.hits == (old cue).beat.hits + added and @waiting.is_empty()
+  claim identical(result, Cue {
+    ..old cue,
+    beat: Beat { ..(old cue).beat, hits: result.beat.hits },
+  })
+
+  // No covered stall is struck.
+  claim every hit in result.beat.hits[(old cue).beat.hits.size..] {
+    not market.tarps.any(it => it.is_up(bar) and it.tarp.covers(hit.spot))
+  }
+
+  // The picture is given the same drops, for the same moment.
+  claim if not open.is_empty() {
+    @cues.last() is some(seen) and identical(seen.at, result.at) and seen.beat.hits == added
+  }
+
   drops = @waiting.filter(stall => market.tarp_over(stall.spot, bar) is none).map(early_drop_on)
   @waiting.clear()
   if drops.is_empty() { return cue }

@@ -22,6 +22,7 @@ pub type Gesture {
   trail: Set<Spot>,
   has_moved: Bool = false,
 }
+  claim @trail.has(@start) and (@has_moved or @pointer.nearest_spot() == @start)
 
 pub fn Gesture.new(tool: Tool, pointer: Place, scope: Scope = Scope {}) -> Gesture {
   claim result.pointer == pointer and result.scope == scope
@@ -42,7 +43,7 @@ pub fn Gesture.move_to(edit self, place: Place) {
 
   for spot in @pointer.spots_on_the_way(place) { @trail.add(spot) }
   @pointer = place
-  if @end() != @start { @has_moved = true }
+  if place.nearest_spot() != @start { @has_moved = true }
 }
 
 // The market as it would be if the gesture ended now.
@@ -58,6 +59,15 @@ pub fn Gesture.applied_to(self, before: Market) -> Market {
       result.tarps.has(timed) or any spot in @trail { timed.tarp.covers(spot) }
     }
   }
+
+  // The broom sets nothing out, and a row starts on the tile that was pressed.
+  claim every spot: Spot {
+    if @tool is :broom {
+      result.ware_at(spot) is none or result.ware_at(spot) == before.ware_at(spot)
+    }
+  }
+
+  claim if is_stroke and @tool is :stall(ware) { result.ware_at(@start) == ware }
 
   claim if @tool is :tarp { result.stalls == before.stalls }
   claim if @tool is :pick { result == before }
@@ -80,6 +90,23 @@ pub fn Gesture.applied_to(self, before: Market) -> Market {
 // The stall that would be heard if the gesture ended now: the first that it set out, or the one
 // that it carried.
 pub fn Gesture.stall_set_out(self, before: Market) -> Stall? {
+  // It's a stall that's new to its tile, and there's one whenever any tile has a new stall.
+  spec after = @applied_to(before)
+  claim match result {
+    some(stall) =>
+      after.ware_at(stall.spot) == stall.ware and before.ware_at(stall.spot) != stall.ware
+    none => every spot: Spot {
+      after.ware_at(spot) is none or after.ware_at(spot) == before.ware_at(spot)
+    }
+  }
+
+  claim if result is some(stall) {
+    match before.ware_at(@start) {
+      some(carried) if @has_moved => stall == Stall { spot: @pointer.nearest_spot(), ware: carried }
+      else => stall.spot == @start and @tool == :stall(stall.ware)
+    }
+  }
+
   spot = if before.ware_at(@start) is none { @start } else { @end() }
   ware = try @applied_to(before).ware_at(spot)
   if before.ware_at(spot) == ware { none } else { Stall { spot, ware } }
@@ -108,6 +135,9 @@ fn Gesture.is_tap(self) -> Bool { not @has_moved and not @is_off_hill() }
 fn Gesture.arrange(self, edit market: Market, ware: Ware) {
   match market.ware_at(@start) {
     none => for spot in @trail {
+      invariant market.ware_at(@start) == ware
+        or (_rest.has(@start) and market.ware_at(@start) is none)
+
       if market.ware_at(spot) is none { market.set_stall(spot, ware) }
     }
     some(standing) if @is_tap() =>

@@ -53,6 +53,16 @@ pub fn hits(hill: Hill, setup: Setup, weather: Weather) -> List<Hit> {
     if is_struck(spot, hill, setup, weather) { result.any(hit => hit.spot == spot) }
   }
 
+  // Early rain alone strikes an open stall just as the drop that it's set out with does.
+  claim every stall: Stall {
+    is_open = setup.ware_at(stall.spot) == stall.ware and setup.tarp_over(stall.spot) is none
+    if is_open
+        and weather.rain[stall.spot.column] == early_cups
+        and hill.spill_at(stall.spot) == 0 {
+      result.has(early_drop_on(stall))
+    }
+  }
+
   // No spot is hit twice.
   claim every later in 0..result.size {
     every earlier in 0..later { result[earlier].spot.index() < result[later].spot.index() }

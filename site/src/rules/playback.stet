@@ -3,7 +3,7 @@ import ./hill { Hill }
 import ./hit { hits }
 import ./performance { Beat, Performance, dry_beat }
 import ./piece { Piece }
-import ./storm { Bar, Step, bar_at, bar_count, weather_at }
+import ./storm { Bar, Step, bar_at, bar_count, thunder_at, weather_at }
 
 // A step is worked out this long before it lands, so that its drops can be seen falling.
 pub const lookahead = 0.25
@@ -110,6 +110,13 @@ pub fn Playback.cue_ahead(
 // A silent cue, for a drop that falls while the storm is stopped. Just after a pause the pulse may
 // yet carry on, so it takes the next step's moment.
 pub fn Playback.rest(self, now: F64, piece: Piece) -> Cue {
+  claim result.beat.hits.is_empty() and result.beat.gutter.all(cups => cups == 0)
+  claim thunder_at(result.beat.step) is none
+
+  // It has time to be played, and is on the pulse unless that's going to start afresh.
+  claim if 0.0 <= now <= 1e9 and @next_at.is_finite() { result.at >= now + 0.05 }
+  claim identical(result.at, @next_at) or @next_at < now + 0.06
+
   at = if @next_at < now + least_notice { now + lone_notice } else { @next_at }
   Cue { at, length: piece.step_seconds(), beat: dry_beat }
 }

@@ -73,6 +73,8 @@ pub fn thunder_at(step: Step) -> Int? {
 }
 
 pub fn weather_at(step: Step, easing: Easing) -> Weather {
+  claim if step < steps_per_bar { result.rain[step] == early_cups }
+
   if step >= clearing_step { return Weather { is_clearing: true } }
 
   if step == cloudburst_step { return Weather { rain: [downpour_cups; column_count] } }
