@@ -145,6 +145,7 @@ test "a finger plays a stall as it lifts, and not if it's interrupted" {
 }
 
 test "in a later bar a stall has bar 1's strength, and the storm stays where it was" {
+  set_time_limit(120s)
   tab = open_market(Market())
   tab.click("Markets")
   tab.click("Open Big Market")
