@@ -56,41 +56,44 @@ The market that you last changed, in any tab, comes back after a reload. Listeni
 
 ## The rules that it keeps
 
-These are proved, for every market, and even if it's changed between any two steps. Each says where its proof stops.
+These are proved, for every market, and even if it's changed between any two steps. Each says where its proof stops, and they all share two gaps:
+
+- **How the page uses the rules is only tested.** That includes giving them the present market, tuning, bar and switch, carrying the water from one step to the next, and showing their answers.
+- **The weather is only tested,** on examples: how much it rains on each step, and that the traders tip out their tarps only in the last bar.
 
 **The water**
 
 - **Caught water is never lost.** Every cup that a tarp has caught is in a tarp, falling, or in the gutter. That's within one performance, and a jump or opening a market starts another.
-- **The count adds up, and "in tarps" is the sum of the gauges,** whichever tarps are up now. A gauge gains what lands on its tarp, and loses what pours. That the page prints those figures is only tested.
+- **The count adds up, and "in tarps" is the sum of the gauges,** whichever tarps are up now. A gauge gains what lands on its tarp, and loses what pours.
 - **Water always goes on downhill.** It falls straight down, a terrace each step, and changes column only by running to a tarp's lip. Water with no tarp falls from the tile where it hung. When the storm ends, every cup has reached the gutter.
-- **A tarp tips on the step that fills it,** which takes its width times its width in cups. It pours for as many steps as it's wide, an even share each time, with no dry gush, and ends empty. In the last bar it pours everything at once. A pour belongs to the lip's tile: it stops if the lip is moved, and a new tarp with its lip there finishes it, even though it isn't full.
+- **A tarp tips on the step that fills it.** It holds its width times its width in cups. It pours for as many steps as it's wide, each time an even share of what's left, with no dry gush, and ends empty. In the last bar it pours everything at once. A pour belongs to the lip's tile: it stops if the lip is moved, and a new tarp with its lip there finishes it, even though it isn't full.
 - **When the downpour breaks, every tarp that's up overflows.** A thunderclap's count is the number of bars until then. That there are five claps, and the countdown that's shown, are only tested.
 - **No tile has two tarps in one bar.**
-- **Each step goes by just the tarps whose bars include its own,** in all of the rules here for the water and the sound.
+- **A tarp counts only in its own bars,** in all of these rules for the water and the sound.
 
 **The sound**
 
 - **Every note but the thunder comes from water** landing on a stall, a tarp or the gutter, and each such landing makes just one note. A covered stall makes none. How hard a note is struck is only tested.
-- **A stall's note has its terrace's pitch,** and a higher terrace's is higher. Each tuning's own intervals are only tested.
+- **A stall's note has its terrace's pitch,** and a higher terrace's is higher. Rice sacks and zinc roofs are then played with half the tuning's intervals, so an octave up the hill is half an octave for them. That, and each tuning's own intervals, are only tested.
 - **A tarp goes down a note for each fifth that it fills,** so a fuller one is never higher. A drop's note goes by what the gauge read before the step, plus the water that lands on its own tile. So drops that strike one tarp on the same step don't count each other's water.
 - **The mix neither adds nor drops a sound,** except that notes in unison are played once, by the hardest struck. Turning a pitch into a playback speed is only tested, and so is all loudness: that no sound is turned down to nothing, that more water never makes a step quieter, and that the cloudburst tops the claps before it.
-- **The speakers are given nothing but the mix of a step's notes.** That rests on Stet's experimental model of a page, and doesn't cover code that goes to Web Audio without the Speakers port. That every step is sent to them is only tested. A stall that's set out adds its drop to a step, or has a silent one to itself while the storm is stopped.
-- **A gesture has one stall to be heard exactly when it leaves a tile with a new one.** That's the pressed tile's, or the carried one on its new tile. That the page asks on letting go, and at no other time, is only tested.
-- **That stall gets one drop, the same as the early rain's in bar 1,** unless it's covered. The step that it joins keeps its moment and all of its own water, and the picture is given the same drop. While the storm is stopped it brings no other sound, and is on the pulse if that could still carry on. That the page gives it the right bar and tuning, and that it leaves the piece, the link and the recording alone, are only tested.
+- **The speakers are given nothing but the mix of a step's notes.** That rests on Stet's experimental model of a page, and doesn't cover code that goes to Web Audio without the Speakers port. That every step is sent to them is only tested.
+- **A gesture that leaves a new stall on any tile chooses just one to be heard:** the one on the tile that was pressed, or the carried one on its new tile. Any other gesture chooses none.
+- **A stall that's waiting to be heard gets one drop, the same as the early rain's in bar 1,** unless it's covered. The picture is given that drop too. In the rain, the step that it joins keeps its moment and all of its own water. While the storm is stopped, the drop brings no other sound. It's only tested that the chosen stall starts waiting when you let go, that its drop is then played, and that this leaves the piece, the link and the recording alone.
 
 **The beat**
 
-- **Each step is cued a sixteenth after the one before,** at least 50 ms ahead, and a jump keeps that pulse. No step is skipped or played twice, unless you jump or **Stay here** is on. That goes back by whole bars, and the order of its steps is only tested. After a pause, or if the page stalls for about a fifth of a second, the pulse starts afresh. That rounding doesn't build up is only tested, over an hour.
-- **The audio clock is given the same pulse.** Each sound is scheduled within about 60 ms of its cue, as that clock reads. Jitter of up to 30 ms moves nothing, and drift of up to 60 ms moves a step by no more than half a millisecond. If the audio clock slips by more than that, the sound jumps back into step, and the pulse breaks once. On a device whose buffer is longer than 30 ms, a reading is that much rougher, so both of those limits grow by the difference. The picture makes up for it, as is tested below. That slow drift never gets so far, and the reading of the two clocks, are only tested.
-- **The picture's clock never runs backwards,** and it's never asked to wait for more than 0.6 s and one buffer. Working out that wait moves no sound, and cueing more steps drops none that the picture hasn't finished with. That the page draws by that clock, and that it keeps up, are only tested.
+- **Each step is cued a sixteenth after the one before,** at least 50 ms ahead, and a jump keeps that pulse. No step is skipped or played twice, unless you jump or **Stay here** is on. A repeat goes back by whole bars, and the order of its steps is only tested. The pulse starts afresh after a pause, or if the page is held up for about a fifth of a second, as a jump can do on a slow device. That rounding doesn't build up is only tested, over an hour.
+- **The sound keeps that pulse on the audio clock.** Each sound is scheduled within about 60 ms of its cue. If that clock strays from the page's by up to 30 ms, nothing moves. Up to 60 ms, a step moves by half a millisecond at most. Beyond that the sound jumps back into step, and the pulse breaks once. A device's buffer that's longer than 30 ms adds the difference to the 60 ms, but not to the 30. Reading the two clocks, and that slow drift never breaks the pulse, are only tested.
+- **The picture's clock never runs backwards,** and it's never asked to wait for more than 0.6 s and one buffer. That wait moves no sound, and cueing new steps never takes away one that the picture is still showing. That the page draws by that clock, and that it keeps up, are only tested.
 
 **The piece**
 
-- **A stroke of the broom or of a ware changes only tiles that it passed within half a tile of,** and takes down only tarps over those. Between two readings of the pointer it's taken to go straight. Finding the pointer and that line, and that a stroke does act on each tile that it passes, are only tested.
-- **With From this bar on, nothing that a gesture does to tarps changes a step before its bar:** the same water strikes the same things, which is all that a tuning makes notes from. Stalls stand throughout, so sweeping one does change earlier bars. With the switch on or off, a gesture leaves alone every tarp that isn't up in its bar. That the page gives a gesture the switch and the bar that's shown is only tested.
-- **A tarp that's put up gets the unbroken run of free bars** around the present one, out of those that it's asked for. Which bars each gesture asks for, and that a swept tarp has none left from the present one on, are only tested, against a slow, plain model.
-- **A tarp's bars are set exactly when they're in range, in order and free.** Nothing else changes, and a refusal changes nothing. Reading the fields, and which reason is given, are only tested.
-- **A jump finds the water that the whole piece has at that step,** which is what a recording is made from.
+- **Sweeping, or setting out a row, changes only tiles that the pointer passed within half a tile of,** and takes down only tarps over those. Between two readings the pointer is taken to go straight. Finding the pointer and that line, that each tile on the way is acted on, and what carrying a stall does to other tiles, are only tested.
+- **With From this bar on, no click or drag on tarps changes a note before its bar.** Sweeping a stall does, since stalls stand throughout, and so can typing a tarp's bars. With the switch on or off, a gesture leaves alone every tarp that isn't up in its bar.
+- **A new, turned or moved tarp stops short of others on its tiles.** Of the bars that it would have had, it keeps the unbroken run of free ones around the present bar. Which bars it would have had, and that a swept tarp has none left from the present one on, are only tested, against a slow, plain model.
+- **The bars that you type are set if they're in range, in order and free,** and are otherwise refused. Nothing else changes, and a refusal changes nothing. Reading the fields, and which reason is given, are only tested.
+- **The water that's worked out for a jump is what the whole piece has at that step.** That the timeline plays on from that water, and that a recording is made from the same piece, are only tested.
 - **A piece's code gives back the same piece:** its stalls, its tarps and their bars, its tuning, easing and tempo. Putting that code in links and storage, and reading older codes, are only tested.
 
 The same piece plays the same notes because they're worked out by pure functions of it, which use no clock and nothing random. The proofs cover calls that return, and don't rule out a panic. That no step is played after the storm's end is checked at run time.
@@ -104,7 +107,7 @@ These are only tested:
 - **A stall is heard within 0.6 s of letting go,** by pointer, touch and keys, in the rain at the slowest tempo, and on speakers that are slow to start. test/first_note.py times it on a freshly loaded page with Chromium's own clocks, in the largest market too, and tries browsers whose sound is missing or broken. Making the voices holds the page up once, for about 0.2 s on a desktop, when a ware is first picked. A stall that's set out in that time waits for it, so on a much slower device that one could be late.
 - A tarp is seen to go up within 60 ms of its bar line, with a delay of 560 ms. A waiting tarp's tag hides no stall or gauge, with up to four on a tile.
 - The largest market, with 3,072 tarps, opens, jumps and plays its last bar in test/largest_market.py.
-- Whole storms on random markets, with tarps that come and go, give the same notes as a slow, plain model. How much it rains on each step rests on examples.
+- Whole storms on random markets, with tarps that come and go, give the same notes as a slow, plain model.
 - Each ware has its own picture, on its button, in the preview and on the hill, and stands on its tile. A picture is known by one colored part. How it looks, and the scenery, were checked only by eye.
 - Each voice's pitch, range, ring and brightness, and that each ware has its own in a real recording. They've been measured, but nobody has yet listened to them.
 - **No market that you've made is lost** to a link, another market, a reload, Back, Forward or a second tab. That's tried on random sessions in two tabs. A browser that's killed can still lose its last minute of saves.
