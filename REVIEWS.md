@@ -11,7 +11,7 @@ All of it was on the built site in headless Chromium, with its own audio clock, 
 - **Hearing a stall:** a click, a row, a swap, a stall that's thrown away, a drag that's given up and 16 quick clicks. Also in the downpour, as the storm ends and after it, with a delay of 0.5 s, and with no sound at all. A note came 0.1 s after letting go, or within 0.4 s in the rain, among 2,816 tarps too.
 - **The proved rules,** against a separate model. The count and every gauge agreed in each bar of ten random markets. So did the tarps and their bars through 250 random gestures, with From this bar on and off, and with Undo and Redo. The pulse held through jumps and Stay here.
 - **Saved work:** links, a link that's cut short, Back and Forward, two tabs, and a page that comes back from the browser's cache after another has saved. Also odd names, six deletions put back, and storage that's blocked or full.
-- **Recordings:** each took under 5 s, with 96 stalls and with 3,072 tarps, and none clipped. Two of one market differed by at most 1 in any 16-bit sample.
+- **Recordings:** each took under 5 s, with 96 stalls and with 3,072 tarps. Only the one with 96 open stalls reached the limiter's ceiling, in 655 of its ten million samples. Two of one market differed by at most 1 in any 16-bit sample.
 - **Other things:** shortcuts while typing and in dialogs, picking tarps on seven sizes of phone, and timers slowed to one a second.
 
 Not tried: a real phone, real speakers, another browser, or one that's killed.
