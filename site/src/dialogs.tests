@@ -1,0 +1,98 @@
+// The second half of a double click lands on whatever the dialog was covering.
+import test_tabs { BrowserTab, css, open_blank_tab, wait }
+
+import ./audio/speakers { Speakers }
+import ./helpers { FakeSpeakers, click_tile, gauges, has_stall, saved_piece }
+import ./rules/presets { big_market }
+
+with test_tabs, Speakers = FakeSpeakers {}
+
+type Hand = mouse | finger
+
+// A point is in pixels from the window's top left corner.
+fn Hand.press(self, tab: BrowserTab, point: (F64, F64)) {
+  front = css(if tab.count(css("dialog")) > 0 { "dialog" } else { "html" })
+  box = tab.bounding_box(front)
+  (x, y) = (point.0 - box.x, point.1 - box.y)
+  match self {
+    :mouse => {
+      tab.point_at(front, x, y)
+      tab.pointer_down()
+      tab.pointer_up()
+    }
+    :finger => {
+      tab.finger_down(front, x, y)
+      tab.finger_up()
+    }
+  }
+}
+
+// Presses the target's middle twice, and returns that point.
+fn Hand.press_twice(self, tab: BrowserTab, target: Str, gap: Duration) -> ignorable (F64, F64) {
+  tab.hover(target)  // This scrolls it into sight.
+  box = tab.bounding_box(target)
+  point = (box.x + box.width / 2.0, box.y + box.height / 2.0)
+  @press(tab, point)
+  wait(gap)
+  @press(tab, point)
+  point
+}
+
+fn open_for(hand: Hand) -> BrowserTab {
+  tab = open_blank_tab()
+  if hand is :finger {
+    tab.add_touch_screen()
+    tab.resize(844, 390)
+  } else {
+    tab.resize(1366, 768)
+  }
+
+  tab.visit("/")
+  tab
+}
+
+fn stalls_and_tarps(tab: BrowserTab) -> (Int, Int) { (tab.count(css(".stall")), gauges(tab).size) }
+
+test "a market that's double-clicked opens as it is, and is one step to undo" {
+  tab = open_for(:mouse)
+  tab.click("Markets")
+  Hand.mouse.press_twice(tab, "Open Dove Cot", each(60ms, 250ms))
+  expect stalls_and_tarps(tab) == (18, 3)
+  tab.click("Undo")
+  expect saved_piece(tab) == big_market and tab.is_disabled("Undo")
+}
+
+test "a market that's double-tapped opens as it is" {
+  tab = open_for(:finger)
+  tab.tap("Markets")
+  Hand.finger.press_twice(tab, "Open Kroo Town Road", 150ms)
+  expect stalls_and_tarps(tab) == (26, 6)
+}
+
+test "double-clicking Share's Close button leaves nothing to undo" {
+  tab = open_for(:mouse)
+  tab.click("Share")
+  Hand.mouse.press_twice(tab, "Close", 60ms)
+  expect tab.count(css("dialog")) == 0
+  expect stalls_and_tarps(tab) == (26, 4) and tab.is_disabled("Undo")
+}
+
+test "a double click on a market sets out no stall, and later clicks on the hill all count" {
+  tab = open_for(:mouse)
+  for button in ["Basin", "Markets"] { tab.click(button) }
+  point = Hand.mouse.press_twice(tab, "Open Bare hillside", 60ms)
+  wait(1s)
+  expect stalls_and_tarps(tab) == (0, 0) and Speakers.play.calls.is_empty()
+
+  Hand.mouse.press(tab, point)
+  wait(600ms)
+  expect stalls_and_tarps(tab) == (1, 0)
+  expect Speakers.play.calls.flat_map(call => call.args.sounds).map(it => it.voice)
+    == [:stall(:basin)]
+
+  click_tile(tab, 5, 9)
+  expect has_stall(tab, "basin", 5, 9)
+  wait(60ms)
+  click_tile(tab, 5, 9)
+  expect stalls_and_tarps(tab) == (1, 0)
+}
