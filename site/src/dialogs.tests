@@ -3,7 +3,7 @@ import test_tabs { BrowserTab, css, open_blank_tab, wait }
 
 import ./audio/speakers { Speakers }
 import ./helpers { FakeSpeakers, click_tile, gauges, has_stall, saved_piece }
-import ./rules/presets { big_market }
+import ./rules/presets { big_market, presets }
 
 with test_tabs, Speakers = FakeSpeakers {}
 
@@ -27,11 +27,15 @@ fn Hand.press(self, tab: BrowserTab, point: (F64, F64)) {
   }
 }
 
-// Presses the target's middle twice, and returns that point.
-fn Hand.press_twice(self, tab: BrowserTab, target: Str, gap: Duration) -> ignorable (F64, F64) {
+fn middle_of(tab: BrowserTab, target: Str) -> (F64, F64) {
   tab.hover(target)  // This scrolls it into sight.
   box = tab.bounding_box(target)
-  point = (box.x + box.width / 2.0, box.y + box.height / 2.0)
+  (box.x + box.width / 2.0, box.y + box.height / 2.0)
+}
+
+// Presses the target's middle twice, and returns that point.
+fn Hand.press_twice(self, tab: BrowserTab, target: Str, gap: Duration) -> ignorable (F64, F64) {
+  point = middle_of(tab, target)
   @press(tab, point)
   wait(gap)
   @press(tab, point)
@@ -95,4 +99,49 @@ test "a double click on a market sets out no stall, and later clicks on the hill
   wait(60ms)
   click_tile(tab, 5, 9)
   expect stalls_and_tarps(tab) == (1, 0)
+}
+
+// Closes a dialog by a press at `point`. A second press nearby has to leave the page as it was.
+fn expect_nothing_behind(tab: BrowserTab, hand: Hand, point: (F64, F64), gap: Duration) {
+  hand.press(tab, point)
+  expect tab.count(css("dialog")) == 0
+  closed = state_of(tab)
+  wait(gap)
+  slip = if hand is :finger { 12.0 } else { 2.0 }
+  hand.press(tab, (point.0 - slip, point.1 + slip))
+  expect state_of(tab) == closed
+  wait(500ms)
+}
+
+// What's shown, less the tile that's pointed at, and what has the focus.
+fn state_of(tab: BrowserTab) -> (Text, List<Text>) {
+  shown = tab.screen().lines().filter(it => not it.starts_with("Terrace ")).join("\n")
+  (shown, tab.texts(css(":focus")))
+}
+
+test "whichever button closes a dialog, a second press does nothing to the page" {
+  set_time_limit(120s)
+  hand = each(Hand.mouse, Hand.finger)
+  tab = open_for(hand)
+  closers = presets.map(preset => ("Markets", "Open {preset.name}"))
+    + ["Markets", "Share", "How it plays"].map(dialog => (dialog, "Close"))
+  for index, (dialog, button) in closers {
+    tab.click(dialog)
+    expect_nothing_behind(tab, hand, middle_of(tab, button), [60ms, 250ms, 450ms][index % 3])
+  }
+}
+
+test "when a press outside closes a dialog, a second does nothing to the control that's there" {
+  set_time_limit(120s)
+  hand = each(Hand.mouse, Hand.finger)
+  tab = open_for(hand)
+  tab.resize(1366, 768)
+  tab.type("Wind", "71")
+  tile = tab.bounding_box(css(".stall.bottles[transform^='translate(31 ']"))
+  controls = ["Undo", "Share", "Broom", "From this bar", "Tuning", "Wind", "Bar 30", "Stay here"]
+  points = controls.map(it => middle_of(tab, it)) + [(tile.x + tile.width / 2.0, tile.y)]
+  for index, point in points {
+    tab.click(["Markets", "Share", "How it plays"][index % 3])
+    expect_nothing_behind(tab, hand, point, 250ms)
+  }
 }
