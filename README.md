@@ -17,6 +17,7 @@ A hillside Freetown market is a drum machine played by rain. It's a web page tha
 - Water that's left with no tarp, however the tarp went and even in the middle of a drag, hangs as a swollen drop on the tile that it will fall from, and counts as falling. While the storm is stopped it waits in silence, and a tarp that's put over it holds it again.
 - Choose the tuning, the wind's tempo and how the rain eases. In the last bar the traders tip out their tarps.
 - **Markets** has six to start from, of which Congo Market has tarps that come and go, and keeps yours by name. **Share** gives a link or a WAV file. **?** lists the keys.
+- **A double click doesn't go through a dialog.** For half a second after a click or tap in or around one, the page behind takes no press within 50 pixels of that spot. A later press, or one further off, counts as usual.
 - On a phone that's on its side, the hill, the tools, the **From this bar** switch, the play button and the timeline are all in sight, and the rest is below them. Upright, the page suggests turning it.
 
 The market that you last changed, in any tab, comes back after a reload. Listening to a link leaves it alone. Back from the link shows it again, from bar 1, and Forward shows the link's. Neither saves anything. If another market takes its place, whether from **Markets**, a link that you change or another tab, it's kept in **Markets** as an "Unsaved market". One that you delete or replace by name can be put back for ten seconds.
@@ -111,6 +112,7 @@ These are only tested:
 - Each ware has its own picture, on its button, in the preview and on the hill, and stands on its tile. A picture is known by one colored part. How it looks, and the scenery, were checked only by eye.
 - Each voice's pitch, range, ring and brightness, and that each ware has its own in a real recording. They've been measured, but nobody has yet listened to them.
 - **No market that you've made is lost** to a link, another market, a reload, Back, Forward or a second tab. That's tried on random sessions in two tabs. A browser that's killed can still lose its last minute of saves.
+- **A double click or tap that closes a dialog does nothing behind it.** That's tried with each button that closes one, and outside it over each kind of control.
 - The layout on a phone, in Chromium's windows from 568 by 280 to 1000 by 500. It hasn't been tried on a real one.
 - The gestures, the timeline and its marks, the keys, undo, saving, and the figures and positions that the page draws.
 

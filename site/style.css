@@ -286,6 +286,9 @@ dialog {
   h2:first-child { margin-top: 0; }
 }
 
+.shielded { display: contents; }
+.shield { position: fixed; z-index: 1; width: 100px; height: 100px; margin: -50px; border-radius: 50%; }
+
 .field-row {
   display: grid;
   grid-template-columns: 1fr auto;

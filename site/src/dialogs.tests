@@ -137,11 +137,23 @@ test "when a press outside closes a dialog, a second does nothing to the control
   tab = open_for(hand)
   tab.resize(1366, 768)
   tab.type("Wind", "71")
-  tile = tab.bounding_box(css(".stall.bottles[transform^='translate(31 ']"))
+  tarp = tab.bounding_box(css(".tarp[transform='translate(868 216)']"))
   controls = ["Undo", "Share", "Broom", "From this bar", "Tuning", "Wind", "Bar 30", "Stay here"]
-  points = controls.map(it => middle_of(tab, it)) + [(tile.x + tile.width / 2.0, tile.y)]
+  points = controls.map(it => middle_of(tab, it)) + [(tarp.x + tarp.width / 2.0, tarp.y + 20.0)]
   for index, point in points {
     tab.click(["Markets", "Share", "How it plays"][index % 3])
+    wait(600ms)  // A dialog ignores the rest of a double tap that opened it.
     expect_nothing_behind(tab, hand, point, 250ms)
   }
+}
+
+test "the page takes a press at once further off or after Escape, and anywhere half a second later" {
+  tab = open_for(:mouse)
+  tab.click("Share")
+  (x, y) = middle_of(tab, "Close")
+  way = each("further off", "after Escape", "later")
+  if way == "after Escape" { tab.press("escape") } else { Hand.mouse.press(tab, (x, y)) }
+  if way == "later" { wait(510ms) }
+  Hand.mouse.press(tab, (if way == "further off" { x - 55.0 } else { x }, y))
+  expect stalls_and_tarps(tab) == (26, 5)
 }

@@ -3,6 +3,7 @@ import ../state/editor
 import ./help { HelpDialog }
 import ./markets { MarketsDialog }
 import ./share { ShareDialog }
+import ./shield { Shielded }
 
 type Panel = markets | share | help
 
@@ -43,10 +44,12 @@ pub view Masthead() {
       </button>
     </div>
   </header>
-  match @panel {
-    some(:markets) => <MarketsDialog on.close={@panel = none}/>
-    some(:share) => <ShareDialog on.close={@panel = none}/>
-    some(:help) => <HelpDialog on.close={@panel = none}/>
-    none => {}
-  }
+  <Shielded>
+    match @panel {
+      some(:markets) => <MarketsDialog on.close={@panel = none}/>
+      some(:share) => <ShareDialog on.close={@panel = none}/>
+      some(:help) => <HelpDialog on.close={@panel = none}/>
+      none => {}
+    }
+  </Shielded>
 }
