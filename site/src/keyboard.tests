@@ -24,6 +24,8 @@ fn saved_market(tab: BrowserTab) -> Market {
   decode(json.decode<Text>(stored))?.market else panic("the page saves a whole code")
 }
 
+fn is_on(tab: BrowserTab, button: Str) -> Bool { tab.attribute(button, "aria-pressed") == "true" }
+
 test "the keys drag along the tiles that the cursor crosses, and otherwise change nothing" {
   set_time_limit(120s)
   var rng = random.new(each(0..4)), market = big_market.market
@@ -74,4 +76,34 @@ test "a key that's held does no more than one press, apart from the arrows, Undo
     tab.key_up(key)
     expect tab.screen() == pressed
   }
+}
+
+test "P plays the tuning that's just been chosen" {
+  tab = open_tab("/")
+  tab.type("Tuning", "Harmattan (dusky)")
+  tab.press_in("Tuning", "p")
+  expect tab.is_visible("Pause") and tab.value("Tuning") == "harmattan"
+}
+
+test "B and S leave alone how the rain eases" {
+  tab = open_tab("/")
+  tab.type("The rain eases", "In squalls")
+  for key in ["b", "s"] { tab.press_in("The rain eases", key) }
+  expect is_on(tab, "Broom") and is_on(tab, "Stay here")
+  expect tab.value("The rain eases") == "squalls"
+}
+
+test "the arrows work a list, which keeps the focus, and a name is only typed" {
+  tab = open_tab("/")
+  tab.focus("Stay here")
+  for key in ["tab", "down", "down"] { tab.press(key) }
+  expect tab.value("Tuning") == "hymn" and tab.is_focused("Tuning")
+  tab.press("1")
+  expect is_on(tab, "Basin") and tab.is_focused("Tuning")
+
+  tab.click("Markets")
+  tab.type("Name this market", "pbs")
+  expect tab.value("Name this market") == "pbs"
+  tab.press("escape")
+  expect is_on(tab, "Basin") and not is_on(tab, "Stay here") and tab.is_visible("Let it rain")
 }
