@@ -7,7 +7,7 @@ import ./helpers { FakeSpeakers }
 import ./rules/code { decode }
 import ./rules/gesture { Gesture, Tool }
 import ./rules/grid { Spot }
-import ./rules/market { Market }
+import ./rules/market { Market, Ware }
 import ./rules/place { Place }
 import ./rules/presets { big_market }
 
@@ -106,4 +106,26 @@ test "the arrows work a list, which keeps the focus, and a name is only typed" {
   expect tab.value("Name this market") == "pbs"
   tab.press("escape")
   expect is_on(tab, "Basin") and not is_on(tab, "Stay here") and tab.is_visible("Let it rain")
+}
+
+test "wherever Tab takes the focus, the help's letters and numbers do their job and no more" {
+  set_time_limit(120s)
+  tab = open_tab("/")
+  tab.set_frame_rate(4)
+  tools_by_key = Ware.all.map(ware => ("{Int(ware) + 1}", "{ware.label}"))
+    + [("t", "Tarpaulin"), ("b", "Broom"), ("e", "Set bars")]
+  var is_switched = false
+  while not tab.is_focused("Wind") {
+    tab.press("tab")
+    for (key, tool) in tools_by_key {
+      tab.press(key)
+      expect is_on(tab, tool)
+    }
+
+    for key in ["f", "p", "s"] { tab.press(key) }
+    is_switched = not is_switched
+    expect [tab.is_checked("From this bar"), tab.is_visible("Pause"), is_on(tab, "Stay here")]
+      == [is_switched; 3]
+    expect tab.is_disabled("Undo")
+  }
 }
