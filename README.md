@@ -16,7 +16,7 @@ A hillside Freetown market is a drum machine played by rain. It's a web page tha
 - Pick the **tarpaulin** and drag along a terrace, for up to eight tiles. A tarp three wide holds three bars of early rain, and then pours three gushes from the end that you pulled. They fall a terrace each step, and play each stall on the way to the next tarp or the gutter. Click a tarp to turn it, or drag it elsewhere. It replaces any that are up and in its way.
 - Water that's left with no tarp, however the tarp went and even in the middle of a drag, hangs as a swollen drop on the tile that it will fall from, and counts as falling. While the storm is stopped it waits in silence, and a tarp that's put over it holds it again.
 - Choose the tuning, the wind's tempo and how the rain eases. In the last bar the traders tip out their tarps.
-- **Markets** has six to start from, of which Congo Market has tarps that come and go, and keeps yours by name. **Share** gives a link or a WAV file. **?** lists the keys.
+- **Markets** has six to start from, of which Congo Market has tarps that come and go, and keeps yours by name. **Share** gives a link or a WAV file. **?** lists the keys. Its letters and numbers also work while the list of tunings or easings has the focus and is closed, and then leave that list alone.
 - **A double click doesn't go through a dialog.** For half a second after a click or tap in or around one, the page behind takes no press within 50 pixels of that spot. A later press, or one further off, counts as usual.
 - On a phone that's on its side, the hill, the tools, the **From this bar** switch, the play button and the timeline are all in sight, and the rest is below them. Upright, the page suggests turning it.
 

@@ -129,3 +129,13 @@ test "wherever Tab takes the focus, the help's letters and numbers do their job 
     expect tab.is_disabled("Undo")
   }
 }
+
+test "in a list, a capital P plays too, another letter finds its option, and Undo is one step" {
+  tab = open_tab("/")
+  tab.type("Wind", "71")
+  tab.press_in("Tuning", "h")
+  tab.press("shift+p")
+  expect tab.is_visible("Pause") and tab.value("Tuning") == "harmattan"
+  tab.press("ctrl+z")
+  expect tab.value("Tuning") == "palm_wine" and tab.value("Wind") == "71"
+}

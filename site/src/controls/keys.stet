@@ -31,6 +31,18 @@ pub fn press(event: KeyEvent) {
     if not event.repeat { player.toggle() }
   }
 
+  run_command(event)
+}
+
+// A list counts as a text field, so it would take a command's letter and jump to an option. This
+// gives that key to the command, even as a capital, and leaves the others to the list.
+pub fn press_in_list(event: KeyEvent) {
+  if event.in_text_field and event.key.size == 1 {
+    run_command(KeyEvent { ..event, in_text_field: false, shift: false })
+  }
+}
+
+fn run_command(event: KeyEvent) {
   match @listener.press(event, commands) else return {
     :choose(tool) => editor.choose(tool)
     :from_bar => if not event.repeat { editor.toggle_from_bar() }

@@ -2,6 +2,7 @@ import ../rules/piece { Piece, fastest, slowest }
 import ../rules/storm { Easing }
 import ../rules/tuning { Tuning }
 import ../state/editor
+import ./keys
 
 pub view Settings() {
   <section class="settings" aria-label="The storm">
@@ -11,6 +12,7 @@ pub view Settings() {
       <select
         value={editor.settled.tuning}
         on.change={editor.change_to(Piece { ..editor.settled, tuning: value })}
+        on.keydown={keys.press_in_list(event)}
       >
         for tuning in Tuning.all { <option value={tuning.name}>{tuning.label}</option> }
       </select>
@@ -20,6 +22,7 @@ pub view Settings() {
       <select
         value={editor.settled.easing}
         on.change={editor.change_to(Piece { ..editor.settled, easing: value })}
+        on.keydown={keys.press_in_list(event)}
       >
         for easing in Easing.all { <option value={easing.name}>{easing.label}</option> }
       </select>
