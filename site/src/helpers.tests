@@ -70,3 +70,16 @@ pub fn times_of(voice: Voice) -> List<Int> {
     .filter(call => call.args.sounds.any(sound => sound.voice == voice))
     .map(call => ((call.args.at - start) * 1000.0).round().to_int_clamped())
 }
+
+// Leaves room to replace a market by one that's no longer, but none to add another. That needs
+// Chromium's own limit, since `set_storage_full` refuses every write.
+pub fn fill_storage(tab: BrowserTab) {
+  free_storage(tab)
+  used = tab.stored_keys(:local).sum(key => key.size + (tab.stored(:local, key)?.size else 0))
+
+  // The tests' own machinery uses about 100 of these characters, and a market needs over 150.
+  spare = 160
+  tab.store(:local, "filler", "x".repeat(5 * 1024 * 1024 - used - spare))
+}
+
+pub fn free_storage(tab: BrowserTab) { tab.store(:local, "filler", none) }
