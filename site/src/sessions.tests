@@ -1,0 +1,123 @@
+// Markets are opened, changed and brought back at random, beside a model of which is which.
+import json { Json }
+import random
+import test_tabs { BrowserTab, css, open_tab }
+
+import ./audio/speakers { Speakers }
+import ./helpers { FakeSpeakers, fill_storage, free_storage }
+import ./rules/code { encode }
+import ./rules/piece { Piece }
+import ./rules/presets { presets }
+import ./rules/sketch { sketch }
+
+with test_tabs, Speakers = FakeSpeakers {}
+
+type Act = change | undo | redo | open(Text) | open_link | save_by_name | reload
+
+const linked = Piece { market: sketch(["bizr"]) }
+
+fn Act.do_in(self, tab: BrowserTab, turn: Int) {
+  match self {
+    :change => for key in ["1", "right", "enter"] { tab.press_in(css(".board"), key) }
+    :undo => tab.press("ctrl+z")
+    :redo => tab.press("ctrl+shift+z")
+    :open(name) => for button in ["Markets", "Open {name}"] { tab.click(button) }
+    :open_link => tab.visit("/#{encode(linked)}")
+    :save_by_name => {
+      tab.click("Markets")
+      tab.type("Name this market", "Mine {turn}")
+      for key in ["enter", "escape"] { tab.press(key) }
+    }
+    :reload => tab.reload()
+  }
+}
+
+fn shown_code(tab: BrowserTab) -> Text {
+  tab.click("Share")
+  link = tab.value("Link")
+  tab.press("escape")
+  link.cut('#').1 else panic("a link has a code")
+}
+
+// The market that a tab has, and those that Undo and Redo would bring back. Each is known by the
+// turn on which it was opened.
+data Lineup { behind: List<Int> = [], present: Int, ahead: List<Int> = [] }
+
+fn Lineup.follow(edit self, act: Act, turn: Int, has_changed: Bool) {
+  match act {
+    :reload => self = Lineup { present: turn }
+    :undo => if @behind.pop() is some(market) { @ahead.push(replace(edit @present, market)) }
+    :redo => if @ahead.pop() is some(market) { @behind.push(replace(edit @present, market)) }
+    _ if not has_changed => {}
+    else => {
+      @behind.push(@present)
+      @ahead.clear()
+      if act is not :change { @present = turn }
+    }
+  }
+}
+
+data StoredShelf is Json { codes: Map<Text, Text> }
+
+// These two read the browser's storage, and not the page's idea of it.
+fn stored_shelf(tab: BrowserTab) -> Map<Text, Text> {
+  json.decode<StoredShelf>(tab.stored(:local, "shelf") else return Map()).codes
+}
+
+fn stored_code(tab: BrowserTab) -> Text? { json.decode<Text>(try tab.stored(:local, "piece")) }
+
+fn expect_only_the_stored_called_kept(tab: BrowserTab) {
+  names = stored_shelf(tab).keys()
+  for toast in tab.texts(css(".toast")) {
+    if toast.contains("kept") { expect names.any(name => toast.contains("as {name}.")) }
+  }
+
+  tab.click("Markets")
+  expect tab.texts(css(".saved b")) == names
+  tab.press("escape")
+}
+
+test "however storage fills, no stored market goes without a copy, and the page tells the truth" {
+  set_time_limit(240s)
+  var rng = random.new(each(0..4)), tabs = [open_tab("/"), open_tab("/")]
+  var lineups = [Lineup { present: -1 }, Lineup { present: -2 }]
+  var shown = tabs.map(shown_code), versions = Set<(Int, Text)>()
+  acts: List<Act> = [
+    :change, :change, :change, :change, :undo, :undo, :redo, :open("Bare hillside"),
+    :open("Dove Cot"), :open("Congo Market"), :open_link, :save_by_name, :reload,
+  ]
+
+  for turn in 0..40 {
+    which = if rng.below(4) == 0 { 1 } else { 0 }
+    (tab, act) = (tabs[which], acts[rng.below(acts.size)])
+    if turn % 4 == 3 {
+      tab.set_storage_full(false)
+      match rng.below(3) {
+        0 => free_storage(tab)
+        1 => fill_storage(tab)
+        else => tab.set_storage_full(true)
+      }
+    }
+
+    before = stored_code(tab)
+    act.do_in(tab, turn)
+    code = shown_code(tab)
+    has_changed = code != shown[which]
+    shown[which] = code
+    lineups[which].follow(act, turn, has_changed)
+    market = lineups[which].present
+    versions.add((market, copy code))
+
+    // Only a market's own earlier version may go, or one that can be opened again.
+    if before is some(earlier) and stored_code(tab) != earlier {
+      expect versions.has((market, copy earlier))
+        or stored_shelf(tab).values().has(earlier)
+        or presets.any(it => encode(it.piece) == earlier)
+    }
+
+    expect_only_the_stored_called_kept(tab)
+    if has_changed and act is not :open_link | :reload {
+      expect tab.has_text(css("body"), "isn't being saved") == (stored_code(tab) != code)
+    }
+  }
+}
