@@ -22,6 +22,8 @@ A hillside Freetown market is a drum machine played by rain. It's a web page tha
 
 The market that you last changed, in any tab, comes back after a reload. Listening to a link leaves it alone. Back from the link shows it again, from bar 1, and Forward shows the link's. Neither saves anything. If another market takes its place, whether from **Markets**, a link that you change or another tab, it's kept in **Markets** as an "Unsaved market". One that you delete or replace by name can be put back for ten seconds.
 
+**If the browser's storage is full or blocked,** a stored market isn't written over, or called kept, until its copy really is stored. The other market still opens and can be changed, but a warning says that it isn't being saved, and a reload brings back the stored one. The warning shows once for each market, and stays until it's dismissed or a save works. Each change tries again, and so does its **Try again** button. If there's room by the time another market takes the unsaved one's place, that's kept in **Markets** too. Otherwise only Undo has it. **Markets** lists just what's stored, and says so if it can't save, delete or put back a market.
+
 ## Hearing a stall as it's set out
 
 - When you let go, **one drop of early rain** falls on the stall that you set out. It plays its ware, at its terrace's pitch in the present tuning and at bar 1's strength, within 0.6 s, not counting the speakers' own start and delay. While the storm is stopped it usually takes 0.1 s.
@@ -112,6 +114,7 @@ These are only tested:
 - Each ware has its own picture, on its button, in the preview and on the hill, and stands on its tile. A picture is known by one colored part. How it looks, and the scenery, were checked only by eye.
 - Each voice's pitch, range, ring and brightness, and that each ware has its own in a real recording. They've been measured, but nobody has yet listened to them.
 - **No market that you've made is lost** to a link, another market, a reload, Back, Forward or a second tab. That's tried on random sessions in two tabs. A browser that's killed can still lose its last minute of saves.
+- **No stored market is written over before its copy is stored, and none is called kept when it isn't.** That's tried on random sessions in two tabs, while the storage fills to Chromium's own limit, refuses every write, or is freed. Replacing a market by name is left to you, and makes no copy unless you ask.
 - **A double click or tap that closes a dialog does nothing behind it.** That's tried with each button that closes one, and outside it over each kind of control.
 - The layout on a phone, in Chromium's windows from 568 by 280 to 1000 by 500. It hasn't been tried on a real one.
 - The gestures, the timeline and its marks, the keys, undo, saving, and the figures and positions that the page draws.

@@ -1,7 +1,9 @@
-import test_tabs { BrowserTab, css, open_tab }
+import test_tabs { BrowserTab, css, open_tab, wait }
 
 import ./audio/speakers { Speakers }
-import ./helpers { FakeSpeakers, fill_storage, free_storage, gauges }
+import ./helpers { FakeSpeakers, fill_storage, free_storage, gauges, saved_piece }
+import ./rules/code { encode }
+import ./rules/piece { Piece }
 
 with test_tabs, Speakers = FakeSpeakers {}
 
@@ -44,4 +46,91 @@ test "with no room for its copy, one's own market isn't written over or called k
   expect says(tab, "is kept") and not says(tab, "isn't being saved")
   tab.reload()
   expect shelf(tab) == ["Unsaved market 1", "27 stalls and 4 tarps"]
+}
+
+test "once there's room, a market that wasn't being saved is kept as well as one's own" {
+  tab = open_tab("/")
+  set_a_basin(tab)
+  tab.set_storage_full(true)
+  open_market(tab, "Bare hillside")
+  set_a_basin(tab)
+  tab.click("Try again")
+  expect says(tab, "isn't being saved")
+  tab.set_storage_full(false)
+  if each(true, false) {
+    tab.click("Try again")
+    expect not says(tab, "isn't being saved")
+    tab.reload()
+    expect stalls_and_tarps(tab) == (1, 0)
+  }
+
+  open_market(tab, "Dove Cot")
+  tab.reload()
+  expect shelf(tab)
+    == ["Unsaved market 1", "27 stalls and 4 tarps", "Unsaved market 2", "1 stall and 0 tarps"]
+}
+
+test "a market that's opened after an Undo isn't taken for the one that's stored" {
+  set_time_limit(120s)
+  tab = open_tab("/")
+  set_a_basin(tab)
+  tab.visit("/#{encode(Piece { tempo: 71 })}")
+  tab.back()
+  fill_storage(tab)
+  tab.click("Undo")
+  open_market(tab, "Bare hillside")
+  tab.reload()
+  expect stalls_and_tarps(tab) == (27, 4)
+}
+
+test "a tab whose save was refused doesn't write over another tab's market without a copy" {
+  (tab, other) = (open_tab("/"), open_tab("/"))
+  tab.type("Wind", "71")
+  tab.set_storage_full(true)
+  tab.type("Wind", "72")
+  tab.set_storage_full(false)
+  set_a_basin(other)
+  if each(true, false) {
+    tab.click("Try again")
+    expect saved_piece(tab).tempo == 72 and shelf(tab).last() == "27 stalls and 4 tarps"
+  } else {
+    tab.hide()
+    tab.reload()
+    expect stalls_and_tarps(tab) == (27, 4)
+  }
+}
+
+test "Back from a link shows one's own market, though it couldn't be saved" {
+  tab = open_tab("/")
+  tab.set_storage_full(true)
+  set_a_basin(tab)
+  tab.visit("/#{encode(Piece {})}")
+  expect stalls_and_tarps(tab) == (0, 0) and not says(tab, "isn't being saved")
+  tab.back()
+  expect stalls_and_tarps(tab) == (27, 4) and says(tab, "isn't being saved")
+}
+
+test "a save by name, or putting a market back, is refused in words and can be tried again" {
+  tab = open_tab("/")
+  tab.click("Markets")
+  tab.type("Name this market", "Mine")
+  for button in ["Save", "Put it back"] {
+    tab.set_storage_full(true)
+    tab.click(button)
+    expect says(tab, "Mine couldn't be saved") and tab.count(css(".saved li")) == 0
+    tab.set_storage_full(false)
+    tab.click(button)
+    expect tab.texts(css(".saved b")) == ["Mine"]
+    wait(11s)
+    expect not says(tab, "Mine couldn't be saved")
+    tab.click("Delete Mine")
+  }
+}
+
+test "a shelf that can't be read is copied before it's written over" {
+  tab = open_tab("/")
+  tab.store(:local, "shelf", "damaged")
+  set_a_basin(tab)
+  open_market(tab, "Dove Cot")
+  expect tab.stored(:local, "shelf.unread") == "damaged" and shelf(tab).size == 2
 }

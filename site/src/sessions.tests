@@ -18,7 +18,10 @@ const linked = Piece { market: sketch(["bizr"]) }
 
 fn Act.do_in(self, tab: BrowserTab, turn: Int) {
   match self {
-    :change => for key in ["1", "right", "enter"] { tab.press_in(css(".board"), key) }
+    :change => {
+      tab.press_in(css(".board"), "1")
+      for key in ["right", "enter"] { tab.press(key) }
+    }
     :undo => tab.press("ctrl+z")
     :redo => tab.press("ctrl+shift+z")
     :open(name) => for button in ["Markets", "Open {name}"] { tab.click(button) }

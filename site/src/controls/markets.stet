@@ -76,8 +76,7 @@ view SaveForm() {
 
   fn save() {
     if @name.is_blank() { return }
-    library.save(@name.trim(), editor.settled)
-    @name = ""
+    if library.save(@name.trim(), editor.settled) { @name = "" }
   }
 
   <form class="field-row" on.submit={save()}>
