@@ -4,6 +4,7 @@ import ./audio/speakers { Speakers }
 import ./helpers { FakeSpeakers, gauges, play_to, times_of }
 import ./rules/code { encode }
 import ./rules/piece { Piece }
+import ./rules/presets { presets }
 import ./rules/sketch { sketch, span }
 import ./rules/timed_tarp { TimedTarp }
 
@@ -62,4 +63,37 @@ test "after the storm, the present bar is the last" {
   play_to(tab, 15)
   wait(1s)
   expect present(tab) == ["The storm has passed", "32"] and gauges(tab) == ["0/1"]
+}
+
+// Congo Market has caught nothing in bar 1, where it has no tarp up, and has two up in bar 20.
+fn is_in_bar_1_or_20(tab: BrowserTab) -> Bool {
+  [bar, count] = tab.texts(css(".ledger > *")) else return false
+  caught = count.cut(' ').0.to_int() else return false
+  tab.count(css(".stranded")) == 0 and match bar {
+    "Bar 1 of 32" => caught == 0 and tab.count(css(".tarp, .gush")) == 0
+    "Bar 20 of 32" => caught >= 581 and gauges(tab).size == 2
+    else => false
+  }
+}
+
+test "a jump in the rain changes the bar, its tarps and its water together, and keeps the pulse" {
+  set_time_limit(120s)
+  tab = open_tab("/#{encode(presets[5].piece)}")
+  play_to(tab, 2)
+  for bar in [20, 1] {
+    always(
+      () => is_in_bar_1_or_20(tab),
+      () => {
+        tab.click("Bar {bar}")
+        wait(700ms)
+      },
+    )
+
+    expect tab.is_visible("Bar {bar} of 32")
+  }
+
+  expect Speakers.play.calls.size > 12
+  for step, call in Speakers.play.calls {
+    expect call.args.at.is_near(Speakers.play.calls[0].args.at + F64(step) * 15.0 / 108.0, 0.0005)
+  }
 }
