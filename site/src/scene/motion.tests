@@ -1,4 +1,7 @@
+import random
+
 import ../rules/market { Market, Ware }
+import ../rules/performance { perform }
 import ../rules/piece { Piece, Tempo }
 import ../rules/presets { presets }
 import ../rules/scope { Scope }
@@ -242,4 +245,46 @@ test "each note's water is seen while a wide tarp is dragged about in the downpo
   }
 
   expect watch(Piece { ..presets[1].piece, tempo }, :downpour, session) > 200
+}
+
+// `hills` has the water before each step, in a storm that's played straight through.
+fn expect_one_moment(playback: Playback, now: F64, market: Market, hills: [Hill]) {
+  (step, setup) = (playback.step(now), market.in_bar(playback.bar(now)))
+  if step + 1 >= hills.size { return }
+
+  // The step that's shown is about to land, or has just landed.
+  expect hills[step..step + 2].has(playback.hill(now))
+
+  // What's still draining or settling is from no more than a step earlier.
+  recent = hills[max(step - 1, 0)..step + 2]
+  for gush in streams(playback, now, setup) {
+    column = tile_of(gush.from).1
+    expect recent.any(hill => hill.levels.any(level => level.falling[column] == gush.cups))
+  }
+
+  for tarp in setup.tarps {
+    fullness = sheet_of(tarp, playback, now).fullness
+    shares = recent.map(hill => Sheet(tarp, F64(hill.held_by(tarp))).fullness)
+    expect shares.any(it => it <= fullness + 1e-9) and shares.any(it => it >= fullness - 1e-9)
+  }
+}
+
+test "through any jumps and pauses, the bar, its tarps and its water are of one moment" {
+  set_time_limit(120s)
+  (piece, lag) = (presets[each(0, 1, 5)].piece, each(0.0, 0.56))
+  hills = perform(piece.market, piece.easing).map(beat => copy beat.hill_before)
+  var rng = random.new(1), playback = Playback(), is_playing = true, now = 0.0
+  for _ in 0..100 {
+    if rng.below(if is_playing { 6 } else { 2 }) == 0 {
+      is_playing = not is_playing
+    } else {
+      playback.jump_to(16 * rng.below(32), piece)
+    }
+
+    for _ in 0..1 + rng.below(40) {
+      if is_playing { _ = playback.cue_ahead(now + lag, piece, false, lag: lag) }
+      expect_one_moment(playback, now, piece.market, hills)
+      now += frame_seconds
+    }
+  }
 }
