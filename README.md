@@ -49,7 +49,8 @@ The market that you last changed, in any tab, comes back after a reload. Listeni
   - **Set** takes both bars at once, and gives just those, whichever way the switch is. After a refusal the fields show the tarp's own bars again. Another tool or market, or a click on a tile with no tarp up, lets go of the tarp.
 - The timeline jumps to any bar, and marks where tarps go up (▲) and come down (▼), other than at the storm's own start and end. They do so in the picture as their bar line is heard. For the four bars before one goes up it's seen waiting, with its first bar and no gauge. Dotted lines go by the tarps that are up.
 - Links, saves, jumps and recordings keep the bars. Those from before tarps had bars open with every tarp up throughout, and a market whose tarps all are still gets the same link.
-- A pause shows the next step to be played, so one that falls on a bar line shows the new bar and its tarps. After a jump in the rain, the new bar's water is shown a step before its tarps, and may hang for that long.
+- A pause shows the next step to be played, so one that falls on a bar line shows the new bar and its tarps.
+- After a jump in the rain, **the bar, its tarps and its water change together,** a step before the new bar's first is heard, so that its drops and gushes are seen to fall. Water from a tarp that comes down on that very bar line hangs for that step, and then falls.
 
 ## Where the brief was open
 
@@ -107,6 +108,7 @@ These are only tested:
 - **Each splash is within 60 ms of when it's heard,** with a delay of up to 0.6 s. On a long buffer that's from the second bar on. test/seen_and_heard.py watches whole storms on the built site, with simulated buffers of up to 186 ms, and finds no step off the beat. If the delay changes, the picture stands still or runs at double speed, and is back in step within a second.
 - **Each drop or spill is seen** to arrive and splash as its note sounds. That's tried through the whole storm of each ready-made market, and frame by frame under random tarps, while tarps, stalls, tempo and easing change and the storm is paused, repeated and jumped. Those tests read the positions that the page is given, and a few others read the page.
 - **Every caught cup that hasn't gone to sea is in the picture:** on a gauge, in a hanging drop or in a gush. That's tried frame by frame while the tarps come and go or are changed at random, in the rain and out of it, and whatever the delay.
+- **After a jump, the bar, tarps and water that are shown belong to one moment of the storm.** That's tried frame by frame, through random jumps and pauses, against the storm played straight through. The splashes of notes from before the jump still fade.
 - **A stall is heard within 0.6 s of letting go,** by pointer, touch and keys, in the rain at the slowest tempo, and on speakers that are slow to start. test/first_note.py times it on a freshly loaded page with Chromium's own clocks, in the largest market too, and tries browsers whose sound is missing or broken. Making the voices holds the page up once, for about 0.2 s on a desktop, when a ware is first picked. A stall that's set out in that time waits for it, so on a much slower device that one could be late.
 - A tarp is seen to go up within 60 ms of its bar line, with a delay of 560 ms. A waiting tarp's tag hides no stall or gauge, with up to four on a tile.
 - The largest market, with 3,072 tarps, opens, jumps and plays its last bar in test/largest_market.py.

@@ -20,7 +20,8 @@ const afterglow = 0.8
 // The wait before the first drop also gives the speakers time to start.
 const lead_in = 0.45
 
-pub data Cue { at: F64, length: F64, beat: Beat }
+// Each jump starts another performance, and `jumps` is how many came before this cue's.
+pub data Cue { at: F64, length: F64, beat: Beat, jumps: Int = 0 }
 
 pub fn Cue.is_in_sight(self, now: F64) -> Bool { now - @at < afterglow }
 
@@ -28,6 +29,7 @@ pub type Playback {
   performance: Performance = Performance(),
   pub readonly cues: List<Cue> = [],
   next_at: F64 = 0.0,
+  jumps: Int = 0,
 }
 
 pub fn Playback.new() -> Playback { Playback {} }
@@ -98,7 +100,7 @@ pub fn Playback.cue_ahead(
 
     beat = @performance.advance(piece.market, piece.easing)
     if is_looping { @performance.repeat_phase() }
-    fresh.push(Cue { at: @next_at, length: piece.step_seconds(), beat })
+    fresh.push(Cue { at: @next_at, length: piece.step_seconds(), beat, jumps: @jumps })
     @next_at += piece.step_seconds()
   }
 
@@ -132,11 +134,18 @@ pub fn Playback.jump_to(edit self, step: Step, piece: Piece) {
   claim identical(@next_at, old @next_at) and identical(@cues, old @cues)
 
   @performance = Performance.at(step, piece.market, piece.easing)
+  @jumps += 1
 }
 
 pub fn Playback.is_over(self) -> Bool { @performance.is_over() }
 
-pub fn Playback.landed(self, now: F64) -> Cue? { @cues.last_where(cue => cue.at <= now) }
+// The picture shows the water that the coming step starts with. So if there's a jump before that
+// step, the one that has just landed is no part of the picture.
+pub fn Playback.landed(self, now: F64) -> Cue? {
+  latest = try @cues.last_where(cue => cue.at <= now)
+  if latest.jumps == (@coming(now)?.jumps else @jumps) { latest } else { none }
+}
+
 pub fn Playback.coming(self, now: F64) -> Cue? { @cues.first_where(cue => cue.at > now) }
 
 // The performance runs ahead of the clock, so these two say how far it has been heard.

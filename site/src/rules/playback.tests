@@ -46,7 +46,9 @@ test "a jump keeps the pulse" {
   playback.jump_to(256, Piece {})
   cue = playback.cue_ahead(0.4, Piece {}, false)[0]
   expect cue.beat.step == 256 and cue.at.is_near(0.6, 1e-9)
-  expect playback.step(0.5) == 0
+
+  // The picture moves on once the last step from before the jump has landed.
+  expect playback.step(0.44) == 0 and playback.step(0.46) == 256
 }
 
 test "the last phase can loop, and otherwise the storm ends" {
