@@ -124,3 +124,33 @@ test "however storage fills, no stored market goes without a copy, and the page 
     }
   }
 }
+
+fn bar_and_catch(tab: BrowserTab) -> Text {
+  ledger = tab.texts(css(".ledger > *"))
+  "{ledger[0]}, {ledger[1].cut(' ').0}"
+}
+
+test "the storm starts afresh just when another market comes, however it comes" {
+  set_time_limit(120s)
+  var rng = random.new(each(0..3)), lineup = Lineup { present: -1 }
+  tab = open_tab("/")
+  var shown = shown_code(tab)
+  acts: List<Act> = [
+    :change, :change, :undo, :undo, :undo, :redo, :redo, :open("Big Market"), :open("Dove Cot"),
+    :open_link,
+  ]
+
+  for turn in 0..30 {
+    act = acts[rng.below(acts.size)]
+    tab.click("Bar {2 + rng.below(31)}")
+    (market, storm) = (lineup.present, bar_and_catch(tab))
+    is_opening = act is :open(_) or (act is :open_link and tab.address() == "/")
+    act.do_in(tab, turn)
+    code = shown_code(tab)
+    lineup.follow(act, turn, code != shown)
+    shown = code
+    is_afresh = is_opening or lineup.present != market
+    expect bar_and_catch(tab) == if is_afresh { "Bar 1 of 32, 0" } else { storm }
+    expect tab.is_visible("Let it rain")
+  }
+}
