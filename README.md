@@ -17,6 +17,7 @@ A hillside Freetown market is a drum machine played by rain. It's a web page tha
 - Water that's left with no tarp, however the tarp went and even in the middle of a drag, hangs as a swollen drop on the tile that it will fall from, and counts as falling. While the storm is stopped it waits in silence, and a tarp that's put over it holds it again.
 - Choose the tuning, the wind's tempo and how the rain eases. In the last bar the traders tip out their tarps.
 - **Markets** has six to start from, of which Congo Market has tarps that come and go, and keeps yours by name. **Share** gives a link or a WAV file. **?** lists the keys. Its letters and numbers also work while the list of tunings or easings has the focus and is closed, and then leave that list alone.
+- An **Undo** or **Redo** that brings back another market starts the storm afresh from bar 1, as opening one does, and neither starts nor pauses it. Any other leaves the storm where it is.
 - **A double click doesn't go through a dialog.** For half a second after a click or tap in or around one, the page behind takes no press within 50 pixels of that spot. A later press, or one further off, counts as usual.
 - On a phone that's on its side, the hill, the tools, the **From this bar** switch, the play button and the timeline are all in sight, and the rest is below them. Upright, the page suggests turning it.
 
@@ -67,7 +68,7 @@ These are proved, for every market, and even if it's changed between any two ste
 
 **The water**
 
-- **Caught water is never lost.** Every cup that a tarp has caught is in a tarp, falling, or in the gutter. That's within one performance, and a jump or opening a market starts another.
+- **Caught water is never lost.** Every cup that a tarp has caught is in a tarp, falling, or in the gutter. That's within one performance, and a jump starts another, as does opening a market or bringing one back by Undo or Redo.
 - **The count adds up, and "in tarps" is the sum of the gauges,** whichever tarps are up now. A gauge gains what lands on its tarp, and loses what pours.
 - **Water always goes on downhill.** It falls straight down, a terrace each step, and changes column only by running to a tarp's lip. Water with no tarp falls from the tile where it hung. When the storm ends, every cup has reached the gutter.
 - **A tarp tips on the step that fills it.** It holds its width times its width in cups. It pours for as many steps as it's wide, each time an even share of what's left, with no dry gush, and ends empty. In the last bar it pours everything at once. A pour belongs to the lip's tile: it stops if the lip is moved, and a new tarp with its lip there finishes it, even though it isn't full.
@@ -121,7 +122,7 @@ These are only tested:
 - The layout on a phone, in Chromium's windows from 568 by 280 to 1000 by 500. It hasn't been tried on a real one.
 - The gestures, the timeline and its marks, the keys, undo, saving, and the figures and positions that the page draws.
 
-A change to the market is heard a quarter of a second later, since drops that are already falling still land. For that long, the water of a tarp that has just gone hangs in sight, and may gain those drops, or hop to the tile that it will fall from. Likewise, **Stay here** holds the next part if it's pressed in the last quarter second of one. On slow speakers, add their delay to each of those quarter seconds, since that much more sound is already on its way. If a browser slows a hidden tab's timers to one a second, the storm waits until they're back to speed.
+A change to the market is heard a quarter of a second later, since drops that are already falling still land. For that long, the water of a tarp that has just gone hangs in sight, and may gain those drops, or hop to the tile that it will fall from. When another market is opened or brought back in the rain, the old one's bar and water are shown for that long too. Likewise, **Stay here** holds the next part if it's pressed in the last quarter second of one. On slow speakers, add their delay to each of those quarter seconds, since that much more sound is already on its way. If a browser slows a hidden tab's timers to one a second, the storm waits until they're back to speed.
 
 ## The code
 

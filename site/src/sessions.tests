@@ -142,7 +142,7 @@ test "the storm starts afresh just when another market comes, however it comes" 
 
   for turn in 0..30 {
     act = acts[rng.below(acts.size)]
-    tab.click("Bar {2 + rng.below(31)}")
+    tab.press_in("Bar {2 + rng.below(31)}", "enter")
     (market, storm) = (lineup.present, bar_and_catch(tab))
     is_opening = act is :open(_) or (act is :open_link and tab.address() == "/")
     act.do_in(tab, turn)

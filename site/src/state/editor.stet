@@ -14,6 +14,7 @@ import ../rules/scope { Scope }
 import ../rules/storm { Bar }
 import ../rules/timed_tarp { TimedTarp }
 import ./library
+import ./player
 
 // A draft keeps its number when it's changed, and one that's opened in its place gets a new one.
 // It has the picked tarp, so that undoing a change to that tarp's bars leaves it picked.
@@ -129,12 +130,20 @@ pub fn slide_tempo(tempo: Tempo) {
 
 pub fn undo_change() {
   if @is_dragging { return cancel_drag() }
-  if @history.undo(edit @draft) { finish_change() }
+  number = @draft.number
+  if @history.undo(edit @draft) { finish_step_from(number) }
 }
 
 pub fn redo_change() {
   cancel_drag()
-  if @history.redo(edit @draft) { finish_change() }
+  number = @draft.number
+  if @history.redo(edit @draft) { finish_step_from(number) }
+}
+
+// The water on the hill belongs to the draft that had `number`, so any other starts afresh.
+fn finish_step_from(number: Int) {
+  finish_change()
+  if @draft.number != number { player.jump_to(0) }
 }
 
 fn finish_change() {
