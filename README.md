@@ -53,6 +53,13 @@ The market that you last changed, in any tab, comes back after a reload. Listeni
 - A pause shows the next step to be played, so one that falls on a bar line shows the new bar and its tarps.
 - After a jump in the rain, **the bar, its tarps and its water change together,** a step before the new bar's first is heard, so that its drops and gushes are seen to fall. Water from a tarp that comes down on that very bar line hangs for that step, and then falls.
 
+## Limits
+
+- A second finger is ignored until the first lifts.
+- A run of changes to the wind is one step for Undo, and Undo keeps 200 steps.
+- A browser that can't make sound can't record.
+- Forced colors hide the timeline's marks.
+
 ## Where the brief was open
 
 - It asks for thunder, and also that each sound comes from a drop or a spill. Thunder is the one exception. It falls on the first beat of a bar, with its lightning. There's no other background sound.
