@@ -125,7 +125,7 @@ These are only tested:
 - Each voice's pitch, range, ring and brightness, and that each ware has its own in a real recording. They've been measured, but nobody has yet listened to them.
 - **No market that you've made is lost** to a link, another market, a reload, Back, Forward or a second tab. That's tried on random sessions in two tabs. A browser that's killed can still lose its last minute of saves.
 - **No stored market is written over before its copy is stored, and none is called kept when it isn't.** That's tried on random sessions in two tabs, while the storage fills to Chromium's own limit, refuses every write, or is freed. Replacing a market by name is left to you, and makes no copy unless you ask.
-- **A double click or tap that closes a dialog does nothing behind it.** That's tried with each button that closes one, and outside it over each kind of control.
+- **A double click or tap that closes a dialog does nothing behind it.** That's tried with each Close button and each ready-made market, and outside a dialog over each kind of control.
 - The layout on a phone, in Chromium's windows from 568 by 280 to 1000 by 500. It hasn't been tried on a real one.
 - The gestures, the timeline and its marks, the keys, undo, saving, and the figures and positions that the page draws.
 
