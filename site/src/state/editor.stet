@@ -2,8 +2,8 @@
 import json
 import router
 import storage
-import widgets/toasts
 import extra/undo
+import widgets/toasts
 import ../rules/code { decode, encode }
 import ../rules/gesture { Gesture, Tool }
 import ../rules/market { Stall }

@@ -66,7 +66,8 @@ fn shelve(name: Str, piece: Piece) -> Bool {
 // browser had refused, so the slot is only read.
 fn change_shelf(make_change: fn(edit Shelf)) -> Bool {
   @shelf.read_again()
-  if @shelf.is_unreadable and not Storage.set(:local, "shelf.unread", Storage.get(:local, "shelf")) {
+  if @shelf.is_unreadable
+      and not Storage.set(:local, "shelf.unread", Storage.get(:local, "shelf")) {
     return false
   }
 
@@ -77,7 +78,9 @@ fn change_shelf(make_change: fn(edit Shelf)) -> Bool {
   is_stored
 }
 
-fn warn(what_failed: Str) { toasts.show("{what_failed} {no_room}", kind: :warning, duration: 10s) }
+fn warn(what_failed: Str) {
+  toasts.show("{what_failed} {no_room}", kind: :warning, duration: 10s)
+}
 
 action offer_back(notice: Text, button: Text, name: Text, piece: Piece) {
   overlap if running
