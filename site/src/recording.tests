@@ -7,7 +7,7 @@ import ./rules/code { encode }
 import ./rules/grid { Spot }
 import ./rules/market { Ware }
 import ./rules/piece { Piece }
-import ./rules/presets { big_market, presets }
+import ./rules/presets { big_market, congo_market, kroo_town_road }
 import ./rules/sketch { sketch, span }
 import ./rules/timed_tarp { TimedTarp }
 
@@ -58,7 +58,7 @@ fn samples_of(file: [u8], piece: Piece, first_step: Int, steps: Int) -> List<Int
 
 test "the cloudburst is louder than each clap that led up to it, and the downpour isn't clipped" {
   set_time_limit(120s)
-  piece = presets[each(0, 1, 5)].piece
+  piece = each(big_market, kroo_town_road, congo_market)
   file = recording_of(piece)
   cloudburst = samples_of(file, piece, 256, 1).sum(it => it * it)
   for clap in [192, 208, 224, 240] {

@@ -3,7 +3,7 @@ import test_tabs { BrowserTab, css, open_tab, wait }
 import ./audio/speakers { Speakers }
 import ./helpers { FakeSpeakers, gauges, has_stall }
 import ./rules/code { encode }
-import ./rules/presets { presets }
+import ./rules/presets { dove_cot }
 
 with test_tabs, Speakers = FakeSpeakers {}
 
@@ -72,7 +72,7 @@ test "Back from a link shows one's own market, Forward shows the link's, and nei
   open_market(tab, "Bare hillside")
   tab.click("Basin")
   tab.press_in(css(".board"), "enter")
-  tab.visit("/#{encode(presets[2].piece)}")
+  tab.visit("/#{encode(dove_cot)}")
   expect tab.count(css(".stall")) == 18
   tab.click("Thunder")
   tab.back()
@@ -202,8 +202,8 @@ test "two tabs can each save a market" {
 test "a market's thumbnail has its stalls and tarps in their places" {
   tab = open_tab("/")
   tab.click("Markets")
-  dove_cot = "[aria-label='Open Dove Cot']"
-  expect tab.count(css("{dove_cot} circle")) == 18
-  expect tab.count(css("{dove_cot} circle[cx='13'][cy='0']")) == 1
-  expect tab.count(css("{dove_cot} path[d^='M11 0'][d$='h3']")) == 1
+  button = "[aria-label='Open Dove Cot']"
+  expect tab.count(css("{button} circle")) == 18
+  expect tab.count(css("{button} circle[cx='13'][cy='0']")) == 1
+  expect tab.count(css("{button} path[d^='M11 0'][d$='h3']")) == 1
 }

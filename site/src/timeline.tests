@@ -4,7 +4,7 @@ import ./audio/speakers { Speakers }
 import ./helpers { FakeSpeakers, gauges, play_to, times_of }
 import ./rules/code { encode }
 import ./rules/piece { Piece }
-import ./rules/presets { presets }
+import ./rules/presets { congo_market }
 import ./rules/sketch { sketch, span }
 import ./rules/timed_tarp { TimedTarp }
 
@@ -78,7 +78,7 @@ fn is_in_bar_1_or_20(tab: BrowserTab) -> Bool {
 
 test "a jump in the rain changes the bar, its tarps and its water together, and keeps the pulse" {
   set_time_limit(120s)
-  tab = open_tab("/#{encode(presets[5].piece)}")
+  tab = open_tab("/#{encode(congo_market)}")
   play_to(tab, 2)
   for bar in [20, 1] {
     always(

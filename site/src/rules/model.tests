@@ -129,7 +129,7 @@ test "any market plays the model's notes" (
 }
 
 test "the ready-made markets play the model's notes" {
-  piece = presets[each(0..6)].piece
+  piece = each(presets).piece
   compare(piece.market, piece.easing, piece.tuning)
 }
 

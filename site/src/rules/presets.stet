@@ -22,7 +22,7 @@ pub const big_market = Piece {
   ),
 }
 
-const kroo_town_road = Piece {
+pub const kroo_town_road = Piece {
   market: sketch(
     [
       "i.i.i.....i...i.",
@@ -46,7 +46,7 @@ const kroo_town_road = Piece {
   tempo: 116,
 }
 
-const dove_cot = Piece {
+pub const dove_cot = Piece {
   market: sketch(
     [
       "..b.....i....b..",
@@ -63,7 +63,7 @@ const dove_cot = Piece {
   tempo: 78,
 }
 
-const king_jimmy = Piece {
+pub const king_jimmy = Piece {
   market: sketch(
     [
       "c..c..c...i.i...",
@@ -80,7 +80,7 @@ const king_jimmy = Piece {
   tempo: 124,
 }
 
-const congo_market = Piece {
+pub const congo_market = Piece {
   market: sketch(
     [
       "..i...i...i...i.",

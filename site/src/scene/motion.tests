@@ -3,7 +3,7 @@ import random
 import ../rules/market { Market, Ware }
 import ../rules/performance { perform }
 import ../rules/piece { Piece, Tempo }
-import ../rules/presets { presets }
+import ../rules/presets { big_market, congo_market, dove_cot, king_jimmy, kroo_town_road }
 import ../rules/scope { Scope }
 import ../rules/score { Note, notes }
 import ../rules/sketch { sketch, span }
@@ -13,7 +13,7 @@ import ../rules/tuning { Tuning }
 
 test "in a whole storm, water is seen to arrive at each note and to splash as it sounds" {
   set_time_limit(120s)
-  piece = presets[each(0, 1, 2, 3, 5)].piece
+  piece = each(big_market, kroo_town_road, dove_cot, king_jimmy, congo_market)
   var playback = Playback(), clock = 0.0, checked = 0
   while not playback.is_over() {
     for cue in playback.cue_ahead(clock, piece, false) {
@@ -96,7 +96,7 @@ test "every cup is in the picture and falls in its own column, however the tarps
   lag_frames: LagFrames,
 ) {
   set_time_limit(120s)
-  var piece = copy presets[0].piece, playback = Playback(), now = 0.0
+  var piece = copy big_market, playback = Playback(), now = 0.0
   lag = 0.05 * F64(lag_frames)
   playback.jump_to(phase.first_step(), piece)
   for move in moves {
@@ -115,7 +115,7 @@ test "every cup is in the picture and falls in its own column, however the tarps
 
 test "every cup is in the picture as tarps come and go by themselves, and none is left hanging" {
   set_time_limit(120s)
-  (piece, lag) = (presets[5].piece, each(0.0, 0.56))
+  (piece, lag) = (congo_market, each(0.0, 0.56))
   (phase, is_looping) = each((Phase.early, false), (Phase.darkening, true), (Phase.thunder, true))
   var playback = Playback()
   playback.jump_to(phase.first_step(), piece)
@@ -244,7 +244,7 @@ test "each note's water is seen while a wide tarp is dragged about in the downpo
     session.push((:rig(if index % 3 == 0 { :turn(0) } else { :take_down(0) }), frames))
   }
 
-  expect watch(Piece { ..presets[1].piece, tempo }, :downpour, session) > 200
+  expect watch(Piece { ..kroo_town_road, tempo }, :downpour, session) > 200
 }
 
 // `hills` has the water before each step, in a storm that's played straight through.
@@ -271,7 +271,7 @@ fn expect_one_moment(playback: Playback, now: F64, market: Market, hills: [Hill]
 
 test "through any jumps and pauses, the bar, its tarps and its water are of one moment" {
   set_time_limit(120s)
-  (piece, lag) = (presets[each(0, 1, 5)].piece, each(0.0, 0.56))
+  (piece, lag) = (each(big_market, kroo_town_road, congo_market), each(0.0, 0.56))
   hills = perform(piece.market, piece.easing).map(beat => copy beat.hill_before)
   var rng = random.new(1), playback = Playback(), is_playing = true, now = 0.0
   for _ in 0..100 {
