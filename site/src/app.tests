@@ -1,5 +1,6 @@
 import test_tabs { css, open_tab }
-import ./helpers { click_tile, drag, gauges, has_stall, point, x_of, y_of }
+
+import ./helpers { click_tile, drag, gauges, has_stall, is_on, point, x_of, y_of }
 
 with test_tabs
 
@@ -124,7 +125,7 @@ test "the help lists the keys, and typing in a dialog runs none of them" {
   tab.click("Markets")
   tab.type("Name this market", "bps1")
   tab.press("escape")
-  expect tab.attribute("Tarpaulin", "aria-pressed") == "true" and tab.is_visible("Let it rain")
+  expect is_on(tab, "Tarpaulin") and tab.is_visible("Let it rain")
 }
 
 test "the page fits a phone, and all of it is in sight on a laptop" {

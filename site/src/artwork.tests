@@ -1,12 +1,10 @@
 // These can't tell that a picture is good, but they can that it's the right one, in the right
 // place.
-import test_tabs { BrowserTab, css, open_tab }
+import test_tabs { BrowserTab, css }
 
 import ./audio/speakers { Speakers }
-import ./helpers { FakeSpeakers, click_tile, play_to, point, times_of }
-import ./rules/code { encode }
-import ./rules/market { Ware }
-import ./rules/piece { Piece }
+import ./helpers { FakeSpeakers, click_tile, open_market, play_to, point, times_of }
+import ./rules/market { Market, Ware }
 import ./rules/sketch { sketch }
 
 with test_tabs, Speakers = FakeSpeakers {}
@@ -38,7 +36,7 @@ test "a ware's button, its preview, its stall and its voice all go together" {
     (Ware.calabash, "Calabash", "knocks"),
     (Ware.jerrycan, "Jerrycan", "booms"),
   )
-  tab = open_tab("/#{encode(Piece {})}")
+  tab = open_market(Market())
   button = ".tool[aria-label='{label}']"
   expect pictures_in(tab, button) == [ware] and tab.texts(css("{button} small")) == [verb]
 
@@ -55,7 +53,7 @@ test "a ware's button, its preview, its stall and its voice all go together" {
 
 test "each ware stands on its ledge, and fills its tile without spilling over" {
   market = sketch(["b", "...i", "......z", ".........r", "............c", "...............j"])
-  tab = open_tab("/#{encode(Piece { market })}")
+  tab = open_market(market)
   for terrace, ware in Ware.all {
     stall = tab.bounding_box(css(".stall:has({landmark(ware)})"))
     wall = tab.bounding_box(tile(terrace, 3 * terrace))
@@ -67,7 +65,7 @@ test "each ware stands on its ledge, and fills its tile without spilling over" {
 
 test "the tiles are mint, peach and lemon, and change color at each beat" {
   (mint, peach, lemon) = ("#b4ead2", "#ffcfb5", "#fbf0a2")
-  tab = open_tab("/#{encode(Piece {})}")
+  tab = open_market(Market())
   for column in 0..16 {
     expect tab.attribute(tile(0, column), "fill") == [mint, peach, lemon, mint][column / 4]
     expect tab.attribute(tile(5, column), "fill") == [lemon, mint, peach, lemon][column / 4]

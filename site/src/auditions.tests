@@ -1,10 +1,11 @@
 // A stall is heard as it's set out. Terraces and columns count from 0 here.
-import test_tabs { BrowserTab, css, open_tab, wait }
+import test_tabs { css, wait }
 
 import ./audio/mix { Sound }
 import ./audio/speakers { Speakers, read_clock }
 import ./helpers {
-  FakeSpeakers, click_tile, drag, has_stall, open_market, play_to, point, times_of, x_of, y_of,
+  FakeSpeakers, choose_from_markets, click_tile, drag, has_stall, ledger, open_market, play_to,
+  point, says, times_of, x_of, y_of,
 }
 import ./rules/market { Market, Ware }
 import ./rules/sketch { sketch, span }
@@ -147,15 +148,13 @@ test "a finger plays a stall as it lifts, and not if it's interrupted" {
 test "in a later bar a stall has bar 1's strength, and the storm stays where it was" {
   set_time_limit(120s)
   tab = open_market(Market())
-  tab.click("Markets")
-  tab.click("Open Big Market")
+  choose_from_markets(tab, "Big Market")
   tab.click("Bar 5")
   tab.click("Zinc roof")
   expect_heard([])
   click_tile(tab, 4, 0)
   expect_heard([(:zinc, 200)])
-  expect tab.texts(css(".ledger > *"))
-    == ["Bar 5 of 32", "40 cups caught = 3 in tarps + 21 falling + 16 gone to sea"]
+  expect ledger(tab) == ["Bar 5 of 32", "40 cups caught = 3 in tarps + 21 falling + 16 gone to sea"]
 
   for bar in ["Bar 5", "Bar 1"] {
     for button in [bar, "Let it rain"] { tab.click(button) }
@@ -175,7 +174,7 @@ test "a browser that can't make sound sets out stalls with no drop and no messag
   tab.click("Basin")
   for column in 0..3 { click_tile(tab, 5, column) }
   always(() => tab.count(css(".drop, .splash")) == 0, () => expect_heard([]))
-  expect tab.count(css(".stall")) == 3 and not tab.has_text(css("body"), "can't make sound")
+  expect tab.count(css(".stall")) == 3 and not says(tab, "can't make sound")
 }
 
 test "the other tools are silent, and so is a stall that's set out under a tarp" {

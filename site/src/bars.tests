@@ -3,9 +3,11 @@ import test_tabs { BrowserTab, css, open_tab }
 
 import ./audio/speakers { Speakers }
 import ./helpers {
-  FakeSpeakers, click_tile, drag, gauges, has_stall, play_to, saved_bars, saved_piece, times_of,
+  FakeSpeakers, choose_from_markets, click_tile, cup_count, drag, gauges, has_stall, open_market,
+  play_to, saved_bars, saved_piece, times_of,
 }
 import ./rules/code { encode }
+import ./rules/market { Market }
 import ./rules/performance { perform }
 import ./rules/piece { Piece }
 import ./rules/presets { big_market }
@@ -13,12 +15,6 @@ import ./rules/score { Voice, notes }
 import ./rules/sketch { sketch, span }
 
 with test_tabs, Speakers = FakeSpeakers {}
-
-fn open_with(stalls: [Str]) -> BrowserTab {
-  open_tab("/#{encode(Piece { market: sketch(stalls) })}")
-}
-
-fn count(tab: BrowserTab) -> Text { tab.texts(css(".ledger > span"))[0] }
 
 // The bar, the step and the force of each of a voice's notes. A spill's force is twice its cups.
 fn part(piece: Piece, voice: Voice, first_bar: Int, last_bar: Int) -> List<(Int, Int, Int)> {
@@ -30,7 +26,7 @@ fn part(piece: Piece, voice: Voice, first_bar: Int, last_bar: Int) -> List<(Int,
 
 // A basin is under a wide tarp in bars 5 and 6, and a rice sack is two terraces below the lip.
 fn cover_for_two_bars() -> BrowserTab {
-  tab = open_with([".b", "", ".......r"])
+  tab = open_market(sketch([".b", "", ".......r"]))
   tab.click("From this bar")
   tab.click("Bar 5")
   drag(tab, (0, 0), (0, 7))
@@ -68,7 +64,7 @@ test "a reload, a link and Markets keep the bars, and a jump shows the water tha
       tab.type("Name this market", "Mine")
       for button in ["Save", "Open Bare hillside"] { tab.click(button) }
       tab.reload()
-      for button in ["Markets", "Open Mine"] { tab.click(button) }
+      choose_from_markets(tab, "Mine")
     }
   }
 
@@ -76,13 +72,13 @@ test "a reload, a link and Markets keep the bars, and a jump shows the water tha
   expect tab.texts(css(".goes-up, .comes-down")) == ["5", "6"]
   tab.click("Bar 7")
   expect tab.count(css(".stranded")) == 1 and gauges(tab).is_empty()
-  expect count(tab) == "32 cups caught = 0 in tarps + 32 falling + 0 gone to sea"
+  expect cup_count(tab) == "32 cups caught = 0 in tarps + 32 falling + 0 gone to sea"
   play_to(tab, 7)
   expect times_of(:stall(:rice)) == [300, 1050] and times_of(:gutter) == [900]
 }
 
 test "a tarp that's turned from a bar hands its water to the second, and is one step to undo" {
-  tab = open_with(["", "b"])
+  tab = open_market(sketch(["", "b"]))
   drag(tab, (0, 0), (0, 7))
   tab.click("Bar 5")
   tab.click("From this bar")
@@ -99,7 +95,7 @@ test "a tarp that's turned from a bar hands its water to the second, and is one 
 }
 
 test "the keys alone stretch a tarp from a bar" {
-  tab = open_with([])
+  tab = open_market(Market())
   tab.press_in("Bar 1", "right")
   tab.press("f")
   tab.focus(css(".board"))
@@ -116,8 +112,7 @@ test "a link from before tarps had bars opens with each one up throughout" {
   set_time_limit(120s)
   code = "AQAAZAAAAAIAAAIAAAIAAgAAAgACAAAFAAAAAAUAAAEAAAAAAAABAAUABgAAAAACAAABAAAAAAUAAAAFAAAFAAUAAgAAAAAAAwAAAAAAAAADAAAABAAABgAAAAAEAAQAAAAGAAAIBAECCwIBAQIDAQMOAQH_"
   tab = open_tab("/")
-  tab.click("Markets")
-  tab.click("Open Congo Market")
+  choose_from_markets(tab, "Congo Market")
   expect gauges(tab).is_empty() and tab.texts(css(".tag")) == ["bar 5"]
 
   tab.visit("/#{code}")
@@ -130,7 +125,7 @@ test "a link from before tarps had bars opens with each one up throughout" {
   expect gauges(tab).size == 4 and encode(big_market) == code
   tab.click("Bar 32")
   play_to(tab, 16)
-  expect count(tab) == "1,304 cups caught = 0 in tarps + 0 falling + 1,304 gone to sea"
+  expect cup_count(tab) == "1,304 cups caught = 0 in tarps + 0 falling + 1,304 gone to sea"
 }
 
 test "the help teaches the switch and the bars" {

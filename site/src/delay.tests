@@ -1,12 +1,11 @@
 // On slow speakers a sound is heard well after it's played, and the picture has to wait for it.
 // Times are in seconds from the press, and the first step is played at 0.45.
-import test_tabs { BrowserTab, css, open_tab, wait }
+import test_tabs { BrowserTab, css, wait }
 
 import ./audio/mix { Sound }
 import ./audio/speakers { Speakers, Timing, read_clock }
-import ./helpers { click_tile, drag, gauges, has_stall, point, saved_bars }
-import ./rules/code { encode }
-import ./rules/piece { Piece }
+import ./helpers { click_tile, cup_count, drag, gauges, has_stall, open_market, point, saved_bars }
+import ./rules/market { Market }
 import ./rules/sketch { sketch }
 
 // They have, and report, a delay of `late_by` between `from` and `to`, and otherwise none.
@@ -23,7 +22,7 @@ LateSpeakers is Speakers {
 }
 
 fn rain_on_a_basin() -> BrowserTab {
-  tab = open_tab("/#{encode(Piece { market: sketch(["b"]) })}")
+  tab = open_market(sketch(["b"]))
   tab.click("Let it rain")
   tab
 }
@@ -105,7 +104,7 @@ test "a stall shows at once, and a pause still shows each sound that's on its wa
 test "a stall that's set out splashes as it's heard, while the storm is stopped"
     with test_tabs, Speakers = LateSpeakers { late_by: each(0.0, 0.56) } {
   delay = Speakers.timing()?.delay else panic("it's reported")
-  tab = open_tab("/#{encode(Piece {})}")
+  tab = open_market(Market())
   tab.focus(css(".board"))
   for start in [0.0, 3.0] {
     wait_until(start)
@@ -133,7 +132,7 @@ test "the lightning, the countdown and the timeline wait too, and nothing is cut
 test "a tarp that's swept away goes at once, and its water is in sight all the way down"
     with test_tabs, Speakers = LateSpeakers { late_by: 0.56 } {
   set_time_limit(120s)
-  tab = open_tab("/#{encode(Piece {})}")
+  tab = open_market(Market())
   drag(tab, (0, 0), (0, 7))
   for button in ["Sky darkens", "Broom", "Let it rain"] { tab.click(button) }
   wait(450ms + 560ms + 150ms * 8 + 40ms)
@@ -142,20 +141,19 @@ test "a tarp that's swept away goes at once, and its water is in sight all the w
   expect tab.count(css(".tarp")) == 0
 
   // It hangs through the five steps that are already on their way, and then falls six terraces.
-  count = css(".ledger > span")
   falling = "48 cups caught = 0 in tarps + 48 falling + 0 gone to sea"
   always(
-    () => tab.texts(count) == [falling] and tab.count(css(".stranded, .gush")) > 0,
+    () => cup_count(tab) == falling and tab.count(css(".stranded, .gush")) > 0,
     () => wait(1700ms),
   )
   wait(100ms)
-  expect tab.texts(count) == ["48 cups caught = 0 in tarps + 0 falling + 48 gone to sea"]
+  expect cup_count(tab) == "48 cups caught = 0 in tarps + 0 falling + 48 gone to sea"
 }
 
 test "a drag belongs to the bar that was shown, and its tarp goes up as that bar is heard"
     with test_tabs, Speakers = LateSpeakers { late_by: 0.56 } {
   set_time_limit(120s)
-  tab = open_tab("/#{encode(Piece {})}")
+  tab = open_market(Market())
   for button in ["From this bar", "Bar 5", "Let it rain"] { tab.click(button) }
 
   // By now the speakers have been given the start of bar 6.

@@ -2,7 +2,7 @@
 import test_tabs { BrowserTab, css, open_blank_tab, wait }
 
 import ./audio/speakers { Speakers }
-import ./helpers { FakeSpeakers, click_tile, gauges, has_stall, saved_piece }
+import ./helpers { FakeSpeakers, click_tile, has_stall, saved_piece, stalls_and_tarps }
 import ./rules/presets { big_market, presets }
 
 with test_tabs, Speakers = FakeSpeakers {}
@@ -54,8 +54,6 @@ fn open_for(hand: Hand) -> BrowserTab {
   tab.visit("/")
   tab
 }
-
-fn stalls_and_tarps(tab: BrowserTab) -> (Int, Int) { (tab.count(css(".stall")), gauges(tab).size) }
 
 test "a market that's double-clicked opens as it is, and is one step to undo" {
   tab = open_for(:mouse)

@@ -1,25 +1,19 @@
 import test_tabs { BrowserTab, css, open_tab, wait }
 
 import ./audio/speakers { Speakers }
-import ./helpers { FakeSpeakers, fill_storage, free_storage, gauges, saved_piece }
-import ./rules/code { encode }
+import ./helpers {
+  FakeSpeakers, choose_from_markets, fill_storage, free_storage, link_to, saved_piece, says,
+  stalls_and_tarps,
+}
 import ./rules/piece { Piece }
 
 with test_tabs, Speakers = FakeSpeakers {}
-
-fn open_market(tab: BrowserTab, name: Str) {
-  tab.click("Markets")
-  tab.click("Open {name}")
-}
 
 // It goes on terrace 1, step 1.
 fn set_a_basin(tab: BrowserTab) {
   tab.click("Basin")
   tab.press_in(css(".board"), "enter")
 }
-
-fn stalls_and_tarps(tab: BrowserTab) -> (Int, Int) { (tab.count(css(".stall")), gauges(tab).size) }
-fn says(tab: BrowserTab, words: Str) -> Bool { tab.has_text(css("body"), words) }
 
 fn shelf(tab: BrowserTab) -> List<Text> {
   tab.click("Markets")
@@ -33,7 +27,7 @@ test "with no room for its copy, one's own market isn't written over or called k
   tab = open_tab("/")
   set_a_basin(tab)
   fill_storage(tab)
-  open_market(tab, "Bare hillside")
+  choose_from_markets(tab, "Bare hillside")
   set_a_basin(tab)
   expect stalls_and_tarps(tab) == (1, 0)
   expect not says(tab, "is kept") and shelf(tab).is_empty()
@@ -42,7 +36,7 @@ test "with no room for its copy, one's own market isn't written over or called k
   expect stalls_and_tarps(tab) == (27, 4)
 
   free_storage(tab)
-  open_market(tab, "Bare hillside")
+  choose_from_markets(tab, "Bare hillside")
   expect says(tab, "is kept") and not says(tab, "isn't being saved")
   tab.reload()
   expect shelf(tab) == ["Unsaved market 1", "27 stalls and 4 tarps"]
@@ -52,7 +46,7 @@ test "once there's room, a market that wasn't being saved is kept as well as one
   tab = open_tab("/")
   set_a_basin(tab)
   tab.set_storage_full(true)
-  open_market(tab, "Bare hillside")
+  choose_from_markets(tab, "Bare hillside")
   set_a_basin(tab)
   tab.click("Try again")
   expect says(tab, "isn't being saved")
@@ -64,7 +58,7 @@ test "once there's room, a market that wasn't being saved is kept as well as one
     expect stalls_and_tarps(tab) == (1, 0)
   }
 
-  open_market(tab, "Dove Cot")
+  choose_from_markets(tab, "Dove Cot")
   tab.reload()
   expect shelf(tab)
     == ["Unsaved market 1", "27 stalls and 4 tarps", "Unsaved market 2", "1 stall and 0 tarps"]
@@ -74,11 +68,11 @@ test "a market that's opened after an Undo isn't taken for the one that's stored
   set_time_limit(120s)
   tab = open_tab("/")
   set_a_basin(tab)
-  tab.visit("/#{encode(Piece { tempo: 71 })}")
+  tab.visit(link_to(Piece { tempo: 71 }))
   tab.back()
   fill_storage(tab)
   tab.click("Undo")
-  open_market(tab, "Bare hillside")
+  choose_from_markets(tab, "Bare hillside")
   tab.reload()
   expect stalls_and_tarps(tab) == (27, 4)
 }
@@ -104,7 +98,7 @@ test "Back from a link shows one's own market, though it couldn't be saved" {
   tab = open_tab("/")
   tab.set_storage_full(true)
   set_a_basin(tab)
-  tab.visit("/#{encode(Piece {})}")
+  tab.visit(link_to(Piece {}))
   expect stalls_and_tarps(tab) == (0, 0) and not says(tab, "isn't being saved")
   tab.back()
   expect stalls_and_tarps(tab) == (27, 4) and says(tab, "isn't being saved")
@@ -131,6 +125,6 @@ test "a shelf that can't be read is copied before it's written over" {
   tab = open_tab("/")
   tab.store(:local, "shelf", "damaged")
   set_a_basin(tab)
-  open_market(tab, "Dove Cot")
+  choose_from_markets(tab, "Dove Cot")
   expect tab.stored(:local, "shelf.unread") == "damaged" and shelf(tab).size == 2
 }

@@ -8,7 +8,22 @@ import ./rules/market { Market }
 import ./rules/piece { Piece }
 import ./rules/score { Voice }
 
-pub fn open_market(market: Market) -> BrowserTab { open_tab("/#{encode(Piece { market })}") }
+pub fn link_to(piece: Piece) -> Text { "/#{encode(piece)}" }
+
+// These two open a new tab, by a link.
+pub fn open_piece(piece: Piece) -> BrowserTab { open_tab(link_to(piece)) }
+pub fn open_market(market: Market) -> BrowserTab { open_piece(Piece { market }) }
+
+pub fn choose_from_markets(tab: BrowserTab, name: Str) {
+  tab.click("Markets")
+  tab.click("Open {name}")
+}
+
+// Markets has to be open.
+pub fn save_as(tab: BrowserTab, name: Str) {
+  tab.type("Name this market", name)
+  tab.press("enter")
+}
 
 // These measure the picture by hand, and not with the page's own layout.
 pub fn x_of(column: Int) -> F64 { 135.0 + 62.0 * F64(column) }
@@ -32,9 +47,26 @@ pub fn click_tile(tab: BrowserTab, terrace: Int, column: Int) {
 
 pub fn gauges(tab: BrowserTab) -> List<Text> { tab.texts(css(".gauge")) }
 
+pub fn stalls_and_tarps(tab: BrowserTab) -> (Int, Int) {
+  (tab.count(css(".stall")), gauges(tab).size)
+}
+
+// The bar that's shown, and then the count of cups.
+pub fn ledger(tab: BrowserTab) -> List<Text> { tab.texts(css(".ledger > *")) }
+pub fn cup_count(tab: BrowserTab) -> Text { ledger(tab)[1] }
+
+pub fn says(tab: BrowserTab, words: Str) -> Bool { tab.has_text(css("body"), words) }
+
+pub fn is_on(tab: BrowserTab, button: Str) -> Bool {
+  tab.attribute(button, "aria-pressed") == "true"
+}
+
+// This reads the browser's storage, and not the page's idea of it.
+pub fn saved_code(tab: BrowserTab) -> Text? { json.decode<Text>(try tab.stored(:local, "piece")) }
+
 pub fn saved_piece(tab: BrowserTab) -> Piece {
-  code = tab.stored(:local, "piece") else panic("a change is saved")
-  decode(json.decode<Text>(code)) else panic("the page saves a whole code")
+  code = saved_code(tab) else panic("a change is saved")
+  decode(code) else panic("the page saves a whole code")
 }
 
 // Each tarp's first and last bars.

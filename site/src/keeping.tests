@@ -2,7 +2,7 @@
 import random
 import test_tabs { BrowserTab, css, open_tab }
 
-import ./rules/code { encode }
+import ./helpers { choose_from_markets, link_to }
 import ./rules/piece { Piece, Tempo }
 import ./rules/sketch { sketch }
 
@@ -33,11 +33,8 @@ fn Act.do_in(self, tab: BrowserTab) {
     :set_wind(tempo) => tab.type("Wind", "{tempo}")
     :undo => if tab.is_enabled("Undo") { tab.click("Undo") }
     :redo => if tab.is_enabled("Redo") { tab.click("Redo") }
-    :open_ready_made => {
-      tab.click("Markets")
-      tab.click("Open Dove Cot")
-    }
-    :open_link => tab.visit("/#{encode(linked)}")
+    :open_ready_made => { choose_from_markets(tab, "Dove Cot") }
+    :open_link => tab.visit(link_to(linked))
     :reload => tab.reload()
     :back => expect_as_a_reload(tab, () => tab.back())
     :forward => expect_as_a_reload(tab, () => tab.forward())

@@ -1,13 +1,11 @@
-import json
 import random
-import test_tabs { BrowserTab, css, open_tab }
+import test_tabs { css, open_tab }
 
 import ./audio/speakers { Speakers }
-import ./helpers { FakeSpeakers }
-import ./rules/code { decode }
+import ./helpers { FakeSpeakers, is_on, saved_code, saved_piece }
 import ./rules/gesture { Gesture, Tool }
 import ./rules/grid { Spot }
-import ./rules/market { Market, Ware }
+import ./rules/market { Ware }
 import ./rules/place { Place }
 import ./rules/presets { big_market }
 
@@ -18,13 +16,6 @@ const arrows: List<(Text, Int, Int)> = [
 ]
 
 const tools: List<(Text, Tool)> = [("1", :stall(:basin)), ("t", :tarp), ("b", :broom)]
-
-fn saved_market(tab: BrowserTab) -> Market {
-  stored = tab.stored(:local, "piece") else return big_market.market
-  decode(json.decode<Text>(stored))?.market else panic("the page saves a whole code")
-}
-
-fn is_on(tab: BrowserTab, button: Str) -> Bool { tab.attribute(button, "aria-pressed") == "true" }
 
 test "the keys drag along the tiles that the cursor crosses, and otherwise change nothing" {
   set_time_limit(120s)
@@ -52,7 +43,8 @@ test "the keys drag along the tiles that the cursor crosses, and otherwise chang
     }
 
     tab.key_up("shift")
-    expect saved_market(tab) == market
+    saved = if saved_code(tab) is none { big_market } else { saved_piece(tab) }
+    expect saved.market == market
   }
 }
 

@@ -1,8 +1,7 @@
 import test_tabs { BoundingBox, BrowserTab, css, open_blank_tab, wait }
 
 import ./audio/speakers { Speakers }
-import ./helpers { FakeSpeakers, has_stall, saved_bars, x_of, y_of }
-import ./rules/code { encode }
+import ./helpers { FakeSpeakers, has_stall, link_to, saved_bars, x_of, y_of }
 import ./rules/piece { Piece }
 
 with test_tabs, Speakers = FakeSpeakers {}
@@ -13,7 +12,7 @@ fn open_at(width: Int, height: Int) -> BrowserTab {
   tab = open_blank_tab()
   tab.add_touch_screen()
   tab.resize(width, height)
-  tab.visit("/#{encode(Piece {})}")
+  tab.visit(link_to(Piece {}))
   tab
 }
 

@@ -1,18 +1,14 @@
-import test_tabs { BrowserTab, css, open_tab }
+import test_tabs { BrowserTab, css }
 
 import ./audio/speakers { Speakers }
 import ./helpers {
-  FakeSpeakers, click_tile, drag, gauges, play_to, saved_bars, saved_piece, times_of,
+  FakeSpeakers, click_tile, drag, gauges, ledger, open_market, play_to, saved_bars, saved_piece,
+  times_of,
 }
-import ./rules/code { encode }
-import ./rules/piece { Piece }
+import ./rules/market { Market }
 import ./rules/sketch { sketch, span }
 
 with test_tabs, Speakers = FakeSpeakers {}
-
-fn open_with(stalls: [Str]) -> BrowserTab {
-  open_tab("/#{encode(Piece { market: sketch(stalls) })}")
-}
 
 fn stretch(tab: BrowserTab, from: Int, to: Int) {
   tab.click("Tarpaulin")
@@ -33,7 +29,7 @@ fn set_bars(tab: BrowserTab, first: Str, last: Str) {
 fn shown_bars(tab: BrowserTab) -> (Text, Text) { (tab.value("First bar"), tab.value("Last bar")) }
 
 test "a tarp is picked without turning, stays picked when it's down, and is one step to undo" {
-  tab = open_with([])
+  tab = open_market(Market())
   stretch(tab, 2, 4)
   pick(tab, 3)
   expect shown_bars(tab) == ("1", "32")
@@ -55,7 +51,7 @@ test "a tarp is picked without turning, stays picked when it's down, and is one 
 }
 
 test "the pick is let go by its button, another tool or another market" {
-  tab = open_with([])
+  tab = open_market(Market())
   stretch(tab, 2, 4)
   pick(tab, 3)
   expect tab.count(css(".picked, .picked-bars")) == 2
@@ -67,7 +63,7 @@ test "the pick is let go by its button, another tool or another market" {
 
 test "tarps that share tiles keep out of each other's bars" {
   set_time_limit(120s)
-  tab = open_with([])
+  tab = open_market(Market())
   stretch(tab, 2, 4)
   pick(tab, 2)
   set_bars(tab, "9", "16")
@@ -101,7 +97,7 @@ test "tarps that share tiles keep out of each other's bars" {
 }
 
 test "the keys alone pick a tarp and set its bars, and a refusal is no step to undo" {
-  tab = open_with([])
+  tab = open_market(Market())
   tab.focus(css(".board"))
   for key in ["enter", "e", "enter", "tab"] { tab.press(key) }
   expect tab.is_focused("First bar")
@@ -118,7 +114,7 @@ test "the keys alone pick a tarp and set its bars, and a refusal is no step to u
 
 test "under Stay here, a tarp goes up and comes down each time round" {
   set_time_limit(120s)
-  tab = open_with([".b"])
+  tab = open_market(sketch([".b"]))
   stretch(tab, 0, 7)
   pick(tab, 0)
   set_bars(tab, "11", "32")
@@ -130,6 +126,5 @@ test "under Stay here, a tarp goes up and comes down each time round" {
   open = [0, 1, 2, 3, 4, 5, 8, 9, 10, 11, 12, 13, 16]
   expect times_of(:stall(:basin)) == open.map(bar => 2400 * bar + 150)
   expect times_of(:gutter) == [8, 16].map(bar => 2400 * bar + 150 * 6)
-  expect tab.texts(css(".ledger > *"))
-    == ["Bar 5 of 32", "64 cups caught = 0 in tarps + 0 falling + 64 gone to sea"]
+  expect ledger(tab) == ["Bar 5 of 32", "64 cups caught = 0 in tarps + 0 falling + 64 gone to sea"]
 }

@@ -2,11 +2,10 @@
 import test_tabs { BrowserTab, css, open_tab, wait }
 
 import ./audio/speakers { Speakers }
-import ./helpers { FakeSpeakers, click_tile, gauges, play_to }
+import ./helpers { FakeSpeakers, click_tile, cup_count, gauges, is_on, ledger, play_to }
 
 with test_tabs, Speakers = FakeSpeakers {}
 
-fn ledger(tab: BrowserTab) -> List<Text> { tab.texts(css(".ledger > *")) }
 fn phase(tab: BrowserTab) -> List<Text> { tab.texts(css(".timeline [aria-current=step]")) }
 
 test "the gauges and the ledger count the water as it lands" {
@@ -24,11 +23,11 @@ test "a pause keeps the water, and a tarp that's swept away sends its share down
   play_to(tab, 11)
   tab.click("Pause")
   wait(5s)
-  expect ledger(tab)[1] == "9 cups caught = 9 in tarps + 0 falling + 0 gone to sea"
+  expect cup_count(tab) == "9 cups caught = 9 in tarps + 0 falling + 0 gone to sea"
   tab.click("Broom")
   click_tile(tab, 1, 3)
   play_to(tab, 0)
-  expect ledger(tab)[1] == "9 cups caught = 6 in tarps + 3 falling + 0 gone to sea"
+  expect cup_count(tab) == "9 cups caught = 6 in tarps + 3 falling + 0 gone to sea"
 }
 
 test "the storm stays in a part until it's let go" {
@@ -65,7 +64,7 @@ test "Space plays and pauses, and still presses a button that has the focus" {
   tab.press_in("Pause", "space")
   expect tab.is_visible("Let it rain")
   tab.press_in("Broom", "space")
-  expect tab.attribute("Broom", "aria-pressed") == "true" and tab.is_visible("Let it rain")
+  expect is_on(tab, "Broom") and tab.is_visible("Let it rain")
 }
 
 test "the first drops are seen falling, and then splash on the stalls that they strike" {

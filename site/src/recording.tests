@@ -2,7 +2,7 @@
 import test_tabs { BrowserTab, open_tab, wait }
 
 import ./audio/voices { recipe_for }
-import ./helpers { click_tile, saved_piece }
+import ./helpers { click_tile, open_piece, saved_piece }
 import ./rules/code { encode }
 import ./rules/grid { Spot }
 import ./rules/market { Ware }
@@ -13,7 +13,7 @@ import ./rules/timed_tarp { TimedTarp }
 
 with test_tabs
 
-fn recording_of(piece: Piece) -> List<u8> { record_in(open_tab("/#{encode(piece)}")) }
+fn recording_of(piece: Piece) -> List<u8> { record_in(open_piece(piece)) }
 
 fn record_in(tab: BrowserTab) -> List<u8> {
   // Tabs share their downloads.

@@ -1,26 +1,15 @@
-import test_tabs { BrowserTab, css, open_tab, wait }
+import test_tabs { css, open_tab, wait }
 
 import ./audio/speakers { Speakers }
-import ./helpers { FakeSpeakers, gauges, has_stall }
-import ./rules/code { encode }
+import ./helpers { FakeSpeakers, choose_from_markets, gauges, has_stall, link_to, save_as }
 import ./rules/presets { dove_cot }
 
 with test_tabs, Speakers = FakeSpeakers {}
 
-fn open_market(tab: BrowserTab, name: Str) {
-  tab.click("Markets")
-  tab.click("Open {name}")
-}
-
-fn save_as(tab: BrowserTab, name: Str) {
-  tab.type("Name this market", name)
-  tab.press("enter")
-}
-
 // Shares a changed King Jimmy, and returns the link's address on this site.
 fn shared_address() -> Text {
   tab = open_tab("/", browser: "sender")
-  open_market(tab, "King Jimmy")
+  choose_from_markets(tab, "King Jimmy")
   tab.click("Jerrycan")
   tab.press_in(css(".board"), "enter")
   tab.click("Share")
@@ -32,8 +21,8 @@ fn shared_address() -> Text {
 
 test "the market is still there after a reload, and so is an undo" {
   tab = open_tab("/")
-  open_market(tab, "Dove Cot")
-  open_market(tab, "Bare hillside")
+  choose_from_markets(tab, "Dove Cot")
+  choose_from_markets(tab, "Bare hillside")
   expect tab.count(css(".stall, .tarp")) == 0
   tab.click("Undo")
   tab.reload()
@@ -43,7 +32,7 @@ test "the market is still there after a reload, and so is an undo" {
 test "opening a market starts its storm from the beginning" {
   tab = open_tab("/")
   tab.click("Thunder")
-  open_market(tab, "Dove Cot")
+  choose_from_markets(tab, "Dove Cot")
   tab.click("Let it rain")
   wait(450ms + 193ms * 5 + 30ms)  // This market is slower, at 78 beats a minute.
   expect tab.is_visible("Bar 1 of 32") and gauges(tab) == ["5/25", "0/9", "0/4"]
@@ -69,10 +58,10 @@ test "listening to a link leaves one's own market alone" {
 
 test "Back from a link shows one's own market, Forward shows the link's, and neither saves" {
   tab = open_tab("/")
-  open_market(tab, "Bare hillside")
+  choose_from_markets(tab, "Bare hillside")
   tab.click("Basin")
   tab.press_in(css(".board"), "enter")
-  tab.visit("/#{encode(dove_cot)}")
+  tab.visit(link_to(dove_cot))
   expect tab.count(css(".stall")) == 18
   tab.click("Thunder")
   tab.back()
@@ -96,7 +85,7 @@ test "one's own market is put on the shelf when another takes its place" {
       tab.visit(address)
       tab.type("Wind", "90")
     }
-    "a ready-made market" => open_market(tab, "Dove Cot")
+    "a ready-made market" => choose_from_markets(tab, "Dove Cot")
     else => stale.type("Wind", "90")
   }
 
@@ -104,14 +93,14 @@ test "one's own market is put on the shelf when another takes its place" {
   expect tab.is_visible(notice) or stale.is_visible(notice)
   tab.reload()
   expect tab.value("Wind") != "71"
-  open_market(tab, "Unsaved market 1")
+  choose_from_markets(tab, "Unsaved market 1")
   expect tab.value("Wind") == "71"
 }
 
 test "nothing is put on the shelf for a change, a reload, or a market that can be opened again" {
   tab = open_tab("/")
-  open_market(tab, "Dove Cot")
-  open_market(tab, "King Jimmy")
+  choose_from_markets(tab, "Dove Cot")
+  choose_from_markets(tab, "King Jimmy")
   tab.type("Wind", "71")
   tab.reload()
   tab.type("Tuning", "Sunday hymn (wide)")
@@ -163,7 +152,7 @@ test "a market is saved under a name, which is only replaced knowingly" {
 
   tab.click("Open Bare hillside")
   tab.reload()
-  open_market(tab, "Mine")
+  choose_from_markets(tab, "Mine")
   expect tab.count(css(".stall")) == 18
 }
 

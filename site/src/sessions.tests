@@ -4,7 +4,10 @@ import random
 import test_tabs { BrowserTab, css, open_tab }
 
 import ./audio/speakers { Speakers }
-import ./helpers { FakeSpeakers, fill_storage, free_storage }
+import ./helpers {
+  FakeSpeakers, choose_from_markets, cup_count, fill_storage, free_storage, ledger, link_to,
+  saved_code, says,
+}
 import ./rules/code { encode }
 import ./rules/piece { Piece }
 import ./rules/presets { presets }
@@ -24,8 +27,8 @@ fn Act.do_in(self, tab: BrowserTab, turn: Int) {
     }
     :undo => tab.press("ctrl+z")
     :redo => tab.press("ctrl+shift+z")
-    :open(name) => for button in ["Markets", "Open {name}"] { tab.click(button) }
-    :open_link => tab.visit("/#{encode(linked)}")
+    :open(name) => choose_from_markets(tab, name)
+    :open_link => tab.visit(link_to(linked))
     :save_by_name => {
       tab.click("Markets")
       tab.type("Name this market", "Mine {turn}")
@@ -62,12 +65,10 @@ fn Lineup.follow(edit self, act: Act, turn: Int, has_changed: Bool) {
 
 data StoredShelf is Json { codes: Map<Text, Text> }
 
-// These two read the browser's storage, and not the page's idea of it.
+// This reads the browser's storage, and not the page's idea of it.
 fn stored_shelf(tab: BrowserTab) -> Map<Text, Text> {
   json.decode<StoredShelf>(tab.stored(:local, "shelf") else return Map()).codes
 }
-
-fn stored_code(tab: BrowserTab) -> Text? { json.decode<Text>(try tab.stored(:local, "piece")) }
 
 fn expect_only_the_stored_called_kept(tab: BrowserTab) {
   names = stored_shelf(tab).keys()
@@ -102,7 +103,7 @@ test "however storage fills, no stored market goes without a copy, and the page 
       }
     }
 
-    before = stored_code(tab)
+    before = saved_code(tab)
     act.do_in(tab, turn)
     code = shown_code(tab)
     has_changed = code != shown[which]
@@ -112,7 +113,7 @@ test "however storage fills, no stored market goes without a copy, and the page 
     versions.add((market, copy code))
 
     // Only a market's own earlier version may go, or one that can be opened again.
-    if before is some(earlier) and stored_code(tab) != earlier {
+    if before is some(earlier) and saved_code(tab) != earlier {
       expect versions.has((market, copy earlier))
         or stored_shelf(tab).values().has(earlier)
         or presets.any(it => encode(it.piece) == earlier)
@@ -120,15 +121,12 @@ test "however storage fills, no stored market goes without a copy, and the page 
 
     expect_only_the_stored_called_kept(tab)
     if has_changed and act is not :open_link | :reload {
-      expect tab.has_text(css("body"), "isn't being saved") == (stored_code(tab) != code)
+      expect says(tab, "isn't being saved") == (saved_code(tab) != code)
     }
   }
 }
 
-fn bar_and_catch(tab: BrowserTab) -> Text {
-  ledger = tab.texts(css(".ledger > *"))
-  "{ledger[0]}, {ledger[1].cut(' ').0}"
-}
+fn bar_and_catch(tab: BrowserTab) -> Text { "{ledger(tab)[0]}, {cup_count(tab).cut(' ').0}" }
 
 test "the storm starts afresh just when another market comes, however it comes" {
   set_time_limit(120s)

@@ -2,14 +2,14 @@
 import test_tabs { BrowserTab, css, open_tab, wait }
 
 import ./audio/speakers { Speakers }
-import ./helpers { FakeSpeakers, click_tile, drag, gauges, play_to, point, times_of }
+import ./helpers {
+  FakeSpeakers, choose_from_markets, click_tile, cup_count, drag, gauges, play_to, point, times_of,
+}
 
 with test_tabs, Speakers = FakeSpeakers {}
 
 const all_held = "32 cups caught = 32 in tarps + 0 falling + 0 gone to sea"
 const all_falling = "32 cups caught = 0 in tarps + 32 falling + 0 gone to sea"
-
-fn count(tab: BrowserTab) -> Text { tab.texts(css(".ledger > span"))[0] }
 
 // Whether this is the one tile that shows stranded water.
 fn is_stranded_at(tab: BrowserTab, terrace: Int, column: Int) -> Bool {
@@ -20,14 +20,13 @@ fn is_stranded_at(tab: BrowserTab, terrace: Int, column: Int) -> Bool {
 // The storm is stopped, with 32 cups in a tarp at the top, and a basin far below its lip.
 fn half_full_tarp() -> BrowserTab {
   tab = open_tab("/")
-  tab.click("Markets")
-  tab.click("Open Bare hillside")
+  choose_from_markets(tab, "Bare hillside")
   drag(tab, (0, 0), (0, 7))
   tab.click("Basin")
   click_tile(tab, 5, 7)
   tab.click("Tarpaulin")
   tab.click("Sky darkens")
-  expect gauges(tab) == ["32/64"] and count(tab) == all_held
+  expect gauges(tab) == ["32/64"] and cup_count(tab) == all_held
   tab
 }
 
@@ -39,9 +38,9 @@ fn sweep(tab: BrowserTab) {
 test "a swept tarp's water waits in sight and in silence, and counts as falling" {
   tab = half_full_tarp()
   sweep(tab)
-  expect count(tab) == all_falling and is_stranded_at(tab, 0, 7)
+  expect cup_count(tab) == all_falling and is_stranded_at(tab, 0, 7)
   wait(5s)
-  expect count(tab) == all_falling and is_stranded_at(tab, 0, 7)
+  expect cup_count(tab) == all_falling and is_stranded_at(tab, 0, 7)
 
   // All that's been heard is the basin, as it was set out.
   expect Speakers.play.calls.size == 1 and times_of(:stall(:basin)) == [0]
@@ -51,10 +50,10 @@ test "Undo puts the tarp back under its water, and Redo strands it again" {
   tab = half_full_tarp()
   sweep(tab)
   tab.click("Undo")
-  expect gauges(tab) == ["32/64"] and count(tab) == all_held
+  expect gauges(tab) == ["32/64"] and cup_count(tab) == all_held
   expect tab.count(css(".stranded, .gush")) == 0
   tab.click("Redo")
-  expect count(tab) == all_falling and is_stranded_at(tab, 0, 7)
+  expect cup_count(tab) == all_falling and is_stranded_at(tab, 0, 7)
 }
 
 test "stranded water is in sight all the way down, and strikes the basin on the sixth step" {
@@ -62,14 +61,14 @@ test "stranded water is in sight all the way down, and strikes the basin on the 
   tab = half_full_tarp()
   sweep(tab)
   always(
-    () => count(tab) == all_falling and tab.count(css(".stranded, .gush")) > 0,
+    () => cup_count(tab) == all_falling and tab.count(css(".stranded, .gush")) > 0,
     () => { play_to(tab, 5) },
   )
 
   // The basin was first heard as it was set out, 350 ms before the storm's first step.
   expect times_of(:stall(:basin)) == [0, 350 + 750] and tab.count(css(".struck.basin")) == 1
   wait(150ms)
-  expect count(tab) == "32 cups caught = 0 in tarps + 0 falling + 32 gone to sea"
+  expect cup_count(tab) == "32 cups caught = 0 in tarps + 0 falling + 32 gone to sea"
   expect tab.count(css(".stranded")) == 0
 }
 
@@ -78,23 +77,23 @@ test "a tarp that's dragged down a terrace leaves its water above, and then catc
   point(tab, 0, 3)
   tab.pointer_down()
   point(tab, 1, 3)
-  expect gauges(tab) == ["0/64"] and count(tab) == all_falling and is_stranded_at(tab, 0, 7)
+  expect gauges(tab) == ["0/64"] and cup_count(tab) == all_falling and is_stranded_at(tab, 0, 7)
   tab.pointer_up()
-  expect gauges(tab) == ["0/64"] and count(tab) == all_falling and is_stranded_at(tab, 0, 7)
+  expect gauges(tab) == ["0/64"] and cup_count(tab) == all_falling and is_stranded_at(tab, 0, 7)
 
   play_to(tab, 0)
   expect gauges(tab) == ["2/64"]
-  expect count(tab) == "34 cups caught = 2 in tarps + 32 falling + 0 gone to sea"
+  expect cup_count(tab) == "34 cups caught = 2 in tarps + 32 falling + 0 gone to sea"
   wait(150ms)
   expect gauges(tab) == ["36/64"]
-  expect count(tab) == "36 cups caught = 36 in tarps + 0 falling + 0 gone to sea"
+  expect cup_count(tab) == "36 cups caught = 36 in tarps + 0 falling + 0 gone to sea"
 }
 
 test "a tarp that's slid along keeps the water that it still covers" {
   tab = half_full_tarp()
   drag(tab, (0, 3), (0, 5))
   expect tab.texts(css(".tarp[transform='translate(124 0)']")) == ["32/64"]
-  expect count(tab) == all_held and tab.count(css(".stranded, .gush")) == 0
+  expect cup_count(tab) == all_held and tab.count(css(".stranded, .gush")) == 0
 }
 
 test "a tarp that's swept in the rain leaves its water in sight at once" {
@@ -104,8 +103,11 @@ test "a tarp that's swept in the rain leaves its water in sight at once" {
   expect gauges(tab) == ["48/64"]
   sweep(tab)
   falling = "48 cups caught = 0 in tarps + 48 falling + 0 gone to sea"
-  expect count(tab) == falling and is_stranded_at(tab, 0, 7)
-  always(() => count(tab) == falling and tab.count(css(".stranded, .gush")) > 0, () => wait(600ms))
+  expect cup_count(tab) == falling and is_stranded_at(tab, 0, 7)
+  always(
+    () => cup_count(tab) == falling and tab.count(css(".stranded, .gush")) > 0,
+    () => wait(600ms),
+  )
 }
 
 test "water is stranded however its tarp goes" {
@@ -119,7 +121,7 @@ test "water is stranded however its tarp goes" {
     else => for _ in 0..2 { tab.click("Undo") }
   }
 
-  expect count(tab) == all_falling and is_stranded_at(tab, 0, 7)
+  expect cup_count(tab) == all_falling and is_stranded_at(tab, 0, 7)
 }
 
 test "water that has begun to fall stays on its tile when a tarp is stretched across it" {
@@ -136,7 +138,7 @@ test "water that has begun to fall stays on its tile when a tarp is stretched ac
 
   tab.click("Tarpaulin")
   drag(tab, (0, 6), (0, 13))
-  expect gauges(tab) == ["0/64"] and count(tab) == all_falling
+  expect gauges(tab) == ["0/64"] and cup_count(tab) == all_falling
   expect tab.count(from_its_tile) == 1
 }
 
@@ -148,8 +150,8 @@ test "in the rain, the count keeps up with a drag that's still going on" {
   tab.pointer_down()
   point(tab, 2, 3)
   expect gauges(tab) == ["0/64"] and is_stranded_at(tab, 0, 7)
-  expect count(tab) == "48 cups caught = 0 in tarps + 48 falling + 0 gone to sea"
+  expect cup_count(tab) == "48 cups caught = 0 in tarps + 48 falling + 0 gone to sea"
   wait(750ms)
   expect gauges(tab) == ["48/64"] and tab.count(css(".stranded")) == 0
-  expect count(tab) == "48 cups caught = 48 in tarps + 0 falling + 0 gone to sea"
+  expect cup_count(tab) == "48 cups caught = 48 in tarps + 0 falling + 0 gone to sea"
 }

@@ -1,23 +1,15 @@
 // A point here is how many tiles down and across the pointer is from the hill's top left corner.
-import json
 import random
-import test_tabs { BrowserTab, css, open_tab }
+import test_tabs { BrowserTab, css }
 
-import ./helpers { gauges, has_stall }
-import ./rules/code { decode, encode }
+import ./helpers { gauges, has_stall, open_market, saved_piece }
 import ./rules/grid { Spot, spots }
-import ./rules/piece { Piece }
+import ./rules/market { Market }
 import ./rules/sketch { sketch }
 
 with test_tabs
 
 const basins = "bbbbbbbbbbbbbbbb"
-
-fn open_with(tool: Str, lines: [Str]) -> BrowserTab {
-  tab = open_tab("/#{encode(Piece { market: sketch(lines) })}")
-  tab.click(tool)
-  tab
-}
 
 fn stroke(tab: BrowserTab, points: [(F64, F64)]) {
   for index, (down, across) in points {
@@ -31,13 +23,15 @@ fn stroke(tab: BrowserTab, points: [(F64, F64)]) {
 const through_the_sky = [(0.5, 0.5), (-1.5, 0.5), (-1.5, 15.5), (0.5, 15.5)]
 
 test "a broom in the sky sweeps nothing" {
-  tab = open_with("Broom", [basins])
+  tab = open_market(sketch([basins]))
+  tab.click("Broom")
   stroke(tab, through_the_sky[..3])
   expect tab.count(css(".stall")) == 15 and not has_stall(tab, "basin", 0, 0)
 }
 
 test "a broom takes up again where it comes down, and the whole stroke is one step to undo" {
-  tab = open_with("Broom", [basins])
+  tab = open_market(sketch([basins]))
+  tab.click("Broom")
   stroke(tab, through_the_sky)
   expect tab.count(css(".stall")) == 14 and not has_stall(tab, "basin", 0, 15)
   tab.click("Undo")
@@ -45,20 +39,23 @@ test "a broom takes up again where it comes down, and the whole stroke is one st
 }
 
 test "a broom that wobbles just off the hill goes on sweeping" {
-  tab = open_with("Broom", [basins])
+  tab = open_market(sketch([basins]))
+  tab.click("Broom")
   stroke(tab, [(0.5, 0.5), (-0.25, 0.5), (-0.25, 15.5)])
   expect tab.count(css(".stall")) == 0
 }
 
 test "a ware's stroke sets out nothing from the sky" {
-  tab = open_with("Basin", [])
+  tab = open_market(Market())
+  tab.click("Basin")
   stroke(tab, through_the_sky)
   expect tab.count(css(".stall")) == 2
   expect has_stall(tab, "basin", 0, 0) and has_stall(tab, "basin", 0, 15)
 }
 
 test "a tarp is still stretched from the sky" {
-  tab = open_with("Tarpaulin", [])
+  tab = open_market(Market())
+  tab.click("Tarpaulin")
   stroke(tab, [(0.5, 0.5), (-1.5, 5.5)])
   expect gauges(tab) == ["0/36"]
 }
@@ -90,7 +87,8 @@ test "any stroke acts on the tiles that it passed over or close by, and on no ot
   set_time_limit(120s)
   var rng = random.new(1)
   (tool, line) = each(("Basin", ""), ("Broom", basins))
-  tab = open_with(tool, [line; 6])
+  tab = open_market(sketch([line; 6]))
+  tab.click(tool)
   for _ in 0..30 {
     var points: List<(F64, F64)> = [(0.1 + 5.8 * rng.float(), 0.1 + 15.8 * rng.float())]
     for _ in 0..=rng.below(4) {
@@ -98,8 +96,7 @@ test "any stroke acts on the tiles that it passed over or close by, and on no ot
     }
 
     stroke(tab, points)
-    code = tab.stored(:local, "piece") else panic("a stroke is saved")
-    piece = decode(json.decode<Text>(code)) else panic("the page saves a whole code")
+    piece = saved_piece(tab)
 
     // The slack is for the pointer's rounding to a pixel.
     for spot in spots {

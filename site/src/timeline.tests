@@ -1,9 +1,7 @@
-import test_tabs { BrowserTab, css, open_tab, wait }
+import test_tabs { BrowserTab, css, wait }
 
 import ./audio/speakers { Speakers }
-import ./helpers { FakeSpeakers, gauges, play_to, times_of }
-import ./rules/code { encode }
-import ./rules/piece { Piece }
+import ./helpers { FakeSpeakers, gauges, ledger, open_market, open_piece, play_to, times_of }
 import ./rules/presets { congo_market }
 import ./rules/sketch { sketch, span }
 import ./rules/timed_tarp { TimedTarp }
@@ -15,7 +13,7 @@ fn open_three_tarps() -> BrowserTab {
     TimedTarp { tarp: span(0, 0, 7, :right), first: 5, last: 6 },
     TimedTarp { tarp: span(2, 10, 11, :right), first: 20, last: 20 },
   ])
-  open_tab("/#{encode(Piece { market })}")
+  open_market(market)
 }
 
 fn present(tab: BrowserTab) -> List<Text> { tab.texts(css(".bar[aria-current=time], .ledger > b")) }
@@ -67,7 +65,7 @@ test "after the storm, the present bar is the last" {
 
 // Congo Market has caught nothing in bar 1, where it has no tarp up, and has two up in bar 20.
 fn is_in_bar_1_or_20(tab: BrowserTab) -> Bool {
-  [bar, count] = tab.texts(css(".ledger > *")) else return false
+  [bar, count] = ledger(tab) else return false
   caught = count.cut(' ').0.to_int() else return false
   tab.count(css(".stranded")) == 0 and match bar {
     "Bar 1 of 32" => caught == 0 and tab.count(css(".tarp, .gush")) == 0
@@ -78,7 +76,7 @@ fn is_in_bar_1_or_20(tab: BrowserTab) -> Bool {
 
 test "a jump in the rain changes the bar, its tarps and its water together, and keeps the pulse" {
   set_time_limit(120s)
-  tab = open_tab("/#{encode(congo_market)}")
+  tab = open_piece(congo_market)
   play_to(tab, 2)
   for bar in [20, 1] {
     always(

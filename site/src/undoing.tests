@@ -1,20 +1,18 @@
 import test_tabs { BrowserTab, css, open_tab, wait }
 
 import ./audio/speakers { Speakers }
-import ./helpers { FakeSpeakers, click_tile, gauges, has_stall }
+import ./helpers { FakeSpeakers, choose_from_markets, click_tile, gauges, has_stall, ledger }
 
 with test_tabs, Speakers = FakeSpeakers {}
 
 const afresh: List<Text> = ["Bar 1 of 32", "0 cups caught = 0 in tarps + 0 falling + 0 gone to sea"]
-
-fn ledger(tab: BrowserTab) -> List<Text> { tab.texts(css(".ledger > *")) }
 
 // Dove Cot has just taken the place of a market with one basin.
 fn dove_cot_after_a_basin() -> BrowserTab {
   tab = open_tab("/")
   for button in ["Markets", "Open Bare hillside", "Basin"] { tab.click(button) }
   click_tile(tab, 5, 9)
-  for button in ["Markets", "Open Dove Cot"] { tab.click(button) }
+  choose_from_markets(tab, "Dove Cot")
   tab
 }
 

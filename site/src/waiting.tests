@@ -1,21 +1,16 @@
-import test_tabs { BrowserTab, css, open_tab }
+import test_tabs { css }
 
 import ./audio/speakers { Speakers }
-import ./helpers { FakeSpeakers, gauges }
-import ./rules/code { encode }
-import ./rules/piece { Piece }
+import ./helpers { FakeSpeakers, gauges, open_market }
 import ./rules/sketch { sketch, span }
 import ./rules/timed_tarp { TimedTarp }
 
 with test_tabs, Speakers = FakeSpeakers {}
 
-fn open_with(stalls: [Str], timed: [TimedTarp]) -> BrowserTab {
-  open_tab("/#{encode(Piece { market: sketch(stalls, timed: timed) })}")
-}
-
 test "a tarp waits for the four bars before its first, with no gauge and no dotted line" {
   first = each(5, 9)
-  tab = open_with([], [TimedTarp { tarp: span(1, 2, 9, :right), first, last: first + 1 }])
+  timed = [TimedTarp { tarp: span(1, 2, 9, :right), first, last: first + 1 }]
+  tab = open_market(sketch([], timed: timed))
   for bar in 1..=12 {
     tab.click("Bar {bar}")
     tags = tab.texts(css(".tag[transform='translate(125 72)']"))
@@ -36,7 +31,7 @@ test "tags hide neither a stall, a gauge nor each other, however many tarps wait
     })
   })
 
-  tab = open_with(["", each("b", "i", "z", "r", "c", "j"), "i"], timed)
+  tab = open_market(sketch(["", each("b", "i", "z", "r", "c", "j"), "i"], timed: timed))
   tab.click("Bar 28")
   expect tab.texts(css(".tag")) == ["29", "29", "30", "30", "31", "31", "32", "32"]
   expect gauges(tab).size == 2
@@ -53,13 +48,8 @@ test "tags hide neither a stall, a gauge nor each other, however many tarps wait
 }
 
 test "a dotted line leads only to a tarp that's up" {
-  tab = open_with(
-    [],
-    [
-      TimedTarp { tarp: span(0, 2, 4, :right) },
-      TimedTarp { tarp: span(3, 4, 4, :left), first: 3, last: 3 },
-    ],
-  )
+  lower = TimedTarp { tarp: span(3, 4, 4, :left), first: 3, last: 3 }
+  tab = open_market(sketch([], [span(0, 2, 4, :right)], timed: [lower]))
   for (bar, end) in [(2, "448.0"), (3, "222.5"), (4, "448.0")] {
     tab.click("Bar {bar}")
     expect tab.count(css(".spill-path[d^='M305 34'][d$='L279.0 {end}']")) == 1
