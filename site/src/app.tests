@@ -1,6 +1,6 @@
 import test_tabs { css, open_tab }
 
-import ./helpers { click_tile, drag, gauges, has_stall, is_on, point, x_of, y_of }
+import ./page_tests/helpers/page { click_tile, drag, gauges, has_stall, is_on, point, x_of, y_of }
 
 with test_tabs
 

@@ -2,9 +2,9 @@
 import random
 import test_tabs { BrowserTab, css, open_tab }
 
-import ./helpers { choose_from_markets, link_to }
-import ./rules/piece { Piece, Tempo }
-import ./rules/sketch { sketch }
+import ../rules/piece { Piece, Tempo }
+import ../rules/sketch { sketch }
+import ./helpers/page { choose_from_markets, link_to }
 
 with test_tabs
 

@@ -2,24 +2,12 @@
 // Times are in seconds from the press, and the first step is played at 0.45.
 import test_tabs { BrowserTab, css, wait }
 
-import ./audio/mix { Sound }
-import ./audio/speakers { Speakers, Timing, read_clock }
-import ./helpers { click_tile, cup_count, drag, gauges, has_stall, open_market, point, saved_bars }
-import ./rules/market { Market }
-import ./rules/sketch { sketch }
-
-// They have, and report, a delay of `late_by` between `from` and `to`, and otherwise none.
-data LateSpeakers { late_by: F64?, from: F64 = 0.0, to: F64 = 1e9 }
-
-LateSpeakers is Speakers {
-  fn switch_on(self) -> Bool { true }
-
-  fn timing(self) -> Timing? {
-    Timing { gap: 7.0, jump: 0.01, delay: if @from <= read_clock() < @to { @late_by } else { 0.0 } }
-  }
-
-  fn play(self, _sounds: [Sound], _at: F64) {}
-}
+import ../audio/speakers { Speakers, read_clock }
+import ../rules/market { Market }
+import ../rules/sketch { sketch }
+import ./helpers/page { click_tile, cup_count, drag, gauges, has_stall, open_market, point }
+import ./helpers/sound { LateSpeakers, expect_splash_at, wait_until }
+import ./helpers/storage { saved_bars }
 
 fn rain_on_a_basin() -> BrowserTab {
   tab = open_market(sketch(["b"]))
@@ -28,18 +16,6 @@ fn rain_on_a_basin() -> BrowserTab {
 }
 
 fn start_of(bar: Int) -> F64 { 0.45 + 2.4 * F64(bar - 1) }
-
-fn wait_until(time: F64) {
-  wait(Duration.from_ms(((time - read_clock()) * 1000.0).round().to_int_clamped()))
-}
-
-// The drop is still falling 60 ms before, and has splashed 60 ms after.
-fn expect_splash_at(tab: BrowserTab, time: F64) {
-  wait_until(time - 0.06)
-  expect (tab.count(css(".drop")), tab.count(css(".splash"))) == (1, 0)
-  wait_until(time + 0.06)
-  expect (tab.count(css(".drop")), tab.count(css(".splash"))) == (0, 1)
-}
 
 // Every step was played once and on the beat, and the basin on the first of each bar.
 fn expect_a_steady_pulse(bars: Int) {

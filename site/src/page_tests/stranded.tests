@@ -1,10 +1,9 @@
 // Water is stranded when its tarp goes, and stays so until the storm's next step.
 import test_tabs { BrowserTab, css, open_tab, wait }
 
-import ./audio/speakers { Speakers }
-import ./helpers {
-  FakeSpeakers, choose_from_markets, click_tile, cup_count, drag, gauges, play_to, point, times_of,
-}
+import ../audio/speakers { Speakers }
+import ./helpers/page { choose_from_markets, click_tile, cup_count, drag, gauges, play_to, point }
+import ./helpers/sound { FakeSpeakers, times_of }
 
 with test_tabs, Speakers = FakeSpeakers {}
 

@@ -1,15 +1,16 @@
 // A stall is heard as it's set out. Terraces and columns count from 0 here.
 import test_tabs { css, wait }
 
-import ./audio/mix { Sound }
-import ./audio/speakers { Speakers, read_clock }
-import ./helpers {
-  FakeSpeakers, choose_from_markets, click_tile, drag, has_stall, ledger, open_market, play_to,
-  point, says, times_of, x_of, y_of,
+import ../audio/mix { Sound }
+import ../audio/speakers { Speakers, read_clock }
+import ../rules/market { Market, Ware }
+import ../rules/sketch { sketch, span }
+import ../rules/timed_tarp { TimedTarp }
+import ./helpers/page {
+  choose_from_markets, click_tile, drag, has_stall, ledger, open_market, play_to, point, says, x_of,
+  y_of,
 }
-import ./rules/market { Market, Ware }
-import ./rules/sketch { sketch, span }
-import ./rules/timed_tarp { TimedTarp }
+import ./helpers/sound { FakeSpeakers, times_of }
 
 with test_tabs, Speakers = FakeSpeakers {}
 

@@ -1,15 +1,16 @@
 // This listens to real samples, from Chromium's own Web Audio.
 import test_tabs { BrowserTab, open_tab, wait }
 
-import ./audio/voices { recipe_for }
-import ./helpers { click_tile, open_piece, saved_piece }
-import ./rules/code { encode }
-import ./rules/grid { Spot }
-import ./rules/market { Ware }
-import ./rules/piece { Piece }
-import ./rules/presets { big_market, congo_market, kroo_town_road }
-import ./rules/sketch { sketch, span }
-import ./rules/timed_tarp { TimedTarp }
+import ../audio/voices { recipe_for }
+import ../rules/code { encode }
+import ../rules/grid { Spot }
+import ../rules/market { Ware }
+import ../rules/piece { Piece }
+import ../rules/presets { big_market, congo_market, kroo_town_road }
+import ../rules/sketch { sketch, span }
+import ../rules/timed_tarp { TimedTarp }
+import ./helpers/page { click_tile, open_piece }
+import ./helpers/storage { saved_piece }
 
 with test_tabs
 

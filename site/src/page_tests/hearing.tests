@@ -1,7 +1,8 @@
 import test_tabs { css, open_tab, wait }
 
-import ./audio/speakers { Speakers, Timing }
-import ./helpers { FakeSpeakers, click_tile, drag, play_to, prompt, times_of }
+import ../audio/speakers { Speakers, Timing }
+import ./helpers/page { click_tile, drag, play_to }
+import ./helpers/sound { FakeSpeakers, prompt, times_of }
 
 with test_tabs, Speakers = FakeSpeakers {}
 

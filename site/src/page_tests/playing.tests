@@ -1,8 +1,9 @@
 // At 100 beats a minute a step is 150 ms, and the first lands 450 ms after the press.
 import test_tabs { BrowserTab, css, open_tab, wait }
 
-import ./audio/speakers { Speakers }
-import ./helpers { FakeSpeakers, click_tile, cup_count, gauges, is_on, ledger, play_to }
+import ../audio/speakers { Speakers }
+import ./helpers/page { click_tile, cup_count, gauges, is_on, ledger, play_to }
+import ./helpers/sound { FakeSpeakers }
 
 with test_tabs, Speakers = FakeSpeakers {}
 

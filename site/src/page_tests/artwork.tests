@@ -2,10 +2,11 @@
 // place.
 import test_tabs { BrowserTab, css }
 
-import ./audio/speakers { Speakers }
-import ./helpers { FakeSpeakers, click_tile, open_market, play_to, point, times_of }
-import ./rules/market { Market, Ware }
-import ./rules/sketch { sketch }
+import ../audio/speakers { Speakers }
+import ../rules/market { Market, Ware }
+import ../rules/sketch { sketch }
+import ./helpers/page { click_tile, open_market, play_to, point }
+import ./helpers/sound { FakeSpeakers, times_of }
 
 with test_tabs, Speakers = FakeSpeakers {}
 

@@ -1,8 +1,9 @@
 import test_tabs { css, open_tab, wait }
 
-import ./audio/speakers { Speakers }
-import ./helpers { FakeSpeakers, choose_from_markets, gauges, has_stall, link_to, save_as }
-import ./rules/presets { dove_cot }
+import ../audio/speakers { Speakers }
+import ../rules/presets { dove_cot }
+import ./helpers/page { choose_from_markets, gauges, has_stall, link_to, save_as }
+import ./helpers/sound { FakeSpeakers }
 
 with test_tabs, Speakers = FakeSpeakers {}
 

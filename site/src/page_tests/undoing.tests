@@ -1,7 +1,8 @@
 import test_tabs { BrowserTab, css, open_tab, wait }
 
-import ./audio/speakers { Speakers }
-import ./helpers { FakeSpeakers, choose_from_markets, click_tile, gauges, has_stall, ledger }
+import ../audio/speakers { Speakers }
+import ./helpers/page { choose_from_markets, click_tile, gauges, has_stall, ledger }
+import ./helpers/sound { FakeSpeakers }
 
 with test_tabs, Speakers = FakeSpeakers {}
 

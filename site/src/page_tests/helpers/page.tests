@@ -1,12 +1,9 @@
-import json
+// Opens the page, works it and reads it. Terraces and columns count from 0 in all the page tests.
 import test_tabs { BrowserTab, css, open_tab, wait }
 
-import ./audio/mix { Sound }
-import ./audio/speakers { Speakers, Timing }
-import ./rules/code { decode, encode }
-import ./rules/market { Market }
-import ./rules/piece { Piece }
-import ./rules/score { Voice }
+import ../../rules/code { encode }
+import ../../rules/market { Market }
+import ../../rules/piece { Piece }
 
 pub fn link_to(piece: Piece) -> Text { "/#{encode(piece)}" }
 
@@ -61,19 +58,6 @@ pub fn is_on(tab: BrowserTab, button: Str) -> Bool {
   tab.attribute(button, "aria-pressed") == "true"
 }
 
-// This reads the browser's storage, and not the page's idea of it.
-pub fn saved_code(tab: BrowserTab) -> Text? { json.decode<Text>(try tab.stored(:local, "piece")) }
-
-pub fn saved_piece(tab: BrowserTab) -> Piece {
-  code = saved_code(tab) else panic("a change is saved")
-  decode(code) else panic("the page saves a whole code")
-}
-
-// Each tarp's first and last bars.
-pub fn saved_bars(tab: BrowserTab) -> List<(Int, Int)> {
-  saved_piece(tab).market.tarps.map(it => (Int(it.first), Int(it.last)))
-}
-
 pub fn has_stall(tab: BrowserTab, ware: Str, terrace: Int, column: Int) -> Bool {
   place = "translate({31 + 62 * column} {64 + 72 * terrace})"
   tab.count(css(".stall.{ware}[transform='{place}']")) == 1
@@ -84,34 +68,3 @@ pub fn play_to(tab: BrowserTab, step: Int) {
   tab.click("Let it rain")
   wait(450ms + 150ms * step + 30ms)
 }
-
-pub const prompt = Timing { gap: 0.0, jump: 0.01, delay: 0.0 }
-
-pub data FakeSpeakers {}
-
-pub FakeSpeakers is Speakers {
-  fn switch_on(self) -> Bool { true }
-  fn timing(self) -> Timing? { prompt }
-  fn play(self, _sounds: [Sound], _at: F64) {}
-}
-
-// When a voice was heard, in milliseconds after the first step or note.
-pub fn times_of(voice: Voice) -> List<Int> {
-  start = Speakers.play.calls[0].args.at
-  Speakers.play.calls
-    .filter(call => call.args.sounds.any(sound => sound.voice == voice))
-    .map(call => ((call.args.at - start) * 1000.0).round().to_int_clamped())
-}
-
-// Leaves room to replace a market by one that's no longer, but none to add another. That needs
-// Chromium's own limit, since `set_storage_full` refuses every write.
-pub fn fill_storage(tab: BrowserTab) {
-  free_storage(tab)
-  used = tab.stored_keys(:local).sum(key => key.size + (tab.stored(:local, key)?.size else 0))
-
-  // A key of Stet's own takes about 100 of these characters, and a market needs over 150.
-  spare = 160
-  tab.store(:local, "filler", "x".repeat(5 * 1024 * 1024 - used - spare))
-}
-
-pub fn free_storage(tab: BrowserTab) { tab.store(:local, "filler", none) }

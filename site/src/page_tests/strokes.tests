@@ -2,10 +2,11 @@
 import random
 import test_tabs { BrowserTab, css }
 
-import ./helpers { gauges, has_stall, open_market, saved_piece }
-import ./rules/grid { Spot, spots }
-import ./rules/market { Market }
-import ./rules/sketch { sketch }
+import ../rules/grid { Spot, spots }
+import ../rules/market { Market }
+import ../rules/sketch { sketch }
+import ./helpers/page { gauges, has_stall, open_market }
+import ./helpers/storage { saved_piece }
 
 with test_tabs
 

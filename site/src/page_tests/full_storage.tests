@@ -1,11 +1,10 @@
 import test_tabs { BrowserTab, css, open_tab, wait }
 
-import ./audio/speakers { Speakers }
-import ./helpers {
-  FakeSpeakers, choose_from_markets, fill_storage, free_storage, link_to, saved_piece, says,
-  stalls_and_tarps,
-}
-import ./rules/piece { Piece }
+import ../audio/speakers { Speakers }
+import ../rules/piece { Piece }
+import ./helpers/page { choose_from_markets, link_to, says, stalls_and_tarps }
+import ./helpers/sound { FakeSpeakers }
+import ./helpers/storage { fill_storage, free_storage, saved_piece }
 
 with test_tabs, Speakers = FakeSpeakers {}
 

@@ -1,13 +1,15 @@
 import random
 import test_tabs { css, open_tab }
 
-import ./audio/speakers { Speakers }
-import ./helpers { FakeSpeakers, is_on, saved_code, saved_piece }
-import ./rules/gesture { Gesture, Tool }
-import ./rules/grid { Spot }
-import ./rules/market { Ware }
-import ./rules/place { Place }
-import ./rules/presets { big_market }
+import ../audio/speakers { Speakers }
+import ../rules/gesture { Gesture, Tool }
+import ../rules/grid { Spot }
+import ../rules/market { Ware }
+import ../rules/place { Place }
+import ../rules/presets { big_market }
+import ./helpers/page { is_on }
+import ./helpers/sound { FakeSpeakers }
+import ./helpers/storage { saved_code, saved_piece }
 
 with test_tabs, Speakers = FakeSpeakers {}
 

@@ -1,33 +1,17 @@
 // Some speakers, such as wireless ones, take a while to start after the first press.
 import test_tabs { css, open_tab, wait }
 
-import ./audio/mix { Sound, mix }
-import ./audio/speakers { Speakers, Timing, read_clock }
-import ./helpers { open_market, prompt, times_of }
-import ./rules/market { Market }
-import ./rules/performance { perform }
-import ./rules/presets { big_market }
-import ./rules/score { notes }
-
-data SlowSpeakers { wake_at: Moment }
-
-SlowSpeakers is Speakers {
-  fn switch_on(self) -> Bool { true }
-
-  fn timing(self) -> Timing? {
-    if Clock.now() >= @wake_at { prompt } else { none }
-  }
-
-  fn play(self, _sounds: [Sound], _at: F64) {}
-}
-
-// A fake's clock can lag behind the page's during a long wait.
-fn let_pass(time: Duration) {
-  for _ in 0..time.ms() / 25 { wait(25ms) }
-}
+import ../audio/mix { mix }
+import ../audio/speakers { Speakers, read_clock }
+import ../rules/market { Market }
+import ../rules/performance { perform }
+import ../rules/presets { big_market }
+import ../rules/score { notes }
+import ./helpers/page { open_market }
+import ./helpers/sound { WakingSpeakers, let_pass, times_of }
 
 test "the first notes are heard on speakers that are slow to start"
-    with test_tabs, Speakers = SlowSpeakers { wake_at: Clock.now() + 500ms } {
+    with test_tabs, Speakers = WakingSpeakers { wake_at: Clock.now() + 500ms } {
   open_tab("/").click("Let it rain")
   let_pass(5s)
   expect times_of(:stall(:rice))[..4] == [0, 1200, 1500, 2400]
@@ -35,7 +19,7 @@ test "the first notes are heard on speakers that are slow to start"
 
 test "the whole piece is played, if the speakers start within two seconds"
     with test_tabs,
-      Speakers = SlowSpeakers { wake_at: Clock.now() + each(0ms, 150ms, 250ms, 900ms, 1950ms) } {
+      Speakers = WakingSpeakers { wake_at: Clock.now() + each(0ms, 150ms, 250ms, 900ms, 1950ms) } {
   open_tab("/").click("Let it rain")
   let_pass(4s)
   for step, beat in perform(big_market.market, big_market.easing)[..8] {
@@ -46,7 +30,7 @@ test "the whole piece is played, if the speakers start within two seconds"
 }
 
 test "the storm goes on in silence if the speakers don't start"
-    with test_tabs, Speakers = SlowSpeakers { wake_at: Clock.now() + 1h } {
+    with test_tabs, Speakers = WakingSpeakers { wake_at: Clock.now() + 1h } {
   tab = open_tab("/")
   tab.click("Let it rain")
   let_pass(5s)
@@ -64,7 +48,7 @@ fn set_out_by_keys(wares: [Str]) {
 }
 
 test "stalls that are set out while the speakers start are heard once they have"
-    with test_tabs, Speakers = SlowSpeakers { wake_at: Clock.now() + each(500ms, 1950ms) } {
+    with test_tabs, Speakers = WakingSpeakers { wake_at: Clock.now() + each(500ms, 1950ms) } {
   set_out_by_keys(["1", "2", "1"])
   while Speakers.timing() is none { wait(25ms) }
   woke = read_clock()
@@ -75,7 +59,7 @@ test "stalls that are set out while the speakers start are heard once they have"
 }
 
 test "a stall's note isn't saved up for speakers that start long after"
-    with test_tabs, Speakers = SlowSpeakers { wake_at: Clock.now() + 3s } {
+    with test_tabs, Speakers = WakingSpeakers { wake_at: Clock.now() + 3s } {
   set_out_by_keys(["1"])
   let_pass(5s)
   expect Speakers.play.calls.is_empty()

@@ -1,9 +1,10 @@
 import test_tabs { css }
 
-import ./audio/speakers { Speakers }
-import ./helpers { FakeSpeakers, gauges, open_market }
-import ./rules/sketch { sketch, span }
-import ./rules/timed_tarp { TimedTarp }
+import ../audio/speakers { Speakers }
+import ../rules/sketch { sketch, span }
+import ../rules/timed_tarp { TimedTarp }
+import ./helpers/page { gauges, open_market }
+import ./helpers/sound { FakeSpeakers }
 
 with test_tabs, Speakers = FakeSpeakers {}
 

@@ -1,8 +1,10 @@
 import test_tabs { BoundingBox, BrowserTab, css, open_blank_tab, wait }
 
-import ./audio/speakers { Speakers }
-import ./helpers { FakeSpeakers, has_stall, link_to, saved_bars, x_of, y_of }
-import ./rules/piece { Piece }
+import ../audio/speakers { Speakers }
+import ../rules/piece { Piece }
+import ./helpers/page { has_stall, link_to, x_of, y_of }
+import ./helpers/sound { FakeSpeakers }
+import ./helpers/storage { saved_bars }
 
 with test_tabs, Speakers = FakeSpeakers {}
 

@@ -1,9 +1,11 @@
 // The second half of a double click lands on whatever the dialog was covering.
 import test_tabs { BrowserTab, css, open_blank_tab, wait }
 
-import ./audio/speakers { Speakers }
-import ./helpers { FakeSpeakers, click_tile, has_stall, saved_piece, stalls_and_tarps }
-import ./rules/presets { big_market, presets }
+import ../audio/speakers { Speakers }
+import ../rules/presets { big_market, presets }
+import ./helpers/page { click_tile, has_stall, stalls_and_tarps }
+import ./helpers/sound { FakeSpeakers }
+import ./helpers/storage { saved_piece }
 
 with test_tabs, Speakers = FakeSpeakers {}
 

@@ -1,10 +1,11 @@
 import test_tabs { BrowserTab, css, wait }
 
-import ./audio/speakers { Speakers }
-import ./helpers { FakeSpeakers, gauges, ledger, open_market, open_piece, play_to, times_of }
-import ./rules/presets { congo_market }
-import ./rules/sketch { sketch, span }
-import ./rules/timed_tarp { TimedTarp }
+import ../audio/speakers { Speakers }
+import ../rules/presets { congo_market }
+import ../rules/sketch { sketch, span }
+import ../rules/timed_tarp { TimedTarp }
+import ./helpers/page { gauges, ledger, open_market, open_piece, play_to }
+import ./helpers/sound { FakeSpeakers, times_of }
 
 with test_tabs, Speakers = FakeSpeakers {}
 

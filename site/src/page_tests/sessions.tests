@@ -1,17 +1,15 @@
 // Markets are opened, changed and brought back at random, beside a model of which is which.
-import json { Json }
 import random
 import test_tabs { BrowserTab, css, open_tab }
 
-import ./audio/speakers { Speakers }
-import ./helpers {
-  FakeSpeakers, choose_from_markets, cup_count, fill_storage, free_storage, ledger, link_to,
-  saved_code, says,
-}
-import ./rules/code { encode }
-import ./rules/piece { Piece }
-import ./rules/presets { presets }
-import ./rules/sketch { sketch }
+import ../audio/speakers { Speakers }
+import ../rules/code { encode }
+import ../rules/piece { Piece }
+import ../rules/presets { presets }
+import ../rules/sketch { sketch }
+import ./helpers/page { choose_from_markets, cup_count, ledger, link_to, says }
+import ./helpers/sound { FakeSpeakers }
+import ./helpers/storage { fill_storage, free_storage, saved_code, saved_shelf }
 
 with test_tabs, Speakers = FakeSpeakers {}
 
@@ -63,15 +61,8 @@ fn Lineup.follow(edit self, act: Act, turn: Int, has_changed: Bool) {
   }
 }
 
-data StoredShelf is Json { codes: Map<Text, Text> }
-
-// This reads the browser's storage, and not the page's idea of it.
-fn stored_shelf(tab: BrowserTab) -> Map<Text, Text> {
-  json.decode<StoredShelf>(tab.stored(:local, "shelf") else return Map()).codes
-}
-
 fn expect_only_the_stored_called_kept(tab: BrowserTab) {
-  names = stored_shelf(tab).keys()
+  names = saved_shelf(tab).keys()
   for toast in tab.texts(css(".toast")) {
     if toast.contains("kept") { expect names.any(name => toast.contains("as {name}.")) }
   }
@@ -115,7 +106,7 @@ test "however storage fills, no stored market goes without a copy, and the page 
     // Only a market's own earlier version may go, or one that can be opened again.
     if before is some(earlier) and saved_code(tab) != earlier {
       expect versions.has((market, copy earlier))
-        or stored_shelf(tab).values().has(earlier)
+        or saved_shelf(tab).values().has(earlier)
         or presets.any(it => encode(it.piece) == earlier)
     }
 
