@@ -2,17 +2,11 @@
 import random
 import test_tabs { BrowserTab, css, open_tab }
 
-import ../rules/piece { Piece, Tempo }
-import ../rules/sketch { sketch }
-import ./helpers/page { choose_from_markets, link_to }
+import ./helpers/sessions { Act }
 
 with test_tabs
 
-type Act = set_wind(Tempo) | undo | redo | open_ready_made | open_link | reload | back | forward
-
 data Turn { act: Act, is_in_second_tab: Bool }
-
-const linked = Piece { market: sketch(["bizr"]) }
 
 // Only the wind is changed, so a market is known by its stalls, and its version by its wind.
 data Version { stalls: Int, wind: Text }
@@ -26,19 +20,6 @@ const given = [
 
 fn shown_in(tab: BrowserTab) -> Version {
   Version { stalls: tab.count(css(".stall")), wind: tab.value("Wind") }
-}
-
-fn Act.do_in(self, tab: BrowserTab) {
-  match self {
-    :set_wind(tempo) => tab.type("Wind", "{tempo}")
-    :undo => if tab.is_enabled("Undo") { tab.click("Undo") }
-    :redo => if tab.is_enabled("Redo") { tab.click("Redo") }
-    :open_ready_made => { choose_from_markets(tab, "Dove Cot") }
-    :open_link => tab.visit(link_to(linked))
-    :reload => tab.reload()
-    :back => expect_as_a_reload(tab, () => tab.back())
-    :forward => expect_as_a_reload(tab, () => tab.forward())
-  }
 }
 
 // Going to another address saves nothing, and shows what a new tab there does.
@@ -91,14 +72,19 @@ fn findable() -> List<Version> {
 fn expect_nothing_lost(turns: [Turn]) {
   tabs = [open_tab("/"), open_tab("/")]
   var made = List<Version>(), trails = [Trail {}, Trail {}]
-  for turn in turns {
+  for index, turn in turns {
     which = if turn.is_in_second_tab { 1 } else { 0 }
     tab = tabs[which]
     if not trails[which].follow(turn.act, tab.address()) { continue }
     before = shown_in(tab)
-    turn.act.do_in(tab)
+    if turn.act is :back | :forward {
+      expect_as_a_reload(tab, () => turn.act.do_in(tab, index))
+    } else {
+      turn.act.do_in(tab, index)
+    }
+
     after = shown_in(tab)
-    if after == before or turn.act is :open_ready_made | :open_link | :reload | :back | :forward {
+    if after == before or turn.act is :open(_) | :open_link | :reload | :back | :forward {
       continue
     }
 
@@ -117,7 +103,17 @@ test "no market that's been made is lost, whatever is done in two tabs" {
   var rng = random.new(each(0..8)), turns = List<Turn>()
   for _ in 0..40 {
     change = Act.set_wind(70 + rng.below(71))
-    acts = [change, change, change, :undo, :undo, :redo, :open_ready_made, :open_link, :reload]
+    acts = [
+      change,
+      change,
+      change,
+      :undo(:button),
+      :undo(:button),
+      :redo(:button),
+      :open("Dove Cot"),
+      :open_link,
+      :reload,
+    ]
     turns.push(Turn { act: acts[rng.below(acts.size)], is_in_second_tab: rng.below(4) == 0 })
   }
 
@@ -130,17 +126,8 @@ test "Back and Forward show what a reload would and lose nothing, whatever is do
   for _ in 0..40 {
     change = Act.set_wind(70 + rng.below(71))
     acts = [
-      change,
-      change,
-      :undo,
-      :redo,
-      :open_link,
-      :open_link,
-      :reload,
-      :back,
-      :back,
-      :back,
-      :forward,
+      change, change, :undo(:button), :redo(:button), :open_link, :open_link, :reload, :back, :back,
+      :back, :forward,
     ]
     turns.push(Turn { act: acts[rng.below(acts.size)], is_in_second_tab: rng.below(4) == 0 })
   }
@@ -149,6 +136,6 @@ test "Back and Forward show what a reload would and lose nothing, whatever is do
 }
 
 test "going back to a link by Redo doesn't lose one's own market" {
-  acts = [Act.set_wind(71), :open_link, :undo, :redo]
+  acts = [Act.set_wind(71), :open_link, :undo(:button), :redo(:button)]
   expect_nothing_lost(acts.map(act => Turn { act, is_in_second_tab: false }))
 }

@@ -4,62 +4,13 @@ import test_tabs { BrowserTab, css, open_tab }
 
 import ../audio/speakers { Speakers }
 import ../rules/code { encode }
-import ../rules/piece { Piece }
 import ../rules/presets { presets }
-import ../rules/sketch { sketch }
-import ./helpers/page { choose_from_markets, cup_count, ledger, link_to, says }
+import ./helpers/page { cup_count, ledger, says, shown_code }
+import ./helpers/sessions { Act, Lineup }
 import ./helpers/sound { FakeSpeakers }
 import ./helpers/storage { fill_storage, free_storage, saved_code, saved_shelf }
 
 with test_tabs, Speakers = FakeSpeakers {}
-
-type Act = change | undo | redo | open(Text) | open_link | save_by_name | reload
-
-const linked = Piece { market: sketch(["bizr"]) }
-
-fn Act.do_in(self, tab: BrowserTab, turn: Int) {
-  match self {
-    :change => {
-      tab.press_in(css(".board"), "1")
-      for key in ["right", "enter"] { tab.press(key) }
-    }
-    :undo => tab.press("ctrl+z")
-    :redo => tab.press("ctrl+shift+z")
-    :open(name) => choose_from_markets(tab, name)
-    :open_link => tab.visit(link_to(linked))
-    :save_by_name => {
-      tab.click("Markets")
-      tab.type("Name this market", "Mine {turn}")
-      for key in ["enter", "escape"] { tab.press(key) }
-    }
-    :reload => tab.reload()
-  }
-}
-
-fn shown_code(tab: BrowserTab) -> Text {
-  tab.click("Share")
-  link = tab.value("Link")
-  tab.press("escape")
-  link.cut('#').1 else panic("a link has a code")
-}
-
-// The market that a tab has, and those that Undo and Redo would bring back. Each is known by the
-// turn on which it was opened.
-data Lineup { behind: List<Int> = [], present: Int, ahead: List<Int> = [] }
-
-fn Lineup.follow(edit self, act: Act, turn: Int, has_changed: Bool) {
-  match act {
-    :reload => self = Lineup { present: turn }
-    :undo => if @behind.pop() is some(market) { @ahead.push(replace(edit @present, market)) }
-    :redo => if @ahead.pop() is some(market) { @behind.push(replace(edit @present, market)) }
-    _ if not has_changed => {}
-    else => {
-      @behind.push(@present)
-      @ahead.clear()
-      if act is not :change { @present = turn }
-    }
-  }
-}
 
 fn expect_only_the_stored_called_kept(tab: BrowserTab) {
   names = saved_shelf(tab).keys()
@@ -78,8 +29,9 @@ test "however storage fills, no stored market goes without a copy, and the page 
   var lineups = [Lineup { present: -1 }, Lineup { present: -2 }]
   var shown = tabs.map(shown_code), versions = Set<(Int, Text)>()
   acts: List<Act> = [
-    :change, :change, :change, :change, :undo, :undo, :redo, :open("Bare hillside"),
-    :open("Dove Cot"), :open("Congo Market"), :open_link, :save_by_name, :reload,
+    :change_a_tile, :change_a_tile, :change_a_tile, :change_a_tile, :undo(:keys), :undo(:keys),
+    :redo(:keys), :open("Bare hillside"), :open("Dove Cot"), :open("Congo Market"), :open_link,
+    :save_by_name, :reload,
   ]
 
   for turn in 0..40 {
@@ -125,8 +77,8 @@ test "the storm starts afresh just when another market comes, however it comes" 
   tab = open_tab("/")
   var shown = shown_code(tab)
   acts: List<Act> = [
-    :change, :change, :undo, :undo, :undo, :redo, :redo, :open("Big Market"), :open("Dove Cot"),
-    :open_link,
+    :change_a_tile, :change_a_tile, :undo(:keys), :undo(:keys), :undo(:keys), :redo(:keys),
+    :redo(:keys), :open("Big Market"), :open("Dove Cot"), :open_link,
   ]
 
   for turn in 0..30 {

@@ -42,6 +42,14 @@ pub fn click_tile(tab: BrowserTab, terrace: Int, column: Int) {
   drag(tab, (terrace, column), (terrace, column))
 }
 
+// The code in the link that Share gives.
+pub fn shown_code(tab: BrowserTab) -> Text {
+  tab.click("Share")
+  link = tab.value("Link")
+  tab.press("escape")
+  link.cut('#').1 else panic("a link has a code")
+}
+
 pub fn gauges(tab: BrowserTab) -> List<Text> { tab.texts(css(".gauge")) }
 
 pub fn stalls_and_tarps(tab: BrowserTab) -> (Int, Int) {
