@@ -1,6 +1,6 @@
 // These can't tell that a picture is good, but they can that it's the right one, in the right
 // place.
-import test_tabs { BrowserTab, css }
+import test_tabs { BrowserTab, css, open_tab }
 
 import ../audio/speakers { Speakers }
 import ../rules/market { Market, Ware }
@@ -71,4 +71,13 @@ test "the tiles are mint, peach and lemon, and change color at each beat" {
     expect tab.attribute(tile(0, column), "fill") == [mint, peach, lemon, mint][column / 4]
     expect tab.attribute(tile(5, column), "fill") == [lemon, mint, peach, lemon][column / 4]
   }
+}
+
+test "a market's thumbnail has its stalls and tarps in their places" {
+  tab = open_tab("/")
+  tab.click("Markets")
+  button = "[aria-label='Open Dove Cot']"
+  expect tab.count(css("{button} circle")) == 18
+  expect tab.count(css("{button} circle[cx='13'][cy='0']")) == 1
+  expect tab.count(css("{button} path[d^='M11 0'][d$='h3']")) == 1
 }

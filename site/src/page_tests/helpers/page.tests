@@ -22,6 +22,19 @@ pub fn save_as(tab: BrowserTab, name: Str) {
   tab.press("enter")
 }
 
+// Shares a changed King Jimmy, and returns the link's address on this site.
+pub fn shared_address() -> Text {
+  tab = open_tab("/", browser: "sender")
+  choose_from_markets(tab, "King Jimmy")
+  tab.click("Jerrycan")
+  tab.press_in(css(".board"), "enter")
+  tab.click("Share")
+  tab.click("Copy link")
+  link = tab.value("Link")
+  expect tab.copied() == link and link.starts_with("http")
+  "/#{link.cut('#').1 else ""}"
+}
+
 // These measure the picture by hand, and not with the page's own layout.
 pub fn x_of(column: Int) -> F64 { 135.0 + 62.0 * F64(column) }
 pub fn y_of(terrace: Int, column: Int) -> F64 { 260.0 + 72.0 * F64(terrace) - 4.0 * F64(column) }

@@ -1,10 +1,100 @@
-// Two tabs are used at random, and whatever was made in them has to be found afterward.
+// The market that was changed last comes back, and one that it displaces is kept in Markets.
 import random
 import test_tabs { BrowserTab, css, open_tab }
 
-import ./helpers/sessions { Act }
+import ../../audio/speakers { Speakers }
+import ../../rules/presets { dove_cot }
+import ../helpers/page { choose_from_markets, gauges, has_stall, link_to, save_as, shared_address }
+import ../helpers/sessions { Act }
+import ../helpers/sound { FakeSpeakers }
 
-with test_tabs
+with test_tabs, Speakers = FakeSpeakers {}
+
+test "the market is still there after a reload, and so is an undo" {
+  tab = open_tab("/")
+  choose_from_markets(tab, "Dove Cot")
+  choose_from_markets(tab, "Bare hillside")
+  expect tab.count(css(".stall, .tarp")) == 0
+  tab.click("Undo")
+  tab.reload()
+  expect gauges(tab) == ["0/25", "0/9", "0/4"] and tab.value("Wind") == "78"
+}
+
+test "a change to a shared market outlasts a reload" {
+  tab = open_tab(shared_address())
+  tab.type("Wind", "90")
+  tab.reload()
+  expect tab.value("Wind") == "90" and has_stall(tab, "jerrycan", 0, 0)
+}
+
+test "listening to a link leaves one's own market alone" {
+  address = shared_address()
+  tab = open_tab("/")
+  tab.type("Wind", "71")
+  tab.visit(address)
+  expect tab.value("Wind") == "124"
+  expect open_tab("/").value("Wind") == "71"
+  tab.click("Undo")
+  expect tab.value("Wind") == "71"
+}
+
+test "Back from a link shows one's own market, Forward shows the link's, and neither saves" {
+  tab = open_tab("/")
+  choose_from_markets(tab, "Bare hillside")
+  tab.click("Basin")
+  tab.press_in(css(".board"), "enter")
+  tab.visit(link_to(dove_cot))
+  expect tab.count(css(".stall")) == 18
+  tab.click("Thunder")
+  tab.back()
+  expect tab.count(css(".stall")) == 1 and tab.is_visible("Bar 1 of 32")
+  tab.forward()
+  expect tab.count(css(".stall")) == 18
+
+  // It's still one's own market, so a change to it doesn't put its last version on the shelf.
+  tab.back()
+  tab.type("Wind", "71")
+  tab.click("Markets")
+  expect tab.count(css(".saved li")) == 0
+}
+
+test "one's own market is put on the shelf when another takes its place" {
+  address = shared_address()
+  (tab, stale) = (open_tab("/"), open_tab("/"))
+  tab.type("Wind", "71")
+  match each("a link", "a ready-made market", "another tab") {
+    "a link" => {
+      tab.visit(address)
+      tab.type("Wind", "90")
+    }
+    "a ready-made market" => choose_from_markets(tab, "Dove Cot")
+    else => stale.type("Wind", "90")
+  }
+
+  notice = "Your earlier market is kept in Markets, as Unsaved market 1."
+  expect tab.is_visible(notice) or stale.is_visible(notice)
+  tab.reload()
+  expect tab.value("Wind") != "71"
+  choose_from_markets(tab, "Unsaved market 1")
+  expect tab.value("Wind") == "71"
+}
+
+test "nothing is put on the shelf for a change, a reload, or a market that can be opened again" {
+  tab = open_tab("/")
+  choose_from_markets(tab, "Dove Cot")
+  choose_from_markets(tab, "King Jimmy")
+  tab.type("Wind", "71")
+  tab.reload()
+  tab.type("Tuning", "Sunday hymn (wide)")
+  for button in ["Undo", "Redo", "Markets"] { tab.click(button) }
+  save_as(tab, "Mine")
+  tab.click("Open Dove Cot")
+  tab.click("Markets")
+  expect tab.texts(css(".saved b")) == ["Mine"]
+}
+
+// From here on two tabs are used at random, and whatever was made in them has to be found
+// afterward.
 
 data Turn { act: Act, is_in_second_tab: Bool }
 
@@ -103,17 +193,8 @@ test "no market that's been made is lost, whatever is done in two tabs" {
   var rng = random.new(each(0..8)), turns = List<Turn>()
   for _ in 0..40 {
     change = Act.set_wind(70 + rng.below(71))
-    acts = [
-      change,
-      change,
-      change,
-      :undo(:button),
-      :undo(:button),
-      :redo(:button),
-      :open("Dove Cot"),
-      :open_link,
-      :reload,
-    ]
+    (undo, redo) = (Act.undo(:button), Act.redo(:button))
+    acts = [change, change, change, undo, undo, redo, :open("Dove Cot"), :open_link, :reload]
     turns.push(Turn { act: acts[rng.below(acts.size)], is_in_second_tab: rng.below(4) == 0 })
   }
 
