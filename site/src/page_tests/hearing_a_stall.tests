@@ -1,4 +1,4 @@
-// A stall is heard as it's set out. Terraces and columns count from 0 here.
+// A stall is heard as it's set out. That this leaves a recording alone is in recording.tests.
 import test_tabs { css, wait }
 
 import ../audio/mix { Sound }
@@ -10,7 +10,9 @@ import ./helpers/page {
   choose_from_markets, click_tile, drag, has_stall, ledger, open_market, play_to, point, says, x_of,
   y_of,
 }
-import ./helpers/sound { FakeSpeakers, times_of }
+import ./helpers/sound {
+  FakeSpeakers, LateSpeakers, WakingSpeakers, expect_splash_at, let_pass, times_of, wait_until,
+}
 
 with test_tabs, Speakers = FakeSpeakers {}
 
@@ -264,6 +266,47 @@ test "a drop goes by the tarps of the bar in which it lands" {
   for terrace in [0, 1] { click_tile(tab, terrace, 9) }
   wait(600ms)
   expect sounds().filter(it => it.voice == :stall(:basin)).map(it => it.rate) == [2.0]
+}
+
+// On the top terrace, a tenth of a second apart.
+fn set_out_by_keys(wares: [Str]) {
+  tab = open_market(Market())
+  tab.focus(css(".board"))
+  for ware in wares {
+    for key in [ware, "enter", "right"] { tab.press(key) }
+    let_pass(100ms)
+  }
+}
+
+test "stalls that are set out while the speakers start are heard once they have"
+    with Speakers = WakingSpeakers { wake_at: Clock.now() + each(500ms, 1950ms) } {
+  set_out_by_keys(["1", "2", "1"])
+  while Speakers.timing() is none { wait(25ms) }
+  woke = read_clock()
+  let_pass(3s)
+  expect Speakers.play.calls.size == 1 and woke < Speakers.play.calls[0].args.at <= woke + 0.6
+  expect Speakers.play.calls[0].args.sounds.map(it => it.voice)
+    == [:stall(:basin), :stall(:bottles)]
+}
+
+test "a stall's note isn't saved up for speakers that start long after"
+    with Speakers = WakingSpeakers { wake_at: Clock.now() + 3s } {
+  set_out_by_keys(["1"])
+  let_pass(5s)
+  expect Speakers.play.calls.is_empty()
+}
+
+test "a stall that's set out splashes as it's heard, while the storm is stopped"
+    with Speakers = LateSpeakers { late_by: each(0.0, 0.56) } {
+  delay = Speakers.timing()?.delay else panic("it's reported")
+  tab = open_market(Market())
+  tab.focus(css(".board"))
+  for start in [0.0, 3.0] {
+    wait_until(start)
+    for key in ["1", "enter", "right"] { tab.press(key) }
+    expect_splash_at(tab, start + 0.1 + delay)
+    expect (Speakers.play.calls.last()?.args.at else 0.0).is_near(7.1 + start, 0.0005)
+  }
 }
 
 test "the help says that a stall is heard as it's set out" {

@@ -1,3 +1,4 @@
+// What the speakers are given as the storm plays, and when.
 import test_tabs { css, open_tab, wait }
 
 import ../audio/speakers { Speakers, Timing }

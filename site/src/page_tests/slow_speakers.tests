@@ -1,13 +1,46 @@
-// On slow speakers a sound is heard well after it's played, and the picture has to wait for it.
+// The storm on speakers that take a while to start, or that are heard well after they're played.
 // Times are in seconds from the press, and the first step is played at 0.45.
-import test_tabs { BrowserTab, css, wait }
+import test_tabs { BrowserTab, css, open_tab, wait }
 
+import ../audio/mix { mix }
 import ../audio/speakers { Speakers, read_clock }
 import ../rules/market { Market }
+import ../rules/performance { perform }
+import ../rules/presets { big_market }
+import ../rules/score { notes }
 import ../rules/sketch { sketch }
 import ./helpers/page { click_tile, cup_count, drag, gauges, has_stall, open_market, point }
-import ./helpers/sound { LateSpeakers, expect_splash_at, wait_until }
+import ./helpers/sound {
+  LateSpeakers, WakingSpeakers, expect_splash_at, let_pass, times_of, wait_until,
+}
 import ./helpers/storage { saved_bars }
+
+test "the first notes are heard on speakers that are slow to start"
+    with test_tabs, Speakers = WakingSpeakers { wake_at: Clock.now() + 500ms } {
+  open_tab("/").click("Let it rain")
+  let_pass(5s)
+  expect times_of(:stall(:rice))[..4] == [0, 1200, 1500, 2400]
+}
+
+test "the whole piece is played, if the speakers start within two seconds"
+    with test_tabs,
+      Speakers = WakingSpeakers { wake_at: Clock.now() + each(0ms, 150ms, 250ms, 900ms, 1950ms) } {
+  open_tab("/").click("Let it rain")
+  let_pass(4s)
+  for step, beat in perform(big_market.market, big_market.easing)[..8] {
+    heard = Speakers.play.calls[step].args.sounds
+    expect heard.map(it => (it.voice, it.pan))
+      == mix(notes(beat, big_market.tuning)).map(it => (it.voice, it.pan))
+  }
+}
+
+test "the storm goes on in silence if the speakers don't start"
+    with test_tabs, Speakers = WakingSpeakers { wake_at: Clock.now() + 1h } {
+  tab = open_tab("/")
+  tab.click("Let it rain")
+  let_pass(5s)
+  expect tab.is_visible("Bar 2 of 32") and Speakers.play.calls.is_empty()
+}
 
 fn rain_on_a_basin() -> BrowserTab {
   tab = open_market(sketch(["b"]))
@@ -74,19 +107,6 @@ test "a stall shows at once, and a pause still shows each sound that's on its wa
   for (after, drops, splashes) in [(-0.06, 1, 0), (0.06, 1, 1), (0.09, 1, 1), (0.21, 0, 2)] {
     wait_until(start_of(1) + 0.56 + after)
     expect (tab.count(css(".drop")), tab.count(css(".splash"))) == (drops, splashes)
-  }
-}
-
-test "a stall that's set out splashes as it's heard, while the storm is stopped"
-    with test_tabs, Speakers = LateSpeakers { late_by: each(0.0, 0.56) } {
-  delay = Speakers.timing()?.delay else panic("it's reported")
-  tab = open_market(Market())
-  tab.focus(css(".board"))
-  for start in [0.0, 3.0] {
-    wait_until(start)
-    for key in ["1", "enter", "right"] { tab.press(key) }
-    expect_splash_at(tab, start + 0.1 + delay)
-    expect (Speakers.play.calls.last()?.args.at else 0.0).is_near(7.1 + start, 0.0005)
   }
 }
 
