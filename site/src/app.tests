@@ -1,6 +1,6 @@
 import test_tabs { css, open_tab }
 
-import ./page_tests/helpers/page { click_tile, drag, gauges, has_stall, is_on, point, x_of, y_of }
+import ./page_tests/helpers/page { click_tile, drag, gauges, has_stall, point, x_of, y_of }
 
 with test_tabs
 
@@ -73,37 +73,6 @@ test "a second finger is ignored, and an interrupted touch leaves nothing behind
   expect gauges(tab).size == 4 and tab.is_disabled("Undo")
 }
 
-test "the keys alone can set out a stall, cover it and turn the tarp" {
-  tab = open_tab("/")
-  tab.focus(css(".board"))
-  for key in ["6", "right", "enter", "t"] { tab.press(key) }
-  tab.key_down("shift")
-  tab.press("right")
-  tab.key_up("shift")
-  for key in ["left", "enter"] { tab.press(key) }
-  expect tab.texts(css("#cursor-news"))
-    == ["Terrace 1, step 2: Jerrycan, under a tarp 2 wide that pours to the left"]
-}
-
-test "Escape gives up a drag by the keys, though Shift is still held" {
-  tab = open_tab("/")
-  tab.focus(css(".board"))
-  tab.key_down("shift")
-  for key in ["right", "escape"] { tab.press(key) }
-  tab.key_up("shift")
-  expect gauges(tab).size == 4 and tab.is_disabled("Undo")
-}
-
-test "a stall that the keys push against the edge of the hill stays as it was" {
-  tab = open_tab("/")
-  tab.focus(css(".board"))
-  for key in ["1", "down"] { tab.press(key) }
-  tab.key_down("shift")
-  tab.press("left")
-  tab.key_up("shift")
-  expect has_stall(tab, "bottles", 1, 0) and tab.is_disabled("Undo")
-}
-
 test "a slide of the wind is one step to undo" {
   tab = open_tab("/")
   tab.type("Tuning", "Sunday hymn (wide)")
@@ -115,17 +84,6 @@ test "a slide of the wind is one step to undo" {
   tab.click("Undo")
   tab.click("Undo")
   expect tab.value("Tuning") == "palm_wine" and tab.is_disabled("Undo")
-}
-
-test "the help lists the keys, and typing in a dialog runs none of them" {
-  tab = open_tab("/")
-  tab.click("How it plays")
-  expect tab.has_text(css("dl.shortcuts"), "Play or pause")
-  tab.press("escape")
-  tab.click("Markets")
-  tab.type("Name this market", "bps1")
-  tab.press("escape")
-  expect is_on(tab, "Tarpaulin") and tab.is_visible("Let it rain")
 }
 
 test "the page fits a phone, and all of it is in sight on a laptop" {
@@ -144,17 +102,6 @@ test "the page survives someone pressing things at random" {
   tab = open_tab("/")
   tab.set_frame_rate(4)
   tab.run_random_steps(60)
-}
-
-test "a nudge of the mouse doesn't pull a tarp that the keys are stretching" {
-  tab = open_tab("/")
-  tab.focus(css(".board"))
-  tab.key_down("shift")
-  tab.press("right")
-  point(tab, 3, 6)
-  tab.press("right")
-  tab.key_up("shift")
-  expect gauges(tab) == ["0/16", "0/4", "0/9", "0/1", "0/9"]
 }
 
 test "a tarp's dotted line follows its spout when it's turned" {

@@ -3,7 +3,6 @@ import test_tabs { BrowserTab, css, open_tab }
 
 import ../audio/speakers { Speakers }
 import ../rules/code { encode }
-import ../rules/market { Market }
 import ../rules/performance { perform }
 import ../rules/piece { Piece }
 import ../rules/presets { big_market }
@@ -93,20 +92,6 @@ test "a tarp that's turned from a bar hands its water to the second, and is one 
 
   tab.click("Undo")
   expect saved_bars(tab) == [(1, 32)] and tab.is_checked("From this bar")
-}
-
-test "the keys alone stretch a tarp from a bar" {
-  tab = open_market(Market())
-  tab.press_in("Bar 1", "right")
-  tab.press("f")
-  tab.focus(css(".board"))
-  tab.key_down("shift")
-  tab.press("right")
-  tab.key_up("shift")
-  expect tab.texts(css("#cursor-news"))
-    == ["Terrace 1, step 2: Nothing, under a tarp 2 wide that pours to the right, in bars 2 to 32"]
-  tab.press_in("From this bar", "space")
-  expect not tab.is_checked("From this bar")
 }
 
 test "a link from before tarps had bars opens with each one up throughout" {

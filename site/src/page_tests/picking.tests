@@ -95,22 +95,6 @@ test "tarps that share tiles keep out of each other's bars" {
   expect saved_bars(tab) == [(9, 11), (1, 8), (17, 32), (12, 16)]
 }
 
-test "the keys alone pick a tarp and set its bars, and a refusal is no step to undo" {
-  tab = open_market(Market())
-  tab.focus(css(".board"))
-  for key in ["enter", "e", "enter", "tab"] { tab.press(key) }
-  expect tab.is_focused("First bar")
-  for typed in ["40", "4"] {
-    tab.type("First bar", typed)
-    tab.press("enter")
-    expect tab.count(css(".picked-bars [role=alert]")) == if typed == "40" { 1 } else { 0 }
-  }
-
-  expect saved_bars(tab) == [(4, 32)] and tab.is_focused("First bar")
-  for _ in 0..2 { tab.click("Undo") }
-  expect saved_bars(tab).is_empty()
-}
-
 test "under Stay here, a tarp goes up and comes down each time round" {
   set_time_limit(120s)
   tab = open_market(sketch([".b"]))

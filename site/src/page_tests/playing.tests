@@ -2,7 +2,7 @@
 import test_tabs { BrowserTab, css, open_tab, wait }
 
 import ../audio/speakers { Speakers }
-import ./helpers/page { click_tile, cup_count, gauges, is_on, ledger, play_to }
+import ./helpers/page { click_tile, cup_count, gauges, ledger, play_to }
 import ./helpers/sound { FakeSpeakers }
 
 with test_tabs, Speakers = FakeSpeakers {}
@@ -56,16 +56,6 @@ test "the storm ends with every cup in the sea, and then starts over dry" {
   play_to(tab, 0)
   expect tab.count(css(".rainbow")) == 0
   expect ledger(tab) == ["Bar 1 of 32", "0 cups caught = 0 in tarps + 0 falling + 0 gone to sea"]
-}
-
-test "Space plays and pauses, and still presses a button that has the focus" {
-  tab = open_tab("/")
-  tab.press("space")
-  expect tab.is_visible("Pause")
-  tab.press_in("Pause", "space")
-  expect tab.is_visible("Let it rain")
-  tab.press_in("Broom", "space")
-  expect is_on(tab, "Broom") and tab.is_visible("Let it rain")
 }
 
 test "the first drops are seen falling, and then splash on the stalls that they strike" {

@@ -1,15 +1,17 @@
+// Working the hill by the keys, and the page's shortcuts. The timeline's arrows are in
+// timeline.tests.
 import random
 import test_tabs { css, open_tab }
 
 import ../audio/speakers { Speakers }
 import ../rules/gesture { Gesture, Tool }
 import ../rules/grid { Spot }
-import ../rules/market { Ware }
+import ../rules/market { Market, Ware }
 import ../rules/place { Place }
 import ../rules/presets { big_market }
-import ./helpers/page { is_on }
+import ./helpers/page { gauges, has_stall, is_on, open_market, point }
 import ./helpers/sound { FakeSpeakers }
-import ./helpers/storage { saved_code, saved_piece }
+import ./helpers/storage { saved_bars, saved_code, saved_piece }
 
 with test_tabs, Speakers = FakeSpeakers {}
 
@@ -18,6 +20,48 @@ const arrows: List<(Text, Int, Int)> = [
 ]
 
 const tools: List<(Text, Tool)> = [("1", :stall(:basin)), ("t", :tarp), ("b", :broom)]
+
+test "the keys alone can set out a stall, cover it and turn the tarp" {
+  tab = open_tab("/")
+  tab.focus(css(".board"))
+  for key in ["6", "right", "enter", "t"] { tab.press(key) }
+  tab.key_down("shift")
+  tab.press("right")
+  tab.key_up("shift")
+  for key in ["left", "enter"] { tab.press(key) }
+  expect tab.texts(css("#cursor-news"))
+    == ["Terrace 1, step 2: Jerrycan, under a tarp 2 wide that pours to the left"]
+}
+
+test "Escape gives up a drag by the keys, though Shift is still held" {
+  tab = open_tab("/")
+  tab.focus(css(".board"))
+  tab.key_down("shift")
+  for key in ["right", "escape"] { tab.press(key) }
+  tab.key_up("shift")
+  expect gauges(tab).size == 4 and tab.is_disabled("Undo")
+}
+
+test "a stall that the keys push against the edge of the hill stays as it was" {
+  tab = open_tab("/")
+  tab.focus(css(".board"))
+  for key in ["1", "down"] { tab.press(key) }
+  tab.key_down("shift")
+  tab.press("left")
+  tab.key_up("shift")
+  expect has_stall(tab, "bottles", 1, 0) and tab.is_disabled("Undo")
+}
+
+test "a nudge of the mouse doesn't pull a tarp that the keys are stretching" {
+  tab = open_tab("/")
+  tab.focus(css(".board"))
+  tab.key_down("shift")
+  tab.press("right")
+  point(tab, 3, 6)
+  tab.press("right")
+  tab.key_up("shift")
+  expect gauges(tab) == ["0/16", "0/4", "0/9", "0/1", "0/9"]
+}
 
 test "the keys drag along the tiles that the cursor crosses, and otherwise change nothing" {
   set_time_limit(120s)
@@ -48,6 +92,57 @@ test "the keys drag along the tiles that the cursor crosses, and otherwise chang
     saved = if saved_code(tab) is none { big_market } else { saved_piece(tab) }
     expect saved.market == market
   }
+}
+
+test "the keys alone stretch a tarp from a bar" {
+  tab = open_market(Market())
+  tab.press_in("Bar 1", "right")
+  tab.press("f")
+  tab.focus(css(".board"))
+  tab.key_down("shift")
+  tab.press("right")
+  tab.key_up("shift")
+  expect tab.texts(css("#cursor-news"))
+    == ["Terrace 1, step 2: Nothing, under a tarp 2 wide that pours to the right, in bars 2 to 32"]
+  tab.press_in("From this bar", "space")
+  expect not tab.is_checked("From this bar")
+}
+
+test "the keys alone pick a tarp and set its bars, and a refusal is no step to undo" {
+  tab = open_market(Market())
+  tab.focus(css(".board"))
+  for key in ["enter", "e", "enter", "tab"] { tab.press(key) }
+  expect tab.is_focused("First bar")
+  for typed in ["40", "4"] {
+    tab.type("First bar", typed)
+    tab.press("enter")
+    expect tab.count(css(".picked-bars [role=alert]")) == if typed == "40" { 1 } else { 0 }
+  }
+
+  expect saved_bars(tab) == [(4, 32)] and tab.is_focused("First bar")
+  for _ in 0..2 { tab.click("Undo") }
+  expect saved_bars(tab).is_empty()
+}
+
+test "Space plays and pauses, and still presses a button that has the focus" {
+  tab = open_tab("/")
+  tab.press("space")
+  expect tab.is_visible("Pause")
+  tab.press_in("Pause", "space")
+  expect tab.is_visible("Let it rain")
+  tab.press_in("Broom", "space")
+  expect is_on(tab, "Broom") and tab.is_visible("Let it rain")
+}
+
+test "the help lists the keys, and typing in a dialog runs none of them" {
+  tab = open_tab("/")
+  tab.click("How it plays")
+  expect tab.has_text(css("dl.shortcuts"), "Play or pause")
+  tab.press("escape")
+  tab.click("Markets")
+  tab.type("Name this market", "bps1")
+  tab.press("escape")
+  expect is_on(tab, "Tarpaulin") and tab.is_visible("Let it rain")
 }
 
 test "holding P down starts the rain, and doesn't stop it again" {
