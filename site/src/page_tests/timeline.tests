@@ -1,3 +1,4 @@
+// Jumping about in the storm, and the timeline's marks.
 import test_tabs { BrowserTab, css, wait }
 
 import ../audio/speakers { Speakers }

@@ -8,6 +8,7 @@ import ./helpers/sound { FakeSpeakers, times_of }
 with test_tabs, Speakers = FakeSpeakers {}
 
 const all_held = "32 cups caught = 32 in tarps + 0 falling + 0 gone to sea"
+
 const all_falling = "32 cups caught = 0 in tarps + 32 falling + 0 gone to sea"
 
 // Whether this is the one tile that shows stranded water.

@@ -1,3 +1,4 @@
+// What's shown as the storm plays: the rain, the gauges, the sky and the count of cups.
 // At 100 beats a minute a step is 150 ms, and the first lands 450 ms after the press.
 import test_tabs { BrowserTab, css, open_tab, wait }
 

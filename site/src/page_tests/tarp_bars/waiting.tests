@@ -1,10 +1,11 @@
+// How a tarp is shown before it goes up.
 import test_tabs { css }
 
-import ../audio/speakers { Speakers }
-import ../rules/sketch { sketch, span }
-import ../rules/timed_tarp { TimedTarp }
-import ./helpers/page { gauges, open_market }
-import ./helpers/sound { FakeSpeakers }
+import ../../audio/speakers { Speakers }
+import ../../rules/sketch { sketch, span }
+import ../../rules/timed_tarp { TimedTarp }
+import ../helpers/page { gauges, open_market }
+import ../helpers/sound { FakeSpeakers }
 
 with test_tabs, Speakers = FakeSpeakers {}
 

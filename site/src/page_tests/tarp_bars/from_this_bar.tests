@@ -1,18 +1,18 @@
-// Tarps that go up and come down at chosen bars. Terraces and columns count from 0 here.
+// Tarps that are stretched, turned and swept from a chosen bar.
 import test_tabs { BrowserTab, css, open_tab }
 
-import ../audio/speakers { Speakers }
-import ../rules/code { encode }
-import ../rules/performance { perform }
-import ../rules/piece { Piece }
-import ../rules/presets { big_market }
-import ../rules/score { Voice, notes }
-import ../rules/sketch { sketch, span }
-import ./helpers/page {
+import ../../audio/speakers { Speakers }
+import ../../rules/code { encode }
+import ../../rules/performance { perform }
+import ../../rules/piece { Piece }
+import ../../rules/presets { big_market }
+import ../../rules/score { Voice, notes }
+import ../../rules/sketch { sketch, span }
+import ../helpers/page {
   choose_from_markets, click_tile, cup_count, drag, gauges, has_stall, open_market, play_to,
 }
-import ./helpers/sound { FakeSpeakers, times_of }
-import ./helpers/storage { saved_bars, saved_piece }
+import ../helpers/sound { FakeSpeakers, times_of }
+import ../helpers/storage { saved_bars, saved_piece }
 
 with test_tabs, Speakers = FakeSpeakers {}
 

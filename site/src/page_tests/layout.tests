@@ -1,4 +1,5 @@
-import test_tabs { BoundingBox, BrowserTab, css, open_blank_tab, wait }
+// What's in sight on a laptop and on a phone.
+import test_tabs { BoundingBox, BrowserTab, css, open_blank_tab, open_tab, wait }
 
 import ../audio/speakers { Speakers }
 import ../rules/piece { Piece }
@@ -31,6 +32,17 @@ fn expect_in_sight(tab: BrowserTab, width: Int, height: Int) {
     expect 0.0 <= box.x and box.x + box.width <= F64(width)
     expect 0.0 <= box.y and box.y + box.height <= F64(height)
   }
+}
+
+test "the page fits a phone, and all of it is in sight on a laptop" {
+  tab = open_tab("/")
+  for part in [css(".hint"), css(".settings")] {
+    box = tab.bounding_box(part)
+    expect box.y + box.height <= 800.0
+  }
+
+  tab.resize(360, 740)
+  expect not tab.overflows_horizontally(css("html"))
 }
 
 test "a phone that's on its side is played without scrolling" {

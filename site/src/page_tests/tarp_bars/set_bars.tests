@@ -1,11 +1,12 @@
+// Picking a tarp, and typing its first and last bars.
 import test_tabs { BrowserTab, css }
 
-import ../audio/speakers { Speakers }
-import ../rules/market { Market }
-import ../rules/sketch { sketch, span }
-import ./helpers/page { click_tile, drag, gauges, ledger, open_market, play_to }
-import ./helpers/sound { FakeSpeakers, times_of }
-import ./helpers/storage { saved_bars, saved_piece }
+import ../../audio/speakers { Speakers }
+import ../../rules/market { Market }
+import ../../rules/sketch { sketch, span }
+import ../helpers/page { click_tile, drag, gauges, ledger, open_market, play_to }
+import ../helpers/sound { FakeSpeakers, times_of }
+import ../helpers/storage { saved_bars, saved_piece }
 
 with test_tabs, Speakers = FakeSpeakers {}
 
