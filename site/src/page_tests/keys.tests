@@ -134,6 +134,14 @@ test "Space plays and pauses, and still presses a button that has the focus" {
   expect is_on(tab, "Broom") and tab.is_visible("Let it rain")
 }
 
+test "Space on the hill plays and pauses, and doesn't use the tool" {
+  tab = open_tab("/")
+  tab.press_in(css(".board"), "space")
+  expect tab.is_visible("Pause")
+  tab.press("space")
+  expect tab.is_visible("Let it rain") and gauges(tab).size == 4 and tab.is_disabled("Undo")
+}
+
 test "the help lists the keys, and typing in a dialog runs none of them" {
   tab = open_tab("/")
   tab.click("How it plays")

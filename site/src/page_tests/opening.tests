@@ -4,7 +4,8 @@ import test_tabs { BrowserTab, css, open_tab, wait }
 
 import ../audio/speakers { Speakers }
 import ./helpers/page {
-  choose_from_markets, click_tile, cup_count, gauges, has_stall, ledger, shared_address, shown_code,
+  choose_from_markets, click_tile, cup_count, gauges, has_stall, is_on, ledger, says,
+  shared_address, shown_code, stalls_and_tarps,
 }
 import ./helpers/sessions { Act, Lineup }
 import ./helpers/sound { FakeSpeakers }
@@ -22,6 +23,14 @@ test "opening a market starts its storm from the beginning" {
   expect tab.is_visible("Bar 1 of 32") and gauges(tab) == ["5/25", "0/9", "0/4"]
 }
 
+test "opening the market that's shown starts its storm afresh, and changes nothing else" {
+  tab = open_tab("/")
+  for button in ["Bar 5", "Stay here", "From this bar"] { tab.click(button) }
+  choose_from_markets(tab, "Big Market")
+  expect ledger(tab) == afresh and tab.is_disabled("Undo")
+  expect is_on(tab, "Stay here") and tab.is_checked("From this bar")
+}
+
 test "a link gives someone else the same market and storm" {
   tab = open_tab(shared_address())
   expect has_stall(tab, "jerrycan", 0, 0) and gauges(tab) == ["0/36", "0/4", "0/4", "0/1"]
@@ -35,6 +44,15 @@ test "a damaged link is explained, and damaged storage is passed over" {
   other = open_tab("/#AQAAZA")
   expect other.is_visible("That link is damaged or cut short, so its market couldn't be opened.")
   expect other.count(css(".stall")) == 26
+}
+
+test "a damaged link leaves the market and its storm where they were" {
+  tab = open_tab("/")
+  tab.click("Bar 5")
+  tab.visit("/#AQAAZA")
+  expect says(tab, "That link is damaged or cut short")
+  expect stalls_and_tarps(tab) == (26, 4) and tab.is_disabled("Undo")
+  expect ledger(tab) == ["Bar 5 of 32", "40 cups caught = 3 in tarps + 21 falling + 16 gone to sea"]
 }
 
 test "a change to a shared market doesn't start its storm again" {

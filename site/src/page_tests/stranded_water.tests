@@ -2,7 +2,9 @@
 import test_tabs { BrowserTab, css, open_tab, wait }
 
 import ../audio/speakers { Speakers }
-import ./helpers/page { choose_from_markets, click_tile, cup_count, drag, gauges, play_to, point }
+import ./helpers/page {
+  choose_from_markets, click_tile, cup_count, drag, gauges, ledger, play_to, point,
+}
 import ./helpers/sound { FakeSpeakers, times_of }
 
 with test_tabs, Speakers = FakeSpeakers {}
@@ -122,6 +124,30 @@ test "water is stranded however its tarp goes" {
   }
 
   expect cup_count(tab) == all_falling and is_stranded_at(tab, 0, 7)
+}
+
+test "after a jump with the storm stopped, water hangs where a tarp has just come down" {
+  tab = open_tab("/")
+  choose_from_markets(tab, "Congo Market")
+  tab.click("Bar 12")
+  expect ledger(tab)
+    == ["Bar 12 of 32", "136 cups caught = 6 in tarps + 42 falling + 88 gone to sea"]
+  expect is_stranded_at(tab, 0, 15)
+
+  tab.click("Thunder")
+  expect ledger(tab)
+    == ["Bar 13 of 32", "142 cups caught = 0 in tarps + 4 falling + 138 gone to sea"]
+  expect tab.count(css(".stranded")) == 0
+
+  tab.click("Downpour")
+  expect ledger(tab)
+    == ["Bar 17 of 32", "310 cups caught = 0 in tarps + 57 falling + 253 gone to sea"]
+  expect is_stranded_at(tab, 5, 15)
+
+  tab.click("Easing")
+  expect ledger(tab)
+    == ["Bar 25 of 32", "941 cups caught = 11 in tarps + 26 falling + 904 gone to sea"]
+  expect is_stranded_at(tab, 1, 0)
 }
 
 test "water that has begun to fall stays on its tile when a tarp is stretched across it" {

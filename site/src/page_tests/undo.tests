@@ -1,7 +1,7 @@
 // What makes one step for Undo. One that brings back another market is in opening.tests.
 import test_tabs { css, open_tab }
 
-import ./helpers/page { gauges, point }
+import ./helpers/page { gauges, has_stall, point }
 
 with test_tabs
 
@@ -32,4 +32,22 @@ test "a slide of the wind is one step to undo" {
   tab.click("Undo")
   tab.click("Undo")
   expect tab.value("Tuning") == "palm_wine" and tab.is_disabled("Undo")
+}
+
+test "Undo keeps 200 steps" {
+  set_time_limit(240s)
+  tab = open_tab("/")
+  tab.click("Basin")
+  point(tab, 0, 0)
+  for _ in 0..201 {
+    tab.pointer_down()
+    tab.pointer_up()
+  }
+
+  tab.focus("Undo")
+  for _ in 0..199 { tab.press("enter") }
+  expect tab.is_enabled("Undo") and tab.count(css(".stall")) == 26
+  tab.click("Undo")
+  expect tab.is_disabled("Undo")
+  expect has_stall(tab, "basin", 0, 0) and tab.count(css(".stall")) == 27
 }

@@ -22,6 +22,12 @@ pub fn save_as(tab: BrowserTab, name: Str) {
   tab.press("enter")
 }
 
+// It goes where the keys' cursor is, which starts on the top left tile.
+pub fn set_a_basin(tab: BrowserTab) {
+  tab.click("Basin")
+  tab.press_in(css(".board"), "enter")
+}
+
 // Shares a changed King Jimmy, and returns the link's address on this site.
 pub fn shared_address() -> Text {
   tab = open_tab("/", browser: "sender")
@@ -53,6 +59,14 @@ pub fn drag(tab: BrowserTab, from: (Int, Int), to: (Int, Int)) {
 
 pub fn click_tile(tab: BrowserTab, terrace: Int, column: Int) {
   drag(tab, (terrace, column), (terrace, column))
+}
+
+// The name and the summary of each of one's own markets, as Markets lists them.
+pub fn shelf(tab: BrowserTab) -> List<Text> {
+  tab.click("Markets")
+  listed = tab.texts(css(".saved b, .saved small"))
+  tab.press("escape")
+  listed
 }
 
 // The code in the link that Share gives.

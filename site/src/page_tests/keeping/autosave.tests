@@ -4,7 +4,9 @@ import test_tabs { BrowserTab, css, open_tab }
 
 import ../../audio/speakers { Speakers }
 import ../../rules/presets { dove_cot }
-import ../helpers/page { choose_from_markets, gauges, has_stall, link_to, save_as, shared_address }
+import ../helpers/page {
+  choose_from_markets, gauges, has_stall, link_to, save_as, set_a_basin, shared_address, shelf,
+}
 import ../helpers/sessions { Act }
 import ../helpers/sound { FakeSpeakers }
 
@@ -77,6 +79,20 @@ test "one's own market is put on the shelf when another takes its place" {
   expect tab.value("Wind") != "71"
   choose_from_markets(tab, "Unsaved market 1")
   expect tab.value("Wind") == "71"
+}
+
+test "a market that's put on the shelf takes the lowest free number, and goes at the end" {
+  tab = open_tab("/")
+  for _ in 0..2 {
+    set_a_basin(tab)
+    choose_from_markets(tab, "Bare hillside")
+  }
+
+  set_a_basin(tab)
+  for key in ["right", "enter"] { tab.press(key) }
+  for button in ["Markets", "Delete Unsaved market 1", "Open Dove Cot"] { tab.click(button) }
+  expect shelf(tab)
+    == ["Unsaved market 2", "1 stall and 0 tarps", "Unsaved market 1", "2 stalls and 0 tarps"]
 }
 
 test "nothing is put on the shelf for a change, a reload, or a market that can be opened again" {

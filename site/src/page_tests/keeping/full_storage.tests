@@ -6,25 +6,14 @@ import ../../audio/speakers { Speakers }
 import ../../rules/code { encode }
 import ../../rules/piece { Piece }
 import ../../rules/presets { presets }
-import ../helpers/page { choose_from_markets, link_to, says, shown_code, stalls_and_tarps }
+import ../helpers/page {
+  choose_from_markets, link_to, save_as, says, set_a_basin, shelf, shown_code, stalls_and_tarps,
+}
 import ../helpers/sessions { Act, Lineup }
 import ../helpers/sound { FakeSpeakers }
 import ../helpers/storage { fill_storage, free_storage, saved_code, saved_piece, saved_shelf }
 
 with test_tabs, Speakers = FakeSpeakers {}
-
-// It goes on terrace 1, step 1.
-fn set_a_basin(tab: BrowserTab) {
-  tab.click("Basin")
-  tab.press_in(css(".board"), "enter")
-}
-
-fn shelf(tab: BrowserTab) -> List<Text> {
-  tab.click("Markets")
-  listed = tab.texts(css(".saved b, .saved small"))
-  tab.press("escape")
-  listed
-}
 
 test "with no room for its copy, one's own market isn't written over or called kept" {
   set_time_limit(120s)
@@ -44,6 +33,27 @@ test "with no room for its copy, one's own market isn't written over or called k
   expect says(tab, "is kept") and not says(tab, "isn't being saved")
   tab.reload()
   expect shelf(tab) == ["Unsaved market 1", "27 stalls and 4 tarps"]
+}
+
+test "a warning that's been dismissed stays away until another market isn't being saved" {
+  set_time_limit(120s)
+  tab = open_tab("/")
+  set_a_basin(tab)
+  fill_storage(tab)
+  choose_from_markets(tab, "Bare hillside")
+  set_a_basin(tab)
+  expect says(tab, "isn't being saved")
+  tab.click("Dismiss")
+  for key in ["right", "enter"] { tab.press_in(css(".board"), key) }
+  expect stalls_and_tarps(tab) == (2, 0) and not says(tab, "isn't being saved")
+
+  choose_from_markets(tab, "Dove Cot")
+  expect says(tab, "isn't being saved")
+  tab.click("Undo")
+  expect stalls_and_tarps(tab) == (2, 0) and says(tab, "isn't being saved")
+  expect shelf(tab).is_empty()
+  tab.reload()
+  expect stalls_and_tarps(tab) == (27, 4)
 }
 
 test "once there's room, a market that wasn't being saved is kept as well as one's own" {
@@ -125,12 +135,39 @@ test "a save by name, or putting a market back, is refused in words and can be t
   }
 }
 
+test "a delete is refused in words, and one that works can be taken back for ten seconds" {
+  tab = open_tab("/")
+  tab.click("Markets")
+  save_as(tab, "Mine")
+  tab.set_storage_full(true)
+  tab.click("Delete Mine")
+  expect says(tab, "Mine couldn't be deleted") and tab.texts(css(".saved b")) == ["Mine"]
+
+  tab.set_storage_full(false)
+  tab.click("Delete Mine")
+  wait(8s)
+  expect tab.is_visible("Put it back")
+  wait(4s)
+  expect not tab.is_visible("Put it back")
+  tab.reload()
+  expect shelf(tab).is_empty()
+}
+
 test "a shelf that can't be read is copied before it's written over" {
   tab = open_tab("/")
   tab.store(:local, "shelf", "damaged")
   set_a_basin(tab)
   choose_from_markets(tab, "Dove Cot")
   expect tab.stored(:local, "shelf.unread") == "damaged" and shelf(tab).size == 2
+}
+
+test "an autosave that can't be read is copied before it's written over" {
+  tab = open_tab("/")
+  tab.store(:local, "piece", "damaged")
+  set_a_basin(tab)
+  expect tab.stored(:local, "piece.unread") == "damaged"
+  tab.reload()
+  expect stalls_and_tarps(tab) == (27, 4)
 }
 
 fn expect_only_the_stored_called_kept(tab: BrowserTab) {
