@@ -19,7 +19,7 @@ table dot_color(ware: Ware) -> Literal {
 
 pub view MarketsDialog(on.close) {
   fn open(piece: Piece) {
-    library.open(piece)
+    editor.open(piece)
     on.close()
   }
 
@@ -76,7 +76,7 @@ view SaveForm() {
 
   fn save() {
     if @name.is_blank() { return }
-    if library.save(@name.trim(), editor.settled) { @name = "" }
+    if library.save_by_name(@name.trim(), editor.settled) { @name = "" }
   }
 
   <form class="field-row" on.submit={save()}>

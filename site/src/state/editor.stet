@@ -1,34 +1,23 @@
 // The piece that's being made, and the hand that's making it.
-import json
-import router
-import storage
 import extra/undo
-import widgets/toasts
-import ../rules/code { decode, encode }
+
 import ../rules/gesture { Gesture, Tool }
 import ../rules/market { Stall }
 import ../rules/piece { Piece, Tempo }
 import ../rules/place { Place }
-import ../rules/presets { big_market }
 import ../rules/scope { Scope }
 import ../rules/storm { Bar }
 import ../rules/timed_tarp { TimedTarp }
 import ./library
+import ./links
 import ./player
 
 // A draft keeps its number when it's changed, and one that's opened in its place gets a new one.
 // It has the picked tarp, so that undoing a change to that tarp's bars leaves it picked.
-data Draft { piece: Piece, number: Int = 0, picked: TimedTarp? = none }
+pub data Draft { piece: Piece, number: Int = 0, picked: TimedTarp? = none }
 
-live autosave = storage.slot<Text>("piece", "", shows_notice: false)
-var draft = Draft { piece: autosaved() }
+pub var draft = Draft { piece: library.autosaved() }
 var drafts_opened = 0
-
-// The draft's number and the code, as this tab last read or wrote the autosave.
-var last_saved = (0, stored_code())
-
-// The draft that was changed last, if it couldn't be saved.
-var unsaved: Draft? = none
 
 // The piece as it was after the last finished change.
 pub live settled = @draft.piece
@@ -91,6 +80,7 @@ pub fn set_bars(first: Int, last: Int) {
 
 pub fn open(other: Piece) {
   if visit(other) { finish_change() }
+  player.jump_to(0)
 }
 
 // Opens a piece without saving it.
@@ -99,19 +89,8 @@ pub fn visit(other: Piece) -> ignorable Bool {
   show(Draft { piece: other, number: @drafts_opened })
 }
 
-// Opens the piece that was changed last. A change to it then goes on from the version that's saved.
-pub fn reopen_autosave() {
-  if @unsaved is some(last_changed) {
-    _ = show(last_changed)
-    return
-  }
-
-  visit(autosaved())
-  @last_saved = (@draft.number, stored_code())
-}
-
 // Returns whether it's a different piece.
-fn show(next: Draft) -> Bool {
+pub fn show(next: Draft) -> Bool {
   cancel_drag()
   if next.piece == @settled { return false }
   @history.record(@draft)
@@ -148,45 +127,6 @@ fn finish_step_from(number: Int) {
 
 fn finish_change() {
   @is_sliding = false
-  save()
-
-  // A shared link would otherwise bring its own market back at the next reload.
-  if not router.fragment().is_empty() { router.replace("/") }
-}
-
-fn save() {
-  earlier = replace(edit @unsaved, copy @draft)
-
-  // Only this draft's own last version may be written over without a copy. Anything else is another
-  // market, or another tab's work.
-  stored = stored_code()
-  if @last_saved != (@draft.number, stored) and decode(stored) is some(other) {
-    if other != @settled and not library.set_aside(other) { return }
-  }
-
-  // There may be room by now for a market that was never stored.
-  if earlier is some(other) and other.number != @draft.number and other.piece != @settled {
-    _ = library.set_aside(other.piece)
-  }
-
-  code = encode(@settled)
-  @autosave.set(code)
-  if stored_code() != code { return }
-  @last_saved = (@draft.number, code)
-  @unsaved = none
-}
-
-// After a write that's refused, the slot's own value isn't what's stored, and misses other tabs'.
-fn stored_code() -> Text {
-  json.try_decode<Text>(Storage.get(:local, "piece") else return "") else ""
-}
-
-fn autosaved() -> Piece { decode(stored_code()) else big_market }
-
-task warn_of_unsaved {
-  run while @unsaved?.number == @draft.number
-  restart on @draft.number
-
-  warning = "This market isn't being saved. {library.no_room}"
-  while await toasts.show_with_button(warning, "Try again", kind: :warning, duration: 0s) { save() }
+  library.autosave(@draft)
+  links.drop_from_address()
 }

@@ -30,8 +30,8 @@ pub fn fill_storage(tab: BrowserTab) {
   free_storage(tab)
   used = tab.stored_keys(:local).sum(key => key.size + (tab.stored(:local, key)?.size else 0))
 
-  // A key of Stet's own takes about 100 of these characters, and a market needs over 150.
-  spare = 160
+  // A market needs over 130 characters.
+  spare = 50
   tab.store(:local, "filler", "x".repeat(5 * 1024 * 1024 - used - spare))
 }
 
