@@ -19,7 +19,7 @@ table dot_color(ware: Ware) -> Literal {
 
 pub view MarketsDialog(on.close) {
   fn open(piece: Piece) {
-    editor.open(piece)
+    editor.open(piece, :from_markets)
     on.close()
   }
 

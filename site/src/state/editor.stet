@@ -16,6 +16,15 @@ import ./player
 // It has the picked tarp, so that undoing a change to that tarp's bars leaves it picked.
 pub data Draft { piece: Piece, number: Int = 0, picked: TimedTarp? = none }
 
+// The ways in which a draft takes another's place: whether that makes a step for Undo, is saved,
+// and restarts the storm even for the same market. Any other market restarts it, however it comes.
+pub table Route | makes_a_step: Bool | is_saved: Bool | always_restarts: Bool {
+  by_a_change   | true               | true           | false
+  from_markets  | true               | true           | true
+  from_address  | true               | false          | true
+  from_history  | false              | true           | false
+}
+
 pub var draft = Draft { piece: library.autosaved() }
 var drafts_opened = 0
 
@@ -67,66 +76,59 @@ pub fn release() -> Stall? {
 
 pub fn cancel_drag() { @gesture = none }
 
-pub fn change_to(next: Piece) {
-  if show(Draft { ..@draft, piece: next }) { finish_change() }
-}
+pub fn change_to(next: Piece) { replace_draft(Draft { ..@draft, piece: next }, :by_a_change) }
 
 pub fn set_bars(first: Int, last: Int) {
   timed = @picked else return
   var next = copy @draft
   next.picked = next.piece.market.set_bars(timed, first, last)
-  if show(next) { finish_change() }
-}
-
-pub fn open(other: Piece) {
-  if visit(other) { finish_change() }
-  player.jump_to(0)
-}
-
-// Opens a piece without saving it.
-pub fn visit(other: Piece) -> ignorable Bool {
-  @drafts_opened += 1
-  show(Draft { piece: other, number: @drafts_opened })
-}
-
-// Returns whether it's a different piece.
-pub fn show(next: Draft) -> Bool {
-  cancel_drag()
-  if next.piece == @settled { return false }
-  @history.record(@draft)
-  @draft = next
-  @is_sliding = false
-  true
+  replace_draft(next, :by_a_change)
 }
 
 // A run of changes to the tempo is one step to undo.
 pub fn slide_tempo(tempo: Tempo) {
   if not @is_sliding { @history.record(@draft) }
   @draft.piece.tempo = tempo
-  finish_change()
+  save()
   @is_sliding = true
+}
+
+pub fn open(other: Piece, route: Route) {
+  @drafts_opened += 1
+  replace_draft(Draft { piece: other, number: @drafts_opened }, route)
 }
 
 pub fn undo_change() {
   if @is_dragging { return cancel_drag() }
-  number = @draft.number
-  if @history.undo(edit @draft) { finish_step_from(number) }
+  var earlier = copy @draft
+  if @history.undo(edit earlier) { replace_draft(earlier, :from_history) }
 }
 
 pub fn redo_change() {
   cancel_drag()
-  number = @draft.number
-  if @history.redo(edit @draft) { finish_step_from(number) }
+  var later = copy @draft
+  if @history.redo(edit later) { replace_draft(later, :from_history) }
 }
 
-// The water on the hill belongs to the draft that had `number`, so any other starts afresh.
-fn finish_step_from(number: Int) {
-  finish_change()
-  if @draft.number != number { player.jump_to(0) }
+// Every market arrives through here.
+pub fn replace_draft(take next: Draft, route: Route) {
+  cancel_drag()
+
+  // The water on the hill belongs to one market, so another starts from bar 1.
+  restarts = route.always_restarts or next.number != @draft.number
+
+  // A step that would change nothing isn't taken.
+  if not route.makes_a_step or next.piece != @settled {
+    if route.makes_a_step { @history.record(@draft) }
+    @draft = next
+    @is_sliding = false
+    if route.is_saved { save() }
+  }
+
+  if restarts { player.jump_to(0) }
 }
 
-fn finish_change() {
-  @is_sliding = false
+fn save() {
   library.autosave(@draft)
   links.drop_from_address()
 }

@@ -62,15 +62,13 @@ pub fn autosave(draft: Draft) {
   @unsaved = none
 }
 
-// A change to this market then goes on from the version that's saved, and needs no copy of it.
+// Shows what a reload would, or the draft that couldn't be saved. A change then goes on from the
+// saved version, and needs no copy of it.
 pub fn reopen_last_changed() {
-  if @unsaved is some(last_changed) {
-    _ = editor.show(last_changed)
-    return
-  }
+  if @unsaved is some(last_changed) { return editor.replace_draft(last_changed, :from_address) }
 
   @autosave_slot.read_again()
-  editor.visit(autosaved())
+  editor.open(autosaved(), :from_address)
   @last_seen = SavedVersion { draft_number: editor.draft.number, code: @autosave_slot.value }
 }
 

@@ -5,7 +5,6 @@ import widgets/toasts
 import ../rules/code { decode }
 import ./editor
 import ./library
-import ./player
 
 // Once its market has been changed, a link would bring the old one back at the next reload.
 pub fn drop_from_address() {
@@ -17,12 +16,9 @@ task follow_address {
 
   if router.fragment().is_empty() {
     // `drop_from_address` leads here too, and then the market plays on.
-    if router.arrival is not :back_forward { return }
-    library.reopen_last_changed()
-    player.jump_to(0)
+    if router.arrival is :back_forward { library.reopen_last_changed() }
   } else if decode(router.fragment()) is some(piece) {
-    editor.visit(piece)
-    player.jump_to(0)
+    editor.open(piece, :from_address)
   } else {
     toasts.show(
       "That link is damaged or cut short, so its market couldn't be opened.",
