@@ -3,20 +3,16 @@
 milliseconds from letting go, less the speakers' own start. first_note.js works the page."""
 from pathlib import Path
 
-from support.chromium import link, run, run_on_each
+from support.chromium import run, run_with_each
+from support.links import largest_market, link
 
 SCRIPT = Path(__file__).with_suffix(".js")
 BARE = link([])
 
-# In the largest market, every tile has a stall, and another tarp in each bar but the first.
-TARPS = [
-    (terrace, column, 1, bar % 2, bar, bar)
-    for bar in range(2, 33)
-    for terrace in range(6)
-    for column in range(16)
-]
+# A stall under a tarp would be quiet, so bar 1 has none.
+LARGEST = largest_market(first_bar=2)
 
-for address, pause in [(BARE, 200), (BARE, 0), (link(["b" * 16] * 6, TARPS), 200)]:
+for address, pause in [(BARE, 200), (BARE, 0), (LARGEST, 200)]:
     report = run(SCRIPT, address, {"pauseMs": pause})
     print(pause, report)
     assert "error" not in report and report["roofs"] == 3 and not report["hasNewMessage"]
@@ -28,6 +24,6 @@ for address, pause in [(BARE, 200), (BARE, 0), (link(["b" * 16] * 6, TARPS), 200
 
 FAULTS = [{"fault": fault} for fault in ["is missing", "can't be made", "won't start"]]
 
-for card, report in zip(FAULTS, run_on_each(SCRIPT, BARE, FAULTS)):
-    print(card, report)
+for fault, report in zip(FAULTS, run_with_each(SCRIPT, BARE, FAULTS)):
+    print(fault, report)
     assert report == {"waits": [[], [], []], "roofs": 3, "hasNewMessage": False}

@@ -1,33 +1,25 @@
 // largest_market.py loads this ahead of the page.
-(() => {
-  const find = (selector) => document.querySelector(selector);
-  const count = (selector) => document.querySelectorAll(selector).length;
-  const tarps = () => ({ up: count(".tarp"), waiting: count(".tag") });
-  const press = (key) =>
-    find(".board").dispatchEvent(new KeyboardEvent("keydown", { key, bubbles: true }));
+const tarps = () => ({ up: count(".tarp"), waiting: count(".tag") });
 
-  const milliseconds = {};
-  async function time(name, act, isDone) {
-    const start = performance.now();
-    act();
-    while (!isDone()) await new Promise(requestAnimationFrame);
-    milliseconds[name] = Math.round(performance.now() - start);
-  }
+const milliseconds = {};
+async function time(name, act, isDone) {
+  const start = performance.now();
+  act();
+  while (!isDone()) await new Promise(requestAnimationFrame);
+  milliseconds[name] = Math.round(performance.now() - start);
+}
 
-  async function work() {
-    const isShown = (text) => find(".ledger b").textContent === text;
-    while (count(".tag") === 0) await new Promise(requestAnimationFrame);
-    milliseconds.open = Math.round(performance.now());
-    const inBar1 = tarps();
-    await time("jump", () => find("#bar-32").click(), () => isShown("Bar 32 of 32"));
-    const inBar32 = tarps();
-    await time("sweep", () => ["b", "Enter"].forEach(press), () => count(".tarp") < 96);
-    const afterSweep = tarps();
-    await time("lastBar", () => find(".play").click(), () => isShown("The storm has passed"));
-    return { inBar1, inBar32, afterSweep, count: find(".ledger span").textContent, milliseconds };
-  }
+async function work() {
+  const isShown = (text) => find(".ledger b").textContent === text;
+  while (count(".tag") === 0) await new Promise(requestAnimationFrame);
+  milliseconds.open = Math.round(performance.now());
+  const inBar1 = tarps();
+  await time("jump", () => find("#bar-32").click(), () => isShown("Bar 32 of 32"));
+  const inBar32 = tarps();
+  await time("sweep", () => ["b", "Enter"].forEach(pressKey), () => count(".tarp") < 96);
+  const afterSweep = tarps();
+  await time("lastBar", () => find(".play").click(), () => isShown("The storm has passed"));
+  return { inBar1, inBar32, afterSweep, count: find(".ledger span").textContent, milliseconds };
+}
 
-  const report = (found) => fetch("/", { method: "POST", body: JSON.stringify(found) });
-  addEventListener("error", (event) => report({ error: event.message }));
-  addEventListener("load", () => work().then(report, (error) => report({ error: error.stack })));
-})();
+reportBack(work);

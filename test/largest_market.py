@@ -3,16 +3,12 @@
 in every bar. largest_market.js works the page, and the times that are printed are real."""
 from pathlib import Path
 
-from support.chromium import link, run
+from support.chromium import run
+from support.links import largest_market
 
-TARPS = [
-    (terrace, column, 1, bar % 2, bar, bar)
-    for bar in range(1, 33)
-    for terrace in range(6)
-    for column in range(16)
-]
+SCRIPT = Path(__file__).with_suffix(".js")
 
-report = run(Path(__file__).with_suffix(".js"), link(["b" * 16] * 6, TARPS), {})
+report = run(SCRIPT, largest_market())
 print(report)
 assert "error" not in report
 assert report["inBar1"] == {"up": 96, "waiting": 4 * 96}

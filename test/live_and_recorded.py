@@ -1,11 +1,12 @@
 #!/usr/bin/env python3
 """Plays a storm on the built site in Chromium, and compares the samples that reach the speakers
-with those of the downloaded recording. listener.js does the listening, inside the page."""
+with those of the downloaded recording. live_and_recorded.js does the listening, inside the page."""
 from pathlib import Path
 
-from support.chromium import link, run_on_each
+from support.chromium import run_with_each
+from support.links import link
 
-LISTENER = Path(__file__).with_name("listener.js")
+SCRIPT = Path(__file__).with_suffix(".js")
 
 # Every ware, under a cascade of tarps. The tuning, the easing and the tempo aren't the defaults.
 STALLS = [
@@ -34,7 +35,7 @@ SOUND_CARDS = [
     {"rate": 48000, "blockFrames": 1024},
 ]
 
-reports = run_on_each(LISTENER, link(STALLS, TARPS, HARMATTAN, SQUALLS, TEMPO), SOUND_CARDS)
+reports = run_with_each(SCRIPT, link(STALLS, TARPS, HARMATTAN, SQUALLS, TEMPO), SOUND_CARDS)
 
 for card, report in zip(SOUND_CARDS, reports):
     times = report.pop("startTimes", [])

@@ -1,11 +1,12 @@
 #!/usr/bin/env python3
 """Plays a storm on the built site in Chromium, and compares when each splash is drawn with when its
-sound would reach the ear. watcher.js does the watching, inside the page."""
+sound would reach the ear. seen_and_heard.js does the watching, inside the page."""
 from pathlib import Path
 
-from support.chromium import link, run_on_each
+from support.chromium import run_with_each
+from support.links import link
 
-WATCHER = Path(__file__).with_name("watcher.js")
+SCRIPT = Path(__file__).with_suffix(".js")
 
 # In seconds. The first is in a browser that reports no delay.
 SOUND_CARDS = [
@@ -17,7 +18,7 @@ SOUND_CARDS = [
 # A terrace of basins sounds on every step, but for the beat before the downpour and the last bar.
 STEPS = [step for step in range(496) if not 252 <= step < 256]
 
-for card, report in zip(SOUND_CARDS, run_on_each(WATCHER, link(["b" * 16]), SOUND_CARDS)):
+for card, report in zip(SOUND_CARDS, run_with_each(SCRIPT, link(["b" * 16]), SOUND_CARDS)):
     assert "error" not in report, report["error"]
     heard, seen = [time + card.get("delay", 0) for time in report["played"]], report["seen"]
     assert len(heard) == len(STEPS), f"{card} played {len(heard)} sounds"

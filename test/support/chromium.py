@@ -1,5 +1,4 @@
-"""Opens the built site in Chromium, with a script ahead of it that stands in for a sound card."""
-import base64
+"""Opens the built site in Chromium, with a script ahead of it that works it and reports back."""
 import http.server
 import json
 import os
@@ -14,15 +13,7 @@ from concurrent.futures import ThreadPoolExecutor
 from pathlib import Path
 
 SITE = Path(os.environ["SITE"])
-
-
-def link(stalls, tarps=(), tuning=0, easing=0, tempo=100):
-    """Each tarp is its terrace, left, width and lip. Either all have two bars too, or none has."""
-    stall_bytes = [".bizrcj".index(letter) for letter in "".join(stalls).ljust(96, ".")]
-    version = 2 if any(len(tarp) == 6 for tarp in tarps) else 1
-    tarp_bytes = [byte for tarp in tarps for byte in tarp]
-    code = bytes([version, tuning, easing, tempo, *stall_bytes, *tarp_bytes, 255])
-    return "/#" + base64.urlsafe_b64encode(code).decode().rstrip("=")
+SHARED = Path(__file__).with_name("page.js")
 
 
 class Handler(http.server.SimpleHTTPRequestHandler):
@@ -32,11 +23,14 @@ class Handler(http.server.SimpleHTTPRequestHandler):
     def do_GET(self):
         if self.path == "/":
             page = (SITE / "index.html").read_bytes()
-            tag = b'<script src="/card.js"></script>'
+            tag = b'<script src="/test.js"></script>'
             self.reply("text/html", page.replace(b"<script", tag + b"<script", 1))
-        elif self.path == "/card.js":
-            card = f"const soundCard = {json.dumps(self.server.card)};\n"
-            self.reply("text/javascript", card.encode() + self.server.script.read_bytes())
+        elif self.path == "/test.js":
+            settings = f"const settings = {json.dumps(self.server.settings)};"
+            parts = [settings, SHARED.read_text(), self.server.script.read_text()]
+
+            # The function keeps these names from the page's own.
+            self.reply("text/javascript", "\n".join(["(() => {", *parts, "})();"]).encode())
         else:
             super().do_GET()
 
@@ -55,14 +49,15 @@ class Handler(http.server.SimpleHTTPRequestHandler):
         pass
 
 
-def run(script, address, card):
+def run(script, address, settings=None):
+    """Returns what the script posted back. It finds `settings` under that name."""
     names = [os.environ.get("CHROME"), os.environ.get("CHROME_PATH"), "chromium", "google-chrome"]
     chromium = next((name for name in names if name and shutil.which(name)), None)
     if chromium is None:
         sys.exit("This needs Chromium, on PATH or in CHROME_PATH.")
 
     server = http.server.ThreadingHTTPServer(("127.0.0.1", 0), Handler)
-    server.script, server.card, server.reports = script, card, queue.Queue()
+    server.script, server.settings, server.reports = script, settings, queue.Queue()
     threading.Thread(target=server.serve_forever, daemon=True).start()
     with tempfile.TemporaryDirectory(ignore_cleanup_errors=True) as profile:
         flags = ["--headless", "--no-sandbox", "--disable-gpu", "--disable-dev-shm-usage"]
@@ -83,7 +78,7 @@ def run(script, address, card):
             browser.wait()
 
 
-def run_on_each(script, address, cards):
-    """Returns what the script posted back for each card."""
+def run_with_each(script, address, choices):
+    """Returns what the script posted back for each choice of settings."""
     with ThreadPoolExecutor(max_workers=4) as pool:
-        return list(pool.map(lambda card: run(script, address, card), cards))
+        return list(pool.map(lambda settings: run(script, address, settings), choices))
