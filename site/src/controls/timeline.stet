@@ -16,7 +16,7 @@ pub view Timeline() {
     for phase in Phase.all {
       <div class="phase phase-{phase.name}" style.--bars={phase.bars}>
         <PhaseButton phase={phase}/>
-        for index in 0..phase.bars { <BarButton bar={phase.first_bar + index + 1}/> }
+        for index in 0..phase.bars { <BarButton bar={phase.first_bar + index}/> }
       </div>
     }
   </div>

@@ -17,12 +17,12 @@ pub type Cups = Int where it >= 0
 pub type Row = [Cups; column_count]
 pub const dry_row: Row = [0; column_count]
 
-pub table Phase | label: Str    | first_bar: Int | bars: Int {
-  early         | "Early rain"  | 0              | 4
-  darkening     | "Sky darkens" | 4              | 8
-  thunder       | "Thunder"     | 12             | 4
-  downpour      | "Downpour"    | 16             | 8
-  easing        | "Easing"      | 24             | 8
+pub table Phase | label: Str    | first_bar: Bar | bars: Int {
+  early         | "Early rain"  | 1              | 4
+  darkening     | "Sky darkens" | 5              | 8
+  thunder       | "Thunder"     | 13             | 4
+  downpour      | "Downpour"    | 17             | 8
+  easing        | "Easing"      | 25             | 8
 }
 
 pub table Easing | label: Str {
@@ -33,7 +33,7 @@ pub table Easing | label: Str {
 }
 
 // The downpour opens by falling on the whole hill at once.
-pub const cloudburst_step = Phase.downpour.first_bar * steps_per_bar
+pub const cloudburst_step = Phase.downpour.first_step()
 
 // The last bar is dry, and the traders tip out their tarps.
 pub const clearing_step = step_count - steps_per_bar
@@ -51,8 +51,10 @@ pub spec fn Weather.fills(self, tarp: Tarp) -> Bool {
   every column in tarp.left..tarp.left + tarp.width { @rain[column] >= tarp.width }
 }
 
-pub fn Phase.first_step(self) -> Step { @first_bar * steps_per_bar }
-pub fn Phase.last_step(self) -> Step { (@first_bar + @bars) * steps_per_bar - 1 }
+pub fn Phase.first_step(self) -> Step { first_step_of(@first_bar) }
+pub fn Phase.last_step(self) -> Step { @first_step() + @bars * steps_per_bar - 1 }
+
+pub fn first_step_of(bar: Bar) -> Step { (bar - 1) * steps_per_bar }
 
 pub fn bar_at(step: Step) -> Bar {
   claim 16 * (result - 1) <= step < 16 * result
@@ -86,7 +88,7 @@ pub fn weather_at(step: Step, easing: Easing) -> Weather {
     // The rain holds its breath for the last beat before the cloudburst.
     :thunder => band(column, if step < cloudburst_step - steps_per_beat { 3 } else { 0 })
     :downpour => downpour(column)
-    :easing => easing.weather(step / steps_per_bar - Phase.easing.first_bar, column)
+    :easing => easing.weather(bar_at(step) - Phase.easing.first_bar, column)
   }
 }
 
@@ -103,12 +105,12 @@ fn downpour(column: Column) -> Weather {
   weather
 }
 
-// `bar` counts from the end of the downpour.
-fn Easing.weather(self, bar: Int, column: Column) -> Weather {
+// `bars_gone` is how many have been played since the downpour.
+fn Easing.weather(self, bars_gone: Int, column: Column) -> Weather {
   match self {
-    :slowly => band(column, [6, 4, 3, 2, 2, 1, 1][bar])
-    :squalls => band(column, [1, 6, 0, 5, 1, 0, 3][bar])
-    :seaward => band(column_count - 1 - column, [5, 4, 3, 3, 2, 1, 1][bar])
-    :drips => band(column, if column % [1, 2, 2, 3, 4, 6, 8][bar] == 0 { 1 } else { 0 })
+    :slowly => band(column, [6, 4, 3, 2, 2, 1, 1][bars_gone])
+    :squalls => band(column, [1, 6, 0, 5, 1, 0, 3][bars_gone])
+    :seaward => band(column_count - 1 - column, [5, 4, 3, 3, 2, 1, 1][bars_gone])
+    :drips => band(column, if column % [1, 2, 2, 3, 4, 6, 8][bars_gone] == 0 { 1 } else { 0 })
   }
 }

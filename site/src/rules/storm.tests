@@ -8,8 +8,8 @@ fn wet_columns(step: Step, easing: Easing = :slowly) -> List<(Int, Int)> {
   wet
 }
 
-fn cups_in_bar(bar: Int, easing: Easing) -> Int {
-  List.filled_by(16, i => wet_columns(bar * 16 + i, easing).sum(wet => wet.1)).sum()
+fn cups_in_bar(bar: Bar, easing: Easing) -> Int {
+  List.filled_by(16, i => wet_columns((bar - 1) * 16 + i, easing).sum(wet => wet.1)).sum()
 }
 
 test "the phases follow each other with no gap" {
@@ -40,11 +40,13 @@ test "a dry beat comes before the cloudburst, and an echo after it" {
 }
 
 test "no bar is as wet as those of the downpour" (easing: Easing) {
-  for bar in 0..bar_count { expect (cups_in_bar(bar, easing) >= 144) == (16 <= bar < 24) }
+  for bar in 1..=bar_count {
+    expect (cups_in_bar(bar, easing) >= 144) == (17 <= bar <= 24)
+  }
 }
 
 test "each easing has its own shape, and ends dry" {
-  shapes = Easing.all.map(easing => List.filled_by(8, bar => cups_in_bar(24 + bar, easing)))
+  shapes = Easing.all.map(easing => List.filled_by(8, gone => cups_in_bar(25 + gone, easing)))
   expect shapes == [
     [96, 64, 48, 32, 32, 16, 16, 0],
     [16, 96, 0, 80, 16, 0, 48, 0],

@@ -9,7 +9,7 @@ import ../rules/market { Stall }
 import ../rules/picture_clock { PictureClock }
 import ../rules/playback { Cue, Playback }
 import ../rules/score { notes }
-import ../rules/storm { Bar, Step, bar_at, steps_per_bar }
+import ../rules/storm { Bar, Step, bar_at, first_step_of }
 import ./editor
 
 // How many seconds the speakers are given to start, before the page goes on without them.
@@ -50,7 +50,7 @@ pub fn toggle() {
 pub fn toggle_loop() { @is_looping = not @is_looping }
 
 pub fn jump_to(target: Step) { @playback.jump_to(target, editor.piece) }
-pub fn jump_to_bar(target: Bar) { jump_to((target - 1) * steps_per_bar) }
+pub fn jump_to_bar(target: Bar) { jump_to(first_step_of(target)) }
 
 // Lets a stall that's been set out be heard. This has to be called from the gesture itself, which
 // is when a browser lets the speakers start.
