@@ -9,7 +9,7 @@ const tolerated_jitter = 0.03
 const nudge = 0.0002
 
 // A gap that's out by more than this, and by more than one jump can explain, means that the audio
-// clock has stalled, or has just started.
+// clock has stuck, or has just started.
 const tolerated_drift = 0.06
 
 // The picture allows for no more of the speakers' delay than this.

@@ -25,7 +25,7 @@ test "a sound card that starts late is caught up with at once" {
 // Chromium's largest buffer is 8192 frames.
 type BlockFrames = Int where 128 <= it <= 8192
 
-test "a sound card that never stalls never breaks the pulse, however its clock jumps" (
+test "a sound card that never sticks never breaks the pulse, however its clock jumps" (
   frames: BlockFrames,
   tempo: Tempo,
   parts_per_million: i8,

@@ -23,9 +23,4 @@ pub fn Spot.nearest(terrace: Int, column: Int) -> Spot {
   Spot { terrace: terrace.clamp(0, terrace_count - 1), column: column.clamp(0, column_count - 1) }
 }
 
-// Stops at the edge of the hill.
-pub fn Spot.moved(self, down: Int, across: Int) -> Spot {
-  Spot.nearest(@terrace + down, @column + across)
-}
-
 pub fn Spot.index(self) -> Int { @terrace * column_count + @column }

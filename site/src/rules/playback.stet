@@ -88,7 +88,8 @@ pub fn Playback.cue_ahead(
     if now - lag - cue.at < 0.8 { @cues.any(kept => identical(kept, cue)) }
   }
 
-  // After a pause or a stall the pulse starts afresh, since catching up would bunch the notes.
+  // After a pause, or if the page has been held up, the pulse starts afresh. Catching up would
+  // bunch the notes.
   if @next_at < now + least_notice { @next_at = now + lead_in }
 
   var fresh = List<Cue>()

@@ -16,7 +16,7 @@ test "every step lands on the pulse, however unevenly the clock is read" (
       expect cue.at > now
     }
 
-    // A longer gap is a stall, which the next tests cover.
+    // A longer gap is a hold-up, which the next tests cover.
     now += F64(gap) / 256.0 * (lookahead - least_notice)
   }
 }
@@ -33,7 +33,7 @@ test "whatever the pauses, steps come in order and with time to be seen falling"
   }
 }
 
-test "after a stall no step is skipped, late or bunched" {
+test "after the page is held up, no step is skipped, late or bunched" {
   var playback = Playback()
   cues = [0.0, 0.3, 9.0, 9.38].flat_map(now => playback.cue_ahead(now, Piece {}, false))
   expect cues.map(cue => "{cue.beat.step} at {cue.at.to_fixed(2)}")
