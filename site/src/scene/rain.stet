@@ -9,7 +9,7 @@ const band_top = -230.0
 pub view Rain() {
   <g transform={onto_hill} fill="none" stroke-linecap="round">
     for column in 0..column_count {
-      strength = wetness(column, player.playback.cues, player.now)
+      strength = wetness(column, player.cues, player.now)
       if strength > 0.0 { <Band column={column} strength={strength}/> }
     }
     for index, stream in streams(player.playback, player.now, player.setup) key index {

@@ -36,7 +36,7 @@ pub view FairWeather() {
 pub view Clouds() {
   <g fill="hsl(228 {45.0 - 20.0 * @gloom}% {88.0 - 68.0 * @gloom}%)">
     for column in 0..column_count {
-      droop = 36.0 * wetness(column, player.playback.cues, player.now)
+      droop = 36.0 * wetness(column, player.cues, player.now)
       <circle
         cx={market_left + middle_of(column)}
         cy={droop + 26.0 * @gloom - 4.0}
@@ -52,7 +52,7 @@ pub view Clouds() {
 }
 
 pub view Lightning() {
-  for index, cue in player.playback.cues key index {
+  for index, cue in player.cues key index {
     bars_left = thunder_at(cue.beat.step) else continue
     age = (player.now - cue.at) / flash_seconds
     if 0.0 <= age < 1.0 {

@@ -26,7 +26,8 @@ var picture_clock = PictureClock()
 // The moment that the picture shows, which is the one that's being heard.
 pub live now = @picture_clock.now
 
-// All that's seen to fall and splash.
+// All that the picture draws: the storm's steps, and the drops on stalls that have been set out.
+// Those drops' cues have no weather, so they bring no band, cloud or lightning.
 pub live cues = @playback.cues + @auditions.cues
 
 pub live step = @playback.step(@now)
