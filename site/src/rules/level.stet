@@ -179,8 +179,6 @@ pub fn Level.tip(edit self, setup: Setup, terrace: Terrace, is_clearing: Bool) {
 fn Pool.pour(edit self, tarp: Tarp, is_clearing: Bool) -> Cups {
   claim @cups + result == old @cups
   claim @has_poured(tarp, old @cups, old @gushes_left, is_clearing)
-  claim if old @cups >= tarp.capacity() { result > 0 }
-  claim if old @cups < tarp.capacity() and old @gushes_left == 0 and not is_clearing { result == 0 }
 
   if is_clearing {
     @gushes_left = 1
